@@ -1,0 +1,72 @@
+// Cubic Bézier curves, and a tape to measure along one.
+import ./vector { Vector }
+
+// A curve leaves `start` heading for `leaving`, and reaches `end` from the side of `arriving`.
+pub data Curve { start: Vector, leaving: Vector, arriving: Vector, end: Vector }
+
+// `t` runs from 0 to 1, but not at an even pace. To go by distance, use a Tape.
+pub fn Curve.at(self, t: F64) -> Vector {
+  s = 1.0 - t
+  @start * (s * s * s)
+    + @leaving * (3.0 * s * s * t)
+    + @arriving * (3.0 * s * t * t)
+    + @end * (t * t * t)
+}
+
+// Two curves that together trace this one, and meet at `t`.
+pub fn Curve.split(self, t: F64) -> (Curve, Curve) {
+  leaving = @start.toward(@leaving, t)
+  middle = @leaving.toward(@arriving, t)
+  arriving = @arriving.toward(@end, t)
+  before = leaving.toward(middle, t)
+  after = middle.toward(arriving, t)
+  joint = before.toward(after, t)
+  (
+    Curve { start: @start, leaving, arriving: before, end: joint },
+    Curve { start: joint, leaving: after, arriving, end: @end },
+  )
+}
+
+// With this many straight pieces, a tape is right to a twentieth of a millimetre on a curve as
+// large as the set.
+const pieces = 512
+
+// The ends of those pieces, from the curve's start to its end.
+pub fn Curve.points(self) -> List<Vector> {
+  List.filled_by(pieces + 1, i => @at(F64(i) / F64(pieces)))
+}
+
+// The `t` at which the curve comes nearest to a point.
+pub fn Curve.nearest(self, point: Vector) -> F64 {
+  gaps = @points().map(other => (other - point).length())
+  var best = 0
+  for i, gap in gaps {
+    if gap < gaps[best] { best = i }
+  }
+
+  F64(best) / F64(pieces)
+}
+
+// How far it is along a curve to the end of each piece.
+pub type Tape { distances: List<F64> }
+
+pub fn Tape.new(curve: Curve) -> Tape {
+  points = curve.points()
+  var distances: List<F64> = [0.0]
+  for i in 0..pieces {
+    distances.push(distances[i] + (points[i + 1] - points[i]).length())
+  }
+
+  Tape { distances }
+}
+
+pub fn Tape.length(self) -> F64 { @distances[pieces] }
+
+// The `t` that's this far along the curve.
+pub fn Tape.t_at(self, distance: F64) -> F64 {
+  passed = @distances.partition_point(other => other <= distance)
+  if passed == 0 { return 0.0 }
+  if passed > pieces { return 1.0 }
+  (before, after) = (@distances[passed - 1], @distances[passed])
+  (F64(passed - 1) + (distance - before) / (after - before)) / F64(pieces)
+}

@@ -1,0 +1,42 @@
+// Lengths and places on the set. They're exact tenths of a millimetre, so the rules judge the very
+// numbers that the chart prints.
+import json { Json }
+import ./vector { Vector }
+
+pub type Mm = Decimal(1)
+
+pub const set_width: Mm = 800.0
+pub const set_height: Mm = 500.0
+
+pub type Across = Mm where 0.0 <= it <= set_width, "The set is 0 to 800 mm across."
+pub type Up = Mm where 0.0 <= it <= set_height, "The set is 0 to 500 mm high."
+
+// A place is measured from the set's left edge, and up from its floor.
+pub data Place { x: Across, y: Up }
+pub Place is Json
+
+pub fn to_float(length: Mm) -> F64 { F64(length.units) / 10.0 }
+
+pub fn rounded(length: F64) -> Mm { Mm.units((length * 10.0).round().to_int_clamped()) }
+
+// The place on the set that's nearest to a point, which may be off its edge.
+pub fn Place.nearest(point: Vector) -> Place {
+  Place { x: rounded(point.x).clamp(0.0, set_width), y: rounded(point.y).clamp(0.0, set_height) }
+}
+
+pub fn Place.point(self) -> Vector { Vector { x: to_float(@x), y: to_float(@y) } }
+
+// The square of the straight distance, in tenths of a millimetre. Unlike its root, it's exact.
+pub fn Place.squared_gap(self, other: Place) -> Int {
+  across = other.x.units - @x.units
+  up = other.y.units - @y.units
+  across * across + up * up
+}
+
+expect Place.nearest(Vector { x: 12.34, y: 5.67 }) == Place { x: 12.3, y: 5.7 }
+expect Place.nearest(Vector { x: -3.0, y: 900.0 }) == Place { x: 0.0, y: 500.0 }
+expect Place { x: 1.0, y: 5.0 }.squared_gap(Place { x: 4.0, y: 1.0 }) == 50 * 50
+
+test "a place survives a trip through floats" (place: Place) {
+  expect Place.nearest(place.point()) == place
+}

@@ -1,0 +1,16 @@
+// A position or a movement in a plane, for sums that aren't rounded yet.
+pub data Vector { x: F64 = 0.0, y: F64 = 0.0 }
+pub Vector is vector
+
+pub fn Vector.length(self) -> F64 { (@x * @x + @y * @y).sqrt() }
+
+// The same direction at another length. A vector of zero has no direction, and stays zero.
+pub fn Vector.with_length(self, length: F64) -> Vector {
+  if @length() == 0.0 { self } else { self * (length / @length()) }
+}
+
+// The point that's a share of the way from here to `other`.
+pub fn Vector.toward(self, other: Vector, share: F64) -> Vector { self + (other - self) * share }
+
+expect Vector { x: 3.0, y: 4.0 }.with_length(10.0) == Vector { x: 6.0, y: 8.0 }
+expect Vector {}.with_length(10.0) == Vector {}
