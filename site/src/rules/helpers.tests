@@ -1,5 +1,5 @@
 import ./measure { Across, Place }
-import ./shot { Frame, Key, Shot }
+import ./shot { Frame, Key, Limit, Offset, Shot }
 
 // A shot along a level line, from each key's frame and x.
 pub fn level_shot(frame_count: Frame, stops: [(Frame, Across)]) -> Shot {
@@ -8,3 +8,33 @@ pub fn level_shot(frame_count: Frame, stops: [(Frame, Across)]) -> Shot {
 }
 
 pub fn key_frames(shot: Shot) -> List<Int> { shot.keys.map(key => Int(key.frame)) }
+
+// The makings of any shot. Generated keys are seldom in order, so each has a number of frames.
+pub type Gap = Int where 1 <= it <= 9
+pub data Sketch { first: Key, stretches: List<(Gap, Key)>, rest: Gap, limit: Limit, gauge: Limit }
+
+// Most generated places are far apart, so with `shrink` above 1, steps come nearer to the limits.
+pub fn Sketch.shot(self, shrink: Int = 1) -> Shot {
+  var keys: List<Key> = [Key { ..@first, frame: 1 }], frame = 1
+  for (gap, key) in @stretches[..min(@stretches.size, 6)] + [(Gap(5), @first)] {
+    frame += gap
+    keys.push(Key { ..key, frame })
+  }
+
+  for edit key in keys {
+    key.place = Place.nearest(key.place.point() / F64(shrink))
+    key.leaving = Offset {
+      x: key.leaving.x.div(shrink, :down),
+      y: key.leaving.y.div(shrink, :down),
+    }
+
+    key.arriving = Offset {
+      x: key.arriving.x.div(shrink, :down),
+      y: key.arriving.y.div(shrink, :down),
+    }
+  }
+
+  var shot = Shot.of(frame + @rest - 1, keys) else panic("the keys are in order")
+  (shot.jump_limit, shot.gauge) = (@limit, @gauge)
+  shot
+}

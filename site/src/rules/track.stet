@@ -1,0 +1,82 @@
+// Where the puppet would be on every frame, if it were moved between all of them.
+import ./curve { Tape }
+import ./measure { Mm, Place }
+import ./shot { Key, Shot, arc_between }
+
+pub data Spot {
+  place: Place,
+  // How far this is along the arc, from the first key.
+  along: Mm,
+  is_key: Bool = false,
+  is_on_ones: Bool = false,
+}
+
+// Each key's frame has that key's place, and no other frame is marked as a key.
+pub spec fn shows_keys(spots: [Spot], keys: [Key]) -> Bool {
+  every key in keys {
+    key.frame <= spots.size
+      and spots[key.frame - 1].is_key
+      and spots[key.frame - 1].place == key.place
+  }
+    and every at, spot in spots {
+      if spot.is_key {
+        any key in keys { key.frame == at + 1 }
+      }
+    }
+}
+
+// The spot for frame 1 is at index 0.
+pub fn track_of(shot: Shot) -> List<Spot> {
+  claim result.size == shot.frame_count
+  claim shows_keys(result, shot.keys)
+
+  var spots = List<Spot>(), along: Mm = 0.0
+  for index, key in shot.keys {
+    invariant spots.size
+      == if index < shot.keys.size { shot.keys[index].frame - 1 } else { shot.frame_count }
+    invariant shows_keys(spots, shot.keys[..index])
+
+    spots.push(Spot { place: key.place, along, is_key: true, is_on_ones: key.is_on_ones })
+    if shot.keys.get(index + 1) is some(next) {
+      tape = Tape(arc_between(key, next))
+      spots.append(in_betweens(key, next, tape, along))
+      along += measure.rounded(tape.length())
+    } else {
+      spots.grow_by(shot.frame_count - key.frame, Spot { place: key.place, along })
+    }
+  }
+
+  spots
+}
+
+// The ease says how far along the arc each frame is, and the tape finds that place.
+fn in_betweens(from: Key, to: Key, tape: Tape, start: Mm) -> List<Spot> {
+  require from.frame < to.frame
+  claim result.size == to.frame - from.frame - 1
+  claim every spot in result { not spot.is_key }
+
+  arc = arc_between(from, to)
+  frames = to.frame - from.frame
+  var spots = List<Spot>()
+  for passed in 1..frames {
+    distance = tape.length() * from.ease.progress(F64(passed) / F64(frames))
+    spots.push(Spot {
+      place: Place.nearest(arc.at(tape.t_at(distance))),
+      along: start + measure.rounded(distance),
+      is_on_ones: from.is_on_ones,
+    })
+  }
+
+  spots
+}
+
+// A jump is measured along the arc. Rounding can leave two marks a hair further apart than that,
+// so the straight line between them has to pass too.
+pub fn is_within(from: Spot, to: Spot, limit: Mm) -> Bool {
+  to.along - from.along <= limit and from.place.squared_gap(to.place) <= limit.units * limit.units
+}
+
+// A gauge only sees the straight line, which is far shorter than the arc where that doubles back.
+pub fn is_below(from: Spot, to: Spot, gauge: Mm) -> Bool {
+  to.along - from.along < gauge or from.place.squared_gap(to.place) < gauge.units * gauge.units
+}
