@@ -1,0 +1,106 @@
+// A plan is the marks to set for a shot, and how many frames to take at each. Everything that the
+// page draws, lists or prints comes from one, so the brief's rules are claims on its type.
+import ./measure { Mm }
+import ./shot { Frame, Limit, Shot }
+import ./track { Spot, is_within, shows_keys, track_of }
+import ./twos
+
+// She sets the puppet at `spot`, and takes `hold` frames, of which the first is `frame`.
+pub data Mark { frame: Int, hold: Int, spot: Spot }
+
+pub type Plan { pub readonly shot: Shot, pub readonly marks: List<Mark> }
+  // The holds add up to the frame count, and each starts where the one before it ends.
+  claim @marks.sum(mark => mark.hold) == @shot.frame_count
+  claim follow_on(@marks, @shot.frame_count)
+  // Every key pose is a mark, in its own place, that starts on its own frame.
+  claim every key in @shot.keys {
+    any mark in @marks { mark.frame == key.frame and mark.spot.place == key.place }
+  }
+  // No pose is held before a jump that's over her limit.
+  claim every i in 1..@marks.size { may_follow(@marks[i - 1], @marks[i].spot, @shot.jump_limit) }
+
+// The marks cover frames 1 to `last`, with no frame skipped or taken twice.
+spec fn follow_on(marks: [Mark], last: Int) -> Bool {
+  every i, mark in marks {
+    mark.hold >= 1 and mark.frame == if i == 0 { 1 } else { marks[i - 1].frame + marks[i - 1].hold }
+  } and last == if marks.last() is some(mark) { mark.frame + mark.hold - 1 } else { 0 }
+}
+
+// A pose lasts more than one frame only if the next jump is within the limit, both along the arc
+// and in a straight line. It lasts more than two only in a pause. This is spelled out apart from
+// the code that it checks.
+spec fn may_follow(mark: Mark, next: Spot, limit: Mm) -> Bool {
+  along = next.along.units - mark.spot.along.units
+  across = next.place.x.units - mark.spot.place.x.units
+  up = next.place.y.units - mark.spot.place.y.units
+  is_short = along <= limit.units and across * across + up * up <= limit.units * limit.units
+  (mark.hold == 1 or is_short) and (mark.hold <= 2 or next.place == mark.spot.place)
+}
+
+pub fn Plan.new(shot: Shot) -> Plan {
+  claim result.shot == shot
+
+  track = track_of(shot)
+  advice = twos.advise(track, shot.jump_limit, shot.gauge)
+  var marks = List<Mark>(), at: Size = 0
+  while at < track.size {
+    invariant at <= track.size and marks.sum(mark => mark.hold) == at and follow_on(marks, at)
+    invariant every key in shot.keys {
+      key.frame > at
+        or any mark in marks { mark.frame == key.frame and mark.spot.place == key.place }
+    }
+
+    invariant every i in 1..marks.size { may_follow(marks[i - 1], marks[i].spot, shot.jump_limit) }
+    invariant if marks.last() is some(last) and at < track.size {
+      may_follow(last, track[at], shot.jump_limit)
+    }
+
+    hold = hold_at(track, at, shot.jump_limit, advice[at])
+    marks.push(Mark { frame: at + 1, hold, spot: track[at] })
+    at += hold
+  }
+
+  Plan { shot, marks }
+}
+
+fn hold_at(track: [Spot], at: Size, limit: Limit, prefers_two: Bool) -> Size {
+  require at < track.size
+  claim 1 <= result <= track.size - at
+  claim every skipped in at + 1..at + result { not track[skipped].is_key }
+  claim if track.get(at + result) is some(next) {
+    (result == 1 or is_within(track[at], next, limit))
+      and (result <= 2 or next.place == track[at].place)
+  }
+
+  if track[at].is_key and rest_after(track, at) is some(frames) { return frames }
+  if prefers_two and twos.may_hold(track, at, limit) { 2 } else { 1 }
+}
+
+// How long the puppet rests at a key: until the next key if that's in the same place, or until the
+// end if there isn't one. It's none if the puppet moves on.
+fn rest_after(track: [Spot], at: Size) -> Size? {
+  for next in at + 1..track.size {
+    if not track[next].is_key { continue }
+    is_still = track[next].place == track[at].place and track[next].along == track[at].along
+    return if is_still { next - at } else { none }
+  }
+
+  track.size - at
+}
+
+// The index of the mark that a frame shows.
+pub fn Plan.mark_at(self, frame: Frame) -> Size {
+  claim if frame <= @shot.frame_count {
+    @marks[result].frame <= frame < @marks[result].frame + @marks[result].hold
+  }
+
+  @marks.find_last_where(mark => mark.frame <= frame) else panic("the first mark is on frame 1")
+}
+
+// How far it is along the arc from a mark to the next, if there is one.
+pub fn Plan.step_after(self, index: Size) -> Mm? {
+  next = try @marks.get(index + 1)
+  next.spot.along - @marks[index].spot.along
+}
+
+pub fn Plan.length(self) -> Mm { @marks[@marks.size - 1].spot.along }

@@ -1,0 +1,83 @@
+import ./ease { Preset }
+import ./helpers { Sketch, level_shot }
+import ./shot { Key }
+
+fn holds(shot: Shot) -> List<Int> { Plan(shot).marks.map(mark => mark.hold) }
+
+// Eight steps of 3 mm.
+fn steady(limit: Limit) -> Shot {
+  var shot = level_shot(9, [(1, 0.0), (9, 24.0)])
+  shot.jump_limit = limit
+  shot
+}
+
+test "a jump of exactly the limit may follow a hold, and a tenth more may not" {
+  expect holds(steady(6.0)) == [2, 2, 2, 2, 1]
+  expect holds(steady(5.9)) == [1, 1, 1, 1, 1, 1, 1, 1, 1]
+}
+
+test "a hold never runs over a key" {
+  expect holds(level_shot(7, [(1, 0.0), (4, 3.0), (7, 6.0)])) == [2, 1, 2, 1, 1]
+}
+
+test "an odd frame goes where the move is fastest" {
+  var shot = level_shot(8, [(1, 0.0), (8, 12.0)])
+  shot.reshape_key(0, Key { ..shot.keys[0], ease: Preset.slow_both.ease })
+  expect holds(shot)[0] == 2 and holds(shot)[3] == 2 and holds(shot).size == 5
+}
+
+test "a stretch can be kept on ones" {
+  var shot = level_shot(9, [(1, 0.0), (5, 4.0), (9, 8.0)])
+  shot.reshape_key(0, Key { ..shot.keys[0], is_on_ones: true })
+  expect holds(shot) == [1, 1, 1, 1, 2, 2, 1]
+}
+
+test "a pause is one hold, and so are the frames after the last key" {
+  expect holds(level_shot(20, [(1, 0.0), (8, 0.0), (12, 4.0)])) == [7, 2, 2, 9]
+}
+
+test "a frame shows the mark whose hold it's in" {
+  plan = Plan(steady(6.0))
+  expect [plan.mark_at(1), plan.mark_at(2), plan.mark_at(3), plan.mark_at(9)] == [0, 0, 1, 4]
+  expect plan.step_after(0) == 6.0 and plan.step_after(4) is none and plan.length() == 24.0
+}
+
+// The moves that are too small, and all the moves, on a level line with marks at these x.
+fn score(xs: [Mm], gauge: Mm) -> (Int, Int) {
+  (List.filled_by(xs.size - 1, i => xs[i + 1] - xs[i]).count(step => step < gauge), xs.size - 1)
+}
+
+// Every way through the frames in ones and twos that keeps to the limit.
+fn ways(xs: [Mm], limit: Mm) -> List<List<Mm>> {
+  if xs.size == 1 { return [[xs[0]]] }
+  var rests = ways(xs[1..], limit)
+  if xs.size > 2 and xs[2] - xs[0] <= limit { rests.append(ways(xs[2..], limit)) }
+  rests.map(rest => [xs[0]] + rest)
+}
+
+type Few = Int where 2 <= it <= 12
+type Tenths = Int where 1 <= it <= 60
+
+test "no other way has fewer tiny moves, or as few with fewer marks" (
+  frames: Few,
+  ease: ease.Ease,
+  length: Tenths,
+  limit: Tenths,
+  gauge: Tenths,
+) {
+  var shot = level_shot(frames, [(1, 0.0), (frames, Mm.units(length * 4))])
+  shot.reshape_key(0, Key { ..shot.keys[0], ease })
+  (shot.jump_limit, shot.gauge) = (Mm.units(limit), Mm.units(gauge))
+  all_ways = ways(track_of(shot).map(spot => spot.along), shot.jump_limit)
+  chosen = Plan(shot).marks.map(mark => mark.spot.along)
+  expect all_ways.has(chosen)
+  expect all_ways.map(way => score(way, shot.gauge)).min() == score(chosen, shot.gauge)
+}
+
+test "each mark is where the track is on its first frame" (sketch: Sketch) {
+  shot = sketch.shot(shrink: each(1, 40))
+  track = track_of(shot)
+  marks = Plan(shot).marks
+  expect marks.all(mark => mark.spot == track[mark.frame - 1])
+  expect marks.last()?.frame == shot.last_key().frame
+}
