@@ -1,0 +1,77 @@
+// The moves that she should look at before she shoots. A flag is on the mark that a move leaves.
+import ./measure { Mm }
+import ./plan { Mark, Plan }
+import ./track { is_below, is_within }
+
+pub table Flag | label: Str {
+  too_small    | "Too small"
+  // Only her own keys can make the puppet stand still and then jump past her limit. The plan can't
+  // mend that without moving one, so it says so.
+  jolt         | "Jolt"
+}
+
+// Two keys in one place. She means the puppet to stay, so there's no move to set.
+pub fn is_pause(mark: Mark, next: Mark) -> Bool {
+  mark.spot.is_key and next.spot.is_key and mark.spot.place == next.spot.place
+}
+
+pub fn flag_at(plan: Plan, index: Size) -> Flag? {
+  require index < plan.marks.size
+
+  // A move is flagged as too small exactly when it's less than the gauge can show.
+  claim (result == :too_small)
+    == (plan.marks.get(index + 1) is some(next)
+      and not is_pause(plan.marks[index], next)
+      and is_shorter(plan.marks[index], next, plan.shot.gauge))
+
+  // She's never told, with no warning, to move the puppet by less than that.
+  claim if plan.marks.get(index + 1) is some(next) and result is none {
+    mark = plan.marks[index]
+    mark.spot.place == next.spot.place or not is_shorter(mark, next, plan.shot.gauge)
+  }
+
+  // Nor does the puppet stay in one place for two marks and then jump past her limit.
+  claim if index > 0 and plan.marks.get(index + 1) is some(next) and result is none {
+    mark = plan.marks[index]
+    mark.spot.place != plan.marks[index - 1].spot.place
+      or not is_longer(mark, next, plan.shot.jump_limit)
+  }
+
+  mark = plan.marks[index]
+  next = try plan.marks.get(index + 1)
+  if is_pause(mark, next) { return none }
+  if is_below(mark.spot, next.spot, plan.shot.gauge) { return :too_small }
+  has_stood = index > 0 and plan.marks[index - 1].spot.place == mark.spot.place
+  if has_stood and not is_within(mark.spot, next.spot, plan.shot.jump_limit) { return :jolt }
+  none
+}
+
+spec fn squared_gap(from: Mark, to: Mark) -> Int {
+  across = to.spot.place.x.units - from.spot.place.x.units
+  up = to.spot.place.y.units - from.spot.place.y.units
+  across * across + up * up
+}
+
+spec fn is_shorter(from: Mark, to: Mark, length: Mm) -> Bool {
+  to.spot.along.units - from.spot.along.units < length.units
+    or squared_gap(from, to) < length.units * length.units
+}
+
+spec fn is_longer(from: Mark, to: Mark, length: Mm) -> Bool {
+  squared_gap(from, to) > length.units * length.units
+}
+
+// The indexes of the marks that have a flag, in order.
+pub fn flagged(plan: Plan) -> List<Int> {
+  List
+    .filled_by(plan.marks.size, index => Int(index))
+    .filter(index => flag_at(plan, index) is not none)
+}
+
+// How far the gauge sees the puppet go from a mark to the next. It's rounded down, so that a move
+// that's too small never reads as large enough.
+pub fn seen_move(plan: Plan, index: Size) -> Mm {
+  (from, to) = (plan.marks[index].spot, plan.marks[index + 1].spot)
+  straight = F64(from.place.squared_gap(to.place)).sqrt().floor().to_int_clamped()
+  min(Mm.units(straight), to.along - from.along)
+}

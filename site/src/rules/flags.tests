@@ -1,0 +1,39 @@
+import ./helpers { Sketch, level_shot }
+import ./shot { Key, Offset, Shot }
+
+fn flags_of(shot: Shot) -> List<Flag?> {
+  plan = Plan(shot)
+  List.filled_by(plan.marks.size, index => flag_at(plan, index))
+}
+
+test "a move of exactly the gauge can be set, and a tenth less can't" {
+  shot = level_shot(3, [(1, 0.0), (2, 0.5), (3, 0.9)])
+  expect flags_of(shot) == [none, :too_small, none]
+  expect flagged(Plan(shot)) == [1] and seen_move(Plan(shot), 1) == 0.4
+}
+
+test "a pause isn't flagged, but a move that rounds away to nothing is" {
+  expect flagged(Plan(level_shot(9, [(1, 5.0), (9, 5.0)]))) == []
+  expect flagged(Plan(level_shot(9, [(1, 5.0), (9, 5.1)]))) == [0, 1, 2, 3]
+}
+
+test "a long way round to almost the same place is too small" {
+  var shot = level_shot(2, [(1, 10.0), (2, 10.3)])
+  shot.reshape_key(0, Key { ..shot.keys[0], leaving: Offset { y: 30.0 } })
+  plan = Plan(shot)
+  expect plan.length() > 20.0 and flag_at(plan, 0) == :too_small and seen_move(plan, 0) == 0.3
+}
+
+test "a jump over the limit is a jolt only when it comes out of a pause" {
+  expect flags_of(level_shot(6, [(1, 0.0), (5, 0.0), (6, 6.1)])) == [none, :jolt, none]
+  expect flags_of(level_shot(6, [(1, 0.0), (5, 0.0), (6, 6.0)])) == [none, none, none]
+  expect flags_of(level_shot(3, [(1, 0.0), (2, 1.0), (3, 9.0)])) == [none, none, none]
+}
+
+test "a move reads as less than the gauge just when it's flagged so" (sketch: Sketch) {
+  plan = Plan(sketch.shot(shrink: each(1, 40)))
+  for index in 0..plan.marks.size - 1 {
+    if is_pause(plan.marks[index], plan.marks[index + 1]) { continue }
+    expect (seen_move(plan, index) < plan.shot.gauge) == (flag_at(plan, index) == :too_small)
+  }
+}
