@@ -20,7 +20,7 @@ pub table Preset | label: Str  | ease: Ease {
   slow_both      | "Slow both" | shaped(42, 8, 58, 92)
 }
 
-fn shaped(
+pub fn shaped(
   time_out: Percent,
   distance_out: Percent,
   time_in: Percent,

@@ -63,6 +63,12 @@ pub fn Shot.of(frame_count: Frame, take keys: List<Key>) -> Shot? {
   Shot { frame_count, keys }
 }
 
+// Keys have letters, so that they aren't mistaken for marks or frames. After Z comes A2.
+pub fn key_name(index: Size) -> Text {
+  letter = Char(u8(65 + index % 26))
+  if index < 26 { "{letter}" } else { "{letter}{index / 26 + 1}" }
+}
+
 pub fn Shot.last_key(self) -> Key { @keys[@keys.size - 1] }
 
 // The index of the last key at or before a frame.

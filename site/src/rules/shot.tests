@@ -42,3 +42,5 @@ test "saved text with a key past the end isn't a shot" {
   expect json.try_decode<Shot>(text.replace(`"frame_count":24`, `"frame_count":19`)) is none
   expect json.try_decode<Shot>(text.replace(`"frame":10`, `"frame":20`)) is none
 }
+
+expect [key_name(0), key_name(25), key_name(26)].join(" ") == "A Z A2"

@@ -12,5 +12,8 @@ pub fn Vector.with_length(self, length: F64) -> Vector {
 // The point that's a share of the way from here to `other`.
 pub fn Vector.toward(self, other: Vector, share: F64) -> Vector { self + (other - self) * share }
 
+// As SVG writes a point, in a path or a transform.
+pub fn Vector.pair(self) -> Text { "{@x.to_fixed(2)} {@y.to_fixed(2)}" }
+
 expect Vector { x: 3.0, y: 4.0 }.with_length(10.0) == Vector { x: 6.0, y: 8.0 }
 expect Vector {}.with_length(10.0) == Vector {}

@@ -1,0 +1,34 @@
+// The set, seen from the camera, with the arc and its marks on it.
+import browser
+import ../editor
+import ../rules/projection { Bounds, Projection, outline }
+import ../rules/vector { Vector }
+import ./graph_paper { GraphPaper }
+
+const text_size = 11.0
+
+var size = Vector { x: 900.0, y: 450.0 }
+
+live projection = Projection.fitting(Bounds.around(outline(editor.shot)), @size, 70.0)
+
+fn follow_size(element: HTMLElement) {
+  ResizeObserver(_ => {
+    box = element.get_bounding_client_rect()
+    if box.width > 0.0 { @size = Vector { x: box.width, y: box.height } }
+  }).observe(element)
+}
+
+pub view Stage() {
+  <section class="stage" aria-label="Arc" on.mount={follow_size(element)}>
+    <svg role="group" aria-label="The set, in millimetres">
+      <GraphPaper projection={@projection} size={@size} text_size={text_size}/>
+      for index in 0..editor.shot.keys.size - 1 {
+        <path class="arc" d={@projection.path(editor.shot.arc_after(index))}/>
+      }
+      for index, mark in editor.plan.marks key index {
+        at = @projection.draw(mark.spot.place.point())
+        <circle class="pin" cx={at.x} cy={at.y} r="3"/>
+      }
+    </svg>
+  </section>
+}
