@@ -3,6 +3,12 @@ pub data Vector { x: F64 = 0.0, y: F64 = 0.0 }
 pub Vector is vector
 
 pub fn Vector.length(self) -> F64 { (@x * @x + @y * @y).sqrt() }
+pub fn Vector.dot(self, other: Vector) -> F64 { @x * other.x + @y * other.y }
+
+pub fn Vector.turned(self, degrees: F64) -> Vector {
+  (sine, cosine) = (degrees.to_radians().sin(), degrees.to_radians().cos())
+  Vector { x: @x * cosine - @y * sine, y: @x * sine + @y * cosine }
+}
 
 // The same direction at another length. A vector of zero has no direction, and stays zero.
 pub fn Vector.with_length(self, length: F64) -> Vector {

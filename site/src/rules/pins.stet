@@ -1,0 +1,49 @@
+// A pin is a mark as it's drawn, on the screen or on paper.
+import ./flags { Flag, flag_at }
+import ./labels
+import ./plan { Plan }
+import ./projection { Projection, outline }
+import ./shot { key_name }
+import ./vector { Vector }
+
+pub data Pin {
+  key number: Int,
+  // The number, after the letter if it's a key.
+  name: Text,
+  at: Vector,
+  label_at: Vector? = none,
+  hold: Int,
+  is_key: Bool,
+  flag: Flag?,
+}
+
+// The letter of the key that a mark is, if it's one.
+pub fn key_letter(plan: Plan, index: Size) -> Text? {
+  plan.shot.keys.find_where(key => key.frame == plan.marks[index].frame).map(key_name)
+}
+
+pub fn pins_of(plan: Plan, projection: Projection, text_size: F64) -> List<Pin> {
+  var pins = List<Pin>()
+  for index, mark in plan.marks {
+    number = index + 1
+    pins.push(Pin {
+      number,
+      name: if key_letter(plan, index) is some(letter) { "{letter}·{number}" } else { "{number}" },
+      at: projection.draw(mark.spot.place.point()),
+      hold: mark.hold,
+      is_key: mark.spot.is_key,
+      flag: flag_at(plan, index),
+    })
+  }
+
+  requests = pins.map(pin => labels.Request {
+    at: pin.at,
+    characters: pin.name.char_count(),
+    is_key: pin.is_key,
+  })
+
+  arc = outline(plan.shot).map(point => projection.draw(point))
+  for index, label_at in labels.place(requests, arc, text_size) { pins[index].label_at = label_at }
+
+  pins
+}
