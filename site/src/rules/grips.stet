@@ -1,0 +1,92 @@
+// The things that she can take hold of, and what pulling each one does to the shot.
+import ./ease { Handle }
+import ./measure { Place }
+import ./shot { Key, Offset, Shot }
+import ./vector { Vector }
+
+pub type Side = leaving | arriving
+
+// `index` is always a key's. The arc and the ease are those of the stretch after that key.
+pub type Grip =
+  | key(index: Size)
+  | handle(index: Size, side: Side)
+  | arc(index: Size, t: F64)
+  | frame(index: Size)
+  | ease(index: Size, side: Side)
+
+pub fn Grip.index(self) -> Size {
+  match self {
+    :key(index) | :frame(index) | :handle(index, _) | :arc(index, _) | :ease(index, _) => index
+  }
+}
+
+// `by` is in millimetres for a key, a handle or the arc, in frames across for a frame, and in
+// shares of the graph for an ease. A key that comes within `snap` of a neighbour lands on it, to
+// make a pause.
+pub fn pull(edit shot: Shot, grip: Grip, by: Vector, snap: F64 = 0.0) {
+  // Nothing but a key's own slider on the timeline takes it off its frame.
+  claim shot.frame_count == old shot.frame_count and shot.keys.size == old shot.keys.size
+  claim every i in 0..shot.keys.size {
+    grip == :frame(i) or shot.keys[i].frame == (old shot.keys)[i].frame
+  }
+
+  match grip {
+    :key(index) => move_key(edit shot, index, by, snap)
+    :handle(index, side) => move_handle(edit shot, index, side, by)
+    :arc(index, t) => bend(edit shot, index, t, by)
+    :frame(index) => {
+      shot.retime_key(index, shot.keys[index].frame + by.x.round().to_int_clamped(-1000, 1000))
+    }
+    :ease(index, side) => shot.reshape_key(index, with_ease_pulled(shot.keys[index], side, by))
+  }
+}
+
+fn move_key(edit shot: Shot, index: Size, by: Vector, snap: F64) {
+  target = shot.keys[index].place.point() + by
+  neighbours = [index - 1, index + 1].filter_map(i => shot.keys.get(i)?.place)
+  place = neighbours.first_where(other => (other.point() - target).length() < snap)
+    else Place.nearest(target)
+  shot.reshape_key(index, Key { ..shot.keys[index], place })
+}
+
+pub fn handle_of(key: Key, side: Side) -> Vector {
+  key.handle_at(if side == :leaving { key.leaving } else { key.arriving })
+}
+
+fn move_handle(edit shot: Shot, index: Size, side: Side, by: Vector) {
+  key = copy shot.keys[index]
+  shot.reshape_key(index, with_handle(key, side, handle_of(key, side) + by))
+}
+
+// Unless the key is a corner, its other handle swings round to stay in line.
+pub fn with_handle(key: Key, side: Side, point: Vector) -> Key {
+  center = key.place.point()
+  other = handle_of(key, if side == :leaving { :arriving } else { :leaving })
+  swung = if key.is_corner or point == center {
+    other
+  } else {
+    center + (center - point).with_length((other - center).length())
+  }
+
+  match side {
+    :leaving => Key { ..key, leaving: key.offset_to(point), arriving: key.offset_to(swung) }
+    :arriving => Key { ..key, leaving: key.offset_to(swung), arriving: key.offset_to(point) }
+  }
+}
+
+// Moves both handles as little as it takes for the point at `t` to follow the pointer. Right beside
+// a key that would fling them far off, so there the arc lags instead.
+fn bend(edit shot: Shot, index: Size, t: F64, by: Vector) {
+  held = t.clamp(0.12, 0.88)
+  first = 3.0 * held * (1.0 - held) * (1.0 - held)
+  second = 3.0 * held * held * (1.0 - held)
+  total = first * first + second * second
+  move_handle(edit shot, index, :leaving, by * (first / total))
+  move_handle(edit shot, index + 1, :arriving, by * (second / total))
+}
+
+fn with_ease_pulled(take key: Key, side: Side, by: Vector) -> Key {
+  edit handle = if side == :leaving { key.ease.leaving } else { key.ease.arriving }
+  handle = Handle.nearest(handle.point() + by)
+  key
+}
