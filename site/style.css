@@ -17,6 +17,9 @@
   --twos: light-dark(#14787a, #55c4c0);
   --ones: light-dark(#ab6408, #eaa944);
   --flag: light-dark(#c5203b, #ff7b8c);
+  --grip: light-dark(#3d50c4, #9aa8ff);
+  --highlight: color-mix(in srgb, var(--grip) 8%, transparent);
+  --strong-highlight: color-mix(in srgb, var(--grip) 18%, transparent);
 }
 
 body { background: var(--desk) }
@@ -34,6 +37,7 @@ body { background: var(--desk) }
 
   h1 { display: flex; align-items: center; gap: 0.5rem; margin: 0; font-size: 1.3rem }
   h1 svg { color: var(--twos) }
+  .row { --gap: 0.25rem }
 }
 
 .desk { display: grid; grid-template: minmax(0, 1fr) auto / minmax(0, 1fr) }
@@ -45,7 +49,7 @@ body { background: var(--desk) }
   margin: 0;
   font-variant-numeric: tabular-nums;
 
-  div { display: flex; gap: 0.4rem }
+  div { display: flex; align-items: baseline; gap: 0.4rem }
   dt { color: var(--faint-ink); font-weight: 400 }
   dd { margin: 0; font-weight: 600 }
 }
@@ -59,4 +63,12 @@ body { background: var(--desk) }
   .up { dominant-baseline: central }
 }
 
-.arc { fill: none; stroke: var(--faint-ink) }
+.arc { fill: none; stroke: var(--faint-ink); pointer-events: none }
+
+.knob { cursor: grab; outline: none; touch-action: none }
+.knob:active { cursor: grabbing }
+.knob .reach { fill: transparent }
+.knob:hover .reach { fill: var(--strong-highlight) }
+.knob:focus-visible .reach { stroke: var(--grip); stroke-width: 2; stroke-dasharray: 3 2 }
+.bead { fill: var(--grip); stroke: var(--panel); stroke-width: 1.5 }
+.tether { stroke: var(--grip); stroke-dasharray: 3 3; pointer-events: none }

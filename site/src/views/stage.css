@@ -1,5 +1,20 @@
-.stage { position: relative; min-height: 16rem; overflow: hidden; background: var(--desk) }
-.stage > svg { position: absolute; inset: 0; width: 100%; height: 100%; user-select: none }
+.stage { position: relative; min-height: 15rem; overflow: hidden; background: var(--desk) }
+
+#stage {
+  position: absolute;
+  inset: 0;
+  width: 100%;
+  height: 100%;
+  touch-action: none;
+  user-select: none;
+}
+
+.catch { fill: none; stroke: transparent; stroke-width: 18; stroke-linecap: round; cursor: grab }
+.catch.selected { stroke: var(--highlight) }
+.catch:hover { stroke: var(--strong-highlight) }
+.ring { fill: none; stroke: var(--ink); stroke-opacity: 0.35; stroke-width: 1.5 }
+.selected .ring { stroke: var(--grip); stroke-opacity: 1; stroke-width: 2.5 }
+.behind { pointer-events: none }
 
 .legend-box {
   position: absolute;
@@ -11,3 +26,5 @@
   font-size: 0.85rem;
   pointer-events: none;
 }
+
+.zoom { position: absolute; inset: 0.6rem 0.6rem auto auto; display: grid; gap: 0.25rem }

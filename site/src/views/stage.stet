@@ -1,35 +1,152 @@
 // The set, seen from the camera, with the arc and its marks on it.
-import browser
+import icons { Icon }
+import page
+import extra/gestures
 import ../editor
+import ../rules/grips { Side, handle_of }
 import ../rules/pins { pins_of }
 import ../rules/projection { Bounds, Projection, outline }
+import ../rules/shot { key_name }
 import ../rules/vector { Vector }
 import ./graph_paper { GraphPaper }
+import ./knob { Knob }
+import ./measured { Measured }
 import ./pin_marks { Legend, Pins }
 
-const text_size = 11.0
-
-var size = Vector { x: 900.0, y: 450.0 }
-
-live projection = Projection.fitting(Bounds.around(outline(editor.shot)), @size, 70.0)
-live pins = pins_of(editor.plan, @projection, text_size)
-
-fn follow_size(element: HTMLElement) {
-  ResizeObserver(_ => {
-    box = element.get_bounding_client_rect()
-    if box.width > 0.0 { @size = Vector { x: box.width, y: box.height } }
-  }).observe(element)
-}
+const text_size = 11.5
 
 pub view Stage() {
-  <section class="stage" aria-label="Arc" on.mount={follow_size(element)}>
-    <svg role="group" aria-label="The set, in millimetres">
+  var size = Vector { x: 900.0, y: 450.0 }
+  var pointers = gestures.Pointers.new()
+
+  // The view is of the arc as it was, so it holds still while she edits, until she pans or zooms.
+  var framed = Bounds.around(outline(editor.shot))
+  var moved: Projection? = none
+
+  live projection = @moved else Projection.fitting(@framed, @size, min(@size.x / 9.0, 64.0))
+  live pins = pins_of(editor.plan, @projection, text_size)
+
+  fn move_view(motion: gestures.Motion) {
+    if editor.is_dragging { return }
+    var placement = gestures.Placement {
+      x: @projection.origin.x,
+      y: @projection.origin.y,
+      scale: @projection.scale,
+    }
+
+    placement.follow(motion, min_scale: 0.3, max_scale: 80.0)
+    @moved = Projection {
+      origin: Vector { x: placement.x, y: placement.y },
+      scale: placement.scale,
+    }
+  }
+
+  fn zoom(scale: F64) {
+    move_view(gestures.Motion { x: @size.x / 2.0, y: @size.y / 2.0, scale })
+  }
+
+  fn fit() {
+    (@framed, @moved) = (Bounds.around(outline(editor.shot)), none)
+  }
+
+  <Measured class="stage" size={edit @size}>
+    <svg
+      id="stage"
+      role="group"
+      aria-label="The set, in millimetres"
+      on.pointerdown={@pointers.press(event)}
+      on.pointermove={if @pointers.move(event) is some(motion) { move_view(motion) }}
+      on.pointerup={@pointers.lift(event)}
+      on.pointercancel={@pointers.cancel(event)}
+      on.wheel.prevent={move_view(gestures.wheel(event, always_zooms: true))}
+    >
       <GraphPaper projection={@projection} size={@size} text_size={text_size}/>
       for index in 0..editor.shot.keys.size - 1 {
-        <path class="arc" d={@projection.path(editor.shot.arc_after(index))}/>
+        <Stretch index={index} projection={@projection}/>
       }
       <Pins pins={@pins} text_size={text_size}/>
+      <ArcHandle index={editor.stretch} side={:leaving} projection={@projection}/>
+      <ArcHandle index={editor.stretch + 1} side={:arriving} projection={@projection}/>
+      for index in 0..editor.shot.keys.size { <KeyKnob index={index} projection={@projection}/> }
     </svg>
     <div class="legend-box"><Legend/></div>
-  </section>
+    <div class="zoom">
+      <button class="icon" aria-label="Zoom in" data-tip="Zoom in" on.click={zoom(1.5)}>
+        <Icon name={icons.plus}/>
+      </button>
+      <button class="icon" aria-label="Zoom out" data-tip="Zoom out" on.click={zoom(1.0 / 1.5)}>
+        <Icon name={icons.minus}/>
+      </button>
+      <button
+        class="icon"
+        aria-label="Show the whole arc"
+        data-tip="Show the whole arc"
+        on.click={fit()}
+      >
+        <Icon name={icons.scan}/>
+      </button>
+    </div>
+  </Measured>
+}
+
+fn per_pixel(projection: Projection) -> Vector { Vector { x: 1.0, y: -1.0 } / projection.scale }
+
+// The arc from one key to the next, under a wide, clear stroke that's easy to catch.
+view Stretch(index: Size, projection: Projection) {
+  fn t_under(event: PointerEvent) -> F64 {
+    box = page.rect("#stage") else return 0.5
+    drawn = Vector { x: event.client_x - box.x, y: event.client_y - box.y }
+    editor.shot.arc_after(index).nearest(projection.locate(drawn))
+  }
+
+  live path = projection.path(editor.shot.arc_after(index))
+
+  <path
+    class="catch"
+    class.selected={index == editor.stretch}
+    d={@path}
+    on.pointerdown={
+      event.stop_propagation()
+      editor.grab(:arc(index, t_under(event)), event, per_pixel(projection))
+    }
+    on.pointermove={editor.follow(event)}
+    on.pointerup={editor.release(event)}
+    on.pointercancel={editor.cancel_drag()}
+  />
+  <path class="arc" d={@path}/>
+}
+
+view ArcHandle(index: Size, side: Side, projection: Projection) {
+  key = editor.shot.keys[index]
+  at = projection.draw(handle_of(key, side))
+
+  <path class="tether" d="M {projection.draw(key.place.point()).pair()} L {at.pair()}"/>
+  <Knob
+    grip={:handle(index, side)}
+    label="Arc {if side == :leaving { "leaving" } else { "reaching" }} key {key_name(index)}"
+    at={at}
+    per_pixel={per_pixel(projection)}
+    step={1.0}
+  >
+    <circle class="bead" r="5"/>
+  </Knob>
+}
+
+view KeyKnob(index: Size, projection: Projection) {
+  place = editor.shot.keys[index].place
+
+  // In a pause two keys are in one place, and a press there is meant for the selected one.
+  is_behind = index != editor.selected and place == editor.shot.keys[editor.selected].place
+
+  <Knob
+    grip={:key(index)}
+    label="Key {key_name(index)}"
+    at={projection.draw(place.point())}
+    per_pixel={per_pixel(projection)}
+    step={1.0}
+    class.selected={index == editor.selected}
+    class.behind={is_behind}
+  >
+    <circle class="ring" r="11"/>
+  </Knob>
 }

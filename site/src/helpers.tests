@@ -1,0 +1,43 @@
+import json
+import test_tabs { BrowserTab, css, open_tab }
+import ./rules/helpers { level_shot }
+import ./rules/shot { Shot }
+import ./rules/vector { Vector }
+
+// A shot that can be worked out by hand. From A to B it goes 2 mm a frame, which the limit of 6 mm
+// lets it hold. From B to C it goes 10 mm a frame, on ones. C then stays for three frames.
+pub fn simple_shot() -> Shot { level_shot(15, [(1, 100.0), (9, 116.0), (13, 156.0)]) }
+
+pub fn open_with(shot: Shot) -> BrowserTab {
+  tab = open_tab("/")
+  tab.store(:unsent, "shot", json.encode(shot))
+  tab.reload()
+  tab
+}
+
+pub fn saved_shot(tab: BrowserTab) -> Shot {
+  json.try_decode<Shot>(tab.stored(:unsent, "shot") else "") else panic("no shot is saved")
+}
+
+// The number of marks, the holds, the arc's length and the time.
+pub fn figures(tab: BrowserTab) -> List<Text> { tab.texts(css(".desk .summary dd")) }
+
+pub fn middle_of(tab: BrowserTab, target: Str) -> Vector {
+  box = tab.bounding_box(target)
+  Vector { x: box.x + box.width / 2.0, y: box.y + box.height / 2.0 }
+}
+
+pub fn move_to(tab: BrowserTab, point: Vector) { tab.point_at(css(".app"), point.x, point.y) }
+
+// Presses at a point of the window, and moves by some pixels without letting go.
+pub fn start_drag(tab: BrowserTab, from: Vector, by: Vector) {
+  move_to(tab, from)
+  tab.pointer_down()
+  move_to(tab, from + by / 2.0)
+  move_to(tab, from + by)
+}
+
+pub fn drag_by(tab: BrowserTab, target: Str, by: Vector) {
+  start_drag(tab, middle_of(tab, target), by)
+  tab.pointer_up()
+}

@@ -1,0 +1,50 @@
+// Something in a drawing that can be dragged, or moved with the arrow keys.
+import ../editor
+import ../rules/grips { Grip }
+import ../rules/vector { Vector }
+
+table arrow(key: Str) -> Vector? {
+  "ArrowLeft"  => Vector { x: -1.0 }
+  "ArrowRight" => Vector { x: 1.0 }
+  "ArrowUp"    => Vector { y: 1.0 }
+  "ArrowDown"  => Vector { y: -1.0 }
+  else         => none
+}
+
+// It's drawn about `at`. An arrow key pulls it by `step`, or by ten of those with Shift.
+pub view Knob(
+  grip: Grip,
+  label: Str,
+  at: Vector,
+  per_pixel: Vector,
+  step: F64,
+  children: view(),
+  ...g,
+) {
+  <g
+    ...
+    class="knob"
+    role="button"
+    tabindex="0"
+    aria-label={label}
+    aria-description="Drag it, or use the arrow keys."
+    transform="translate({at.pair()})"
+    on.pointerdown={
+      event.stop_propagation()
+      editor.grab(grip, event, per_pixel)
+    }
+    on.pointermove={editor.follow(event)}
+    on.pointerup={editor.release(event)}
+    on.pointercancel={editor.cancel_drag()}
+    on.focus={if grip is :key(index) | :frame(index) { editor.select(index) }}
+    on.keydown={
+      direction = arrow(event.key) else return
+      event.prevent_default()
+      event.stop_propagation()
+      editor.nudge(grip, direction * (if event.shift { step * 10.0 } else { step }))
+    }
+  >
+    <circle class="reach" r="13"/>
+    children()
+  </g>
+}

@@ -1,0 +1,100 @@
+import test_tabs { BrowserTab, css, open_tab }
+import ../helpers {
+  drag_by, figures, middle_of, move_to, open_with, saved_shot, simple_shot, start_drag,
+}
+
+with test_tabs
+
+// Keys A and C are 56 mm apart.
+fn pixels_a_mm(tab: BrowserTab) -> F64 {
+  (middle_of(tab, "Key C").x - middle_of(tab, "Key A").x) / 56.0
+}
+
+test "each mark is drawn at its place, with its number" {
+  tab = open_with(simple_shot())
+  expect tab.texts(css(".stage .pin text")) == ["A·1", "2", "3", "4", "B·5", "6", "7", "8", "C·9"]
+  expect tab.texts(css(".stage .pin.held text")) == ["A·1", "2", "3", "4", "C·9"]
+  (start, scale) = (middle_of(tab, "Key A").x, pixels_a_mm(tab))
+  places = tab.bounding_boxes(css(".stage .pin .dot")).map(box => {
+    ((box.x + box.width / 2.0 - start) / scale).abs().to_fixed(1)
+  })
+
+  expect places.join(" ") == "0.0 4.0 8.0 12.0 16.0 26.0 36.0 46.0 56.0"
+  expect figures(tab) == ["9", "1 × 3 + 4 × 2 + 4 × 1 = 15 frames", "56.0 mm", "0.63 s"]
+}
+
+test "a key follows the pointer at any zoom, as one step that's saved" {
+  tab = open_with(simple_shot())
+  tab.click("Zoom out")
+  drag_by(tab, "Key C", Vector { x: -10.0, y: -8.0 } * pixels_a_mm(tab))
+  expect saved_shot(tab).keys[2].place.point() == Vector { x: 146.0, y: 108.0 }
+  expect figures(tab)[2] == "47.0 mm"
+  tab.click("Undo")
+  expect saved_shot(tab) == simple_shot() and tab.is_disabled("Undo")
+  tab.click("Redo")
+  tab.reload()
+  expect figures(tab)[2] == "47.0 mm"
+}
+
+test "the arc bends to where it's dragged, and the keys stay" {
+  tab = open_with(simple_shot())
+  from = middle_of(tab, "Key B").toward(middle_of(tab, "Key C"), 0.5)
+  start_drag(tab, from, Vector { y: -9.0 } * pixels_a_mm(tab))
+  tab.pointer_up()
+  expect (saved_shot(tab).arc_after(1).at(0.5) - Vector { x: 136.0, y: 109.0 }).length() < 0.2
+  expect saved_shot(tab).keys.map(key => key.place) == simple_shot().keys.map(key => key.place)
+}
+
+test "a click on a key changes nothing" {
+  tab = open_with(simple_shot())
+  drag_by(tab, "Key B", Vector { x: 2.0 })
+  expect tab.is_disabled("Undo") and tab.is_visible("Arc leaving key B")
+}
+
+test "Escape drops a drag, even if the pointer goes on moving" {
+  tab = open_with(simple_shot())
+  from = middle_of(tab, "Key B")
+  start_drag(tab, from, Vector { y: -80.0 })
+  expect figures(tab)[2] != "56.0 mm"
+  tab.press("escape")
+  move_to(tab, from + Vector { y: -120.0 })
+  tab.pointer_up()
+  expect figures(tab)[2] == "56.0 mm" and tab.is_disabled("Undo")
+}
+
+test "a touch that the browser takes over leaves the shot as it was" {
+  tab = open_with(simple_shot())
+  from = middle_of(tab, "Key B")
+  tab.finger_down(css(".app"), from.x, from.y)
+  tab.finger_move(css(".app"), from.x, from.y - 80.0)
+  expect figures(tab)[2] != "56.0 mm"
+  tab.cancel_touch()
+  expect figures(tab)[2] == "56.0 mm"
+}
+
+test "the arrow keys move a key by a millimetre, or ten with Shift" {
+  tab = open_with(simple_shot())
+  tab.press_in("Key C", "right")
+  tab.press_in("Key C", "shift+up")
+  expect saved_shot(tab).keys[2].place.point() == Vector { x: 157.0, y: 110.0 }
+}
+
+test "dragging the paper pans it, and a button brings the arc back" {
+  tab = open_with(simple_shot())
+  before = middle_of(tab, "Key A")
+  start_drag(tab, before + Vector { x: 50.0, y: 90.0 }, Vector { x: 40.0, y: -30.0 })
+  tab.pointer_up()
+  expect (middle_of(tab, "Key A") - before - Vector { x: 40.0, y: -30.0 }).length() < 1.0
+  tab.click("Show the whole arc")
+  expect middle_of(tab, "Key A") == before and tab.is_disabled("Undo")
+}
+
+test "a change in another tab ends a drag, and can't be undone from this one" {
+  tab = open_with(simple_shot())
+  tab.press_in("Key C", "right")
+  start_drag(tab, middle_of(tab, "Key B"), Vector { y: -80.0 })
+  other = open_tab("/")
+  other.press_in("Key C", "shift+right")
+  tab.pointer_up()
+  expect figures(tab)[2] == "67.0 mm" and tab.is_disabled("Undo")
+}
