@@ -42,6 +42,9 @@ body { background: var(--desk) }
 
 .desk { display: grid; grid-template: minmax(0, 1fr) auto / minmax(0, 1fr) }
 
+.timing { padding: 0.5rem 1rem; background: var(--panel); border-top: 1px solid var(--border) }
+.timing > header { display: flex; flex-wrap: wrap; align-items: center; justify-content: space-between; gap: 0.4rem }
+
 .summary {
   display: flex;
   flex-wrap: wrap;

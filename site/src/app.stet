@@ -2,37 +2,37 @@
 import icons { Icon }
 import widgets/tooltips
 import ./editor
+import ./views/icon_button { IconButton }
 import ./views/stage { Stage }
 import ./views/summary { Summary }
+import ./views/transport { Transport }
 
 view Page() {
   <div class="app" on.keydown.escape={editor.cancel_drag()}>
     <header class="bar">
       <h1><Icon name={icons.spline}/>"Spacing Chart"</h1>
       <div class="row end">
-        <button
-          class="ghost icon"
-          aria-label="Undo"
-          data-tip="Undo"
+        <IconButton
+          label="Undo"
+          icon={icons.undo_2}
+          class="ghost"
           disabled={not editor.can_undo}
           on.click={editor.undo()}
-        >
-          <Icon name={icons.undo_2}/>
-        </button>
-        <button
-          class="ghost icon"
-          aria-label="Redo"
-          data-tip="Redo"
+        />
+        <IconButton
+          label="Redo"
+          icon={icons.redo_2}
+          class="ghost"
           disabled={not editor.can_redo}
           on.click={editor.redo()}
-        >
-          <Icon name={icons.redo_2}/>
-        </button>
+        />
       </div>
     </header>
     <main class="desk">
       <Stage/>
-      <Summary plan={editor.plan}/>
+      <section class="timing" aria-label="Timing">
+        <header><Transport/><Summary plan={editor.plan}/></header>
+      </section>
     </main>
     <tooltips.Tooltips/>
   </div>

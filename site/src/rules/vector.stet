@@ -5,6 +5,8 @@ pub Vector is vector
 pub fn Vector.length(self) -> F64 { (@x * @x + @y * @y).sqrt() }
 pub fn Vector.dot(self, other: Vector) -> F64 { @x * other.x + @y * other.y }
 
+pub fn Vector.degrees(self) -> F64 { @y.atan2(@x).to_degrees() }
+
 pub fn Vector.turned(self, degrees: F64) -> Vector {
   (sine, cosine) = (degrees.to_radians().sin(), degrees.to_radians().cos())
   Vector { x: @x * cosine - @y * sine, y: @x * sine + @y * cosine }

@@ -1,17 +1,21 @@
 // The set, seen from the camera, with the arc and its marks on it.
-import icons { Icon }
+import icons
 import page
 import extra/gestures
 import ../editor
+import ../player
+import ../rules/armature { Armature }
 import ../rules/grips { Side, handle_of }
 import ../rules/pins { pins_of }
 import ../rules/projection { Bounds, Projection, outline }
 import ../rules/shot { key_name }
 import ../rules/vector { Vector }
 import ./graph_paper { GraphPaper }
+import ./icon_button { IconButton }
 import ./knob { Knob }
 import ./measured { Measured }
 import ./pin_marks { Legend, Pins }
+import ./puppet { Puppet }
 
 const text_size = 11.5
 
@@ -25,6 +29,8 @@ pub view Stage() {
 
   live projection = @moved else Projection.fitting(@framed, @size, min(@size.x / 9.0, 64.0))
   live pins = pins_of(editor.plan, @projection, text_size)
+  live armature = Armature.under(outline(editor.shot))
+  live tip = editor.plan.marks[player.mark].spot.place.point()
 
   fn move_view(motion: gestures.Motion) {
     if editor.is_dragging { return }
@@ -61,6 +67,7 @@ pub view Stage() {
       on.wheel.prevent={move_view(gestures.wheel(event, always_zooms: true))}
     >
       <GraphPaper projection={@projection} size={@size} text_size={text_size}/>
+      <Puppet part={editor.shot.part} armature={@armature} tip={@tip} projection={@projection}/>
       for index in 0..editor.shot.keys.size - 1 {
         <Stretch index={index} projection={@projection}/>
       }
@@ -71,20 +78,9 @@ pub view Stage() {
     </svg>
     <div class="legend-box"><Legend/></div>
     <div class="zoom">
-      <button class="icon" aria-label="Zoom in" data-tip="Zoom in" on.click={zoom(1.5)}>
-        <Icon name={icons.plus}/>
-      </button>
-      <button class="icon" aria-label="Zoom out" data-tip="Zoom out" on.click={zoom(1.0 / 1.5)}>
-        <Icon name={icons.minus}/>
-      </button>
-      <button
-        class="icon"
-        aria-label="Show the whole arc"
-        data-tip="Show the whole arc"
-        on.click={fit()}
-      >
-        <Icon name={icons.scan}/>
-      </button>
+      <IconButton label="Zoom in" icon={icons.plus} on.click={zoom(1.5)}/>
+      <IconButton label="Zoom out" icon={icons.minus} on.click={zoom(1.0 / 1.5)}/>
+      <IconButton label="Show the whole arc" icon={icons.scan} on.click={fit()}/>
     </div>
   </Measured>
 }

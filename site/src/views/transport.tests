@@ -1,0 +1,35 @@
+import test_tabs { BrowserTab, css, wait }
+import ../helpers { middle_of, open_with, simple_shot }
+
+with test_tabs
+
+fn now(tab: BrowserTab) -> Text { tab.texts(css(".now"))[0] }
+
+test "the steps go from mark to mark, and the puppet goes with them" {
+  tab = open_with(simple_shot())
+  tab.click("Previous mark")
+  expect now(tab) == "Frame 1 of 15, mark 1"
+  for _ in 0..4 { tab.click("Next mark") }
+
+  expect now(tab) == "Frame 9 of 15, mark 5"
+  expect (middle_of(tab, css(".pointer")) - middle_of(tab, "Key B")).length() < 0.5
+  for _ in 0..6 { tab.click("Next mark") }
+
+  expect now(tab) == "Frame 13 of 15, mark 9"
+}
+
+test "it plays at the shot's rate, holds a pose for its frames, and loops" {
+  var shot = simple_shot()
+  shot.rate = 2
+  tab = open_with(shot)
+  tab.set_frame_rate(20)
+  tab.click("Play")
+  wait(750ms)
+  expect now(tab) == "Frame 2 of 15, mark 1"
+  expect (middle_of(tab, css(".pointer")) - middle_of(tab, "Key A")).length() < 0.5
+  wait(8s)
+  expect now(tab) == "Frame 3 of 15, mark 2"
+  tab.click("Stop")
+  wait(2s)
+  expect now(tab) == "Frame 3 of 15, mark 2"
+}
