@@ -5,6 +5,7 @@ import ./editor
 import ./views/icon_button { IconButton }
 import ./views/stage { Stage }
 import ./views/summary { Summary }
+import ./views/timeline { Timeline }
 import ./views/transport { Transport }
 
 view Page() {
@@ -32,6 +33,7 @@ view Page() {
       <Stage/>
       <section class="timing" aria-label="Timing">
         <header><Transport/><Summary plan={editor.plan}/></header>
+        <Timeline/>
       </section>
     </main>
     <tooltips.Tooltips/>

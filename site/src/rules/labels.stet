@@ -77,7 +77,7 @@ pub fn place(requests: [Request], arc: [Vector], text_size: F64) -> List<Vector?
   }
 
   for request in requests {
-    half = Vector { x: 0.45, y: 0.45 } * text_size
+    half = Vector { x: 1.0, y: 1.0 } * text_size * if request.is_key { 0.8 } else { 0.45 }
     for cell in board.cells(Bounds { low: request.at - half, high: request.at + half }) {
       board.inked.add(cell)
     }

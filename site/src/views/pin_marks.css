@@ -9,7 +9,16 @@
 .triangle { fill: currentColor; fill-opacity: 0.12; stroke-linejoin: round }
 .leader { stroke: currentColor; opacity: 0.6 }
 
-text { fill: currentColor; text-anchor: middle; dominant-baseline: central }
+text {
+  fill: currentColor;
+  text-anchor: middle;
+  dominant-baseline: central;
+  paint-order: stroke;
+  stroke: var(--paper);
+  stroke-width: 0.25em;
+  stroke-linejoin: round;
+}
+
 .key text, .flagged text { font-weight: 700 }
 
 .legend { display: flex; flex-wrap: wrap; gap: 0 0.9em; margin: 0; padding: 0; list-style: none }

@@ -1,5 +1,5 @@
 import test_tabs { BrowserTab, css, open_tab }
-import ../helpers {
+import ../steps {
   drag_by, figures, middle_of, move_to, open_with, saved_shot, simple_shot, start_drag,
 }
 

@@ -1,5 +1,5 @@
 import test_tabs { BrowserTab, css, wait }
-import ../helpers { middle_of, open_with, simple_shot }
+import ../steps { middle_of, open_with, simple_shot }
 
 with test_tabs
 
