@@ -40,9 +40,37 @@ body { background: var(--desk) }
   .row { --gap: 0.25rem }
 }
 
-.desk { display: grid; grid-template: minmax(0, 1fr) auto / minmax(0, 1fr) }
+.desk {
+  display: grid;
+  grid-template:
+    "settings inspector" auto
+    "stage inspector" minmax(15rem, 1fr)
+    "timing inspector" auto
+    / minmax(0, 1fr) 22rem;
+  height: 100%;
 
-.timing { padding: 0.5rem 1rem; background: var(--panel); border-top: 1px solid var(--border) }
+  .stage { grid-area: stage }
+}
+
+.inspector {
+  grid-area: inspector;
+  overflow-y: auto;
+  background: var(--panel);
+  border-left: 1px solid var(--border);
+
+  section { display: grid; gap: 0.55rem; padding: 0.75rem 1rem; border-bottom: 1px solid var(--border) }
+  header { display: flex; align-items: baseline; justify-content: space-between; gap: 0.5rem }
+  h2 { margin: 0; font-size: 1.15rem; letter-spacing: 0 }
+  p { margin: 0 }
+  .row { --gap: 0.4rem }
+}
+
+.fields { display: grid; grid-template-columns: repeat(3, minmax(0, 1fr)); gap: 0.5rem }
+.fields label { gap: 0.15rem; color: var(--faint-ink); font-size: 0.9rem }
+.fields input { min-width: 0; width: 100%; color: var(--ink) }
+.hint { color: var(--faint-ink); font-size: 0.9rem }
+
+.timing { grid-area: timing; padding: 0.5rem 1rem; background: var(--panel); border-top: 1px solid var(--border) }
 .timing > header { display: flex; flex-wrap: wrap; align-items: center; justify-content: space-between; gap: 0.4rem }
 
 .summary {

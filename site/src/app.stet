@@ -1,8 +1,10 @@
 // A spacing chart for one move of a stop-motion puppet.
 import icons { Icon }
+import widgets/toasts
 import widgets/tooltips
 import ./editor
 import ./views/icon_button { IconButton }
+import ./views/key_panel { KeyPanel }
 import ./views/stage { Stage }
 import ./views/summary { Summary }
 import ./views/timeline { Timeline }
@@ -35,7 +37,9 @@ view Page() {
         <header><Transport/><Summary plan={editor.plan}/></header>
         <Timeline/>
       </section>
+      <aside class="inspector"><KeyPanel/></aside>
     </main>
+    <toasts.ToastList/>
     <tooltips.Tooltips/>
   </div>
 }

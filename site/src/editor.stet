@@ -3,8 +3,9 @@ import storage
 import extra/undo
 import ./rules/examples
 import ./rules/grips { Grip, pull }
+import ./rules/keying
 import ./rules/plan { Plan }
-import ./rules/shot { Shot }
+import ./rules/shot { Frame, Shot }
 import ./rules/vector { Vector }
 
 // A drag changes a draft, which is saved as one step when she lets go.
@@ -54,6 +55,18 @@ pub fn change(make_change: fn(edit Shot)) {
   if changed == @saved.value { return }
   @history.record(@saved.value)
   @saved.set(changed)
+}
+
+pub fn add_key(frame: Frame) {
+  change(shot => keying.add_key(edit shot, frame))
+  select(@shot.key_before(frame))
+}
+
+pub fn delete_key() {
+  index = @selected
+  if not @shot.can_remove_key(index) { return }
+  change(shot => keying.delete_key(edit shot, index))
+  select(index - 1)
 }
 
 // In the middle of a drag, that drag is what's undone.

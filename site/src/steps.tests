@@ -1,5 +1,5 @@
 import json
-import test_tabs { BrowserTab, css, open_tab }
+import test_tabs { BrowserTab, css, open_blank_tab }
 import ./rules/helpers { level_shot }
 import ./rules/shot { Shot }
 import ./rules/vector { Vector }
@@ -8,8 +8,10 @@ import ./rules/vector { Vector }
 // lets it hold. From B to C it goes 10 mm a frame, on ones. C then stays for three frames.
 pub fn simple_shot() -> Shot { level_shot(15, [(1, 100.0), (9, 116.0), (13, 156.0)]) }
 
-pub fn open_with(shot: Shot) -> BrowserTab {
-  tab = open_tab("/")
+pub fn open_with(shot: Shot, language: Str = "en") -> BrowserTab {
+  tab = open_blank_tab()
+  tab.set_language(language)
+  tab.visit("/")
   tab.store(:unsent, "shot", json.encode(shot))
   tab.reload()
   tab
@@ -40,4 +42,9 @@ pub fn start_drag(tab: BrowserTab, from: Vector, by: Vector) {
 pub fn drag_by(tab: BrowserTab, target: Str, by: Vector) {
   start_drag(tab, middle_of(tab, target), by)
   tab.pointer_up()
+}
+
+pub fn enter(tab: BrowserTab, field: Str, text: Str) {
+  tab.type(field, text)
+  tab.press("enter")
 }

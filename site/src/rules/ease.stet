@@ -57,6 +57,9 @@ pub fn Ease.progress(self, time: F64) -> F64 {
   graph.at(t_at_time(graph, time)).y
 }
 
+// The graph before a share of the time, and after it.
+pub fn Ease.split(self, time: F64) -> (Curve, Curve) { @graph().split(t_at_time(@graph(), time)) }
+
 // Time only grows along the graph, so halving the range finds it.
 fn t_at_time(graph: Curve, time: F64) -> F64 {
   var low = 0.0, high = 1.0

@@ -2,10 +2,12 @@
 import icons
 import page
 import extra/gestures
+import widgets/toasts
 import ../editor
 import ../player
 import ../rules/armature { Armature }
 import ../rules/grips { Side, handle_of }
+import ../rules/keying
 import ../rules/pins { pins_of }
 import ../rules/projection { Bounds, Projection, outline }
 import ../rules/shot { key_name }
@@ -89,10 +91,22 @@ fn per_pixel(projection: Projection) -> Vector { Vector { x: 1.0, y: -1.0 } / pr
 
 // The arc from one key to the next, under a wide, clear stroke that's easy to catch.
 view Stretch(index: Size, projection: Projection) {
-  fn t_under(event: PointerEvent) -> F64 {
-    box = page.rect("#stage") else return 0.5
-    drawn = Vector { x: event.client_x - box.x, y: event.client_y - box.y }
-    editor.shot.arc_after(index).nearest(projection.locate(drawn))
+  fn point_under(event: PointerEvent) -> Vector {
+    box = page.rect("#stage") else panic("the arc is drawn on the stage")
+    projection.locate(Vector { x: event.client_x - box.x, y: event.client_y - box.y })
+  }
+
+  fn grab(event: PointerEvent) {
+    event.stop_propagation()
+    t = editor.shot.arc_after(index).nearest(point_under(event))
+    editor.grab(:arc(index, t), event, per_pixel(projection))
+  }
+
+  fn add_key(event: PointerEvent) {
+    frame = keying.frame_near(editor.shot, index, point_under(event))
+      else return toasts.show("There's no frame between these keys. Slide them apart first.")
+    editor.add_key(frame)
+    player.show(frame)
   }
 
   live path = projection.path(editor.shot.arc_after(index))
@@ -101,10 +115,8 @@ view Stretch(index: Size, projection: Projection) {
     class="catch"
     class.selected={index == editor.stretch}
     d={@path}
-    on.pointerdown={
-      event.stop_propagation()
-      editor.grab(:arc(index, t_under(event)), event, per_pixel(projection))
-    }
+    on.dblclick={add_key(event)}
+    on.pointerdown={grab(event)}
     on.pointermove={editor.follow(event)}
     on.pointerup={editor.release(event)}
     on.pointercancel={editor.cancel_drag()}

@@ -1,0 +1,89 @@
+// Adding and deleting keys, with as little change to the rest of the move as there can be.
+import ./curve { Curve, Tape }
+import ./ease { Ease, Handle }
+import ./measure { Place }
+import ./shot { Frame, Key, Shot }
+import ./track { track_of }
+import ./vector { Vector }
+
+pub fn can_add_key(shot: Shot, frame: Frame) -> Bool {
+  frame <= shot.frame_count and not shot.keys.any(key => key.frame == frame)
+}
+
+// Between two keys, the new one goes where the puppet already is on that frame. After the last, it
+// goes a little further on, where it can be seen and dragged.
+pub fn add_key(edit shot: Shot, frame: Frame) {
+  claim shot.frame_count == old shot.frame_count
+  claim every key in old shot.keys {
+    any kept in shot.keys { kept.frame == key.frame }
+  }
+
+  if not can_add_key(shot, frame) { return }
+  index = shot.key_before(frame)
+  if index == shot.keys.size - 1 {
+    _ = shot.insert_key(key_beyond(shot, frame))
+    return
+  }
+
+  (from, middle, to) = split(shot, index, frame)
+  shot.reshape_key(index, from)
+  shot.reshape_key(index + 1, to)
+  _ = shot.insert_key(middle)
+}
+
+fn key_beyond(shot: Shot, frame: Frame) -> Key {
+  arc = shot.arc_after(shot.keys.size - 2)
+  heading = arc.end - arc.at(0.95)
+  onward = if heading.length() < 1e-6 { Vector { x: 25.0 } } else { heading.with_length(25.0) }
+  Key { frame, place: Place.nearest(arc.end + onward) }
+}
+
+// The keys at each end of a stretch and one between them, which together keep its arc and its ease.
+fn split(shot: Shot, index: Size, frame: Frame) -> (Key, Key, Key) {
+  (from, to) = (shot.keys[index], shot.keys[index + 1])
+  (early, late) = from.ease.split(F64(frame - from.frame) / F64(to.frame - from.frame))
+  arc = shot.arc_after(index)
+  tape = Tape(arc)
+  (first, second) = arc.split(tape.t_at(tape.length() * early.end.y))
+  middle = Key { frame, place: Place.nearest(first.end), is_on_ones: from.is_on_ones }
+  (
+    Key { ..from, leaving: from.offset_to(first.leaving), ease: filling_graph(early) },
+    Key {
+      ..middle,
+      arriving: middle.offset_to(first.arriving),
+      leaving: middle.offset_to(second.leaving),
+      ease: filling_graph(late),
+    },
+    Key { ..to, arriving: to.offset_to(second.arriving) },
+  )
+}
+
+// Enlarges a part of an ease's graph to be a whole one.
+fn filling_graph(part: Curve) -> Ease {
+  Ease { leaving: share_of(part, part.leaving), arriving: share_of(part, part.arriving) }
+}
+
+fn share_of(part: Curve, point: Vector) -> Handle {
+  (size, offset) = (part.end - part.start, point - part.start)
+  Handle.nearest(Vector { x: offset.x / size.x, y: offset.y / size.y })
+}
+
+// The joined stretch starts as the first one did, and ends as the second did.
+pub fn delete_key(edit shot: Shot, index: Size) {
+  if not shot.can_remove_key(index) { return }
+  if index < shot.keys.size - 1 {
+    var before = copy shot.keys[index - 1]
+    before.ease.arriving = shot.keys[index].ease.arriving
+    shot.reshape_key(index - 1, before)
+  }
+
+  shot.remove_key(index)
+}
+
+// The frame between a key and the next on which the puppet is nearest to a point, if there's any.
+pub fn frame_near(shot: Shot, index: Size, point: Vector) -> Frame? {
+  track = track_of(shot)
+  (from, to) = (shot.keys[index].frame, shot.keys[index + 1].frame)
+  between = List.filled_by(to - from - 1, i => from + 1 + i)
+  Frame.of(try between.min_by(frame => (track[frame - 1].place.point() - point).length()))
+}
