@@ -5,6 +5,7 @@ import widgets/tooltips
 import ./editor
 import ./views/icon_button { IconButton }
 import ./views/key_panel { KeyPanel }
+import ./views/spacing_panel { SpacingPanel }
 import ./views/stage { Stage }
 import ./views/summary { Summary }
 import ./views/timeline { Timeline }
@@ -37,7 +38,7 @@ view Page() {
         <header><Transport/><Summary plan={editor.plan}/></header>
         <Timeline/>
       </section>
-      <aside class="inspector"><KeyPanel/></aside>
+      <aside class="inspector"><SpacingPanel/><KeyPanel/></aside>
     </main>
     <toasts.ToastList/>
     <tooltips.Tooltips/>
