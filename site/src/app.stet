@@ -5,6 +5,7 @@ import widgets/tooltips
 import ./editor
 import ./views/icon_button { IconButton }
 import ./views/key_panel { KeyPanel }
+import ./views/settings { Settings, TitleField }
 import ./views/spacing_panel { SpacingPanel }
 import ./views/stage { Stage }
 import ./views/summary { Summary }
@@ -15,6 +16,7 @@ view Page() {
   <div class="app" on.keydown.escape={editor.cancel_drag()}>
     <header class="bar">
       <h1><Icon name={icons.spline}/>"Spacing Chart"</h1>
+      <TitleField/>
       <div class="row end">
         <IconButton
           label="Undo"
@@ -33,6 +35,7 @@ view Page() {
       </div>
     </header>
     <main class="desk">
+      <Settings/>
       <Stage/>
       <section class="timing" aria-label="Timing">
         <header><Transport/><Summary plan={editor.plan}/></header>

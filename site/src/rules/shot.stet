@@ -11,7 +11,11 @@ pub const max_frames = 600
 pub type Frame = Int where 1 <= it <= max_frames, "A shot has 1 to 600 frames."
 pub type Rate = Int where 1 <= it <= 60, "The rate is 1 to 60 frames a second."
 pub type Limit = Mm where 0.1 <= it <= 100.0, "Enter 0.1 to 100 mm."
-pub type Part = hand | head
+
+pub table Part | label: Str {
+  hand         | "Hand"
+  head         | "Head"
+}
 
 type Reach = Mm where -800.0 <= it <= 800.0
 

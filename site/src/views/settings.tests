@@ -1,0 +1,46 @@
+import test_tabs { css }
+import ../rules/helpers { key_frames }
+import ../steps { enter, figures, open_with, saved_shot, simple_shot }
+
+with test_tabs
+
+test "her limit decides which poses are held" {
+  tab = open_with(simple_shot())
+  enter(tab, "Jump limit, mm", "20")
+  expect figures(tab)[1] == "1 × 3 + 6 × 2 = 15 frames"
+  enter(tab, "Jump limit, mm", "19.9")
+  expect figures(tab)[1] == "1 × 3 + 4 × 2 + 4 × 1 = 15 frames"
+  enter(tab, "Jump limit, mm", "3.9")
+  expect figures(tab)[1] == "1 × 3 + 12 × 1 = 15 frames"
+}
+
+test "a new frame count leaves the keys on their frames, and can't cut one off" {
+  tab = open_with(simple_shot())
+  enter(tab, "Frames", "25")
+  enter(tab, "Per second", "10")
+  expect figures(tab)[1..] == ["1 × 13 + 4 × 2 + 4 × 1 = 25 frames", "56.0 mm", "2.50 s"]
+  enter(tab, "Frames", "12")
+  expect tab.is_visible("Key C is on frame 13. Move it earlier to shorten the shot.")
+  expect tab.value("Frames") == "25" and key_frames(saved_shot(tab)) == [1, 9, 13]
+}
+
+test "an entry that's blank or out of range changes nothing" {
+  tab = open_with(simple_shot())
+  for (field, text) in [
+    ("Frames", "601"), ("Frames", ""), ("Per second", "0"), ("Gauge, mm", "0"),
+    ("Jump limit, mm", "-2"),
+  ] {
+    enter(tab, field, text)
+  }
+
+  expect saved_shot(tab) == simple_shot()
+}
+
+test "the name and the part are saved" {
+  tab = open_with(simple_shot())
+  enter(tab, "Name of the shot", " Špalíček, shot 12 ")
+  expect tab.count(css(".cheek")) == 0
+  tab.click("Head")
+  tab.reload()
+  expect tab.value("Name of the shot") == "Špalíček, shot 12" and tab.count(css(".cheek")) == 1
+}
