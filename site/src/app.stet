@@ -3,6 +3,7 @@ import icons { Icon }
 import widgets/toasts
 import widgets/tooltips
 import ./editor
+import ./views/flags_panel { FlagsPanel }
 import ./views/icon_button { IconButton }
 import ./views/key_panel { KeyPanel }
 import ./views/settings { Settings, TitleField }
@@ -41,7 +42,7 @@ view Page() {
         <header><Transport/><Summary plan={editor.plan}/></header>
         <Timeline/>
       </section>
-      <aside class="inspector"><SpacingPanel/><KeyPanel/></aside>
+      <aside class="inspector"><SpacingPanel/><KeyPanel/><FlagsPanel/></aside>
     </main>
     <toasts.ToastList/>
     <tooltips.Tooltips/>

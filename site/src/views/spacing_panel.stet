@@ -34,7 +34,7 @@ pub view SpacingPanel() {
 
   <section aria-label="Spacing">
     <header>
-      <h2>"Spacing from {key_name(editor.stretch)} to {key_name(editor.stretch + 1)}"</h2>
+      <h2>"Spacing {key_name(editor.stretch)} to {key_name(editor.stretch + 1)}"</h2>
       <p class="hint span">"{@length} mm in {frames.with_noun("frame", "frames")}"</p>
     </header>
     if @length == 0.0 {

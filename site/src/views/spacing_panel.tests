@@ -16,7 +16,7 @@ test "the ladder has the selected stretch's marks" {
   expect tab.is_visible("16.0 mm in 8 frames") and rungs(tab) == "0 25 50 75 100"
   expect tab.texts(css(".rung text")) == ["A·1", "B·5"]
   tab.click("Key C")
-  expect tab.is_visible("Spacing from B to C") and tab.is_visible("40.0 mm in 4 frames")
+  expect tab.is_visible("Spacing B to C") and tab.is_visible("40.0 mm in 4 frames")
 }
 
 // With these handles, the distance is 3t² - 2t³, which is 16% at a quarter of the time.

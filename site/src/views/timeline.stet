@@ -70,7 +70,7 @@ pub view Timeline() {
       for index in 0..editor.plan.marks.size { <Bar index={index} scale={@scale}/> }
       limit = floor - @scale.height_of(editor.shot.jump_limit)
       <path class="limit" d="M {margin} {limit} H {@width - margin}"/>
-      <text class="limit-label" x={margin + 4.0} y={limit - 4.0}>
+      <text class="limit-label" x={margin + 12.0} y={limit - 4.0}>
         "No hold before a jump over {editor.shot.jump_limit} mm"
       </text>
       <path class="playhead" d="M {@scale.middle_of(player.frame)} 0 V {floor}"/>

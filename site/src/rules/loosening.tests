@@ -1,0 +1,16 @@
+import ./flags { flagged }
+import ./helpers { level_shot }
+
+test "loosening clears the flags, and keeps most of the ease" {
+  var shot = level_shot(25, [(1, 0.0), (25, 40.0)])
+  shot.gauge = 1.0
+  shot.reshape_key(0, Key { ..shot.keys[0], ease: ease.shaped(33, 0, 67, 100) })
+  expect flagged(Plan(shot)).size == 2
+  looser = loosened(shot, 0) else panic("even steps are over 3 mm")
+  shot.reshape_key(0, Key { ..shot.keys[0], ease: looser })
+  expect flagged(Plan(shot)) == [] and 0 < looser.leaving.distance < 6
+}
+
+test "no ease helps a stretch that's too short for its frames" {
+  expect loosened(level_shot(25, [(1, 0.0), (25, 2.0)]), 0) is none
+}
