@@ -24,7 +24,10 @@
 
 body { background: var(--desk) }
 
-.app { display: grid; grid-template: auto minmax(0, 1fr) / minmax(0, 1fr); height: 100dvh }
+@media screen {
+  .app { display: grid; grid-template: auto minmax(0, 1fr) / minmax(0, 1fr); height: 100dvh }
+  main > [role="tabpanel"] { height: 100%; margin: 0; padding: 0 }
+}
 
 .bar {
   display: flex;
@@ -38,6 +41,7 @@ body { background: var(--desk) }
   h1 { display: flex; align-items: center; gap: 0.5rem; margin: 0; font-size: 1.3rem }
   h1 svg { color: var(--twos) }
   .row { --gap: 0.25rem }
+  [role="tablist"] { margin: 0; border: 0; box-shadow: none }
 }
 
 .desk {
@@ -103,3 +107,25 @@ body { background: var(--desk) }
 .knob:focus-visible .reach { stroke: var(--grip); stroke-width: 2; stroke-dasharray: 3 2 }
 .bead { fill: var(--grip); stroke: var(--panel); stroke-width: 1.5 }
 .tether { stroke: var(--grip); stroke-dasharray: 3 3; pointer-events: none }
+
+/* Whichever tab is open, only the chart is printed, on the paper that it was laid out for. */
+@media print {
+  body { background: none }
+  .bar, .desk { display: none }
+  main > [role="tabpanel"] { margin: 0; padding: 0 }
+}
+
+@page { margin: 10mm }
+@page a4 { size: A4 landscape }
+@page a4-tall { size: A4 portrait }
+@page a3 { size: A3 landscape }
+@page a3-tall { size: A3 portrait }
+@page letter { size: letter landscape }
+@page letter-tall { size: letter portrait }
+
+body:has(.paper-a4) { page: a4 }
+body:has(.paper-a4_tall) { page: a4-tall }
+body:has(.paper-a3) { page: a3 }
+body:has(.paper-a3_tall) { page: a3-tall }
+body:has(.paper-letter) { page: letter }
+body:has(.paper-letter_tall) { page: letter-tall }

@@ -1,50 +1,70 @@
 // A spacing chart for one move of a stop-motion puppet.
 import icons { Icon }
+import widgets/tabs
 import widgets/toasts
 import widgets/tooltips
 import ./editor
-import ./views/flags_panel { FlagsPanel }
+import ./player
+import ./views/chart { Chart }
+import ./views/desk { Desk }
 import ./views/icon_button { IconButton }
-import ./views/key_panel { KeyPanel }
-import ./views/settings { Settings, TitleField }
-import ./views/spacing_panel { SpacingPanel }
-import ./views/stage { Stage }
-import ./views/summary { Summary }
-import ./views/timeline { Timeline }
-import ./views/transport { Transport }
+import ./views/settings { TitleField }
+
+table Step | label: Str {
+  plan     | "Plan"
+  chart    | "Chart"
+}
+
+var step = Step.plan
+
+fn go_to(next: Step) {
+  editor.cancel_drag()
+  player.show(player.frame)
+  @step = next
+}
 
 view Page() {
   <div class="app" on.keydown.escape={editor.cancel_drag()}>
-    <header class="bar">
-      <h1><Icon name={icons.spline}/>"Spacing Chart"</h1>
-      <TitleField/>
-      <div class="row end">
-        <IconButton
-          label="Undo"
-          icon={icons.undo_2}
-          class="ghost"
-          disabled={not editor.can_undo}
-          on.click={editor.undo()}
-        />
-        <IconButton
-          label="Redo"
-          icon={icons.redo_2}
-          class="ghost"
-          disabled={not editor.can_redo}
-          on.click={editor.redo()}
-        />
-      </div>
-    </header>
-    <main class="desk">
-      <Settings/>
-      <Stage/>
-      <section class="timing" aria-label="Timing">
-        <header><Transport/><Summary plan={editor.plan}/></header>
-        <Timeline/>
-      </section>
-      <aside class="inspector"><SpacingPanel/><KeyPanel/><FlagsPanel/></aside>
+    <Bar/>
+    <main>
+      <tabs.Panel id="steps">
+        if @step == :plan { <Desk/> }
+        <Chart is_shown={@step == :chart}/>
+      </tabs.Panel>
     </main>
     <toasts.ToastList/>
     <tooltips.Tooltips/>
   </div>
+}
+
+view Bar() {
+  <header class="bar">
+    <h1><Icon name={icons.spline}/>"Spacing Chart"</h1>
+    <TitleField/>
+    <tabs.Tabs
+      id="steps"
+      aria-label="Steps"
+      items={Step.all}
+      selected={@step}
+      on.select={go_to(value)}
+    >
+      view label(item) { {item.label} }
+    </tabs.Tabs>
+    <div class="row end">
+      <IconButton
+        label="Undo"
+        icon={icons.undo_2}
+        class="ghost"
+        disabled={not editor.can_undo}
+        on.click={editor.undo()}
+      />
+      <IconButton
+        label="Redo"
+        icon={icons.redo_2}
+        class="ghost"
+        disabled={not editor.can_redo}
+        on.click={editor.redo()}
+      />
+    </div>
+  </header>
 }

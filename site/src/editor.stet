@@ -31,6 +31,10 @@ var chosen: Size = 0
 
 pub live shot = @drag?.draft else @saved.value
 pub live plan = Plan(@shot)
+
+// The printout follows this one, so that it isn't laid out again at each move of a drag.
+pub live saved_plan = Plan(@saved.value)
+
 pub live is_dragging = @drag is not none
 pub live can_undo = @history.can_undo()
 pub live can_redo = @history.can_redo()

@@ -3,12 +3,9 @@ import ./measure { Mm }
 import ./plan { Mark, Plan }
 import ./track { is_below, is_within }
 
-pub table Flag | label: Str {
-  too_small    | "Too small"
-  // Only her own keys can make the puppet stand still and then jump past her limit. The plan can't
-  // mend that without moving one, so it says so.
-  jolt         | "Jolt"
-}
+// A jolt is a jump past her limit from standing still. Her own keys ask for it, and the plan may
+// not move those, so it says so.
+pub type Flag = too_small | jolt
 
 // Two keys in one place. She means the puppet to stay, so there's no move to set.
 pub fn is_pause(mark: Mark, next: Mark) -> Bool {

@@ -1,4 +1,5 @@
 // Lays a full-size chart out on as many sheets of paper as it needs. Nothing is ever scaled to fit.
+import json { Json }
 import ./labels
 import ./measure { Mm, Place, to_float }
 import ./pins { Pin }
@@ -15,6 +16,8 @@ pub table Paper | label: Str     | width: Int | height: Int {
   letter        | "Letter, wide" | 279        | 215
   letter_tall   | "Letter, tall" | 215        | 279
 }
+
+pub Paper is Json
 
 // A printer can't reach the edge, so the style sheet leaves 10 mm on each side. One more is spare,
 // so that rounding never pushes a sheet onto a second page.

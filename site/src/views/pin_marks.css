@@ -23,4 +23,5 @@ text {
 
 .legend { display: flex; flex-wrap: wrap; gap: 0 0.9em; margin: 0; padding: 0; list-style: none }
 .legend li { display: flex; align-items: center; gap: 0.15em; margin: 0 }
-.sample { width: 1.5em; height: 1.5em }
+.legend svg { width: 1.5em; height: 1.5em }
+.caption { fill: var(--ink); font-size: 11px; text-anchor: start }

@@ -39,32 +39,35 @@ view Symbol(is_held: Bool, is_key: Bool, is_flagged: Bool) {
   <circle class="dot" r="1.7"/>
 }
 
+table Kind | label: Str {
+  single   | "One frame"
+  held     | "Held"
+  key      | "Key pose"
+  flagged  | "Flagged move"
+}
+
+view Sample(kind: Kind, ...g) {
+  <g ... class="sample symbol {kind.name}">
+    <Symbol is_held={kind == :held} is_key={kind == :key} is_flagged={kind == :flagged}/>
+  </g>
+}
+
 pub view Legend() {
   <ul class="legend">
-    <Entry>"One frame"</Entry>
-    <Entry is_held={true}>"Held"</Entry>
-    <Entry is_key={true}>"Key pose"</Entry>
-    <Entry is_flagged={true}>"Flagged move"</Entry>
+    for kind in Kind.all {
+      <li>
+        <svg viewBox="-10 -10 20 20" aria-hidden="true"><Sample kind={kind}/></svg>{kind.label}
+      </li>
+    }
   </ul>
 }
 
-view Entry(
-  children: view(),
-  is_held: Bool = false,
-  is_key: Bool = false,
-  is_flagged: Bool = false,
-) {
-  <li>
-    <svg
-      viewBox="-10 -10 20 20"
-      class="sample"
-      class.held={is_held}
-      class.key={is_key}
-      class.flagged={is_flagged}
-      aria-hidden="true"
-    >
-      <g class="symbol"><Symbol is_held={is_held} is_key={is_key} is_flagged={is_flagged}/></g>
-    </svg>
-    children()
-  </li>
+// It's 80 mm long.
+pub view PrintedLegend(at: Vector) {
+  for kind in Kind.all {
+    <g transform="translate({at.x + [2.0, 23.0, 37.0, 58.0][Int(kind)]} {at.y}) scale(0.24)">
+      <Sample kind={kind}/>
+      <text class="caption" x="11">{kind.label}</text>
+    </g>
+  }
 }

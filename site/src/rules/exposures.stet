@@ -1,0 +1,78 @@
+// The exposure list, which has the same marks as the chart, in figures.
+import csv
+import fields
+import ./flags { flag_at, seen_move }
+import ./measure { Mm }
+import ./pins { key_letter }
+import ./plan { Plan }
+
+pub data Exposure {
+  mark: Int,
+  // The letter of a key pose, and otherwise empty.
+  letter: Text,
+  first_frame: Int,
+  hold: Int,
+  across: Mm,
+  up: Mm,
+  along: Mm,
+  // Along the arc to the next mark. The last mark has none.
+  step: Mm?,
+  // Why the move to the next mark is flagged, and otherwise empty.
+  flag: Text,
+}
+
+pub Exposure is fields.Fields
+
+pub fn Exposure.frames(self) -> Text {
+  if @hold == 1 { "{@first_frame}" } else { "{@first_frame}–{@first_frame + @hold - 1}" }
+}
+
+pub fn exposure_at(plan: Plan, index: Size) -> Exposure {
+  mark = plan.marks[index]
+  Exposure {
+    mark: index + 1,
+    letter: key_letter(plan, index) else "",
+    first_frame: mark.frame,
+    hold: mark.hold,
+    across: mark.spot.place.x,
+    up: mark.spot.place.y,
+    along: mark.spot.along,
+    step: plan.step_after(index),
+    flag: match flag_at(plan, index) {
+      some(:too_small) => "Too small: {seen_move(plan, index)} mm"
+      some(:jolt) => "Jolt from still"
+      none => ""
+    },
+  }
+}
+
+pub fn exposures_of(plan: Plan) -> List<Exposure> {
+  // The list gives each mark's own number, frame, hold and place.
+  claim result.size == plan.marks.size
+  claim every index, mark in plan.marks {
+    row = result[index]
+    row.mark == index + 1
+      and row.first_frame == mark.frame
+      and row.hold == mark.hold
+      and row.across == mark.spot.place.x
+      and row.up == mark.spot.place.y
+  }
+
+  List.filled_by(plan.marks.size, index => exposure_at(plan, index))
+}
+
+pub fn to_csv(plan: Plan) -> Text {
+  var out = csv.Writer.for_people(',')
+  out.write_row([
+    "Mark", "Key", "First frame", "Hold", "Across mm", "Up mm", "Along mm", "Next move mm", "Flag",
+  ])
+  for row in exposures_of(plan) {
+    step = row.step.map(step => "{step}") else ""
+    out.write_row([
+      "{row.mark}", row.letter, "{row.first_frame}", "{row.hold}",
+      "{row.across}", "{row.up}", "{row.along}", step, row.flag,
+    ])
+  }
+
+  out.take_text()
+}

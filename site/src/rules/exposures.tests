@@ -1,0 +1,13 @@
+import ./helpers { level_shot }
+
+test "the spreadsheet has a row for each mark" {
+  expect to_csv(Plan(level_shot(8, [(1, 10.0), (5, 19.0), (6, 19.2)]))).split_text("\r\n").list()
+    == [
+      "Mark,Key,First frame,Hold,Across mm,Up mm,Along mm,Next move mm,Flag",
+      "1,A,1,2,10.0,100.0,0.0,4.5,",
+      "2,,3,2,14.5,100.0,4.5,4.5,",
+      "3,B,5,1,19.0,100.0,9.0,0.2,Too small: 0.2 mm",
+      "4,C,6,3,19.2,100.0,9.2,,",
+      "",
+    ]
+}

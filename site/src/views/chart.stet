@@ -1,0 +1,103 @@
+// What's printed: the full-size sheets, and then the exposure list.
+import icons { Icon }
+import storage
+import extra/data_table
+import ../editor
+import ../rules/exposures { Exposure, exposures_of }
+import ../rules/pins { pins_of }
+import ../rules/projection { Projection }
+import ../rules/sheets { Paper, text_size, tiles_of }
+import ./sheet { Sheet }
+
+live paper = storage.slot("paper", Paper.a4, area: :device)
+live pins = pins_of(editor.saved_plan, Projection {}, text_size)
+live tiles = tiles_of(editor.saved_plan, @paper.value)
+
+// It's always in the page, so that the browser's own Print gives the chart from any tab.
+pub view Chart(is_shown: Bool) {
+  <div class="chart paper-{@paper.value.name}" class.put-away={not is_shown}>
+    <div class="sheets">
+      <Controls/>
+      for index, tile in @tiles key index {
+        <div class="leaf">
+          <Sheet
+            plan={editor.saved_plan}
+            pins={@pins}
+            paper={@paper.value}
+            tile={tile}
+            number={index + 1}
+            count={@tiles.size}
+          />
+        </div>
+      }
+    </div>
+    <ExposureList/>
+  </div>
+}
+
+view Controls() {
+  unnumbered = @pins.count(pin => pin.label_at is none)
+
+  <div class="controls">
+    <button class="primary" on.click={Window.print()}><Icon name={icons.printer}/>"Print"</button>
+    <select aria-label="Paper" value={@paper.value} on.change={@paper.set(value)}>
+      for choice in Paper.all { <option value={choice.name}>{choice.label}</option> }
+    </select>
+    <p class="hint">
+      "{@tiles.size.with_noun("sheet", "sheets")} and the list. Print at 100%, not “fit to page”."
+    </p>
+  </div>
+  if unnumbered > 0 {
+    <p class="alert warning crowded">
+      "{unnumbered.with_noun("mark is", "marks are")} too crowded to number on the chart. The list has every one."
+    </p>
+  }
+}
+
+// The order is the order of shooting, so no column sorts.
+fn column(field: Str, label: Str, width: data_table.Width) -> data_table.Column {
+  data_table.column(field, label, sortable: false, width: width, numeric: true)
+}
+
+view ExposureList() {
+  live columns = [
+    column("mark", "Mark", 56),
+    column("first_frame", "Frames", 76),
+    column("hold", "Hold", 52),
+    column("across", "Across", 64),
+    column("up", "Up", 60),
+    column("along", "Along", 64),
+    column("step", "Next move", 120),
+  ]
+  live table = data_table.table(
+    exposures_of(editor.saved_plan),
+    row => "{row.mark}",
+    @columns,
+    is_paged: false,
+  )
+
+  <section class="exposures">
+    <h2>"Exposure list " <small>"{editor.saved_plan.shot.title}"</small></h2>
+    <p class="hint">"In mm: across from the set's left, up from its floor, and along the arc."</p>
+    <data_table.Table table={@table} label="Exposure list" cards={false} class="exposure-table">
+      view cell(row, field) { <Cell row={row} field={field}/> }
+    </data_table.Table>
+  </section>
+}
+
+view Cell(row: Exposure, field: Str) {
+  match field {
+    "mark" => if row.letter.is_empty() { "{row.mark}" } else { <b>"{row.letter}·{row.mark}"</b> }
+    "first_frame" => "{row.frames()}"
+    "hold" => <b class="hold" class.held={row.hold > 1}>"{row.hold}"</b>
+    "across" => "{row.across}"
+    "up" => "{row.up}"
+    "along" => "{row.along}"
+    else => if row.step is some(step) {
+      "{step}"
+      if not row.flag.is_empty() { <b class="flag">{row.flag}</b> }
+    } else {
+      "–"
+    }
+  }
+}

@@ -1,0 +1,93 @@
+import test_tabs { BrowserTab, css }
+import ../rules/helpers { level_shot }
+import ../steps { enter, open_with, simple_shot }
+
+with test_tabs
+
+// CSS has 96 pixels to the inch.
+fn in_mm(pixels: F64) -> Text { (pixels * 25.4 / 96.0).abs().to_fixed(1) }
+
+fn rows(tab: BrowserTab) -> List<Text> {
+  tab.texts(css(".exposures tbody td"))
+    .filter(cell => not cell.is_empty())
+    .chunks(7)
+    .map(cells => cells.join(" | "))
+    .list()
+}
+
+test "the list has each mark's frames, hold, place and next move" {
+  tab = open_with(simple_shot())
+  tab.click("Chart")
+  expect rows(tab) == [
+    "A·1 | 1–2 | 2 | 100.0 | 100.0 | 0.0 | 4.0",
+    "2 | 3–4 | 2 | 104.0 | 100.0 | 4.0 | 4.0",
+    "3 | 5–6 | 2 | 108.0 | 100.0 | 8.0 | 4.0",
+    "4 | 7–8 | 2 | 112.0 | 100.0 | 12.0 | 4.0",
+    "B·5 | 9 | 1 | 116.0 | 100.0 | 16.0 | 10.0",
+    "6 | 10 | 1 | 126.0 | 100.0 | 26.0 | 10.0",
+    "7 | 11 | 1 | 136.0 | 100.0 | 36.0 | 10.0",
+    "8 | 12 | 1 | 146.0 | 100.0 | 46.0 | 10.0",
+    "C·9 | 13–15 | 3 | 156.0 | 100.0 | 56.0 | –",
+  ]
+
+  expect tab.texts(css(".facts")) == [
+    "Hand · holds 1 × 3 + 4 × 2 + 4 × 1 = 15 frames at 24 a second · jump limit 6.0 mm · gauge 0.5 mm",
+  ]
+}
+
+test "printing from the plan gives the latest chart at full size, the right way up" {
+  tab = open_with(simple_shot())
+  tab.click("Key C")
+  enter(tab, "Up, mm", "130")
+  tab.set_printing(true)
+  expect not tab.is_visible("Play") and not tab.is_visible("Print")
+  dots = tab.bounding_boxes(css(".sheet .pin .dot"))
+  expect dots.map(dot => in_mm(dot.x - dots[0].x)).join(" ")
+    == "0.0 4.0 8.0 12.0 16.0 26.0 36.0 46.0 56.0"
+  expect in_mm(dots[0].y - dots[8].y) == "30.0" and dots[8].y < dots[0].y
+  expect in_mm(tab.bounding_box(css(".ruler")).width) == "100.0"
+  expect tab.texts(css(".sheet .pin text")).join(" ") == "A·1 2 3 4 B·5 6 7 8 C·9"
+}
+
+// The window stands in for the narrowest paper, which leaves 190 mm between its margins.
+test "nothing that's printed is wider than the paper, which would shrink the chart" {
+  tab = open_with(simple_shot())
+  enter(tab, "Name of the shot", "W".repeat(60))
+  tab.click("Chart")
+  tab.type("Paper", "A4, tall")
+  tab.resize(718, 1000)
+  tab.set_printing(true)
+  expect not tab.overflows_horizontally(css("html"))
+  expect not tab.overflows_horizontally(css(".chart"))
+}
+
+test "flags are on the sheet and in the list" {
+  tab = open_with(level_shot(7, [(1, 50.0), (2, 50.3), (6, 50.3), (7, 60.0)]))
+  tab.click("Chart")
+  expect tab.texts(css(".exposures .flag")) == ["Too small: 0.3 mm", "Jolt from still"]
+  expect tab.texts(css(".sheet .flags")) == ["2 flagged"]
+    and tab.count(css(".sheet .pin.flagged")) == 2
+}
+
+test "a wide move takes several sheets, and fewer of a larger paper" {
+  tab = open_with(level_shot(21, [(1, 100.0), (21, 400.0)]))
+  tab.click("Chart")
+  expect tab.count(css("svg.sheet")) == 2 and tab.count(css(".cross")) == 8
+
+  // The tiles meet at mark 11, and each sheet shows 17 mm more, which takes in one more mark.
+  expect tab.texts(css(".sheet .pin text")).join(" ")
+    == "A·1 2 3 4 5 6 7 8 9 10 11 12 10 11 12 13 14 15 16 17 18 19 20 B·21"
+  tab.type("Paper", "A3, wide")
+  tab.reload()
+  tab.set_printing(true)
+  expect in_mm(tab.bounding_box(css("svg.sheet")).width) == "399.0"
+}
+
+test "it says when marks are too crowded to number" {
+  tab = open_with(level_shot(200, [(1, 100.0), (200, 110.0)]))
+  tab.click("Chart")
+  missing = 101 - tab.count(css(".sheet .pin text"))
+  expect tab.is_visible(
+    "{missing} marks are too crowded to number on the chart. The list has every one."
+  )
+}

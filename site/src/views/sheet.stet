@@ -1,0 +1,86 @@
+// One sheet of the chart. Its units are millimetres, and it's printed at that size.
+import ../rules/flags { flagged }
+import ../rules/pins { Pin }
+import ../rules/plan { Plan }
+import ../rules/sheets { Paper, Tile, heading_height, pins_on, surround, text_size }
+import ../rules/vector { Vector }
+import ./graph_paper { GraphPaper }
+import ./pin_marks { Pins, PrintedLegend }
+import ./summary { sum_of_holds }
+
+pub view Sheet(plan: Plan, pins: [Pin], paper: Paper, tile: Tile, number: Int, count: Int) {
+  size = paper.printed_size()
+  window = paper.window()
+
+  <svg
+    class="sheet"
+    width="{size.x}mm"
+    height="{size.y}mm"
+    viewBox="0 0 {size.x} {size.y}"
+    role="img"
+    aria-label="Sheet {number} of {count}"
+  >
+    <Heading plan={plan} width={size.x} sheet="Sheet {number} of {count}"/>
+    <svg y={heading_height} width={window.x} height={window.y}>
+      <GraphPaper projection={tile.projection()} size={window} text_size={text_size}/>
+      if count > 1 { <Crosses window={window}/> }
+      for index in 0..plan.shot.keys.size - 1 {
+        <path class="printed-arc" d={tile.projection().path(plan.shot.arc_after(index))}/>
+      }
+      <Pins pins={pins_on(pins, tile, paper)} text_size={text_size}/>
+    </svg>
+    <rect class="border" x="0.1" y={heading_height} width={window.x - 0.2} height={window.y}/>
+    <g transform="translate(0 {F64(heading_height) + window.y})">
+      <Ruler/>
+      <PrintedLegend at={Vector { x: size.x - 80.0, y: 4.5 }}/>
+      if count > 1 {
+        <text class="small right" x={size.x} y="10">
+          "Trim at the border, and overlap the sheets until the crosses meet."
+        </text>
+      }
+    </g>
+  </svg>
+}
+
+view Heading(plan: Plan, width: F64, sheet: Str) {
+  shot = plan.shot
+  flags = flagged(plan).size
+
+  <text class="name" y="5">{shot.title}</text>
+  <text class="small right" x={width} y="5">{sheet}</text>
+  <text class="small facts" y="10.5">
+    "{shot.part.label} · holds {sum_of_holds(plan)} at {shot.rate} a second · jump limit {shot.jump_limit} mm · gauge {shot.gauge} mm"
+  </text>
+  if flags > 0 {
+    <text class="small right flags" x={width} y="10.5">"{flags} flagged"</text>
+  }
+}
+
+// The corners of the tile, which fall in the same places on the sheets around it.
+view Crosses(window: Vector) {
+  margin = F64(surround)
+  corners = [
+    (margin, margin),
+    (window.x - margin, margin),
+    (margin, window.y - margin),
+    (window.x - margin, window.y - margin),
+  ]
+
+  for index, (x, y) in corners key index {
+    <path class="rule cross" d="M {x - 4.0} {y} h 8 M {x} {y - 4.0} v 8"/>
+  }
+}
+
+// A printer that shrinks the page would spoil the shot, so each sheet can be checked.
+view Ruler() {
+  <path class="rule ruler" d="M 1 3 h 100"/>
+  for mm in 0..=100 {
+    <path
+      class="rule"
+      d="M {mm + 1} 3 v {if mm % 10 == 0 { 3.5 } else if mm % 5 == 0 { 2.4 } else { 1.4 }}"
+    />
+  }
+  <text class="small" x="1" y="10">
+    "This ruler has to measure 100 mm. If not, print again at 100%."
+  </text>
+}
