@@ -1,5 +1,6 @@
 // A spacing chart for one move of a stop-motion puppet.
 import icons { Icon }
+import widgets/dialog
 import widgets/tabs
 import widgets/toasts
 import widgets/tooltips
@@ -9,10 +10,12 @@ import ./views/chart { Chart }
 import ./views/desk { Desk }
 import ./views/icon_button { IconButton }
 import ./views/settings { TitleField }
+import ./views/shoot { Shoot }
 
 table Step | label: Str {
   plan     | "Plan"
   chart    | "Chart"
+  shoot    | "Shoot"
 }
 
 var step = Step.plan
@@ -29,9 +32,11 @@ view Page() {
     <main>
       <tabs.Panel id="steps">
         if @step == :plan { <Desk/> }
+        if @step == :shoot { <Shoot/> }
         <Chart is_shown={@step == :chart}/>
       </tabs.Panel>
     </main>
+    <dialog.ConfirmDialog/>
     <toasts.ToastList/>
     <tooltips.Tooltips/>
   </div>

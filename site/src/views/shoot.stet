@@ -1,0 +1,130 @@
+// One mark at a time, in figures large enough to read from beside the set.
+import icons { Icon }
+import widgets/dialog
+import ../rules/armature { Armature }
+import ../rules/exposures { exposure_at }
+import ../rules/measure { Mm }
+import ../rules/pins { pins_of }
+import ../rules/projection { Bounds, Projection, outline }
+import ../rules/vector { Vector }
+import ../shooting
+import ./flags_panel { explain_flag }
+import ./graph_paper { GraphPaper }
+import ./measured { Measured }
+import ./pin_marks { Pins }
+import ./puppet { Puppet }
+
+live plan = shooting.plan
+live is_finished = shooting.marks_done == @plan.marks.size
+
+fn start_again() {
+  is_sure = @is_finished
+    or await dialog.confirm(
+      "Start again from mark 1?",
+      detail: "The page will forget that you've taken {shooting.frames_done.with_noun("frame", "frames")}.",
+      accept: "Start from mark 1",
+    )
+
+  if is_sure { shooting.start_again() }
+}
+
+pub view Shoot() {
+  <div class="shoot">
+    <Picture index={min(shooting.marks_done, @plan.marks.size - 1)}/>
+    <section class="call" aria-label="This mark">
+      if shooting.is_out_of_date {
+        <p class="alert warning">
+          "The plan has changed since you began. These are still the marks that you began with. To shoot the new ones, start again."
+        </p>
+      }
+      <div class="figures" aria-live="polite">
+        if @is_finished {
+          <h2>"That's the shot"</h2>
+          <p class="take">"Every mark is done."</p>
+        } else {
+          <Figures index={shooting.marks_done}/>
+        }
+      </div>
+      <button class="primary done" disabled={@is_finished} on.click={shooting.finish_mark()}>
+        <Icon name={icons.camera}/>"Taken"
+      </button>
+      <progress
+        aria-label="Frames taken"
+        max={@plan.shot.frame_count}
+        value={shooting.frames_done}
+      ></progress>
+      <div class="row">
+        <p class="hint count">"{shooting.frames_done} of {@plan.shot.frame_count} frames taken"</p>
+        <button class="ghost end" disabled={shooting.marks_done == 0} on.click={shooting.go_back()}>
+          "Back"
+        </button>
+        <button class="ghost" disabled={shooting.marks_done == 0} on.click={await start_again()}>
+          "Start again"
+        </button>
+      </div>
+    </section>
+  </div>
+}
+
+view Figures(index: Size) {
+  row = exposure_at(@plan, index)
+  before = @plan.marks[max(index - 1, 0)].spot.place
+
+  <h2>
+    "Mark {row.mark} "
+    <small>
+      "of {@plan.marks.size}" if not row.letter.is_empty() { ", key {row.letter}" }
+    </small>
+  </h2>
+  <dl>
+    <div>
+      <dt>"Across, mm"</dt>
+      <dd class="large">"{row.across}"</dd>
+      if index > 0 {
+        <dd>{describe_move(row.across - before.x, "right", "left")}</dd>
+      }
+    </div>
+    <div>
+      <dt>"Up, mm"</dt>
+      <dd class="large">"{row.up}"</dd>
+      if index > 0 { <dd>{describe_move(row.up - before.y, "up", "down")}</dd> }
+    </div>
+  </dl>
+  <p class="take" class.held={row.hold > 1}>
+    "Take {row.hold.with_noun("frame", "frames")} " <small>"({row.frames()})"</small>
+  </p>
+  if index > 0 and explain_flag(@plan, index - 1) is some(reason) {
+    <p class="alert danger">"The move to this mark is {reason}."</p>
+  }
+}
+
+fn describe_move(change: Mm, forward: Str, backward: Str) -> Text {
+  if change == 0.0 { return "no change" }
+  "{change.abs()} {if change > 0.0 { forward } else { backward }}"
+}
+
+// A close view that follows the mark.
+view Picture(index: Size) {
+  var size = Vector { x: 700.0, y: 600.0 }
+
+  live tip = @plan.marks[index].spot.place.point()
+  live around = Vector { x: 55.0, y: 55.0 }
+  live projection =
+    Projection.fitting(Bounds { low: @tip - @around, high: @tip + @around }, @size, 0.0)
+
+  <Measured class="picture" size={edit @size}>
+    <svg role="img" aria-label="The puppet at mark {index + 1}">
+      <GraphPaper projection={@projection} size={@size} text_size={13.0}/>
+      <Puppet
+        part={@plan.shot.part}
+        armature={Armature.under(outline(@plan.shot))}
+        tip={@tip}
+        projection={@projection}
+      />
+      for stretch in 0..@plan.shot.keys.size - 1 {
+        <path class="arc" d={@projection.path(@plan.shot.arc_after(stretch))}/>
+      }
+      <Pins pins={pins_of(@plan, @projection, 14.0)} text_size={14.0}/>
+    </svg>
+  </Measured>
+}

@@ -1,0 +1,76 @@
+import test_tabs { BrowserTab, css, open_tab, wait }
+import ../rules/helpers { level_shot }
+import ../rules/measure { Place }
+import ../rules/shot { Key }
+import ../steps { enter, open_with, simple_shot }
+
+with test_tabs
+
+fn call(tab: BrowserTab) -> Text { tab.texts(css(".figures :is(h2, dd, p)")).join(" | ") }
+
+fn shoot_marks(tab: BrowserTab, count: Int) {
+  for _ in 0..count {
+    tab.click("Taken")
+    wait(1s)
+  }
+}
+
+test "it calls each mark, the move to it and its frames, to the end" {
+  var shot = level_shot(6, [(1, 100.0), (5, 92.0)])
+  shot.reshape_key(1, Key { ..shot.keys[1], place: Place { x: 92.0, y: 106.0 } })
+  tab = open_with(shot)
+  tab.click("Shoot")
+  expect call(tab) == "Mark 1 of 3, key A | 100.0 | 100.0 | Take 2 frames (1–2)"
+  shoot_marks(tab, 1)
+  expect call(tab) == "Mark 2 of 3 | 96.0 | 4.0 left | 103.0 | 3.0 up | Take 2 frames (3–4)"
+  expect tab.is_visible("2 of 6 frames taken")
+  shoot_marks(tab, 2)
+  expect tab.is_visible("That's the shot") and tab.is_visible("6 of 6 frames taken")
+  tab.click("Back")
+  expect call(tab).starts_with("Mark 3 of 3, key B | 92.0")
+}
+
+test "a double press counts once, and a reload keeps her place" {
+  tab = open_with(simple_shot())
+  tab.click("Shoot")
+  tab.double_click("Taken")
+  tab.reload()
+  tab.click("Shoot")
+  expect call(tab).starts_with("Mark 2 of 9 | 104.0 | 4.0 right | 100.0 | no change")
+}
+
+test "a change to the plan doesn't move a shoot that has begun" {
+  tab = open_with(simple_shot())
+  tab.click("Shoot")
+  shoot_marks(tab, 2)
+  expect tab.count(css(".call .alert")) == 0
+  tab.click("Plan")
+  enter(tab, "Jump limit, mm", "3")
+  tab.click("Shoot")
+  expect call(tab).starts_with("Mark 3 of 9 | 108.0")
+  expect tab.has_text(css(".call .alert"), "The plan has changed since you began.")
+  tab.click("Start again")
+  tab.press("escape")
+  expect tab.is_visible("4 of 15 frames taken")
+  tab.click("Start again")
+  tab.click("Start from mark 1")
+  expect call(tab).starts_with("Mark 1 of 13") and tab.count(css(".call .alert")) == 0
+}
+
+test "a flag shows when its move is the one to make" {
+  tab = open_with(level_shot(3, [(1, 50.0), (2, 50.2), (3, 53.0)]))
+  tab.click("Shoot")
+  expect tab.count(css(".call .alert")) == 0
+  shoot_marks(tab, 1)
+  expect tab.is_visible("The move to this mark is only 0.2 mm, and the gauge needs 0.5.")
+}
+
+test "two tabs keep one place in the shoot" {
+  tab = open_with(simple_shot())
+  other = open_tab("/")
+  tab.click("Shoot")
+  other.click("Shoot")
+  shoot_marks(tab, 1)
+  shoot_marks(other, 1)
+  expect tab.is_visible("4 of 15 frames taken") and other.is_visible("4 of 15 frames taken")
+}
