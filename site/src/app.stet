@@ -8,6 +8,7 @@ import ./editor
 import ./player
 import ./views/chart { Chart }
 import ./views/desk { Desk }
+import ./views/files { FileMenus }
 import ./views/icon_button { IconButton }
 import ./views/settings { TitleField }
 import ./views/shoot { Shoot }
@@ -56,6 +57,7 @@ view Bar() {
       view label(item) { {item.label} }
     </tabs.Tabs>
     <div class="row end">
+      <FileMenus/>
       <IconButton
         label="Undo"
         icon={icons.undo_2}

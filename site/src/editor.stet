@@ -29,6 +29,9 @@ var history = undo.History<Shot>.new(max_steps: 200)
 var drag: Drag? = none
 var chosen: Size = 0
 
+// How many shots have been opened. The stage starts afresh for each.
+pub var openings = 0
+
 pub live shot = @drag?.draft else @saved.value
 pub live plan = Plan(@shot)
 
@@ -59,6 +62,12 @@ pub fn change(make_change: fn(edit Shot)) {
   if changed == @saved.value { return }
   @history.record(@saved.value)
   @saved.set(changed)
+}
+
+// Puts another shot in this one's place, as a step that can be undone.
+pub fn open(other: Shot) {
+  change(shot => shot = other)
+  (@chosen, @openings) = (0, @openings + 1)
 }
 
 pub fn add_key(frame: Frame) {

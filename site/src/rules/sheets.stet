@@ -121,11 +121,11 @@ pub fn pins_on(pins: [Pin], tile: Tile, paper: Paper) -> List<Pin> {
   (shift, window) = (tile.projection().origin, paper.window())
   var shown = List<Pin>()
   for pin in pins {
-    if not is_inside(pin.at + shift, window) { continue }
+    if not (pin.at + shift).is_inside(window) { continue }
     var moved = Pin { ..pin, at: pin.at + shift, label_at: none }
     if pin.label_at is some(middle) {
       box = labels.box_of(middle + shift, pin.name.char_count(), text_size)
-      if is_inside(box.low, window) and is_inside(box.high, window) {
+      if box.low.is_inside(window) and box.high.is_inside(window) {
         moved.label_at = middle + shift
       }
     }
@@ -134,8 +134,4 @@ pub fn pins_on(pins: [Pin], tile: Tile, paper: Paper) -> List<Pin> {
   }
 
   shown
-}
-
-fn is_inside(point: Vector, size: Vector) -> Bool {
-  0.0 <= point.x <= size.x and 0.0 <= point.y <= size.y
 }

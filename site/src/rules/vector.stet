@@ -20,6 +20,9 @@ pub fn Vector.with_length(self, length: F64) -> Vector {
 // The point that's a share of the way from here to `other`.
 pub fn Vector.toward(self, other: Vector, share: F64) -> Vector { self + (other - self) * share }
 
+// Whether this point is on a drawing of that size.
+pub fn Vector.is_inside(self, size: Vector) -> Bool { 0.0 <= @x <= size.x and 0.0 <= @y <= size.y }
+
 // As SVG writes a point, in a path or a transform.
 pub fn Vector.pair(self) -> Text { "{@x.to_fixed(2)} {@y.to_fixed(2)}" }
 

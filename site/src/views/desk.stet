@@ -12,7 +12,7 @@ import ./transport { Transport }
 pub view Desk() {
   <div class="desk">
     <Settings/>
-    <Stage/>
+    <Stage key={editor.openings}/>
     <section class="timing" aria-label="Timing">
       <header><Transport/><Summary plan={editor.plan}/></header>
       <Timeline/>

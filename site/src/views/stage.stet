@@ -57,6 +57,14 @@ pub view Stage() {
     (@framed, @moved) = (Bounds.around(outline(editor.shot)), none)
   }
 
+  // A typed place or an undo can put a key out of sight. Unless she chose this view, it follows.
+  task keep_keys_in_sight {
+    restart on editor.saved_plan.shot
+
+    is_lost = editor.shot.keys.any(key => not @projection.draw(key.place.point()).is_inside(@size))
+    if is_lost and @moved is none { fit() }
+  }
+
   <Measured class="stage" size={edit @size}>
     <svg
       id="stage"

@@ -1,0 +1,56 @@
+import test_tabs { BrowserTab, css }
+import ../steps { enter, figures, middle_of, open_with, saved_shot, simple_shot }
+
+with test_tabs
+
+fn choose_file(tab: BrowserTab, name: Str, contents: [u8]) {
+  tab.add_file(name, "application/json", contents)
+  tab.type(css("input[type=file]"), name)
+}
+
+test "a saved shot opens again as it was" {
+  tab = open_with(simple_shot())
+  enter(tab, "Name of the shot", "Wave")
+  tab.click("Save")
+  tab.click("The shot, to open again")
+  kept = saved_shot(tab)
+  tab.click("New")
+  tab.click("Kašpárek takes a bow")
+  expect saved_shot(tab) == examples.bow()
+  [file] = tab.downloads() else panic("there should be one download")
+  choose_file(tab, file.name, file.body)
+  expect file.name == "Wave.json" and saved_shot(tab) == kept
+}
+
+test "a file that isn't a shot, or breaks a rule, changes nothing" {
+  tab = open_with(simple_shot())
+  choose_file(tab, "photo.json", [0xff, 0xd8])
+  expect tab.is_visible("photo.json isn't a shot that this page can read.")
+  choose_file(
+    tab,
+    "cut.json",
+    json.encode(simple_shot()).replace(`"frame_count":15`, `"frame_count":12`),
+  )
+  expect tab.is_visible("cut.json isn't a shot that this page can read.")
+  expect saved_shot(tab) == simple_shot()
+}
+
+test "the list downloads for a spreadsheet" {
+  tab = open_with(simple_shot())
+  tab.click("Save")
+  tab.click("The list, for a spreadsheet")
+  [file] = tab.downloads() else panic("there should be one download")
+  expect file.name == "Shot.csv" and file.text().lines()[5] == "5,B,9,1,116.0,100.0,16.0,10.0,"
+}
+
+test "a new shot keeps her limits, and Undo brings the old one back into view" {
+  tab = open_with(simple_shot())
+  enter(tab, "Gauge, mm", "0.3")
+  tab.click("Key C")
+  before = middle_of(tab, "Key C")
+  tab.click("New")
+  tab.click("A straight move")
+  expect figures(tab)[2] == "90.0 mm" and tab.value("Gauge, mm") == "0.3"
+  tab.click("Undo")
+  expect figures(tab)[2] == "56.0 mm" and middle_of(tab, "Key C") == before
+}
