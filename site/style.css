@@ -75,13 +75,17 @@ body { background: var(--desk) }
 .hint { color: var(--faint-ink); font-size: 0.9rem }
 
 .timing { grid-area: timing; padding: 0.5rem 1rem; background: var(--panel); border-top: 1px solid var(--border) }
-.timing > header { display: flex; flex-wrap: wrap; align-items: center; justify-content: space-between; gap: 0.4rem }
+
+/* Its height is fixed, so that figures which change during a drag can't resize the stage. */
+.timing > header { display: grid; grid-template: 2.6rem / auto minmax(0, 1fr); align-items: center }
 
 .summary {
   display: flex;
   flex-wrap: wrap;
-  gap: 0.2rem 1.25rem;
+  justify-content: end;
+  gap: 0 1.25rem;
   margin: 0;
+  line-height: 1.25;
   font-variant-numeric: tabular-nums;
 
   div { display: flex; align-items: baseline; gap: 0.4rem }

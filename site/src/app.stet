@@ -1,25 +1,24 @@
 // A spacing chart for one move of a stop-motion puppet.
 import icons { Icon }
 import widgets/dialog
+import widgets/shortcuts
 import widgets/tabs
 import widgets/toasts
 import widgets/tooltips
+import ./commands { Step, commands_for }
 import ./editor
 import ./player
 import ./views/chart { Chart }
 import ./views/desk { Desk }
 import ./views/files { FileMenus }
+import ./views/help { Help }
 import ./views/icon_button { IconButton }
 import ./views/settings { TitleField }
 import ./views/shoot { Shoot }
 
-table Step | label: Str {
-  plan     | "Plan"
-  chart    | "Chart"
-  shoot    | "Shoot"
-}
-
 var step = Step.plan
+var is_helping = false
+var listener = shortcuts.Listener()
 
 fn go_to(next: Step) {
   editor.cancel_drag()
@@ -27,8 +26,15 @@ fn go_to(next: Step) {
   @step = next
 }
 
+fn press(event: KeyEvent) {
+  if event.key == "Escape" { editor.cancel_drag() }
+  if @listener.press(event, commands_for(@step)) is some(order) {
+    commands.run(order, event.repeat)
+  }
+}
+
 view Page() {
-  <div class="app" on.keydown.escape={editor.cancel_drag()}>
+  <div class="app" on.keydown={press(event)}>
     <Bar/>
     <main>
       <tabs.Panel id="steps">
@@ -37,6 +43,7 @@ view Page() {
         <Chart is_shown={@step == :chart}/>
       </tabs.Panel>
     </main>
+    if @is_helping { <Help on.close={@is_helping = false}/> }
     <dialog.ConfirmDialog/>
     <toasts.ToastList/>
     <tooltips.Tooltips/>
@@ -71,6 +78,12 @@ view Bar() {
         class="ghost"
         disabled={not editor.can_redo}
         on.click={editor.redo()}
+      />
+      <IconButton
+        label="How it works"
+        icon={icons.circle_question_mark}
+        class="ghost"
+        on.click={@is_helping = true}
       />
     </div>
   </header>

@@ -1,8 +1,83 @@
-import test_tabs { css, open_tab }
+import test_tabs { css, open_tab, wait }
+import ./rules/helpers { key_frames }
+import ./rules/vector { Vector }
+import ./steps { figures, middle_of, move_to, open_with, saved_shot, simple_shot, start_drag }
 
-test "the first screen has a planned move on it" with test_tabs {
+with test_tabs
+
+test "the first screen has a planned move on it" {
   tab = open_tab("/")
-  expect tab.count(css(".arc")) == 3
-  expect tab.texts(css(".summary dd"))[0] == "{tab.count(css(".stage .pin"))}"
-  expect tab.texts(css(".summary dd"))[1].ends_with("= 72 frames")
+  expect tab.count(css(".arc")) == 3 and tab.is_visible("Drag the arc to bend it")
+  expect figures(tab)[0] == "{tab.count(css(".stage .pin"))}"
+  expect figures(tab)[1].ends_with("= 72 frames")
+}
+
+test "the keys that the help lists do what it says" {
+  tab = open_with(simple_shot())
+  for key in [".", ".", ",", "k"] { tab.press(key) }
+
+  expect key_frames(saved_shot(tab)) == [1, 3, 9, 13]
+  tab.press("delete")
+  expect key_frames(saved_shot(tab)) == [1, 9, 13]
+  tab.press("ctrl+z")
+  expect key_frames(saved_shot(tab)) == [1, 3, 9, 13]
+  tab.press("ctrl+shift+z")
+  tab.press("p")
+  expect key_frames(saved_shot(tab)) == [1, 9, 13] and tab.is_visible("Stop")
+  tab.click("Shoot")
+  tab.press("t")
+  expect tab.is_visible("2 of 15 frames taken")
+  tab.press("b")
+  expect tab.is_visible("0 of 15 frames taken")
+}
+
+test "keys leave the plan alone in a field, in the help and on another tab" {
+  tab = open_with(simple_shot())
+  tab.click("Key B")
+  tab.press_in("Name of the shot", "delete")
+  tab.click("How it works")
+  tab.press("delete")
+  tab.click("Close")
+  tab.click("Shoot")
+  tab.press("delete")
+  expect saved_shot(tab) == simple_shot()
+}
+
+test "a key that's held down takes one mark" {
+  tab = open_with(simple_shot())
+  tab.click("Shoot")
+  tab.key_down("t")
+  wait(1s)
+  tab.key_repeat("t")
+  expect tab.is_visible("2 of 15 frames taken")
+}
+
+test "deleting the key that's being dragged ends the drag" {
+  tab = open_with(simple_shot())
+  from = middle_of(tab, "Key B")
+  start_drag(tab, from, Vector { y: -60.0 })
+  tab.press("delete")
+  move_to(tab, from + Vector { y: -90.0 })
+  tab.pointer_up()
+  expect key_frames(saved_shot(tab)) == [1, 13] and figures(tab)[2] == "56.0 mm"
+}
+
+test "saved text that can't be read gives the first example" {
+  tab = open_tab("/")
+  tab.store(:unsent, "shot", `{"frame_count":3,"keys":[]}`)
+  tab.reload()
+  expect tab.value("Name of the shot") == "A flourish of the hand"
+}
+
+test "with storage full, she can go on planning" {
+  tab = open_with(simple_shot())
+  tab.set_storage_full(true)
+  tab.press_in("Key C", "right")
+  tab.press_in("Key C", "right")
+  expect figures(tab)[2] == "58.0 mm"
+}
+
+test "it survives being poked at random" {
+  set_time_limit(120s)
+  open_with(simple_shot()).run_random_steps(80)
 }

@@ -48,17 +48,27 @@ fn Board.cells_along(self, from: Vector, to: Vector) -> List<Int> {
   })
 }
 
-// Takes the room for a label, and for the line from its mark, if both are free.
-fn Board.reserve(edit self, request: Request, middle: Vector) -> Bool {
+// Whether a label fits here. A line to it that crosses the arc or passes another mark could be
+// followed to the wrong one, so that's allowed only with `may_cross`.
+fn Board.has_room(self, request: Request, middle: Vector, may_cross: Bool) -> Bool {
   box = @cells(box_of(middle, request.characters, @text_size))
   if box.any(cell => @inked.has(cell)) { return false }
-  line = @cells_along(request.at, middle)
-  if line.any(cell => @lettered.has(cell)) { return false }
-  for cell in box + line { @inked.add(cell) }
+  if @cells_along(request.at, middle).any(cell => @lettered.has(cell)) { return false }
+  clear_of_mark = request.at + (middle - request.at).with_length(1.6 * @text_size)
+  may_cross or not @cells_along(clear_of_mark, middle).any(cell => @inked.has(cell))
+}
+
+// Finds the tidiest place for a label, and takes it.
+fn Board.settle(edit self, request: Request, side: Vector) -> Vector? {
+  places = tries.map(((distance, turn)) => request.at + side.turned(turn) * (distance * @text_size))
+  middle = try (places.first_where(middle => @has_room(request, middle, false))
+    else places.first_where(middle => @has_room(request, middle, true)))
+  box = @cells(box_of(middle, request.characters, @text_size))
+  for cell in box + @cells_along(request.at, middle) { @inked.add(cell) }
 
   for cell in box { @lettered.add(cell) }
 
-  true
+  middle
 }
 
 // Square to the arc at a mark, on the side that faces away from the middle of the drawing.
@@ -86,14 +96,7 @@ pub fn place(requests: [Request], arc: [Vector], text_size: F64) -> List<Vector?
   center = Bounds.around(requests.map(request => request.at)).middle()
   var found: List<Vector?> = List.filled(requests.size, none)
   for index in List.filled_by(requests.size, i => i).sorted_by(i => not requests[i].is_key) {
-    side = outward(requests, index, center)
-    for (distance, turn) in tries {
-      middle = requests[index].at + side.turned(turn) * (distance * text_size)
-      if board.reserve(requests[index], middle) {
-        found[index] = middle
-        break
-      }
-    }
+    found[index] = board.settle(requests[index], outward(requests, index, center))
   }
 
   found

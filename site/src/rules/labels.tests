@@ -40,3 +40,10 @@ test "no number covers a mark or another number, or strays far" (
     boxes.push(box)
   }
 }
+
+test "a number's line doesn't cross another part of the arc, if there's room on its own side" {
+  corners = [(-90.0, -20.0), (90.0, -20.0), (90.0, 20.0), (-90.0, 20.0)]
+  around = corners.map(((x, y)) => Vector { x, y })
+  label = place(in_a_row(1, 0.0), around, 10.0)[0] else panic("there's room")
+  expect label.y.abs() < 20.0
+}

@@ -28,3 +28,15 @@
 }
 
 .zoom { position: absolute; inset: 0.6rem 0.6rem auto auto; display: grid; gap: 0.25rem }
+
+.invitation {
+  position: absolute;
+  inset: auto 0.6rem 1.8rem auto;
+  margin: 0;
+  padding: 0.25rem 0.8rem;
+  border-radius: 1rem;
+  background: var(--grip);
+  color: var(--panel);
+  font-weight: 600;
+  pointer-events: none;
+}

@@ -87,6 +87,9 @@ pub view Stage() {
       for index in 0..editor.shot.keys.size { <KeyKnob index={index} projection={@projection}/> }
     </svg>
     <div class="legend-box"><Legend/></div>
+    if not editor.can_undo and not editor.is_dragging {
+      <p class="invitation">"Drag the arc to bend it"</p>
+    }
     <div class="zoom">
       <IconButton label="Zoom in" icon={icons.plus} on.click={zoom(1.5)}/>
       <IconButton label="Zoom out" icon={icons.minus} on.click={zoom(1.0 / 1.5)}/>

@@ -98,3 +98,11 @@ test "a change in another tab ends a drag, and can't be undone from this one" {
   tab.pointer_up()
   expect figures(tab)[2] == "67.0 mm" and tab.is_disabled("Undo")
 }
+
+test "the stage keeps its size when the figures under it grow" {
+  tab = open_with(simple_shot())
+  before = tab.bounding_box(css("#stage"))
+  tab.click("New")
+  tab.click("Kašpárek takes a bow")
+  expect tab.bounding_box(css("#stage")) == before
+}
