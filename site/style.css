@@ -89,6 +89,7 @@ body { background: var(--desk) }
   font-variant-numeric: tabular-nums;
 
   div { display: flex; align-items: baseline; gap: 0.4rem }
+  .holds { order: -1; white-space: nowrap }
   dt { color: var(--faint-ink); font-weight: 400 }
   dd { margin: 0; font-weight: 600 }
 }
@@ -111,6 +112,20 @@ body { background: var(--desk) }
 .knob:focus-visible .reach { stroke: var(--grip); stroke-width: 2; stroke-dasharray: 3 2 }
 .bead { fill: var(--grip); stroke: var(--panel); stroke-width: 1.5 }
 .tether { stroke: var(--grip); stroke-dasharray: 3 3; pointer-events: none }
+
+/* In a narrow window everything goes in one column, which scrolls. */
+@media screen and (max-width: 60rem) {
+  .app { display: block; height: auto }
+  .bar { gap: 0 0.5rem }
+  .bar .row { --gap: 0 }
+  .bar h1 { flex: 1 1 auto; order: -2 }
+  .bar [role="tablist"] { order: -1 }
+  .desk { grid-template: "stage" max(19rem, 48dvh) "timing" "settings" "inspector" / minmax(0, 1fr) }
+  .inspector { display: grid; grid-template-columns: repeat(auto-fit, minmax(20rem, 1fr)); align-items: start; border: 0 }
+  .timing > header { display: block }
+  .summary { justify-content: start; margin-top: 0.4rem; min-height: 2.6rem }
+  .summary .holds { white-space: normal }
+}
 
 /* Whichever tab is open, only the chart is printed, on the paper that it was laid out for. */
 @media print {

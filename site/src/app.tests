@@ -77,6 +77,15 @@ test "with storage full, she can go on planning" {
   expect figures(tab)[2] == "58.0 mm"
 }
 
+test "each tab fits a phone" {
+  tab = open_tab("/")
+  tab.resize(360, 740)
+  for step in ["Chart", "Shoot", "Plan"] {
+    tab.click(step)
+    expect not tab.overflows_horizontally(css("html"))
+  }
+}
+
 test "it survives being poked at random" {
   set_time_limit(120s)
   open_with(simple_shot()).run_random_steps(80)

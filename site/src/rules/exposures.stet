@@ -39,7 +39,7 @@ pub fn exposure_at(plan: Plan, index: Size) -> Exposure {
     along: mark.spot.along,
     step: plan.step_after(index),
     flag: match flag_at(plan, index) {
-      some(:too_small) => "Too small: {seen_move(plan, index)} mm"
+      some(:too_small) => "Too small: {seen_move(plan, index)} apart"
       some(:jolt) => "Jolt from still"
       none => ""
     },

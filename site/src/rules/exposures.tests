@@ -6,7 +6,7 @@ test "the spreadsheet has a row for each mark" {
       "Mark,Key,First frame,Hold,Across mm,Up mm,Along mm,Next move mm,Flag",
       "1,A,1,2,10.0,100.0,0.0,4.5,",
       "2,,3,2,14.5,100.0,4.5,4.5,",
-      "3,B,5,1,19.0,100.0,9.0,0.2,Too small: 0.2 mm",
+      "3,B,5,1,19.0,100.0,9.0,0.2,Too small: 0.2 apart",
       "4,C,6,3,19.2,100.0,9.2,,",
       "",
     ]

@@ -30,6 +30,12 @@
   .exposure-table { align-self: start; max-height: 100% }
 }
 
+@media screen and (max-width: 60rem) {
+  .chart { grid-template-columns: minmax(0, 1fr); grid-template-rows: none }
+  .exposures { border: 0 }
+  .exposure-table { max-height: 80dvh }
+}
+
 @media print {
   .controls, .crowded { display: none }
   .leaf { break-after: page }

@@ -67,7 +67,7 @@ view ExposureList() {
     column("across", "Across", 64),
     column("up", "Up", 60),
     column("along", "Along", 64),
-    column("step", "Next move", 120),
+    column("step", "Next move", 132),
   ]
   live table = data_table.table(
     exposures_of(editor.saved_plan),

@@ -64,7 +64,7 @@ test "nothing that's printed is wider than the paper, which would shrink the cha
 test "flags are on the sheet and in the list" {
   tab = open_with(level_shot(7, [(1, 50.0), (2, 50.3), (6, 50.3), (7, 60.0)]))
   tab.click("Chart")
-  expect tab.texts(css(".exposures .flag")) == ["Too small: 0.3 mm", "Jolt from still"]
+  expect tab.texts(css(".exposures .flag")) == ["Too small: 0.3 apart", "Jolt from still"]
   expect tab.texts(css(".sheet .flags")) == ["2 flagged"]
     and tab.count(css(".sheet .pin.flagged")) == 2
 }

@@ -25,6 +25,15 @@ dt { color: var(--faint-ink); font-weight: 400 }
 .done { flex: none; height: 4rem; font-size: 1.4rem }
 progress { flex: none; width: 100% }
 
+@media (max-width: 60rem) {
+  .shoot { grid-template-columns: minmax(0, 1fr) }
+  .picture { height: 34dvh }
+  .call { padding: 1rem; border: 0 }
+  .figures { gap: 0.8rem }
+  h2 { font-size: 2.6rem }
+  .take { font-size: 2rem }
+}
+
 @media print {
   .shoot { display: none }
 }

@@ -16,27 +16,35 @@
 .selected .ring { stroke: var(--grip); stroke-opacity: 1; stroke-width: 2.5 }
 .behind { pointer-events: none }
 
-.legend-box {
+.captions {
   position: absolute;
-  inset: 0.6rem auto auto 2.4rem;
-  padding: 0.15rem 0.6rem 0.15rem 0.3rem;
-  border-radius: var(--radius);
-  background: color-mix(in srgb, var(--paper) 88%, transparent);
-  color: var(--faint-ink);
+  inset: 0.6rem 3.4rem auto 2.4rem;
+  display: flex;
+  flex-wrap: wrap;
+  justify-content: space-between;
+  gap: 0.2rem;
   font-size: 0.85rem;
   pointer-events: none;
 }
 
-.zoom { position: absolute; inset: 0.6rem 0.6rem auto auto; display: grid; gap: 0.25rem }
-
 .invitation {
-  position: absolute;
-  inset: auto 0.6rem 1.8rem auto;
   margin: 0;
-  padding: 0.25rem 0.8rem;
+  padding: 0.15rem 0.8rem;
   border-radius: 1rem;
   background: var(--grip);
   color: var(--panel);
   font-weight: 600;
-  pointer-events: none;
+}
+
+.legend-box {
+  padding: 0.15rem 0.6rem 0.15rem 0.3rem;
+  border-radius: var(--radius);
+  background: color-mix(in srgb, var(--paper) 88%, transparent);
+  color: var(--faint-ink);
+}
+
+.zoom { position: absolute; inset: 0.6rem 0.6rem auto auto; display: grid; gap: 0.25rem }
+
+@media (max-width: 30rem) {
+  .captions { left: 0.5rem; font-size: 0.75rem }
 }

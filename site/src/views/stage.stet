@@ -19,8 +19,6 @@ import ./measured { Measured }
 import ./pin_marks { Legend, Pins }
 import ./puppet { Puppet }
 
-const text_size = 11.5
-
 pub view Stage() {
   var size = Vector { x: 900.0, y: 450.0 }
   var pointers = gestures.Pointers.new()
@@ -29,8 +27,9 @@ pub view Stage() {
   var framed = Bounds.around(outline(editor.shot))
   var moved: Projection? = none
 
-  live projection = @moved else Projection.fitting(@framed, @size, min(@size.x / 9.0, 64.0))
-  live pins = pins_of(editor.plan, @projection, text_size)
+  live text_size = if @size.x < 500.0 { 9.0 } else { 11.5 }
+  live projection = @moved else Projection.fitting(@framed, @size, min(@size.x / 8.0, 64.0))
+  live pins = pins_of(editor.plan, @projection, @text_size)
   live armature = Armature.under(outline(editor.shot))
   live tip = editor.plan.marks[player.mark].spot.place.point()
 
@@ -76,20 +75,22 @@ pub view Stage() {
       on.pointercancel={@pointers.cancel(event)}
       on.wheel.prevent={move_view(gestures.wheel(event, always_zooms: true))}
     >
-      <GraphPaper projection={@projection} size={@size} text_size={text_size}/>
+      <GraphPaper projection={@projection} size={@size} text_size={@text_size}/>
       <Puppet part={editor.shot.part} armature={@armature} tip={@tip} projection={@projection}/>
       for index in 0..editor.shot.keys.size - 1 {
         <Stretch index={index} projection={@projection}/>
       }
-      <Pins pins={@pins} text_size={text_size}/>
+      <Pins pins={@pins} text_size={@text_size}/>
       <ArcHandle index={editor.stretch} side={:leaving} projection={@projection}/>
       <ArcHandle index={editor.stretch + 1} side={:arriving} projection={@projection}/>
       for index in 0..editor.shot.keys.size { <KeyKnob index={index} projection={@projection}/> }
     </svg>
-    <div class="legend-box"><Legend/></div>
-    if not editor.can_undo and not editor.is_dragging {
-      <p class="invitation">"Drag the arc to bend it"</p>
-    }
+    <div class="captions">
+      <div class="legend-box"><Legend/></div>
+      if not editor.can_undo and not editor.is_dragging {
+        <p class="invitation">"Drag the arc to bend it"</p>
+      }
+    </div>
     <div class="zoom">
       <IconButton label="Zoom in" icon={icons.plus} on.click={zoom(1.5)}/>
       <IconButton label="Zoom out" icon={icons.minus} on.click={zoom(1.0 / 1.5)}/>

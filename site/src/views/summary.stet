@@ -13,7 +13,7 @@ pub fn sum_of_holds(plan: Plan) -> Text {
 pub view Summary(plan: Plan) {
   <dl class="summary">
     <div><dt>"Marks"</dt><dd>"{plan.marks.size}"</dd></div>
-    <div><dt>"Holds"</dt><dd>{sum_of_holds(plan)}</dd></div>
+    <div class="holds"><dt>"Holds"</dt><dd>{sum_of_holds(plan)}</dd></div>
     <div><dt>"Arc"</dt><dd>"{plan.length()} mm"</dd></div>
     <div>
       <dt>"Time"</dt>
