@@ -7,6 +7,7 @@ import ../rules/exposures { Exposure, exposures_of }
 import ../rules/pins { pins_of }
 import ../rules/projection { Projection }
 import ../rules/sheets { Paper, text_size, tiles_of }
+import ../rules/shot { max_frames }
 import ./sheet { Sheet }
 
 live paper = storage.slot("paper", Paper.a4, area: :device)
@@ -69,11 +70,14 @@ view ExposureList() {
     column("along", "Along", 64),
     column("step", "Next move", 132),
   ]
+
+  // One page has every row. A table that draws only the rows in view would print blank ones from
+  // behind another tab.
   live table = data_table.table(
     exposures_of(editor.saved_plan),
     row => "{row.mark}",
     @columns,
-    is_paged: false,
+    query: data_table.Query { page_size: max_frames },
   )
 
   <section class="exposures">

@@ -61,6 +61,14 @@ test "nothing that's printed is wider than the paper, which would shrink the cha
   expect not tab.overflows_horizontally(css(".chart"))
 }
 
+test "the longest list is printed whole, even from the plan" {
+  set_time_limit(60s)
+  tab = open_with(level_shot(600, [(1, 0.0), (600, 800.0)]))
+  enter(tab, "Jump limit, mm", "1")
+  tab.set_printing(true)
+  expect tab.texts(css(".exposures .hold")).size == 600
+}
+
 test "flags are on the sheet and in the list" {
   tab = open_with(level_shot(7, [(1, 50.0), (2, 50.3), (6, 50.3), (7, 60.0)]))
   tab.click("Chart")
