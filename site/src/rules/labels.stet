@@ -15,7 +15,7 @@ const tries: List<(F64, F64)> = [
   (5.2, 45.0), (5.2, -45.0), (5.2, 135.0), (5.2, -135.0),
 ]
 
-pub data Request { at: Vector, characters: Int, is_key: Bool = false }
+pub data Request { at: Vector, characters: Int, is_key: Bool = false, is_wanted: Bool = true }
 
 // The box that a label fills, if its middle is at `middle`.
 pub fn box_of(middle: Vector, characters: Int, text_size: F64) -> Bounds {
@@ -96,6 +96,7 @@ pub fn place(requests: [Request], arc: [Vector], text_size: F64) -> List<Vector?
   center = Bounds.around(requests.map(request => request.at)).middle()
   var found: List<Vector?> = List.filled(requests.size, none)
   for index in List.filled_by(requests.size, i => i).sorted_by(i => not requests[i].is_key) {
+    if not requests[index].is_wanted { continue }
     found[index] = board.settle(requests[index], outward(requests, index, center))
   }
 

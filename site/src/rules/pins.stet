@@ -1,6 +1,7 @@
 // A pin is a mark as it's drawn, on the screen or on paper.
 import ./flags { Flag, flag_at }
 import ./labels
+import ./measure { to_float }
 import ./plan { Plan }
 import ./projection { Projection, outline }
 import ./shot { key_name }
@@ -22,7 +23,16 @@ pub fn key_letter(plan: Plan, index: Size) -> Text? {
   plan.shot.keys.find_where(key => key.frame == plan.marks[index].frame).map(key_name)
 }
 
-pub fn pins_of(plan: Plan, projection: Projection, text_size: F64) -> List<Pin> {
+// On a screen, where she can zoom in, a crowd of marks reads best with only every fifth or tenth
+// one numbered, or fewer still.
+pub fn stride_for(plan: Plan, projection: Projection, text_size: F64) -> Int {
+  gap = to_float(plan.length()) * projection.scale / F64(plan.marks.size)
+  if gap >= text_size { return 1 }
+  [5, 10, 20].first_where(stride => gap * F64(stride) >= 2.5 * text_size) else 50
+}
+
+// Keys are numbered, and so is each mark whose number is a multiple of `stride`, if there's room.
+pub fn pins_of(plan: Plan, projection: Projection, text_size: F64, stride: Int = 1) -> List<Pin> {
   var pins = List<Pin>()
   for index, mark in plan.marks {
     number = index + 1
@@ -40,6 +50,7 @@ pub fn pins_of(plan: Plan, projection: Projection, text_size: F64) -> List<Pin> 
     at: pin.at,
     characters: pin.name.char_count(),
     is_key: pin.is_key,
+    is_wanted: pin.is_key or pin.number % stride == 0,
   })
 
   arc = outline(plan.shot).map(point => projection.draw(point))

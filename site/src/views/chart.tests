@@ -67,6 +67,11 @@ test "the longest list is printed whole, even from the plan" {
   enter(tab, "Jump limit, mm", "1")
   tab.set_printing(true)
   expect tab.texts(css(".exposures .hold")).size == 600
+
+  // A real printout starts from the rows that were drawn for the screen, so those have to be all.
+  tab.set_printing(false)
+  tab.click("Chart")
+  expect tab.count(css(".exposures .hold")) == 600
 }
 
 test "flags are on the sheet and in the list" {

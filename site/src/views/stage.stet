@@ -8,7 +8,7 @@ import ../player
 import ../rules/armature { Armature }
 import ../rules/grips { Side, handle_of }
 import ../rules/keying
-import ../rules/pins { pins_of }
+import ../rules/pins { pins_of, stride_for }
 import ../rules/projection { Bounds, Projection, outline }
 import ../rules/shot { key_name }
 import ../rules/vector { Vector }
@@ -29,7 +29,8 @@ pub view Stage() {
 
   live text_size = if @size.x < 500.0 { 9.0 } else { 11.5 }
   live projection = @moved else Projection.fitting(@framed, @size, min(@size.x / 8.0, 64.0))
-  live pins = pins_of(editor.plan, @projection, @text_size)
+  live stride = stride_for(editor.plan, @projection, @text_size)
+  live pins = pins_of(editor.plan, @projection, @text_size, stride: @stride)
   live armature = Armature.under(outline(editor.shot))
   live tip = editor.plan.marks[player.mark].spot.place.point()
 

@@ -1,4 +1,5 @@
 import test_tabs { BrowserTab, css, open_tab }
+import ../rules/helpers { level_shot }
 import ../steps {
   drag_by, figures, middle_of, move_to, open_with, saved_shot, simple_shot, start_drag,
 }
@@ -21,6 +22,16 @@ test "each mark is drawn at its place, with its number" {
 
   expect places.join(" ") == "0.0 4.0 8.0 12.0 16.0 26.0 36.0 46.0 56.0"
   expect figures(tab) == ["9", "1 × 3 + 4 × 2 + 4 × 1 = 15 frames", "56.0 mm", "0.63 s"]
+}
+
+test "crowded marks are numbered at intervals, until she zooms in" {
+  var shot = level_shot(101, [(1, 100.0), (101, 300.0)])
+  shot.jump_limit = 1.0
+  tab = open_with(shot)
+  expect tab.texts(css(".stage .pin text"))[..4] == ["A·1", "5", "10", "15"]
+  for _ in 0..3 { tab.click("Zoom in") }
+
+  expect tab.count(css(".stage .pin text")) == 101
 }
 
 test "a key follows the pointer at any zoom, as one step that's saved" {

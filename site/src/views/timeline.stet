@@ -1,5 +1,6 @@
 // The shot frame by frame. Each mark is a bar, as wide as its hold and as tall as its next jump,
 // and the keys slide along underneath.
+import browser
 import ../editor
 import ../player
 import ../rules/flags { flag_at }
@@ -49,7 +50,19 @@ pub view Timeline() {
     editor.select(editor.shot.key_before(player.frame))
   }
 
-  <Measured class="timeline" size={edit @size}>
+  // On a long shot, the timeline turns over to keep up with the frame that's showing.
+  task follow_playhead {
+    restart on player.frame
+
+    await next_draw()
+    box = document.element("div#timeline")
+    x = @scale.middle_of(player.frame)
+    if not @is_scrubbing and not (0.0 <= x - box.scroll_left <= @size.x) {
+      box.scroll_left = x - 2.0 * margin
+    }
+  }
+
+  <Measured id="timeline" class="timeline" size={edit @size}>
     <svg
       class="bars"
       width={@width}

@@ -1,4 +1,4 @@
-import test_tabs { BrowserTab, css }
+import test_tabs { BrowserTab, css, wait }
 import ../steps { drag_by, figures, middle_of, move_to, open_with, saved_shot, simple_shot }
 import ../rules/helpers { key_frames, level_shot }
 
@@ -50,4 +50,17 @@ test "the longest shot scrolls inside the timeline" {
   expect figures(tab)[1] == "299 × 2 + 2 × 1 = 600 frames"
   expect tab.overflows_horizontally(css(".timeline"))
     and not tab.overflows_horizontally(css("html"))
+}
+
+test "the timeline turns over to keep up with the playing" {
+  var shot = level_shot(200, [(1, 0.0), (200, 400.0)])
+  shot.rate = 60
+  tab = open_with(shot)
+  tab.set_frame_rate(4)
+  tab.click("Play")
+  wait(3s)
+  tab.click("Stop")
+  box = tab.bounding_box(css(".timeline"))
+  expect box.x < middle_of(tab, css(".playhead")).x < box.x + box.width
+  expect middle_of(tab, "Key A on frame 1").x < box.x
 }
