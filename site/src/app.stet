@@ -33,8 +33,14 @@ fn press(event: KeyEvent) {
   }
 }
 
+// The end of a drag is heard here, since the knob that it began on may have gone by then.
 view Page() {
-  <div class="app" on.keydown={press(event)}>
+  <div
+    class="app"
+    on.keydown={press(event)}
+    on.pointerup={editor.release(event)}
+    on.pointercancel={editor.cancel_drag()}
+  >
     <Bar/>
     <main>
       <tabs.Panel id="steps">

@@ -34,8 +34,6 @@ pub view Knob(
       editor.grab(grip, event, per_pixel)
     }
     on.pointermove={editor.follow(event)}
-    on.pointerup={editor.release(event)}
-    on.pointercancel={editor.cancel_drag()}
     on.focus={if grip is :key(index) | :frame(index) { editor.select(index) }}
     on.keydown={
       direction = arrow(event.key) else return

@@ -1,7 +1,7 @@
 import test_tabs { BrowserTab, css }
 import ../rules/ease { Handle }
 import ../rules/helpers { level_shot }
-import ../steps { drag_by, figures, open_with, saved_shot, simple_shot }
+import ../steps { drag_by, figures, middle_of, open_with, saved_shot, simple_shot, start_drag }
 
 with test_tabs
 
@@ -48,4 +48,14 @@ test "a stretch that's kept on ones has no holds" {
 test "a pause has no ease to pull" {
   tab = open_with(level_shot(5, [(1, 50.0), (5, 50.0)]))
   expect tab.is_visible("0.0 mm in 4 frames") and not tab.is_visible("Ease at the start")
+  expect not tab.is_visible("Arc leaving key A")
+}
+
+test "a drag ends even if its handle has gone" {
+  tab = open_with(level_shot(9, [(1, 50.0), (5, 60.0), (9, 60.0)]))
+  start_drag(tab, middle_of(tab, "Ease at the start"), Vector { y: 60.0 })
+  tab.focus("Key B on frame 5")
+  expect not tab.is_visible("Ease at the start")
+  tab.pointer_up()
+  expect saved_shot(tab).keys[0].ease.leaving.distance == 0
 }

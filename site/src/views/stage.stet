@@ -82,8 +82,11 @@ pub view Stage() {
         <Stretch index={index} projection={@projection}/>
       }
       <Pins pins={@pins} text_size={@text_size}/>
-      <ArcHandle index={editor.stretch} side={:leaving} projection={@projection}/>
-      <ArcHandle index={editor.stretch + 1} side={:arriving} projection={@projection}/>
+      // A pause has no arc, so its handles would shape nothing.
+      if editor.shot.keys[editor.stretch].place != editor.shot.keys[editor.stretch + 1].place {
+        <ArcHandle index={editor.stretch} side={:leaving} projection={@projection}/>
+        <ArcHandle index={editor.stretch + 1} side={:arriving} projection={@projection}/>
+      }
       for index in 0..editor.shot.keys.size { <KeyKnob index={index} projection={@projection}/> }
     </svg>
     <div class="captions">
@@ -131,8 +134,6 @@ view Stretch(index: Size, projection: Projection) {
     on.dblclick={add_key(event)}
     on.pointerdown={grab(event)}
     on.pointermove={editor.follow(event)}
-    on.pointerup={editor.release(event)}
-    on.pointercancel={editor.cancel_drag()}
   />
   <path class="arc" d={@path}/>
 }
