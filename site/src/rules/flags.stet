@@ -60,6 +60,10 @@ spec fn is_longer(from: Mark, to: Mark, length: Mm) -> Bool {
 
 // The indexes of the marks that have a flag, in order.
 pub fn flagged(plan: Plan) -> List<Int> {
+  claim every index in 0..plan.marks.size {
+    result.has(index) == (flag_at(plan, index) is not none)
+  }
+
   List
     .filled_by(plan.marks.size, index => Int(index))
     .filter(index => flag_at(plan, index) is not none)

@@ -70,6 +70,11 @@ fn share_of(part: Curve, point: Vector) -> Handle {
 
 // The joined stretch starts as the first one did, and ends as the second did.
 pub fn delete_key(edit shot: Shot, index: Size) {
+  claim shot.frame_count == old shot.frame_count
+  claim every i, key in old shot.keys {
+    i == index or any kept in shot.keys { kept.frame == key.frame }
+  }
+
   if not shot.can_remove_key(index) { return }
   if index < shot.keys.size - 1 {
     var before = copy shot.keys[index - 1]
