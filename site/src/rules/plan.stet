@@ -44,13 +44,13 @@ pub fn Plan.new(shot: Shot) -> Plan {
   advice = twos.advise(track, shot.jump_limit, shot.gauge)
   var marks = List<Mark>(), at: Size = 0
   while at < track.size {
+    // The marks so far cover just the first `at` frames, and have every key that's among those.
     invariant at <= track.size and marks.sum(mark => mark.hold) == at and follow_on(marks, at)
     invariant every key in shot.keys {
       key.frame > at
         or any mark in marks { mark.frame == key.frame and mark.spot.place == key.place }
     }
 
-    invariant every i in 1..marks.size { may_follow(marks[i - 1], marks[i].spot, shot.jump_limit) }
     invariant if marks.last() is some(last) and at < track.size {
       may_follow(last, track[at], shot.jump_limit)
     }

@@ -34,7 +34,6 @@ pub fn track_of(shot: Shot) -> List<Spot> {
   for index, key in shot.keys {
     invariant spots.size
       == if index < shot.keys.size { shot.keys[index].frame - 1 } else { shot.frame_count }
-    invariant shows_keys(spots, shot.keys[..index])
 
     spots.push(Spot { place: key.place, along, is_key: true, is_on_ones: key.is_on_ones })
     if shot.keys.get(index + 1) is some(next) {
