@@ -1,11 +1,17 @@
 import test_tabs { BrowserTab, css }
 import ../rules/helpers { level_shot }
-import ../steps { enter, open_with, simple_shot }
+import ../rules/vector { Vector }
+import ../steps { enter, middle_of, open_with, simple_shot }
 
 with test_tabs
 
 // CSS has 96 pixels to the inch.
 fn in_mm(pixels: F64) -> Text { (pixels * 25.4 / 96.0).abs().to_fixed(1) }
+
+fn middles(tab: BrowserTab, selector: Str) -> List<Vector> {
+  tab.bounding_boxes(css(selector))
+    .map(box => Vector { x: box.x + box.width / 2.0, y: box.y + box.height / 2.0 })
+}
 
 fn rows(tab: BrowserTab) -> List<Text> {
   tab.texts(css(".exposures tbody td"))
@@ -47,6 +53,29 @@ test "printing from the plan gives the latest chart at full size, the right way 
   expect in_mm(dots[0].y - dots[8].y) == "30.0" and dots[8].y < dots[0].y
   expect in_mm(tab.bounding_box(css(".ruler")).width) == "100.0"
   expect tab.texts(css(".sheet .pin text")).join(" ") == "A·1 2 3 4 B·5 6 7 8 C·9"
+}
+
+test "the printed arc and the graph paper's figures line up with the marks" {
+  tab = open_with(simple_shot())
+  tab.set_printing(true)
+  key_a = middles(tab, ".sheet .pin .dot")[0]
+  arcs = tab.bounding_boxes(css(".printed-arc"))
+  expect arcs.map(arc => "{in_mm(arc.x - key_a.x)} for {in_mm(arc.width)}")
+    == ["0.0 for 16.0", "16.0 for 40.0"]
+
+  // A figure's box depends on the font, so it's only on its line to the nearest pixel.
+  expect (middle_of(tab, css(".sheet .across", text: "100")).x - key_a.x).abs() < 1.0
+  expect (middle_of(tab, css(".sheet .up", text: "100")).y - key_a.y).abs() < 1.0
+}
+
+// Both sheets show mark 11, which is on the line where their tiles meet.
+test "sheets that are joined at their crosses agree on where a mark is" {
+  tab = open_with(level_shot(21, [(1, 100.0), (21, 400.0)]))
+  tab.set_printing(true)
+  (dots, crosses) = (middles(tab, ".sheet .pin .dot"), middles(tab, ".cross"))
+  on_first = dots[10] - crosses[1]
+  on_second = dots[13] - crosses[4]
+  expect in_mm(on_first.x) == "0.0" and in_mm((on_first - on_second).length()) == "0.0"
 }
 
 // The window stands in for the narrowest paper, which leaves 190 mm between its margins.

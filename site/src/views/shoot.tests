@@ -2,7 +2,7 @@ import test_tabs { BrowserTab, css, open_tab, wait }
 import ../rules/helpers { level_shot }
 import ../rules/measure { Place }
 import ../rules/shot { Key }
-import ../steps { enter, open_with, simple_shot }
+import ../steps { enter, middle_of, open_with, simple_shot }
 
 with test_tabs
 
@@ -24,6 +24,8 @@ test "it calls each mark, the move to it and its frames, to the end" {
   shoot_marks(tab, 1)
   expect call(tab) == "Mark 2 of 3 | 96.0 | 4.0 left | 103.0 | 3.0 up | Take 2 frames (3–4)"
   expect tab.is_visible("2 of 6 frames taken")
+  second_dot = middle_of(tab, css(".picture .pin:not(.key) .dot"))
+  expect (middle_of(tab, css(".pointer")) - second_dot).length() < 0.5
   shoot_marks(tab, 2)
   expect tab.is_visible("That's the shot") and tab.is_visible("6 of 6 frames taken")
   tab.click("Back")
