@@ -63,10 +63,12 @@ fn Board.settle(edit self, request: Request, side: Vector) -> Vector? {
   places = tries.map(((distance, turn)) => request.at + side.turned(turn) * (distance * @text_size))
   middle = try (places.first_where(middle => @has_room(request, middle, false))
     else places.first_where(middle => @has_room(request, middle, true)))
-  box = @cells(box_of(middle, request.characters, @text_size))
-  for cell in box + @cells_along(request.at, middle) { @inked.add(cell) }
 
-  for cell in box { @lettered.add(cell) }
+  // It takes room for a space as well, so that 20 beside 21 doesn't read as 2021.
+  spaced = @cells(box_of(middle, request.characters + 1, @text_size))
+  for cell in spaced + @cells_along(request.at, middle) { @inked.add(cell) }
+
+  for cell in @cells(box_of(middle, request.characters, @text_size)) { @lettered.add(cell) }
 
   middle
 }

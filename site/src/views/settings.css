@@ -16,10 +16,10 @@ label input { width: 4.4rem; color: var(--ink); font-weight: 600 }
 .title { flex: 1 1 10rem; max-width: 22rem; min-width: 0; font-weight: 600 }
 .title:not(:hover, :focus) { border-color: transparent; background: none; box-shadow: none }
 
-@media (max-width: 72rem) {
-  .settings { column-gap: 0.7rem; font-size: 0.9rem }
+@media (60rem < width <= 76rem) {
+  .settings { column-gap: 0.5rem; padding-inline: 0.6rem; font-size: 0.76rem }
   label { gap: 0.3rem; font-size: inherit }
-  label input { width: 3.7rem; padding-inline: 0.45rem }
+  label input { width: 3.1rem; padding-inline: 0.35rem; font-size: 0.85rem }
 }
 
 @media (max-width: 60rem) {
