@@ -1,6 +1,7 @@
 // The moves that she should look at before she shoots. A flag is on the mark that a move leaves.
 import ./measure { Mm }
 import ./plan { Mark, Plan }
+import ./shot { Shot }
 import ./track { is_below, is_within }
 
 // A jolt is a jump past her limit from standing still. Her own keys ask for it, and the plan may
@@ -18,7 +19,7 @@ pub fn flag_at(plan: Plan, index: Size) -> Flag? {
   // A move is flagged as too small exactly when it's less than the gauge can show.
   claim (result == :too_small)
     == (plan.marks.get(index + 1) is some(next)
-      and not is_pause(plan.marks[index], next)
+      and not asks_for_pause(plan.shot, plan.marks[index], next)
       and is_shorter(plan.marks[index], next, plan.shot.gauge))
 
   // She's never told, with no warning, to move the puppet by less than that.
@@ -41,6 +42,15 @@ pub fn flag_at(plan: Plan, index: Size) -> Flag? {
   has_stood = index > 0 and plan.marks[index - 1].spot.place == mark.spot.place
   if has_stood and not is_within(mark.spot, next.spot, plan.shot.jump_limit) { return :jolt }
   none
+}
+
+// She has keys on the frames of both marks, and they're in one place. This goes by her own keys,
+// and shares nothing with is_pause.
+spec fn asks_for_pause(shot: Shot, from: Mark, to: Mark) -> Bool {
+  any first in shot.keys {
+    first.frame == from.frame
+      and any second in shot.keys { second.frame == to.frame and second.place == first.place }
+  }
 }
 
 spec fn squared_gap(from: Mark, to: Mark) -> Int {

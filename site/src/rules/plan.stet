@@ -16,6 +16,10 @@ pub type Plan { pub readonly shot: Shot, pub readonly marks: List<Mark> }
   claim every key in @shot.keys {
     any mark in @marks { mark.frame == key.frame and mark.spot.place == key.place }
   }
+  // Just those marks are labeled as keys.
+  claim every mark in @marks {
+    mark.spot.is_key == any key in @shot.keys { key.frame == mark.frame }
+  }
   // No pose is held before a jump that's over her limit.
   claim every i in 1..@marks.size { may_follow(@marks[i - 1], @marks[i].spot, @shot.jump_limit) }
 
