@@ -1,9 +1,11 @@
 // A plan is the marks to set for a shot, and how many frames to take at each. Everything that the
 // page draws, lists or prints comes from one, so the brief's rules are claims on its type.
 import ./measure { Mm }
-import ./shot { Frame, Limit, Shot }
-import ./track { Spot, is_within, shows_keys, track_of }
+import ./shot { Frame, Key, Limit, Shot }
+import ./track { Spot, is_within, rest_at, shows_keys, shows_stretch, track_of }
 import ./twos
+
+part proofs/plan
 
 // She sets the puppet at `spot`, and takes `hold` frames, of which the first is `frame`.
 pub data Mark { frame: Int, hold: Int, spot: Spot }
@@ -22,6 +24,10 @@ pub type Plan { pub readonly shot: Shot, pub readonly marks: List<Mark> }
   }
   // No pose is held before a jump that's over her limit.
   claim every i in 1..@marks.size { may_follow(@marks[i - 1], @marks[i].spot, @shot.jump_limit) }
+  // Each mark lasts as long as its stretch allows, and the last key's lasts to the end.
+  claim every mark in @marks { suits_keys(mark, @shot) }
+  // A pause goes no way along the arc.
+  claim every i in 1..@marks.size { is_still_if_paused(@marks[i - 1].spot, @marks[i].spot) }
 
 // The marks cover frames 1 to `last`, with no frame skipped or taken twice.
 spec fn follow_on(marks: [Mark], last: Int) -> Bool {
@@ -41,6 +47,27 @@ spec fn may_follow(mark: Mark, next: Spot, limit: Mm) -> Bool {
   (mark.hold == 1 or is_short) and (mark.hold <= 2 or next.place == mark.spot.place)
 }
 
+spec fn suits_keys(mark: Mark, shot: Shot) -> Bool {
+  last = shot.keys[shot.keys.size - 1]
+  (mark.frame < last.frame
+      or (mark.frame == last.frame and mark.frame + mark.hold - 1 == shot.frame_count))
+    and every i in 1..shot.keys.size { suits_stretch(mark, shot.keys[i - 1], shot.keys[i]) }
+}
+
+// A pause is a single mark. In a move that's kept on ones, every frame has a mark of its own.
+spec fn suits_stretch(mark: Mark, from: Key, to: Key) -> Bool {
+  if mark.frame < from.frame or mark.frame >= to.frame { return true }
+  if from.place == to.place {
+    return mark.frame == from.frame and mark.frame + mark.hold == to.frame
+  }
+
+  mark.hold <= if from.is_on_ones { 1 } else { 2 }
+}
+
+spec fn is_still_if_paused(from: Spot, to: Spot) -> Bool {
+  if from.is_key and to.is_key and from.place == to.place { from.along == to.along }
+}
+
 pub fn Plan.new(shot: Shot) -> Plan {
   claim result.shot == shot
 
@@ -56,10 +83,14 @@ pub fn Plan.new(shot: Shot) -> Plan {
     }
 
     invariant if marks.last() is some(last) and at < track.size {
-      may_follow(last, track[at], shot.jump_limit)
+      may_follow(last, track[at], shot.jump_limit) and is_still_if_paused(last.spot, track[at])
     }
 
+    invariant every mark in marks { suits_keys(mark, shot) }
+    invariant at == track.size or not is_mid_rest(shot, at + 1)
+
     hold = hold_at(track, at, shot.jump_limit, advice[at])
+    proof hold_suits_keys(shot, track, at, hold)
     marks.push(Mark { frame: at + 1, hold, spot: track[at] })
     at += hold
   }
@@ -70,26 +101,15 @@ pub fn Plan.new(shot: Shot) -> Plan {
 fn hold_at(track: [Spot], at: Size, limit: Limit, prefers_two: Bool) -> Size {
   require at < track.size
   claim 1 <= result <= track.size - at
+  claim is_allowed(track, at, result, limit)
   claim every skipped in at + 1..at + result { not track[skipped].is_key }
   claim if track.get(at + result) is some(next) {
     (result == 1 or is_within(track[at], next, limit))
       and (result <= 2 or next.place == track[at].place)
   }
 
-  if track[at].is_key and rest_after(track, at) is some(frames) { return frames }
+  if rest_at(track, at) is some(frames) { return frames }
   if prefers_two and twos.may_hold(track, at, limit) { 2 } else { 1 }
-}
-
-// How long the puppet rests at a key: until the next key if that's in the same place, or until the
-// end if there isn't one. It's none if the puppet moves on.
-fn rest_after(track: [Spot], at: Size) -> Size? {
-  for next in at + 1..track.size {
-    if not track[next].is_key { continue }
-    is_still = track[next].place == track[at].place and track[next].along == track[at].along
-    return if is_still { next - at } else { none }
-  }
-
-  track.size - at
 }
 
 // The index of the mark that a frame shows.

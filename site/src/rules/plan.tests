@@ -32,6 +32,15 @@ test "a stretch can be kept on ones" {
   expect holds(shot) == [1, 1, 1, 1, 2, 2, 1]
 }
 
+test "a pause is one hold even on ones, and so are the frames after a last key that's on ones" {
+  var shot = level_shot(12, [(1, 0.0), (5, 0.0), (9, 4.0)])
+  for index in 0..3 {
+    shot.reshape_key(index, Key { ..shot.keys[index], is_on_ones: true })
+  }
+
+  expect holds(shot) == [4, 1, 1, 1, 1, 4]
+}
+
 test "a pause is one hold, and so are the frames after the last key" {
   expect holds(level_shot(20, [(1, 0.0), (8, 0.0), (12, 4.0)])) == [7, 2, 2, 9]
 }

@@ -25,21 +25,35 @@ pub spec fn shows_keys(spots: [Spot], keys: [Key]) -> Bool {
     }
 }
 
+// A stretch's frames are on ones just if she asked for that, and a pause goes no way along the arc.
+pub spec fn shows_stretch(spots: [Spot], from: Key, to: Key) -> Bool {
+  to.frame <= spots.size
+    and (from.place != to.place or spots[from.frame - 1].along == spots[to.frame - 1].along)
+    and every at in from.frame - 1..to.frame - 1 { spots[at].is_on_ones == from.is_on_ones }
+}
+
 // The spot for frame 1 is at index 0.
 pub fn track_of(shot: Shot) -> List<Spot> {
   claim result.size == shot.frame_count
   claim shows_keys(result, shot.keys)
+  claim every i in 1..shot.keys.size { shows_stretch(result, shot.keys[i - 1], shot.keys[i]) }
 
   var spots = List<Spot>(), along: Mm = 0.0
   for index, key in shot.keys {
     invariant spots.size
       == if index < shot.keys.size { shot.keys[index].frame - 1 } else { shot.frame_count }
+    invariant every i in 1..index { shows_stretch(spots, shot.keys[i - 1], shot.keys[i]) }
+    invariant if 0 < index < shot.keys.size {
+      (from, to) = (shot.keys[index - 1], shot.keys[index])
+      (from.place != to.place or spots[from.frame - 1].along == along)
+        and every at in from.frame - 1..spots.size { spots[at].is_on_ones == from.is_on_ones }
+    }
 
     spots.push(Spot { place: key.place, along, is_key: true, is_on_ones: key.is_on_ones })
     if shot.keys.get(index + 1) is some(next) {
       tape = Tape(arc_between(key, next))
       spots.append(in_betweens(key, next, tape, along))
-      along += measure.rounded(tape.length())
+      if next.place != key.place { along += measure.rounded(tape.length()) }
     } else {
       spots.grow_by(shot.frame_count - key.frame, Spot { place: key.place, along })
     }
@@ -52,7 +66,7 @@ pub fn track_of(shot: Shot) -> List<Spot> {
 fn in_betweens(from: Key, to: Key, tape: Tape, start: Mm) -> List<Spot> {
   require from.frame < to.frame
   claim result.size == to.frame - from.frame - 1
-  claim every spot in result { not spot.is_key }
+  claim every spot in result { not spot.is_key and spot.is_on_ones == from.is_on_ones }
 
   arc = arc_between(from, to)
   frames = to.frame - from.frame
@@ -67,6 +81,21 @@ fn in_betweens(from: Key, to: Key, tape: Tape, start: Mm) -> List<Spot> {
   }
 
   spots
+}
+
+// How long the puppet rests at a key: until the next key if that's in the same place, or until the
+// end if there isn't one. It's none if the puppet moves on, or if this frame has no key.
+pub fn rest_at(track: [Spot], at: Size) -> Size? {
+  require at < track.size
+
+  if not track[at].is_key { return none }
+  for next in at + 1..track.size {
+    if not track[next].is_key { continue }
+    is_still = track[next].place == track[at].place and track[next].along == track[at].along
+    return if is_still { next - at } else { none }
+  }
+
+  track.size - at
 }
 
 // A jump is measured along the arc. Rounding can leave two marks a hair further apart than that,
