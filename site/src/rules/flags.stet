@@ -22,17 +22,27 @@ pub fn flag_at(plan: Plan, index: Size) -> Flag? {
       and not asks_for_pause(plan.shot, plan.marks[index], next)
       and is_shorter(plan.marks[index], next, plan.shot.gauge))
 
+  // Any other move is a jolt exactly when it follows two marks in one place, and is over her limit.
+  claim (result == :jolt)
+    == (plan.marks.get(index + 1) is some(next)
+      and index > 0
+      and plan.marks[index - 1].spot.place == plan.marks[index].spot.place
+      and is_longer(plan.marks[index], next, plan.shot.jump_limit)
+      and not is_shorter(plan.marks[index], next, plan.shot.gauge))
+
   // She's never told, with no warning, to move the puppet by less than that.
   claim if plan.marks.get(index + 1) is some(next) and result is none {
     mark = plan.marks[index]
     mark.spot.place == next.spot.place or not is_shorter(mark, next, plan.shot.gauge)
   }
 
-  // Nor does the puppet stay in one place for two marks and then jump past her limit.
-  claim if index > 0 and plan.marks.get(index + 1) is some(next) and result is none {
+  // Nor does the puppet stay in one place for two frames, whether as one mark or two, and then jump
+  // past her limit.
+  claim if plan.marks.get(index + 1) is some(next) and result is none {
     mark = plan.marks[index]
-    mark.spot.place != plan.marks[index - 1].spot.place
-      or not is_longer(mark, next, plan.shot.jump_limit)
+    has_stayed =
+      mark.hold > 1 or (index > 0 and plan.marks[index - 1].spot.place == mark.spot.place)
+    not (has_stayed and is_longer(mark, next, plan.shot.jump_limit))
   }
 
   mark = plan.marks[index]
@@ -65,7 +75,8 @@ spec fn is_shorter(from: Mark, to: Mark, length: Mm) -> Bool {
 }
 
 spec fn is_longer(from: Mark, to: Mark, length: Mm) -> Bool {
-  squared_gap(from, to) > length.units * length.units
+  to.spot.along.units - from.spot.along.units > length.units
+    or squared_gap(from, to) > length.units * length.units
 }
 
 // The indexes of the marks that have a flag, in order.

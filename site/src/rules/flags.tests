@@ -30,6 +30,19 @@ test "a jump over the limit is a jolt only when it comes out of a pause" {
   expect flags_of(level_shot(3, [(1, 0.0), (2, 1.0), (3, 9.0)])) == [none, none, none]
 }
 
+test "a jump out of a pause that's over the limit only along the arc is a jolt" {
+  var shot = level_shot(6, [(1, 10.0), (5, 10.0), (6, 13.0)])
+  expect flags_of(shot) == [none, none, none]
+  shot.reshape_key(1, Key { ..shot.keys[1], leaving: Offset { y: 30.0 } })
+  expect flags_of(shot) == [none, :jolt, none]
+}
+
+test "a jump that's both a jolt and too small is flagged as too small" {
+  var shot = level_shot(6, [(1, 10.0), (5, 10.0), (6, 10.3)])
+  shot.reshape_key(1, Key { ..shot.keys[1], leaving: Offset { y: 30.0 } })
+  expect flags_of(shot) == [none, :too_small, none]
+}
+
 test "a move reads as less than the gauge just when it's flagged so" (sketch: Sketch) {
   plan = Plan(sketch.shot(shrink: each(1, 40)))
   for index in 0..plan.marks.size - 1 {
