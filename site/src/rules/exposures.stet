@@ -5,6 +5,7 @@ import ./flags { flag_at, seen_move }
 import ./measure { Mm }
 import ./pins { key_letter }
 import ./plan { Plan }
+import ./shot { Shot, key_name }
 
 pub data Exposure {
   mark: Int,
@@ -27,7 +28,44 @@ pub fn Exposure.frames(self) -> Text {
   if @hold == 1 { "{@first_frame}" } else { "{@first_frame}–{@first_frame + @hold - 1}" }
 }
 
+// Every figure and word in a row is that of the mark at `index`.
+spec fn describes(row: Exposure, plan: Plan, index: Size) -> Bool {
+  mark = plan.marks[index]
+  row.mark == index + 1
+    and row.first_frame == mark.frame
+    and row.hold == mark.hold
+    and row.across == mark.spot.place.x
+    and row.up == mark.spot.place.y
+    and row.along == mark.spot.along
+    and has_letter(row, plan.shot)
+    and has_step(row, plan.marks.get(index + 1)?.spot.along)
+    and has_flag(row, plan, index)
+}
+
+// A row has a key's letter if it starts on that key's frame, and otherwise has none.
+spec fn has_letter(row: Exposure, shot: Shot) -> Bool {
+  row.letter.is_empty() == every key in shot.keys { key.frame != row.first_frame }
+    and every i, key in shot.keys {
+      if key.frame == row.first_frame { row.letter == key_name(i) }
+    }
+}
+
+spec fn has_step(row: Exposure, next_along: Mm?) -> Bool {
+  next = next_along else return row.step is none
+  row.step is some(step) and row.along.units + step.units == next.units
+}
+
+spec fn has_flag(row: Exposure, plan: Plan, index: Size) -> Bool {
+  flag = flag_at(plan, index)
+  row.flag.is_empty() == (flag is none)
+    and (flag != :too_small or row.flag == "Too small: {seen_move(plan, index)} apart")
+    and (flag != :jolt or row.flag == "Jolt from still")
+}
+
 pub fn exposure_at(plan: Plan, index: Size) -> Exposure {
+  require index < plan.marks.size
+  claim describes(result, plan, index)
+
   mark = plan.marks[index]
   Exposure {
     mark: index + 1,
@@ -47,16 +85,8 @@ pub fn exposure_at(plan: Plan, index: Size) -> Exposure {
 }
 
 pub fn exposures_of(plan: Plan) -> List<Exposure> {
-  // The list gives each mark's own number, frame, hold and place.
   claim result.size == plan.marks.size
-  claim every index, mark in plan.marks {
-    row = result[index]
-    row.mark == index + 1
-      and row.first_frame == mark.frame
-      and row.hold == mark.hold
-      and row.across == mark.spot.place.x
-      and row.up == mark.spot.place.y
-  }
+  claim every index, row in result { describes(row, plan, index) }
 
   List.filled_by(plan.marks.size, index => exposure_at(plan, index))
 }

@@ -1,7 +1,7 @@
 // The moves that she should look at before she shoots. A flag is on the mark that a move leaves.
 import ./measure { Mm }
 import ./plan { Mark, Plan }
-import ./shot { Shot }
+import ./shot { Limit, Shot }
 import ./track { is_below, is_within }
 
 // A jolt is a jump past her limit from standing still. Her own keys ask for it, and the plan may
@@ -93,7 +93,13 @@ pub fn flagged(plan: Plan) -> List<Int> {
 // How far the gauge sees the puppet go from a mark to the next. It's rounded down, so that a move
 // that's too small never reads as large enough.
 pub fn seen_move(plan: Plan, index: Size) -> Mm {
+  require index + 1 < plan.marks.size
+
+  // It's the longest length that the move isn't shorter than.
+  claim every length: Limit {
+    (result < length) == is_shorter(plan.marks[index], plan.marks[index + 1], length)
+  }
+
   (from, to) = (plan.marks[index].spot, plan.marks[index + 1].spot)
-  straight = F64(from.place.squared_gap(to.place)).sqrt().floor().to_int_clamped()
-  min(Mm.units(straight), to.along - from.along)
+  min(Mm.units(from.place.squared_gap(to.place).isqrt()), to.along - from.along)
 }

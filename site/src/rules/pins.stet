@@ -20,6 +20,12 @@ pub data Pin {
 
 // The letter of the key that a mark is, if it's one.
 pub fn key_letter(plan: Plan, index: Size) -> Text? {
+  require index < plan.marks.size
+  claim (result is not none) == plan.marks[index].spot.is_key
+  claim every i, key in plan.shot.keys {
+    if key.frame == plan.marks[index].frame { result == key_name(i) }
+  }
+
   plan.shot.keys.find_where(key => key.frame == plan.marks[index].frame).map(key_name)
 }
 

@@ -44,3 +44,7 @@ test "saved text with a key past the end isn't a shot" {
 }
 
 expect [key_name(0), key_name(25), key_name(26)].join(" ") == "A Z A2"
+
+test "no two keys of the longest shot have the same name" {
+  expect Set.of(List.filled_by(max_frames, key_name)).size == max_frames
+}
