@@ -90,6 +90,17 @@ pub fn flagged(plan: Plan) -> List<Int> {
     .filter(index => flag_at(plan, index) is not none)
 }
 
+// The end of a sentence that says why a move is flagged.
+pub fn explain_flag(plan: Plan, index: Size) -> Text? {
+  require index < plan.marks.size
+  claim (result is none) == (flag_at(plan, index) is none)
+
+  match try flag_at(plan, index) {
+    :too_small => "only {seen_move(plan, index)} mm, and the gauge needs {plan.shot.gauge}"
+    :jolt => "{plan.step_after(index) else 0.0} mm from standing still, over the jump limit"
+  }
+}
+
 // How far the gauge sees the puppet go from a mark to the next. It's rounded down, so that a move
 // that's too small never reads as large enough.
 pub fn seen_move(plan: Plan, index: Size) -> Mm {

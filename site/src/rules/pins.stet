@@ -37,8 +37,25 @@ pub fn stride_for(plan: Plan, projection: Projection, text_size: F64) -> Int {
   [5, 10, 20].first_where(stride => gap * F64(stride) >= 2.5 * text_size) else 50
 }
 
+// A pin has the number, letter, hold and flag of the mark at `index`.
+spec fn stands_for(pin: Pin, plan: Plan, index: Size) -> Bool {
+  mark = plan.marks[index]
+  pin.number == index + 1
+    and pin.hold == mark.hold
+    and pin.is_key == mark.spot.is_key
+    and pin.flag == flag_at(plan, index)
+    and if key_letter(plan, index) is some(letter) {
+      pin.name == "{letter}·{pin.number}"
+    } else {
+      pin.name == "{pin.number}"
+    }
+}
+
 // Keys are numbered, and so is each mark whose number is a multiple of `stride`, if there's room.
 pub fn pins_of(plan: Plan, projection: Projection, text_size: F64, stride: Int = 1) -> List<Pin> {
+  claim result.size == plan.marks.size
+  claim every index, pin in result { stands_for(pin, plan, index) }
+
   var pins = List<Pin>()
   for index, mark in plan.marks {
     number = index + 1

@@ -118,6 +118,13 @@ pub fn Tile.projection(self) -> Projection {
 // Of the whole chart's pins, drawn with the plain Projection, those that show on one sheet. Half a
 // number would be misread, so one that runs off the sheet is left to the sheet beside it.
 pub fn pins_on(pins: [Pin], tile: Tile, paper: Paper) -> List<Pin> {
+  // Putting a pin on a sheet changes nothing that it says.
+  claim every moved in result {
+    any pin in pins {
+      identical(moved, Pin { ..pin, at: moved.at, label_at: moved.label_at })
+    }
+  }
+
   (shift, window) = (tile.projection().origin, paper.window())
   var shown = List<Pin>()
   for pin in pins {

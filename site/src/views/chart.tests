@@ -107,6 +107,11 @@ test "flags are on the sheet and in the list" {
   tab = open_with(level_shot(7, [(1, 50.0), (2, 50.3), (6, 50.3), (7, 60.0)]))
   tab.click("Chart")
   expect tab.texts(css(".exposures .flag")) == ["Too small: 0.3 apart", "Jolt from still"]
+  expect rows(tab).map(row => row.contains("Too small")) == [true, false, false, false]
+  expect rows(tab).map(row => row.contains("Jolt")) == [false, false, true, false]
+  expect tab.texts(css(".sheet .pin.flagged text")) == ["A·1", "C·3"]
+  expect tab.texts(css(".sheet .pin.held text")) == ["B·2"]
+  expect tab.count(css(".sheet .pin.flagged .triangle")) == 2
   expect tab.texts(css(".sheet .flags")) == ["2 flagged"]
     and tab.count(css(".sheet .pin.flagged")) == 2
 }

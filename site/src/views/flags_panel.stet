@@ -3,17 +3,9 @@ import icons { Icon }
 import widgets/toasts
 import ../editor
 import ../player
-import ../rules/flags { flag_at, flagged, seen_move }
+import ../rules/flags { explain_flag, flag_at, flagged }
 import ../rules/loosening { loosened }
-import ../rules/plan { Plan }
 import ../rules/shot { Key, key_name }
-
-pub fn explain_flag(plan: Plan, index: Size) -> Text? {
-  match try flag_at(plan, index) {
-    :too_small => "only {seen_move(plan, index)} mm, and the gauge needs {plan.shot.gauge}"
-    :jolt => "{plan.step_after(index) else 0.0} mm from standing still, over the jump limit"
-  }
-}
 
 fn show(index: Size) {
   player.show(editor.plan.marks[index].frame)

@@ -3,12 +3,12 @@ import icons { Icon }
 import widgets/dialog
 import ../rules/armature { Armature }
 import ../rules/exposures { exposure_at }
+import ../rules/flags { explain_flag }
 import ../rules/measure { Mm }
 import ../rules/pins { pins_of }
 import ../rules/projection { Bounds, Projection, outline }
 import ../rules/vector { Vector }
 import ../shooting
-import ./flags_panel { explain_flag }
 import ./graph_paper { GraphPaper }
 import ./measured { Measured }
 import ./pin_marks { Pins }
