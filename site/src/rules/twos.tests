@@ -1,0 +1,97 @@
+// The page's holds are compared with every way to shoot a short shot. The ways and their scores are
+// worked out here from README.md, with none of the rules' own helpers.
+import ./ease { Ease }
+import ./helpers { level_shot }
+import ./measure { Place }
+import ./plan { Plan }
+import ./shot { Key, Offset, Shot }
+import ./track { track_of }
+
+// The distance along the arc in tenths of a millimetre, and the square of the straight one.
+fn distances(from: Spot, to: Spot) -> (Int, Int) {
+  (across, up) = ((to.place.x - from.place.x).units, (to.place.y - from.place.y).units)
+  ((to.along - from.along).units, across * across + up * up)
+}
+
+// Each way is the frames on which its marks start, from this one on.
+fn ways_from(shot: Shot, track: [Spot], frame: Int) -> List<List<Int>> {
+  next = shot.keys.first_where(key => key.frame > frame) else return [[frame]]
+  key = shot.keys.last_where(key => key.frame <= frame) else panic("a key is on frame 1")
+  var rests = ways_from(shot, track, if key.place == next.place { next.frame } else { frame + 1 })
+  if key.place != next.place and not key.is_on_ones and frame + 2 <= next.frame {
+    (along, squared) = distances(track[frame - 1], track[frame + 1])
+    limit = shot.jump_limit.units
+    if along <= limit and squared <= limit * limit {
+      rests.append(ways_from(shot, track, frame + 2))
+    }
+  }
+
+  rests.map(rest => [frame] + rest)
+}
+
+// The moves that are too small, the marks, and how far apart the sizes of the steps are.
+fn score(shot: Shot, track: [Spot], way: [Int]) -> (Int, Int, Int) {
+  moves = List
+    .filled_by(way.size - 1, i => (track[way[i] - 1], track[way[i + 1] - 1]))
+    .filter(((from, to)) => not (from.is_key and to.is_key and from.place == to.place))
+    .map(((from, to)) => distances(from, to))
+  gauge = shot.gauge.units
+  (
+    moves.count(((along, squared)) => along < gauge or squared < gauge * gauge),
+    way.size,
+    moves.sum(one => moves.sum(other => (one.0 - other.0) * (one.0 - other.0))),
+  )
+}
+
+type Frames = Int where 1 <= it <= 7
+type Tenths = Int where 1 <= it <= 90
+type Manner = free | also_free | on_ones | pause
+
+// The moves are a few millimetres long, so that both of her limits come into play.
+data Stretch { frames: Frames, to: (Tenths, Tenths), bend: Tenths, ease: Ease, manner: Manner }
+
+fn short_shot(stretches: [Stretch]) -> Shot {
+  var keys: List<Key> = [Key { frame: 1, place: Place { x: 0.0, y: 0.0 } }]
+  for stretch in stretches {
+    edit from = keys[keys.size - 1]
+    from.leaving = Offset { y: Mm.units(stretch.bend) }
+    (from.ease, from.is_on_ones) = (stretch.ease, stretch.manner == :on_ones)
+    end = Place { x: Mm.units(stretch.to.0), y: Mm.units(stretch.to.1) }
+    next = Key {
+      frame: from.frame + stretch.frames,
+      place: if stretch.manner == :pause { from.place } else { end },
+    }
+
+    keys.push(next)
+  }
+
+  Shot.of(keys[keys.size - 1].frame + 2, keys) else panic("the keys are in order")
+}
+
+test "over several curved stretches, no way beats the page's on all three counts" (
+  stretches: [Stretch; 3],
+  limit: Tenths,
+  gauge: Tenths,
+) {
+  var shot = short_shot(stretches)
+  (shot.jump_limit, shot.gauge) = (Mm.units(limit), Mm.units(gauge).div(3, :up))
+  track = track_of(shot)
+  ways = ways_from(shot, track, 1)
+  chosen = Plan(shot).marks.map(mark => mark.frame)
+  expect ways.has(chosen)
+  expect ways.map(way => score(shot, track, way)).min() == score(shot, track, chosen)
+}
+
+fn steps(shot: Shot) -> Text {
+  marks = Plan(shot).marks
+  List.filled_by(marks.size - 1, i => "{marks[i + 1].spot.along - marks[i].spot.along}").join(" ")
+}
+
+// The first ease has gone 44% of the way after two frames of the three, and the second mirrors it.
+test "of two ways with as many marks, the more even is taken, whichever end is the faster" {
+  var shot = level_shot(4, [(1, 0.0), (4, 6.0)])
+  shot.reshape_key(0, Key { ..shot.keys[0], ease: ease.shaped(33, 0, 67, 33) })
+  expect steps(shot) == "2.7 3.3"
+  shot.reshape_key(0, Key { ..shot.keys[0], ease: ease.shaped(33, 67, 67, 100) })
+  expect steps(shot) == "3.3 2.7"
+}
