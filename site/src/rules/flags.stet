@@ -2,16 +2,11 @@
 import ./measure { Mm }
 import ./plan { Mark, Plan }
 import ./shot { Limit, Shot }
-import ./track { is_below, is_within }
+import ./track { is_below, is_pause, is_within }
 
 // A jolt is a jump past her limit from standing still. Her own keys ask for it, and the plan may
 // not move those, so it says so.
 pub type Flag = too_small | jolt
-
-// Two keys in one place. She means the puppet to stay, so there's no move to set.
-pub fn is_pause(mark: Mark, next: Mark) -> Bool {
-  mark.spot.is_key and next.spot.is_key and mark.spot.place == next.spot.place
-}
 
 pub fn flag_at(plan: Plan, index: Size) -> Flag? {
   require index < plan.marks.size
@@ -47,7 +42,7 @@ pub fn flag_at(plan: Plan, index: Size) -> Flag? {
 
   mark = plan.marks[index]
   next = try plan.marks.get(index + 1)
-  if is_pause(mark, next) { return none }
+  if is_pause(mark.spot, next.spot) { return none }
   if is_below(mark.spot, next.spot, plan.shot.gauge) { return :too_small }
   has_stood = index > 0 and plan.marks[index - 1].spot.place == mark.spot.place
   if has_stood and not is_within(mark.spot, next.spot, plan.shot.jump_limit) { return :jolt }

@@ -46,7 +46,7 @@ test "a jump that's both a jolt and too small is flagged as too small" {
 test "a move reads as less than the gauge just when it's flagged so" (sketch: Sketch) {
   plan = Plan(sketch.shot(shrink: each(1, 40)))
   for index in 0..plan.marks.size - 1 {
-    if is_pause(plan.marks[index], plan.marks[index + 1]) { continue }
+    if is_pause(plan.marks[index].spot, plan.marks[index + 1].spot) { continue }
     expect (seen_move(plan, index) < plan.shot.gauge) == (flag_at(plan, index) == :too_small)
   }
 }

@@ -1,11 +1,13 @@
 // A plan is the marks to set for a shot, and how many frames to take at each. Everything that the
 // page draws, lists or prints comes from one, so the brief's rules are claims on its type.
 import ./measure { Mm }
+import ./score { Score, with_step }
 import ./shot { Frame, Key, Limit, Shot }
 import ./track { Spot, is_within, rest_at, shows_keys, shows_stretch, track_of }
-import ./twos
+import ./twos { Advice, is_cheapest, score_of }
 
 part proofs/plan
+part proofs/best_holds
 
 // She sets the puppet at `spot`, and takes `hold` frames, of which the first is `frame`.
 pub data Mark { frame: Int, hold: Int, spot: Spot }
@@ -68,8 +70,30 @@ spec fn is_still_if_paused(from: Spot, to: Spot) -> Bool {
   if from.is_key and to.is_key and from.place == to.place { from.along == to.along }
 }
 
+// Each mark is where the puppet would be on its first frame.
+spec fn are_on_track(marks: [Mark], track: [Spot]) -> Bool {
+  every mark in marks {
+    1 <= mark.frame <= track.size and mark.spot == track[mark.frame - 1]
+  }
+}
+
+// The score of the moves from the mark at `index` on.
+spec fn score_from(marks: [Mark], index: Size, gauge: Mm) -> Score {
+  if index + 1 >= marks.size { return (0, 0, 0) }
+  with_step(score_from(marks, index + 1, gauge), marks[index].spot, marks[index + 1].spot, gauge)
+}
+
 pub fn Plan.new(shot: Shot) -> Plan {
   claim result.shot == shot
+  claim are_on_track(result.marks, track_of(shot))
+
+  // No other plan for this shot has fewer moves that are too small, or as few with fewer marks, or
+  // as few of both with more even steps.
+  claim every other: Plan {
+    if identical(other.shot, shot) and are_on_track(other.marks, track_of(shot)) {
+      score_from(result.marks, 0, shot.gauge) <= score_from(other.marks, 0, shot.gauge)
+    }
+  }
 
   track = track_of(shot)
   advice = twos.advise(track, shot.jump_limit, shot.gauge)
@@ -87,15 +111,27 @@ pub fn Plan.new(shot: Shot) -> Plan {
     }
 
     invariant every mark in marks { suits_keys(mark, shot) }
+    invariant are_on_track(marks, track)
+    invariant every mark in marks { takes_advice(mark, track, advice) }
     invariant at == track.size or not is_mid_rest(shot, at + 1)
 
-    hold = hold_at(track, at, shot.jump_limit, advice[at])
+    hold = hold_at(track, at, shot.jump_limit, advice[at].prefers_two)
     proof hold_suits_keys(shot, track, at, hold)
     marks.push(Mark { frame: at + 1, hold, spot: track[at] })
     at += hold
   }
 
-  Plan { shot, marks }
+  plan = Plan { shot, marks }
+  proof advice_is_met(plan, track, advice, 0)
+  prove every other: Plan {
+    if identical(other.shot, shot) and are_on_track(other.marks, track) {
+      score_of(advice[0].cost) <= score_from(other.marks, 0, shot.gauge)
+    }
+  } by {
+    advice_is_least(other, track, advice, 0)
+  }
+
+  plan
 }
 
 fn hold_at(track: [Spot], at: Size, limit: Limit, prefers_two: Bool) -> Size {

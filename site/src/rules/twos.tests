@@ -95,3 +95,11 @@ test "of two ways with as many marks, the more even is taken, whichever end is t
   shot.reshape_key(0, Key { ..shot.keys[0], ease: ease.shaped(33, 67, 67, 100) })
   expect steps(shot) == "3.3 2.7"
 }
+
+test "a pose isn't held if the arc turns back, so that the gauge couldn't see the next move" {
+  var shot = level_shot(3, [(1, 10.0), (3, 10.3)])
+  shot.reshape_key(0, Key { ..shot.keys[0], leaving: Offset { y: 4.5 } })
+  expect steps(shot) == "2.0 2.0"
+  shot.gauge = 0.3
+  expect steps(shot) == "4.0"
+}

@@ -10,7 +10,7 @@ spec fn is_track_of(track: [Spot], shot: Shot) -> Bool {
 // The holds that the track allows a pose at index `at`.
 spec fn is_allowed(track: [Spot], at: Size, hold: Int, limit: Mm) -> Bool {
   if rest_at(track, at) is some(frames) { return hold == frames }
-  hold == 1 or (hold == 2 and twos.may_hold(track, at, limit))
+  hold == 1 or (hold == 2 and twos.is_holdable(track, at, limit))
 }
 
 // No mark starts partway through a pause, or after the last key.
