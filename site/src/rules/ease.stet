@@ -10,7 +10,15 @@ pub type Percent = Int where 0 <= it <= 100
 pub data Handle { time: Percent, distance: Percent }
 pub Handle is Json
 
-pub data Ease { leaving: Handle, arriving: Handle }
+type Share = F64 where 0.0 <= it <= 1.0
+
+// A piece of a graph, between two of its curve's `t`.
+pub data Piece { from: Share, to: Share }
+pub Piece is Json
+
+// A key that's added cuts an ease in two. No handles on the graph may draw the same as a half does,
+// so each half keeps those of the whole, and says which piece it is.
+pub data Ease { leaving: Handle, arriving: Handle, piece: Piece? = none }
 pub Ease is Json
 
 pub table Preset | label: Str  | ease: Ease {
@@ -43,27 +51,59 @@ pub fn Handle.nearest(point: Vector) -> Handle {
 }
 
 pub fn Ease.graph(self) -> Curve {
-  Curve {
+  whole = Curve {
     start: Vector {},
     leaving: @leaving.point(),
     arriving: @arriving.point(),
     end: Vector { x: 1.0, y: 1.0 },
   }
+
+  if @piece is some(piece) { filling_graph(whole, piece) } else { whole }
+}
+
+// Enlarges a piece of a graph to be a whole one.
+fn filling_graph(whole: Curve, piece: Piece) -> Curve {
+  (first, middle, last) = whole.legs_between(piece.from, piece.to)
+  size = first + middle + last
+  Curve {
+    ..whole,
+    leaving: Vector { x: share_of(first.x, size.x), y: share_of(first.y, size.y) },
+    arriving: whole.end - Vector { x: share_of(last.x, size.x), y: share_of(last.y, size.y) },
+  }
+}
+
+// A piece that's too short to measure is straight.
+fn share_of(leg: F64, size: F64) -> F64 {
+  if size > 0.0 { leg / size } else { 1.0 / 3.0 }
+}
+
+// The nearest ease that's no piece of another. These are the handles that she sees and pulls.
+pub fn Ease.rounded(self) -> Ease {
+  graph = @graph()
+  Ease { leaving: Handle.nearest(graph.leaving), arriving: Handle.nearest(graph.arriving) }
 }
 
 // The share of the distance that's covered in a share of the time.
 pub fn Ease.progress(self, time: F64) -> F64 {
   graph = @graph()
-  graph.at(t_at_time(graph, time)).y
+  graph.at(t_at_time(graph, time, halvings: 32)).y
 }
 
-// The graph before a share of the time, and after it.
-pub fn Ease.split(self, time: F64) -> (Curve, Curve) { @graph().split(t_at_time(@graph(), time)) }
+// The ease before a share of the time, and after it. Where a graph is upright, a hair of time is a
+// long way, so the cut is found as exactly as a float allows.
+pub fn Ease.split(self, time: F64) -> (Ease, Ease) {
+  piece = @piece else Piece { from: 0.0, to: 1.0 }
+  cut = piece.from + (piece.to - piece.from) * t_at_time(@graph(), time, halvings: 52)
+  (
+    Ease { ..self, piece: Piece { ..piece, to: cut } },
+    Ease { ..self, piece: Piece { ..piece, from: cut } },
+  )
+}
 
 // Time only grows along the graph, so halving the range finds it.
-fn t_at_time(graph: Curve, time: F64) -> F64 {
+fn t_at_time(graph: Curve, time: F64, halvings: Int) -> F64 {
   var low = 0.0, high = 1.0
-  for _ in 0..32 {
+  for _ in 0..halvings {
     middle = (low + high) / 2.0
     if graph.at(middle).x < time { low = middle } else { high = middle }
   }

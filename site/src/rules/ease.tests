@@ -23,3 +23,26 @@ test "no ease goes backward or overshoots" (ease: Ease) {
     before = now
   }
 }
+
+test "the halves of an ease, set end to end, go as the whole did" (ease: Ease, cut: u8) {
+  time = (F64(cut) + 1.0) / 257.0
+  (early, late) = ease.split(time)
+  reached = ease.progress(time)
+  for share in [0.1, 0.5, 0.9] {
+    expect (early.progress(share) * reached - ease.progress(share * time)).abs() < 1e-4
+    after = ease.progress(time + share * (1.0 - time))
+    expect (reached + late.progress(share) * (1.0 - reached) - after).abs() < 1e-4
+  }
+}
+
+// The graph is cut at (50, 12.5). The handles of its halves are then at (20, 0) and (35, 0), and at
+// (65, 25) and (80, 50).
+test "a piece's handles are its own, and not those of the whole" {
+  (early, late) = shaped(40, 0, 60, 0).split(0.5)
+  expect early.rounded() == shaped(40, 0, 70, 0) and late.rounded() == shaped(30, 14, 60, 43)
+}
+
+test "an ease that was saved before there were pieces is whole" {
+  saved = `{"leaving":{"time":30,"distance":40},"arriving":{"time":60,"distance":92}}`
+  expect json.try_decode<Ease>(saved) == Preset.slow_in.ease
+}

@@ -1,6 +1,6 @@
 // Adding and deleting keys, with as little change to the rest of the move as there can be.
-import ./curve { Curve, Tape }
-import ./ease { Ease, Handle }
+import ./curve { Tape }
+import ./ease { Ease }
 import ./measure { Place }
 import ./shot { Frame, Key, Shot }
 import ./track { track_of }
@@ -41,31 +41,37 @@ fn key_beyond(shot: Shot, frame: Frame) -> Key {
 // The keys at each end of a stretch and one between them, which together keep its arc and its ease.
 fn split(shot: Shot, index: Size, frame: Frame) -> (Key, Key, Key) {
   (from, to) = (shot.keys[index], shot.keys[index + 1])
-  (early, late) = from.ease.split(F64(frame - from.frame) / F64(to.frame - from.frame))
+  time = F64(frame - from.frame) / F64(to.frame - from.frame)
+  (early, late) = from.ease.split(time)
   arc = shot.arc_after(index)
   tape = Tape(arc)
-  (first, second) = arc.split(tape.t_at(tape.length() * early.end.y))
-  middle = Key { frame, place: Place.nearest(first.end), is_on_ones: from.is_on_ones }
+  t = tape.t_at(tape.length() * from.ease.progress(time))
+  (first, second) = arc.split(t)
+  place = place_between(from.place, to.place, arc.at(t))
+  middle = Key { frame, place, is_on_ones: from.is_on_ones }
   (
-    Key { ..from, leaving: from.offset_to(first.leaving), ease: filling_graph(early) },
+    Key { ..from, leaving: from.offset_to(first.leaving), ease: early },
     Key {
       ..middle,
       arriving: middle.offset_to(first.arriving),
       leaving: middle.offset_to(second.leaving),
-      ease: filling_graph(late),
+      ease: late,
     },
     Key { ..to, arriving: to.offset_to(second.arriving) },
   )
 }
 
-// Enlarges a part of an ease's graph to be a whole one.
-fn filling_graph(part: Curve) -> Ease {
-  Ease { leaving: share_of(part, part.leaving), arriving: share_of(part, part.arriving) }
-}
-
-fn share_of(part: Curve, point: Vector) -> Handle {
-  (size, offset) = (part.end - part.start, point - part.start)
-  Handle.nearest(Vector { x: offset.x / size.x, y: offset.y / size.y })
+// A key on its neighbour would make a pause, which drops any loop between them and clears the flags
+// there. So one that would land on it goes a tenth of a millimetre aside.
+fn place_between(from: Place, to: Place, point: Vector) -> Place {
+  if from == to { return from }
+  nearest = Place.nearest(point)
+  if nearest != from and nearest != to { return nearest }
+  [Vector { x: 0.1 }, Vector { x: -0.1 }, Vector { y: 0.1 }, Vector { y: -0.1 }]
+      .map(step => Place.nearest(nearest.point() + step))
+      .filter(place => place != from and place != to)
+      .min_by(place => (place.point() - point).length())
+    else panic("even a corner of the set has two places beside it")
 }
 
 // The joined stretch starts as the first one did, and ends as the second did.
@@ -77,9 +83,9 @@ pub fn delete_key(edit shot: Shot, index: Size) {
 
   if not shot.can_remove_key(index) { return }
   if index < shot.keys.size - 1 {
-    var before = copy shot.keys[index - 1]
-    before.ease.arriving = shot.keys[index].ease.arriving
-    shot.reshape_key(index - 1, before)
+    (first, second) = (shot.keys[index - 1].ease.rounded(), shot.keys[index].ease.rounded())
+    ease = Ease { leaving: first.leaving, arriving: second.arriving, piece: none }
+    shot.reshape_key(index - 1, Key { ..shot.keys[index - 1], ease })
   }
 
   shot.remove_key(index)

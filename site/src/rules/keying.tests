@@ -1,15 +1,67 @@
-import ./ease { Preset }
+import ./ease { Preset, shaped }
 import ./examples
+import ./flags { flagged }
 import ./helpers { Sketch, key_frames, level_shot }
+import ./plan { Plan }
+import ./shot { Offset }
 
-test "a key that's added on any frame leaves the move within a millimetre of what it was" {
-  before = examples.flourish()
-  var after = copy before
-  add_key(edit after, each(2, 11, 29, 40, 60, 71))
-  expect after.keys.size == before.keys.size + 1
-  was = track_of(before)
-  for at, spot in track_of(after) {
-    expect (spot.place.point() - was[at].place.point()).length() < 1.0
+// Adds a key, and gives the furthest that this moves the puppet on any frame, in millimetres.
+fn shift_by_adding(edit shot: Shot, frame: Frame) -> F64 {
+  was = track_of(shot)
+  add_key(edit shot, frame)
+  expect shot.keys.any(key => key.frame == frame)
+  now = track_of(shot)
+  List.filled_by(was.size, at => (now[at].place.point() - was[at].place.point()).length()).max()
+    else panic("a shot has frames")
+}
+
+fn expect_every_frame_takes_a_key(before: Shot) {
+  for frame in 1..=before.last_key().frame {
+    var after = copy before
+    expect shift_by_adding(edit after, frame) < 1.0
+  }
+}
+
+test "a key on any frame of an example leaves the move within a millimetre of what it was" {
+  for shot in examples.all() { expect_every_frame_takes_a_key(shot) }
+}
+
+// Halves that were rounded to whole percents, and kept on the graph, once shifted these three by
+// 1.1, 3.0 and 100 mm.
+test "so does a key on any frame of a slow arrival, a steep ease or a sudden leap" {
+  ease = each(Preset.slow_in.ease, shaped(80, 0, 20, 100), shaped(100, 0, 0, 100))
+  keys: List<Key> = [
+    Key {
+      frame: 1,
+      place: Place { x: 100.0, y: 100.0 },
+      leaving: Offset { x: 20.0, y: 60.0 },
+      ease,
+    },
+    Key { frame: 49, place: Place { x: 300.0, y: 120.0 }, arriving: Offset { x: -30.0, y: 60.0 } },
+  ]
+
+  expect_every_frame_takes_a_key(Shot.of(49, keys) else panic("the keys are in order"))
+}
+
+test "so does a key where the arc passes back through a key, or comes early to the next" {
+  var shot = level_shot(41, [(1, 100.0), (41, 101.0)])
+  shot.reshape_key(0, Key { ..shot.keys[0], leaving: Offset { x: each(-8.0, 8.0) } })
+  shot.reshape_key(1, Key { ..shot.keys[1], arriving: Offset { x: each(-8.0, 0.0, 8.0) } })
+  expect_every_frame_takes_a_key(shot)
+}
+
+test "so does a key in the longest and most sudden move that the set allows" {
+  var shot = level_shot(599, [(1, 0.0), (599, 800.0)])
+  ease = each(shaped(100, 0, 0, 100), shaped(0, 100, 100, 0), shaped(100, 0, 100, 0))
+  shot.reshape_key(0, Key { ..shot.keys[0], leaving: Offset { x: 800.0, y: 400.0 }, ease })
+  shot.reshape_key(1, Key { ..shot.keys[1], arriving: Offset { x: -800.0, y: 400.0 } })
+  expect shift_by_adding(edit shot, each(2, 170, 299, 300, 301, 598)) < 1.0
+}
+
+test "so does each of several keys in any shot" (sketch: Sketch, picks: [u8; 3]) {
+  var shot = sketch.shot(shrink: each(1, 40))
+  for pick in picks {
+    expect shift_by_adding(edit shot, 1 + Int(pick) % shot.last_key().frame) < 1.0
   }
 }
 
@@ -23,6 +75,13 @@ test "a new key is where the puppet was on its frame, and no other key moves" (s
   expect added.place.squared_gap(track_of(before)[frame - 1].place) <= 2
   expect after.keys.filter(key => key.frame != frame).map(key => (key.frame, key.place))
     == before.keys.map(key => (key.frame, key.place))
+}
+
+test "a key in a move that has barely begun doesn't turn its flagged steps into a pause" {
+  var shot = level_shot(21, [(1, 50.0), (21, 45.0)])
+  shot.reshape_key(0, Key { ..shot.keys[0], ease: shaped(100, 0, 100, 0) })
+  add_key(edit shot, 5)
+  expect shot.keys[1].place == Place { x: 49.9, y: 100.0 } and flagged(Plan(shot)).has(0)
 }
 
 test "a key after the last one carries the move on" {

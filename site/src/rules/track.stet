@@ -99,7 +99,9 @@ pub fn rest_at(track: [Spot], at: Size) -> Size? {
 }
 
 // Two keys in one place. She means the puppet to stay, so there's no move to set.
-pub fn is_pause(from: Spot, to: Spot) -> Bool { from.is_key and to.is_key and from.place == to.place }
+pub fn is_pause(from: Spot, to: Spot) -> Bool {
+  from.is_key and to.is_key and from.place == to.place
+}
 
 // A jump is measured along the arc. Rounding can leave two marks a hair further apart than that,
 // so the straight line between them has to pass too.

@@ -47,7 +47,7 @@ pub view SpacingPanel() {
         for preset in Preset.all {
           <button
             class="small"
-            aria-pressed={preset.ease == @from.ease}
+            aria-pressed={preset.ease == @from.ease.rounded()}
             on.click={reshape(Key { ..@from, ease: preset.ease })}
           >
             {preset.label}
@@ -68,6 +68,7 @@ pub view SpacingPanel() {
 
 view Graph(ease: Ease) {
   top = on_graph(Vector { x: 1.0, y: 1.0 })
+  (graph, handles) = (ease.graph(), ease.rounded())
 
   <svg width="300" height="184" role="group" aria-label="Distance against time">
     <rect class="sheet" x={corner.x} y={top.y} width={graph_size.x} height={-graph_size.y} rx="3"/>
@@ -77,11 +78,11 @@ view Graph(ease: Ease) {
     <path class="rail" d="M {ladder_x} {corner.y} V {top.y}"/>
     <path
       class="ease"
-      d="M {corner.pair()} C {on_graph(ease.leaving.point()).pair()} {on_graph(ease.arriving.point()).pair()} {top.pair()}"
+      d="M {corner.pair()} C {on_graph(graph.leaving).pair()} {on_graph(graph.arriving).pair()} {top.pair()}"
     />
     for index in @first_mark..=@last_mark { <Rung index={index}/> }
-    <EaseHandle side={:leaving} anchor={corner} at={on_graph(ease.leaving.point())}/>
-    <EaseHandle side={:arriving} anchor={top} at={on_graph(ease.arriving.point())}/>
+    <EaseHandle side={:leaving} anchor={corner} at={on_graph(handles.leaving.point())}/>
+    <EaseHandle side={:arriving} anchor={top} at={on_graph(handles.arriving.point())}/>
   </svg>
 }
 

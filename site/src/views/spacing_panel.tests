@@ -1,5 +1,5 @@
 import test_tabs { BrowserTab, css }
-import ../rules/ease { Handle }
+import ../rules/ease { Handle, shaped }
 import ../rules/helpers { level_shot }
 import ../steps { drag_by, figures, middle_of, open_with, saved_shot, simple_shot, start_drag }
 
@@ -58,4 +58,20 @@ test "a drag ends even if its handle has gone" {
   expect not tab.is_visible("Ease at the start")
   tab.pointer_up()
   expect saved_shot(tab).keys[0].ease.leaving.distance == 0
+}
+
+test "an added key keeps a sudden ease through a reload, and its handles can still be pulled" {
+  var shot = level_shot(9, [(1, 100.0), (9, 300.0)])
+  shot.reshape_key(0, Key { ..shot.keys[0], ease: shaped(100, 0, 0, 100) })
+  shot.jump_limit = 0.1
+  tab = open_with(shot)
+  for _ in 0..6 { tab.click("Next mark") }
+
+  tab.click("Add a key on this frame")
+  tab.reload()
+  expect rungs(tab) == "0 1 3 9 52 94 100"
+  shown = saved_shot(tab).keys[0].ease.rounded()
+  tab.press_in("Ease at the start", "up")
+  expect saved_shot(tab).keys[0].ease
+    == Ease { ..shown, leaving: Handle { ..shown.leaving, distance: 1 } }
 }
