@@ -27,8 +27,9 @@ pub fn Curve.split(self, t: F64) -> (Curve, Curve) {
   )
 }
 
-// For the piece between two `t`, the legs from its start to one handle, to the other and to its end,
-// each divided by `to - from`. Splitting and subtracting would lose a tiny piece in the rounding.
+// For the piece between two `t`, the legs from its start to one handle, to the other and to its
+// end, each divided by `to - from`. Splitting and subtracting would lose a tiny piece in the
+// rounding.
 pub fn Curve.legs_between(self, from: F64, to: F64) -> (Vector, Vector, Vector) {
   (@leg(from, from), @leg(from, to), @leg(to, to))
 }

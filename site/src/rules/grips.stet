@@ -30,6 +30,15 @@ pub fn pull(edit shot: Shot, grip: Grip, by: Vector, snap: F64 = 0.0) {
     grip == :frame(i) or shot.keys[i].frame == (old shot.keys)[i].frame
   }
 
+  // Nor does anything but the key itself move it to another place.
+  claim every i in 0..shot.keys.size {
+    grip == :key(i) or shot.keys[i].place == (old shot.keys)[i].place
+  }
+
+  // No pull changes her limits, or which stretches are on ones.
+  claim shot.jump_limit == old shot.jump_limit and shot.gauge == old shot.gauge
+  claim every i in 0..shot.keys.size { shot.keys[i].is_on_ones == (old shot.keys)[i].is_on_ones }
+
   match grip {
     :key(index) => move_key(edit shot, index, by, snap)
     :handle(index, side) => move_handle(edit shot, index, side, by)

@@ -10,12 +10,30 @@ pub fn can_add_key(shot: Shot, frame: Frame) -> Bool {
   frame <= shot.frame_count and not shot.keys.any(key => key.frame == frame)
 }
 
+spec fn is_same_pose(one: Key, other: Key) -> Bool {
+  one.frame == other.frame and one.place == other.place and one.is_on_ones == other.is_on_ones
+}
+
 // Between two keys, the new one goes where the puppet already is on that frame. After the last, it
 // goes a little further on, where it can be seen and dragged.
 pub fn add_key(edit shot: Shot, frame: Frame) {
   claim shot.frame_count == old shot.frame_count
+  claim shot.jump_limit == old shot.jump_limit and shot.gauge == old shot.gauge
   claim every key in old shot.keys {
-    any kept in shot.keys { kept.frame == key.frame }
+    any kept in shot.keys { is_same_pose(kept, key) }
+  }
+
+  // It adds just one key, on that frame, unless the frame has one or is past the end.
+  claim if frame <= shot.frame_count and every key in old shot.keys { key.frame != frame } {
+    shot.keys.size == old shot.keys.size + 1 and any key in shot.keys { key.frame == frame }
+  } else {
+    identical(shot, old shot)
+  }
+
+  // A stretch that's on ones stays so on both sides of it.
+  claim every i in 1..old shot.keys.size {
+    (from, to) = ((old shot.keys)[i - 1], (old shot.keys)[i])
+    if from.frame < frame < to.frame { shot.keys[i].is_on_ones == from.is_on_ones }
   }
 
   if not can_add_key(shot, frame) { return }
@@ -77,8 +95,16 @@ fn place_between(from: Place, to: Place, point: Vector) -> Place {
 // The joined stretch starts as the first one did, and ends as the second did.
 pub fn delete_key(edit shot: Shot, index: Size) {
   claim shot.frame_count == old shot.frame_count
+  claim shot.jump_limit == old shot.jump_limit and shot.gauge == old shot.gauge
   claim every i, key in old shot.keys {
-    i == index or any kept in shot.keys { kept.frame == key.frame }
+    i == index or any kept in shot.keys { is_same_pose(kept, key) }
+  }
+
+  // It deletes just that key, unless it's the first, or there are only two.
+  claim if 0 < index < old shot.keys.size and old shot.keys.size > 2 {
+    shot.keys.size == old shot.keys.size - 1
+  } else {
+    identical(shot, old shot)
   }
 
   if not shot.can_remove_key(index) { return }

@@ -107,6 +107,14 @@ pub fn Shot.retime_key(edit self, index: Size, frame: Int) {
   require index < @keys.size
   claim @frame_count == old @frame_count and @keys.size == old @keys.size
   claim every i in 0..@keys.size { i == index or @keys[i] == (old @keys)[i] }
+  claim @keys[index] == Key { ..(old @keys)[index], frame: @keys[index].frame }
+
+  // It goes to that very frame, if that leaves the keys in order.
+  claim if 0 < index
+      and (old @keys)[index - 1].frame < frame <= @frame_count
+      and every later in (old @keys)[index + 1..] { frame < later.frame } {
+    @keys[index].frame == frame
+  }
 
   (first, last) = @room_for(index)
   @keys[index].frame = frame.clamp(first, last)
@@ -117,6 +125,9 @@ pub fn Shot.reshape_key(edit self, index: Size, key: Key) {
   require index < @keys.size
   claim @frame_count == old @frame_count and @keys.size == old @keys.size
   claim every i in 0..@keys.size { @keys[i].frame == (old @keys)[i].frame }
+  claim every i in 0..@keys.size {
+    @keys[i] == if i == index { Key { ..key, frame: @keys[i].frame } } else { (old @keys)[i] }
+  }
 
   @keys[index] = Key { ..key, frame: @keys[index].frame }
 }
