@@ -27,18 +27,6 @@ pub fn Curve.split(self, t: F64) -> (Curve, Curve) {
   )
 }
 
-// For the piece between two `t`, the legs from its start to one handle, to the other and to its
-// end, each divided by `to - from`. Splitting and subtracting would lose a tiny piece in the
-// rounding.
-pub fn Curve.legs_between(self, from: F64, to: F64) -> (Vector, Vector, Vector) {
-  (@leg(from, from), @leg(from, to), @leg(to, to))
-}
-
-fn Curve.leg(self, t: F64, u: F64) -> Vector {
-  (first, middle, last) = (@leaving - @start, @arriving - @leaving, @end - @arriving)
-  first.toward(middle, t).toward(middle.toward(last, t), u)
-}
-
 // With this many straight pieces, a tape is right to a twentieth of a millimetre on a curve as
 // large as the set.
 const pieces = 512

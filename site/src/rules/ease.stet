@@ -10,15 +10,18 @@ pub type Percent = Int where 0 <= it <= 100
 pub data Handle { time: Percent, distance: Percent }
 pub Handle is Json
 
-type Share = F64 where 0.0 <= it <= 1.0
+// Along one of the graph's axes, how far the first handle is from the start, and the last from the
+// end. For half of an ease, that can be as much as four thirds of the graph.
+type Leg = F64 where 0.0 <= it <= 2.0
+pub data Legs { first: Leg, last: Leg }
+pub Legs is Json
 
-// A piece of a graph, between two of its curve's `t`.
-pub data Piece { from: Share, to: Share }
-pub Piece is Json
+pub data Exact { time: Legs, distance: Legs }
+pub Exact is Json
 
-// A key that's added cuts an ease in two. No handles on the graph may draw the same as a half does,
-// so each half keeps those of the whole, and says which piece it is.
-pub data Ease { leaving: Handle, arriving: Handle, piece: Piece? = none }
+// A key that's added cuts an ease in two. The handles of a half can fall between whole percents or
+// off the graph, so it goes by `exact`, and the two that she sees are only the nearest to those.
+pub data Ease { leaving: Handle, arriving: Handle, exact: Exact? = none }
 pub Ease is Json
 
 pub table Preset | label: Str  | ease: Ease {
@@ -51,37 +54,24 @@ pub fn Handle.nearest(point: Vector) -> Handle {
 }
 
 pub fn Ease.graph(self) -> Curve {
-  whole = Curve {
-    start: Vector {},
-    leaving: @leaving.point(),
-    arriving: @arriving.point(),
-    end: Vector { x: 1.0, y: 1.0 },
+  var leaving = @leaving.point(), arriving = @arriving.point()
+  if @exact is some(exact) {
+    (leaving.x, arriving.x) = exact.time.handles()
+    (leaving.y, arriving.y) = exact.distance.handles()
   }
 
-  if @piece is some(piece) { filling_graph(whole, piece) } else { whole }
+  Curve { start: Vector {}, leaving, arriving, end: Vector { x: 1.0, y: 1.0 } }
 }
 
-// Enlarges a piece of a graph to be a whole one.
-fn filling_graph(whole: Curve, piece: Piece) -> Curve {
-  (first, middle, last) = whole.legs_between(piece.from, piece.to)
-  size = first + middle + last
-  Curve {
-    ..whole,
-    leaving: Vector { x: share_of(first.x, size.x), y: share_of(first.y, size.y) },
-    arriving: whole.end - Vector { x: share_of(last.x, size.x), y: share_of(last.y, size.y) },
-  }
+// Where the two handles are on this axis. If they crossed by more than the root of the legs'
+// product, the graph would turn back, so the legs are shortened to fit, whatever a file says.
+fn Legs.handles(self) -> (F64, F64) {
+  size = max(1.0, @first + @last - (@first * @last).sqrt())
+  (@first / size, 1.0 - @last / size)
 }
 
-// A piece that's too short to measure is straight.
-fn share_of(leg: F64, size: F64) -> F64 {
-  if size > 0.0 { leg / size } else { 1.0 / 3.0 }
-}
-
-// The nearest ease that's no piece of another. These are the handles that she sees and pulls.
-pub fn Ease.rounded(self) -> Ease {
-  graph = @graph()
-  Ease { leaving: Handle.nearest(graph.leaving), arriving: Handle.nearest(graph.arriving) }
-}
+// The ease that the handles which she sees would give.
+pub fn Ease.rounded(self) -> Ease { Ease { ..self, exact: none } }
 
 // The share of the distance that's covered in a share of the time.
 pub fn Ease.progress(self, time: F64) -> F64 {
@@ -92,13 +82,24 @@ pub fn Ease.progress(self, time: F64) -> F64 {
 // The ease before a share of the time, and after it. Where a graph is upright, a hair of time is a
 // long way, so the cut is found as exactly as a float allows.
 pub fn Ease.split(self, time: F64) -> (Ease, Ease) {
-  piece = @piece else Piece { from: 0.0, to: 1.0 }
-  cut = piece.from + (piece.to - piece.from) * t_at_time(@graph(), time, halvings: 52)
-  (
-    Ease { ..self, piece: Piece { ..piece, to: cut } },
-    Ease { ..self, piece: Piece { ..piece, from: cut } },
-  )
+  (early, late) = @graph().split(t_at_time(@graph(), time, halvings: 52))
+  (filling_graph(early), filling_graph(late))
 }
+
+// Enlarges a part of an ease's graph to be a whole one.
+fn filling_graph(part: Curve) -> Ease {
+  (size, first, last) = (part.end - part.start, part.leaving - part.start, part.end - part.arriving)
+  time = Legs { first: share_of(first.x, size.x), last: share_of(last.x, size.x) }
+  distance = Legs { first: share_of(first.y, size.y), last: share_of(last.y, size.y) }
+  Ease {
+    leaving: Handle.nearest(Vector { x: time.first, y: distance.first }),
+    arriving: Handle.nearest(Vector { x: 1.0 - time.last, y: 1.0 - distance.last }),
+    exact: Exact { time, distance },
+  }
+}
+
+// Rounding can leave a leg of no length just below zero.
+fn share_of(leg: F64, size: F64) -> Leg { max(leg / size, 0.0) }
 
 // Time only grows along the graph, so halving the range finds it.
 fn t_at_time(graph: Curve, time: F64, halvings: Int) -> F64 {

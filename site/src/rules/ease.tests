@@ -37,12 +37,12 @@ test "the halves of an ease, set end to end, go as the whole did" (ease: Ease, c
 
 // The graph is cut at (50, 12.5). The handles of its halves are then at (20, 0) and (35, 0), and at
 // (65, 25) and (80, 50).
-test "a piece's handles are its own, and not those of the whole" {
+test "a half's handles are its own, and not those of the whole" {
   (early, late) = shaped(40, 0, 60, 0).split(0.5)
   expect early.rounded() == shaped(40, 0, 70, 0) and late.rounded() == shaped(30, 14, 60, 43)
 }
 
-test "an ease that was saved before there were pieces is whole" {
+test "an ease that was saved with only its handles goes by those" {
   saved = `{"leaving":{"time":30,"distance":40},"arriving":{"time":60,"distance":92}}`
   expect json.try_decode<Ease>(saved) == Preset.slow_in.ease
 }

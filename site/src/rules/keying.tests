@@ -58,6 +58,19 @@ test "so does a key in the longest and most sudden move that the set allows" {
   expect shift_by_adding(edit shot, each(2, 170, 299, 300, 301, 598)) < 1.0
 }
 
+test "so does a key in an ease that has been cut short and drawn out again many times" {
+  var shot = level_shot(600, [(1, 0.0), (600, 700.0)])
+  shot.reshape_key(0, Key { ..shot.keys[0], ease: shaped(0, 0, 51, 0) })
+  for _ in 0..12 {
+    expect shift_by_adding(edit shot, 2) < 1.0
+    delete_key(edit shot, 2)
+    shot.retime_key(1, 600)
+    shot.reshape_key(1, Key { ..shot.keys[1], place: Place { x: 700.0, y: 100.0 } })
+  }
+
+  expect shift_by_adding(edit shot, 300) < 1.0
+}
+
 test "so does each of several keys in any shot" (sketch: Sketch, picks: [u8; 3]) {
   var shot = sketch.shot(shrink: each(1, 40))
   for pick in picks {
@@ -95,6 +108,15 @@ test "deleting a key keeps the slow arrival that followed it" {
   shot.reshape_key(1, Key { ..shot.keys[1], ease: Preset.slow_in.ease })
   delete_key(edit shot, 1)
   expect key_frames(shot) == [1, 20] and shot.keys[0].ease.arriving == Preset.slow_in.ease.arriving
+}
+
+test "the stretch that's left by deleting an added key goes by the handles that she sees" {
+  var shot = level_shot(20, [(1, 0.0), (20, 90.0)])
+  shot.reshape_key(0, Key { ..shot.keys[0], ease: Preset.slow_both.ease })
+  add_key(edit shot, 9)
+  joined = Ease { leaving: shot.keys[0].ease.leaving, arriving: shot.keys[1].ease.arriving }
+  delete_key(edit shot, 1)
+  expect shot.keys[0].ease == joined
 }
 
 test "the frame nearest to a point is never a key's own" {

@@ -12,7 +12,7 @@ pub fn loosened(shot: Shot, index: Size) -> Ease? {
   key = shot.keys[index]
   var trial = copy shot
   for attempt in 1..=tries {
-    ease = toward_even(key.ease.rounded(), F64(attempt) / F64(tries))
+    ease = toward_even(key.ease, F64(attempt) / F64(tries))
     trial.reshape_key(index, Key { ..key, ease })
     if can_be_set(Plan(trial), index) { return ease }
   }
@@ -25,7 +25,7 @@ fn toward_even(ease: Ease, share: F64) -> Ease {
   Ease {
     leaving: Handle.nearest(ease.leaving.point().toward(even.leaving.point(), share)),
     arriving: Handle.nearest(ease.arriving.point().toward(even.arriving.point(), share)),
-    piece: none,
+    exact: none,
   }
 }
 

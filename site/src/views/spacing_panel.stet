@@ -68,7 +68,7 @@ pub view SpacingPanel() {
 
 view Graph(ease: Ease) {
   top = on_graph(Vector { x: 1.0, y: 1.0 })
-  (graph, handles) = (ease.graph(), ease.rounded())
+  graph = ease.graph()
 
   <svg width="300" height="184" role="group" aria-label="Distance against time">
     <rect class="sheet" x={corner.x} y={top.y} width={graph_size.x} height={-graph_size.y} rx="3"/>
@@ -81,8 +81,8 @@ view Graph(ease: Ease) {
       d="M {corner.pair()} C {on_graph(graph.leaving).pair()} {on_graph(graph.arriving).pair()} {top.pair()}"
     />
     for index in @first_mark..=@last_mark { <Rung index={index}/> }
-    <EaseHandle side={:leaving} anchor={corner} at={on_graph(handles.leaving.point())}/>
-    <EaseHandle side={:arriving} anchor={top} at={on_graph(handles.arriving.point())}/>
+    <EaseHandle side={:leaving} anchor={corner} at={on_graph(ease.leaving.point())}/>
+    <EaseHandle side={:arriving} anchor={top} at={on_graph(ease.arriving.point())}/>
   </svg>
 }
 
