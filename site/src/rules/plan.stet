@@ -148,6 +148,15 @@ fn hold_at(track: [Spot], at: Size, limit: Limit, prefers_two: Bool) -> Size {
   if prefers_two and twos.may_hold(track, at, limit) { 2 } else { 1 }
 }
 
+// The same marks, to be flagged by another gauge.
+pub fn Plan.with_gauge(self, gauge: Limit) -> Plan {
+  claim result.marks == @marks and result.shot.gauge == gauge
+
+  var shot = copy @shot
+  shot.gauge = gauge
+  Plan { shot, marks: @marks }
+}
+
 // The index of the mark that a frame shows.
 pub fn Plan.mark_at(self, frame: Frame) -> Size {
   claim if frame <= @shot.frame_count {

@@ -32,9 +32,13 @@ pub view Shoot() {
   <div class="shoot">
     <Picture index={min(shooting.marks_done, @plan.marks.size - 1)}/>
     <section class="call" aria-label="This mark">
-      if shooting.is_out_of_date {
+      if shooting.change is some(change) {
         <p class="alert warning">
-          "The plan has changed since you began. These are still the marks that you began with. To shoot the new ones, start again."
+          "The plan has changed since you began. "
+          match change {
+            :marks => "These are still the marks that you began with. To shoot the new ones, start again."
+            :flags => "The marks are the same, but they're now flagged by your new limits."
+          }
         </p>
       }
       <div class="figures" aria-live="polite">

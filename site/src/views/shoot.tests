@@ -59,6 +59,43 @@ test "a change to the plan doesn't move a shoot that has begun" {
   expect call(tab).starts_with("Mark 1 of 13") and tab.count(css(".call .alert")) == 0
 }
 
+// The first move is 3.1 mm along the arc, and a little less in the straight line that a gauge sees.
+test "a coarser gauge flags the next move of a shoot that has begun, and she's told" {
+  tab = open_tab("/")
+  tab.click("Shoot")
+  shoot_marks(tab, 1)
+  before = call(tab)
+  tab.click("Plan")
+  enter(tab, "Name of the shot", "Wave")
+  tab.click("Shoot")
+  expect tab.count(css(".call .alert")) == 0
+  tab.click("Plan")
+  enter(tab, "Gauge, mm", "4")
+  tab.click("Shoot")
+  expect call(tab).starts_with(before)
+    and tab.texts(css(".call .alert")) == [
+      "The plan has changed since you began. The marks are the same, but they're now flagged by your new limits.",
+      "The move to this mark is only 3.0 mm, and the gauge needs 4.0.",
+    ]
+}
+
+test "the marks that she began with outlast further photographs, and get the new gauge's flags" {
+  tab = open_with(simple_shot())
+  tab.click("Shoot")
+  shoot_marks(tab, 1)
+  tab.click("Plan")
+  enter(tab, "Jump limit, mm", "3")
+  enter(tab, "Gauge, mm", "4.1")
+  tab.click("Shoot")
+  shoot_marks(tab, 2)
+  tab.click("Back")
+  tab.reload()
+  tab.click("Shoot")
+  expect call(tab).starts_with("Mark 3 of 9 | 108.0")
+  expect tab.has_text(css(".call .warning"), "These are still the marks that you began with.")
+  expect tab.is_visible("The move to this mark is only 4.0 mm, and the gauge needs 4.1.")
+}
+
 test "a flag shows when its move is the one to make" {
   tab = open_with(level_shot(3, [(1, 50.0), (2, 50.2), (3, 53.0)]))
   tab.click("Shoot")
@@ -75,4 +112,13 @@ test "two tabs keep one place in the shoot" {
   shoot_marks(tab, 1)
   shoot_marks(other, 1)
   expect tab.is_visible("4 of 15 frames taken") and other.is_visible("4 of 15 frames taken")
+}
+
+test "with storage full, she can go on shooting" {
+  tab = open_with(simple_shot())
+  tab.click("Shoot")
+  tab.set_storage_full(true)
+  shoot_marks(tab, 3)
+  tab.click("Back")
+  expect call(tab).starts_with("Mark 3 of 9")
 }

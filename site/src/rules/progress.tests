@@ -1,0 +1,39 @@
+import ./flags { flagged }
+import ./helpers { level_shot }
+import ./shot { Limit }
+
+// A pause, a jump of 5 mm and then a step of 3 mm, with no frame that could be held.
+fn with_limits(jump_limit: Limit, gauge: Limit) -> Shot {
+  var shot = level_shot(6, [(1, 0.0), (4, 0.0), (5, 5.0), (6, 8.0)])
+  (shot.jump_limit, shot.gauge) = (jump_limit, gauge)
+  shot
+}
+
+fn begun_with(shot: Shot) -> Progress {
+  var progress = Progress()
+  progress.finish_mark(shot)
+  progress
+}
+
+test "a new limit or gauge is a change just if it changes a flag" {
+  progress = begun_with(with_limits(6.0, 1.0))
+  expect progress.change(Plan(with_limits(5.0, 3.0))) is none
+  expect progress.change(Plan(with_limits(4.9, 1.0))) == :flags
+  expect progress.change(Plan(with_limits(6.0, 3.1))) == :flags
+  expect flagged(progress.plan(Plan(with_limits(4.9, 3.1)))) == [1, 2]
+}
+
+test "with another shot open, the marks are flagged by the coarser gauge" {
+  progress = begun_with(with_limits(6.0, 3.1))
+  var other = level_shot(2, [(1, 0.0), (2, 50.0)])
+  expect progress.change(Plan(other)) == :marks and flagged(progress.plan(Plan(other))) == [2]
+  other.gauge = 5.1
+  expect flagged(progress.plan(Plan(other))) == [1, 2]
+}
+
+test "a shoot that was saved with too many marks done goes back from its last" {
+  text = json.encode(begun_with(with_limits(6.0, 1.0)))
+  var progress = json.decode<Progress>(text.replace(`"marks_done":1`, `"marks_done":99`))
+  progress.go_back()
+  expect progress.marks_done == 3
+}
