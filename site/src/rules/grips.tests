@@ -48,3 +48,11 @@ test "an ease's handle stays on its graph" {
   expect shot.keys[1].ease.arriving == Handle { time: 57, distance: 100 }
   expect shot.keys[1].ease.leaving == line().keys[1].ease.leaving
 }
+
+test "an ease that was cut by a key goes by its handles once one is pulled" {
+  var shot = line()
+  (early, _) = ease.shaped(100, 0, 0, 100).split(0.75)
+  shot.reshape_key(0, Key { ..shot.keys[0], ease: early })
+  pull(edit shot, :ease(0, :arriving), Vector { y: -0.5 })
+  expect shot.keys[0].ease.graph().arriving == shot.keys[0].ease.arriving.point()
+}

@@ -1,5 +1,5 @@
 import ./flags { flagged }
-import ./helpers { level_shot }
+import ./helpers { Sketch, level_shot }
 
 test "loosening clears the flags, and keeps most of the ease" {
   var shot = level_shot(25, [(1, 0.0), (25, 40.0)])
@@ -13,4 +13,15 @@ test "loosening clears the flags, and keeps most of the ease" {
 
 test "no ease helps a stretch that's too short for its frames" {
   expect loosened(level_shot(25, [(1, 0.0), (25, 2.0)]), 0) is none
+}
+
+test "an ease that's offered leaves no move in its stretch too small" (sketch: Sketch, pick: u8) {
+  var shot = sketch.shot(shrink: each(1, 40))
+  index = Int(pick) % (shot.keys.size - 1)
+  looser = loosened(shot, index) else return
+  shot.reshape_key(index, Key { ..shot.keys[index], ease: looser })
+  plan = Plan(shot)
+  for at, mark in plan.marks {
+    if shot.key_before(mark.frame) == index { expect flag_at(plan, at) != :too_small }
+  }
 }
