@@ -20,9 +20,10 @@ pub type Plan { pub readonly shot: Shot, pub readonly marks: List<Mark> }
   claim every key in @shot.keys {
     any mark in @marks { mark.frame == key.frame and mark.spot.place == key.place }
   }
-  // Just those marks are labeled as keys.
+  // Just those marks are labeled as keys, and no mark on a key's frame is anywhere else.
   claim every mark in @marks {
     mark.spot.is_key == any key in @shot.keys { key.frame == mark.frame }
+      and every key in @shot.keys { key.frame != mark.frame or key.place == mark.spot.place }
   }
   // No pose is held before a jump that's over her limit.
   claim every i in 1..@marks.size { may_follow(@marks[i - 1], @marks[i].spot, @shot.jump_limit) }
@@ -110,8 +111,6 @@ pub fn Plan.new(shot: Shot) -> Plan {
       may_follow(last, track[at], shot.jump_limit) and is_still_if_paused(last.spot, track[at])
     }
 
-    invariant every mark in marks { suits_keys(mark, shot) }
-    invariant are_on_track(marks, track)
     invariant every mark in marks { takes_advice(mark, track, advice) }
     invariant at == track.size or not is_mid_rest(shot, at + 1)
 

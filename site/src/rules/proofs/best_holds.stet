@@ -34,13 +34,9 @@ proof fn hold_is_weighed(plan: Plan, track: [Spot], index: Size) {
   key = shot.key_before(mark.frame)
   prove suits_keys(mark, shot)
   if key + 1 < shot.keys.size {
-    (from, to) = (shot.keys[key], shot.keys[key + 1])
     rest_in_stretch(shot, track, key, at)
-    prove shows_stretch(track, from, to) and suits_stretch(mark, from, to)
-    prove any later in plan.marks { later.frame == to.frame }
     prove every i in index + 1..plan.marks.size { plan.marks[i].frame >= mark.frame + mark.hold }
     prove every i in 0..=index { plan.marks[i].frame <= mark.frame }
-    prove index + 1 < plan.marks.size and mark.frame + mark.hold <= to.frame
     prove may_follow(mark, plan.marks[index + 1].spot, shot.jump_limit)
   } else {
     rest_at_end(shot, track, at)

@@ -44,8 +44,6 @@ proof fn rest_in_stretch(shot: Shot, track: [Spot], index: Size, at: Size) {
 proof fn rest_at_end(shot: Shot, track: [Spot], at: Size) {
   require is_track_of(track, shot) and at + 1 == shot.keys[shot.keys.size - 1].frame
   claim rest_at(track, at) == track.size - at
-
-  prove every later in at + 1..track.size { not track[later].is_key }
 }
 
 proof fn hold_suits_keys(shot: Shot, track: [Spot], at: Size, hold: Size) {
