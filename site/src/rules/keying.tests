@@ -5,11 +5,17 @@ import ./helpers { Sketch, key_frames, level_shot }
 import ./plan { Plan }
 import ./shot { Offset }
 
+fn paused_frames(shot: Shot) -> Int {
+  List
+    .filled_by(shot.keys.size - 1, i => (shot.keys[i], shot.keys[i + 1]))
+    .sum(((from, to)) => if from.place == to.place { to.frame - from.frame } else { 0 })
+}
+
 // Adds a key, and gives the furthest that this moves the puppet on any frame, in millimetres.
 fn shift_by_adding(edit shot: Shot, frame: Frame) -> F64 {
-  was = track_of(shot)
+  (was, paused) = (track_of(shot), paused_frames(shot))
   add_key(edit shot, frame)
-  expect shot.keys.any(key => key.frame == frame)
+  expect shot.keys.any(key => key.frame == frame) and paused_frames(shot) == paused
   now = track_of(shot)
   List.filled_by(was.size, at => (now[at].place.point() - was[at].place.point()).length()).max()
     else panic("a shot has frames")

@@ -1,4 +1,4 @@
-import ./helpers { key_frames, level_shot }
+import ./helpers { Sketch, key_frames, level_shot }
 
 fn three_keys() -> Shot { level_shot(24, [(1, 0.0), (10, 50.0), (20, 90.0)]) }
 
@@ -34,6 +34,10 @@ test "the first key and one other always stay" {
   expect not shot.can_remove_key(0)
   shot.remove_key(1)
   expect key_frames(shot) == [1, 20] and not shot.can_remove_key(1)
+}
+
+test "any shot reads back as it was saved" (sketch: Sketch) {
+  expect json.try_decode<Shot>(json.encode(sketch.shot())) == sketch.shot()
 }
 
 test "saved text with a key past the end isn't a shot" {
