@@ -51,17 +51,34 @@ test "a frame shows the mark whose hold it's in" {
   expect plan.step_after(0) == 6.0 and plan.step_after(4) is none and plan.length() == 24.0
 }
 
-// The moves that are too small, and all the moves, on a level line with marks at these x.
-fn score(xs: [Mm], gauge: Mm) -> (Int, Int) {
-  (List.filled_by(xs.size - 1, i => xs[i + 1] - xs[i]).count(step => step < gauge), xs.size - 1)
+// Even on a level line, rounding can make a move along the arc differ from the move across.
+fn lengths(from: Spot, to: Spot) -> [Mm; 2] { [to.along - from.along, to.place.x - from.place.x] }
+
+// The moves that are too small, and all the moves, with marks at these spots.
+fn score(spots: [Spot], gauge: Mm) -> (Int, Int) {
+  moves = List.filled_by(spots.size - 1, i => lengths(spots[i], spots[i + 1]))
+  (moves.count(move => move.any(length => length < gauge)), moves.size)
 }
 
 // Every way through the frames in ones and twos that keeps to the limit.
-fn ways(xs: [Mm], limit: Mm) -> List<List<Mm>> {
-  if xs.size == 1 { return [[xs[0]]] }
-  var rests = ways(xs[1..], limit)
-  if xs.size > 2 and xs[2] - xs[0] <= limit { rests.append(ways(xs[2..], limit)) }
-  rests.map(rest => [xs[0]] + rest)
+fn ways(spots: [Spot], limit: Mm) -> List<List<Spot>> {
+  if spots.size == 1 { return [[spots[0]]] }
+  var rests = ways(spots[1..], limit)
+  if spots.size > 2 and lengths(spots[0], spots[2]).all(length => length <= limit) {
+    rests.append(ways(spots[2..], limit))
+  }
+
+  rests.map(rest => [spots[0]] + rest)
+}
+
+// Each step is 0.25 mm, so every other frame is a tie to round.
+test "a pose isn't held if rounding puts the next mark past the limit in a straight line" {
+  var shot = level_shot(9, [(1, 0.0), (9, 2.0)])
+  shot.reshape_key(0, Key { ..shot.keys[0], ease: ease.shaped(0, 0, 100, 100) })
+  (shot.jump_limit, shot.gauge) = (0.4, 0.1)
+  track = track_of(shot)
+  expect lengths(track[3], track[5]) == [0.4, 0.6]
+  expect holds(shot).all(hold => hold == 1)
 }
 
 type Few = Int where 2 <= it <= 12
@@ -77,8 +94,8 @@ test "no other way has fewer tiny moves, or as few with fewer marks" (
   var shot = level_shot(frames, [(1, 0.0), (frames, Mm.units(length * 4))])
   shot.reshape_key(0, Key { ..shot.keys[0], ease })
   (shot.jump_limit, shot.gauge) = (Mm.units(limit), Mm.units(gauge))
-  all_ways = ways(track_of(shot).map(spot => spot.along), shot.jump_limit)
-  chosen = Plan(shot).marks.map(mark => mark.spot.along)
+  all_ways = ways(track_of(shot), shot.jump_limit)
+  chosen = Plan(shot).marks.map(mark => mark.spot)
   expect all_ways.has(chosen)
   expect all_ways.map(way => score(way, shot.gauge)).min() == score(chosen, shot.gauge)
 }
