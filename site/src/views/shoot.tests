@@ -59,6 +59,21 @@ test "a change to the plan doesn't move a shoot that has begun" {
   expect call(tab).starts_with("Mark 1 of 13") and tab.count(css(".call .alert")) == 0
 }
 
+test "going back to mark 1 keeps the marks that she began with, until she starts again" {
+  tab = open_with(simple_shot())
+  tab.click("Shoot")
+  shoot_marks(tab, 1)
+  tab.click("Plan")
+  enter(tab, "Across, mm", "90")
+  tab.click("Shoot")
+  tab.click("Back")
+  expect call(tab) == "Mark 1 of 9, key A | 100.0 | 100.0 | Take 2 frames (1–2)"
+  tab.click("Start again")
+  tab.click("Start from mark 1")
+  expect call(tab) == "Mark 1 of 13, key A | 90.0 | 100.0 | Take 1 frame (1)"
+  expect tab.is_disabled("Start again")
+}
+
 // The first move is 3.1 mm along the arc, and a little less in the straight line that a gauge sees.
 test "a coarser gauge flags the next move of a shoot that has begun, and she's told" {
   tab = open_tab("/")
