@@ -7,6 +7,9 @@ import ./shot { Shot }
 // From the first photograph, the shoot keeps its own copy of the shot. A stray drag on the plan
 // can't then move the marks of a move that's half taken.
 pub type Progress { shot: Shot? = none, pub readonly marks_done: Size = 0 }
+  // Nothing changes or drops that copy. To start again takes a new Progress.
+  claim every method { (old @shot) is none or @shot == old @shot }
+
 pub Progress is Json
 
 pub fn Progress.new() -> Progress { Progress {} }
