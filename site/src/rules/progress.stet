@@ -14,6 +14,8 @@ pub Progress is Json
 
 pub fn Progress.new() -> Progress { Progress {} }
 
+pub fn Progress.has_begun(self) -> Bool { @shot is not none }
+
 // The plan to call the marks from, where `latest` is the one that's open.
 pub fn Progress.plan(self, latest: Plan) -> Plan {
   claim result.marks == if @shot is some(shot) { Plan(shot).marks } else { latest.marks }
@@ -64,17 +66,16 @@ pub fn Progress.finish_mark(edit self, latest: Shot) {
   if @shot is none { @shot = latest }
 }
 
-// With no mark taken, the shoot hasn't begun.
 pub fn Progress.go_back(edit self) {
-  claim if old @shot is some(shot) and old @marks_done > 1 {
-    @shot == shot and @marks_done == min(old @marks_done, Plan(shot).marks.size) - 1
+  claim if @shot is some(shot) {
+    @marks_done == max(min(old @marks_done, Plan(shot).marks.size) - 1, 0)
   } else {
-    @shot is none and @marks_done == 0
+    @marks_done == 0
   }
 
   if @shot is some(shot) and @marks_done > 1 {
     @marks_done = min(@marks_done, Plan(shot).marks.size) - 1
   } else {
-    self = Progress()
+    @marks_done = 0
   }
 }

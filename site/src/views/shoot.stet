@@ -18,10 +18,11 @@ live plan = shooting.plan
 live is_finished = shooting.marks_done == @plan.marks.size
 
 fn start_again() {
+  marks = if shooting.change == :marks { "the marks that you began with, and " } else { "" }
   is_sure = @is_finished
     or await dialog.confirm(
       "Start again from mark 1?",
-      detail: "The page will forget that you've taken {shooting.frames_done.with_noun("frame", "frames")}.",
+      detail: "The page will forget {marks}that you've taken {shooting.frames_done.with_noun("frame", "frames")}.",
       accept: "Start from mark 1",
     )
 
@@ -62,7 +63,7 @@ pub view Shoot() {
         <button class="ghost end" disabled={shooting.marks_done == 0} on.click={shooting.go_back()}>
           "Back"
         </button>
-        <button class="ghost" disabled={shooting.marks_done == 0} on.click={await start_again()}>
+        <button class="ghost" disabled={not shooting.has_begun} on.click={await start_again()}>
           "Start again"
         </button>
       </div>

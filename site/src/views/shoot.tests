@@ -69,6 +69,7 @@ test "going back to mark 1 keeps the marks that she began with, until she starts
   tab.click("Back")
   expect call(tab) == "Mark 1 of 9, key A | 100.0 | 100.0 | Take 2 frames (1–2)"
   tab.click("Start again")
+  expect tab.has_text(css("dialog"), "will forget the marks that you began with")
   tab.click("Start from mark 1")
   expect call(tab) == "Mark 1 of 13, key A | 90.0 | 100.0 | Take 1 frame (1)"
   expect tab.is_disabled("Start again")
