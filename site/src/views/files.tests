@@ -1,4 +1,5 @@
 import test_tabs { BrowserTab, css }
+import ../rules/helpers { key_frames }
 import ../steps { enter, figures, middle_of, open_with, saved_shot, simple_shot }
 
 with test_tabs
@@ -53,4 +54,12 @@ test "a new shot keeps her limits, and Undo brings the old one back into view" {
   expect figures(tab)[2] == "90.0 mm" and tab.value("Gauge, mm") == "0.3"
   tab.click("Undo")
   expect figures(tab)[2] == "56.0 mm" and middle_of(tab, "Key C") == before
+}
+
+test "her shot outlasts a look at the examples and a reload" {
+  tab = open_with(simple_shot())
+  tab.click("New")
+  tab.click("Kašpárek takes a bow")
+  tab.reload()
+  expect key_frames(saved_shot(tab)) == [1, 9, 13]
 }
