@@ -1,4 +1,4 @@
-import test_tabs { BrowserTab, css }
+import test_tabs { BrowserTab, css, role }
 import ../rules/helpers { key_frames }
 import ../steps { enter, figures, middle_of, open_with, saved_shot, simple_shot }
 
@@ -62,4 +62,51 @@ test "her shot outlasts a look at the examples and a reload" {
   tab.click("Kašpárek takes a bow")
   tab.reload()
   expect key_frames(saved_shot(tab)) == [1, 9, 13]
+}
+
+// Way 0 is to open a file, and the others are the choices under New.
+fn replace_shot(tab: BrowserTab, way: Int) {
+  if way == 0 {
+    return choose_file(tab, "old.json", json.encode(simple_shot()))
+  }
+
+  tab.click("New")
+  choices = tab.texts(role(:menuitem))
+  expect choices.size == 4
+  tab.click(choices[way - 1])
+}
+
+fn download_as(tab: BrowserTab, choice: Str) {
+  tab.click("Save")
+  tab.click(choice)
+}
+
+test "no way to replace a shot loses a change that's in no file, unless she agrees" {
+  set_time_limit(120s)
+  way = each(0..5)
+  tab = open_with(simple_shot())
+  download_as(tab, "The shot, to open again")
+  tab.press_in("Key C", "right")
+  download_as(tab, "The list, for a spreadsheet")
+  hers = saved_shot(tab)
+  replace_shot(tab, way)
+  tab.press("escape")
+  expect saved_shot(tab) == hers
+  replace_shot(tab, way)
+  tab.click("Replace it")
+  expect saved_shot(tab) != hers
+}
+
+test "a shot that's in a file, or is as it was opened, is replaced without a question" {
+  tab = open_with(simple_shot())
+  download_as(tab, "The shot, to open again")
+  for way in [1, 0, 2, 3, 4] {
+    before = saved_shot(tab)
+    replace_shot(tab, way)
+    expect saved_shot(tab) != before
+  }
+
+  tab.reload()
+  replace_shot(tab, 3)
+  expect saved_shot(tab) == examples.bow()
 }
