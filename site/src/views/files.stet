@@ -3,6 +3,7 @@ import browser
 import icons { Icon }
 import json
 import uploads
+import widgets/dialog
 import widgets/menus
 import widgets/toasts
 import ../editor
@@ -11,9 +12,26 @@ import ../rules/examples
 import ../rules/exposures { to_csv }
 import ../rules/shot { Shot }
 
-fn open(shot: Shot) {
+// The shot that was last opened or downloaded, which she can get again.
+var spare: Shot? = none
+
+action open(shot: Shot) {
+  queue if running
+
   is_replacing = shot != editor.shot
+  if is_replacing and @spare != editor.shot and not examples.all().has(editor.shot) {
+    is_sure = await dialog.confirm(
+      "Replace this shot?",
+      detail: "The page keeps one shot, and Undo doesn't outlast a reload. To keep this one, save it to a file first.",
+      accept: "Replace it",
+      is_destructive: true,
+    )
+
+    if not is_sure { return }
+  }
+
   editor.open(shot)
+  @spare = shot
   player.show(1)
   if is_replacing { toasts.show("Undo brings back the shot that you had.") }
 }
@@ -32,6 +50,11 @@ action open_file(file: File) {
 fn download(contents: Str, extension: Str) {
   name = if editor.shot.title.is_blank() { "Shot" } else { editor.shot.title }
   Files.download(File([contents], "{name}.{extension}"))
+}
+
+fn download_shot() {
+  download(json.encode(editor.shot), "json")
+  @spare = editor.shot
 }
 
 pub view FileMenus() {
@@ -57,9 +80,7 @@ pub view FileMenus() {
     view label() {
       <Icon name={icons.download}/><span class="wide-only">"Save"</span>
     }
-    <menus.MenuItem on.click={download(json.encode(editor.shot), "json")}>
-      "The shot, to open again"
-    </menus.MenuItem>
+    <menus.MenuItem on.click={download_shot()}>"The shot, to open again"</menus.MenuItem>
     <menus.MenuItem on.click={download(to_csv(editor.plan), "csv")}>
       "The list, for a spreadsheet"
     </menus.MenuItem>

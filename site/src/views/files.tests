@@ -51,6 +51,7 @@ test "a new shot keeps her limits, and Undo brings the old one back into view" {
   before = middle_of(tab, "Key C")
   tab.click("New")
   tab.click("A straight move")
+  tab.click("Replace it")
   expect figures(tab)[2] == "90.0 mm" and tab.value("Gauge, mm") == "0.3"
   tab.click("Undo")
   expect figures(tab)[2] == "56.0 mm" and middle_of(tab, "Key C") == before

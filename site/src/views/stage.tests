@@ -115,5 +115,6 @@ test "the stage keeps its size when the figures under it grow" {
   before = tab.bounding_box(css("#stage"))
   tab.click("New")
   tab.click("Kašpárek takes a bow")
+  tab.click("Replace it")
   expect tab.bounding_box(css("#stage")) == before
 }
