@@ -39,6 +39,14 @@ test "an entry goes to its own key when another is clicked" {
   expect saved_shot(tab).keys.map(key => "{key.place.y}") == ["100.0", "103.0", "100.0"]
 }
 
+test "so does one when another key is touched with a finger" {
+  tab = open_with(simple_shot())
+  tab.click("Key B")
+  tab.type("Up, mm", "103")
+  tab.tap("Key C")
+  expect saved_shot(tab).keys.map(key => "{key.place.y}") == ["100.0", "103.0", "100.0"]
+}
+
 test "a key is added on the frame that's showing, and deleted again" {
   tab = open_with(simple_shot())
   expect tab.is_disabled("Add a key on this frame")
