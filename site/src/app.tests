@@ -43,6 +43,25 @@ test "keys leave the plan alone in a field, in the help and on another tab" {
   expect saved_shot(tab) == simple_shot()
 }
 
+test "what she has typed in any field is saved, however she leaves it" {
+  set_time_limit(120s)
+  way = each("reload", "Key C", "Key C on frame 13", css(".bars"))
+  tab = open_with(simple_shot())
+  fields = [
+    "Name of the shot", "Frames", "Per second", "Jump limit, mm", "Gauge, mm",
+    "On frame", "Across, mm", "Up, mm",
+  ]
+
+  expect tab.count(css("input:not([type])")) == fields.size
+  for field in fields {
+    before = saved_shot(tab)
+    tab.click("Key B")
+    tab.type(field, if field == "On frame" { "5" } else { "50" })
+    if way == "reload" { tab.reload() } else { tab.tap(way) }
+    expect saved_shot(tab) != before
+  }
+}
+
 test "a key that's held down takes one mark" {
   tab = open_with(simple_shot())
   tab.click("Shoot")
