@@ -7,6 +7,7 @@ import widgets/toasts
 import widgets/tooltips
 import ./commands { Step, commands_for }
 import ./editor
+import ./entries
 import ./player
 import ./views/chart { Chart }
 import ./views/desk { Desk }
@@ -37,6 +38,7 @@ fn press(event: KeyEvent) {
 view Page() {
   <div
     class="app"
+    on.mount={entries.watch()}
     on.keydown={press(event)}
     on.pointerup={editor.release(event)}
     on.pointercancel={editor.cancel_drag()}
