@@ -22,7 +22,8 @@ pub view Help(on.close) {
     </ol>
     <shortcuts.Sheet commands={commands_for(:plan) + commands_for(:shoot)}/>
     <p class="hint">
-      "The arrow keys move a key or a handle that has the focus, and Escape drops a drag."
+      "Enter selects the key that has the focus, and Escape drops a drag. "
+      "The arrow keys move a key or a handle."
     </p>
     <footer><button on.click={on.close()}>"Close"</button></footer>
   </dialog.Dialog>

@@ -11,6 +11,9 @@ table arrow(key: Str) -> Vector? {
   else         => none
 }
 
+// The focus alone doesn't select a key, since Tab passes them all on its way to the panels.
+fn is_for_knob(key: Str) -> Bool { key is "Enter" | " " | "Delete" or arrow(key) is not none }
+
 // It's drawn about `at`. An arrow key pulls it by `step`, or by ten of those with Shift.
 pub view Knob(
   grip: Grip,
@@ -34,8 +37,9 @@ pub view Knob(
       editor.grab(grip, event, per_pixel)
     }
     on.pointermove={editor.follow(event)}
-    on.focus={if grip is :key(index) | :frame(index) { editor.select(index) }}
     on.keydown={
+      if grip is :key(index) | :frame(index) and is_for_knob(event.key) { editor.select(index) }
+      if event.key == " " { event.prevent_default() }
       direction = arrow(event.key) else return
       event.prevent_default()
       event.stop_propagation()

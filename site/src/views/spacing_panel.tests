@@ -54,7 +54,7 @@ test "a pause has no ease to pull" {
 test "a drag ends even if its handle has gone" {
   tab = open_with(level_shot(9, [(1, 50.0), (5, 60.0), (9, 60.0)]))
   start_drag(tab, middle_of(tab, "Ease at the start"), Vector { y: 60.0 })
-  tab.focus("Key B on frame 5")
+  tab.press_in("Key B on frame 5", "enter")
   expect not tab.is_visible("Ease at the start")
   tab.pointer_up()
   expect saved_shot(tab).keys[0].ease.leaving.distance == 0
