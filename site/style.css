@@ -105,6 +105,9 @@ body { background: var(--desk) }
 
 .arc { fill: none; stroke: var(--faint-ink); pointer-events: none }
 
+/* Chromium rings an SVG that gets the focus from a mouse too. */
+svg:focus:not(:focus-visible) { outline: none }
+
 .knob { cursor: grab; outline: none; touch-action: none }
 .knob:active { cursor: grabbing }
 .knob .reach { fill: transparent }

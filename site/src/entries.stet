@@ -10,7 +10,8 @@ pub fn watch() {
   window.on_beforeprint(_ => end_entry())
   window.on_pagehide(_ => end_entry())
 
-  // This comes before the drawing's own handler, which may select another key and take the field away.
+  // This comes before the drawing's own handler, which may select another key and take the field
+  // away.
   document.on_pointerdown(event => {
     if event.target?.as<SVGElement>() is not none { end_entry() }
   }, capture: true)

@@ -1,6 +1,5 @@
 // Planning with only a keyboard. These reach each control by Tab, as she would have to.
 import test_tabs { BrowserTab, css, role }
-import ../rules/examples
 import ../rules/helpers { key_frames, level_shot }
 import ../rules/shot { key_name }
 import ../steps { middle_of, open_with, saved_shot, simple_shot }
@@ -51,7 +50,7 @@ test "she can zoom in on the start of the move" {
 
 test "a key that she picks stays selected on the way to its handles and its panels" {
   set_time_limit(120s)
-  shot = examples.flourish()
+  shot = level_shot(7, [(1, 100.0), (3, 110.0), (5, 120.0), (7, 130.0)])
   (is_on_timeline, pick) = each((false, "enter"), (true, "space"), (false, "up"))
   tab = open_with(shot)
   for index, key in shot.keys {

@@ -23,7 +23,7 @@ pub view Help(on.close) {
     <shortcuts.Sheet commands={commands_for(:plan) + commands_for(:shoot)}/>
     <p class="hint">
       "Enter selects the key that has the focus, and Escape drops a drag. "
-      "The arrow keys move a key or a handle."
+      "The arrow keys move a key or a handle, pan the paper, or go along the timeline."
     </p>
     <footer><button on.click={on.close()}>"Close"</button></footer>
   </dialog.Dialog>

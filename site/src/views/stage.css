@@ -7,6 +7,7 @@
   height: 100%;
   touch-action: none;
   user-select: none;
+  outline-offset: -2px;
 }
 
 .catch { fill: none; stroke: transparent; stroke-width: 18; stroke-linecap: round; cursor: grab }

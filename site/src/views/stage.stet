@@ -69,7 +69,13 @@ pub view Stage() {
     <svg
       id="stage"
       role="group"
+      tabindex="0"
       aria-label="The set, in millimetres"
+      on.keydown={
+        motion = gestures.key(event, @size.x, @size.y) else return
+        event.prevent_default()
+        move_view(motion)
+      }
       on.pointerdown={@pointers.press(event)}
       on.pointermove={if @pointers.move(event) is some(motion) { move_view(motion) }}
       on.pointerup={@pointers.lift(event)}

@@ -2,7 +2,7 @@
 svg { display: block; max-width: none }
 text { text-anchor: middle }
 
-.bars { cursor: col-resize; touch-action: pan-x pan-y }
+.bars { cursor: col-resize; touch-action: pan-x pan-y; outline-offset: -2px }
 .stretch { fill: var(--highlight) }
 .mark { fill: var(--ones) }
 .mark.held { fill: var(--twos) }

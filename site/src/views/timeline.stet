@@ -38,6 +38,24 @@ fn scale_for(width: F64) -> Scale {
   Scale { frame_width, longest: to_float(longest) }
 }
 
+fn go_to(frame: Int) {
+  player.show(frame)
+  editor.select(editor.shot.key_before(player.frame))
+}
+
+fn press(event: KeyEvent) {
+  step = if event.shift { 10 } else { 1 }
+  match event.key {
+    "ArrowLeft" | "ArrowDown" => go_to(player.frame - step)
+    "ArrowRight" | "ArrowUp" => go_to(player.frame + step)
+    "Home" => go_to(1)
+    "End" => go_to(editor.shot.frame_count)
+    else => return
+  }
+
+  event.prevent_default()
+}
+
 pub view Timeline() {
   var size = Vector { x: 900.0 }
   var is_scrubbing = false
@@ -45,10 +63,7 @@ pub view Timeline() {
   live scale = scale_for(@size.x)
   live width = (@scale.left_of(editor.shot.frame_count + 1) + margin).floor()
 
-  fn scrub(event: PointerEvent) {
-    player.show(@scale.frame_at(event.x))
-    editor.select(editor.shot.key_before(player.frame))
-  }
+  fn scrub(event: PointerEvent) { go_to(@scale.frame_at(event.x)) }
 
   // On a long shot, the timeline turns over to keep up with the frame that's showing.
   task follow_playhead {
@@ -67,8 +82,14 @@ pub view Timeline() {
       class="bars"
       width={@width}
       height={bars_height}
-      role="img"
-      aria-label="The jump after each mark, and its hold"
+      role="slider"
+      tabindex="0"
+      aria-label="Frame that's showing"
+      aria-description="The bars show the jump after each mark, and its hold."
+      aria-valuemin="1"
+      aria-valuemax={editor.shot.frame_count}
+      aria-valuenow={player.frame}
+      on.keydown={press(event)}
       on.pointerdown={
         @is_scrubbing = true
         scrub(event)
