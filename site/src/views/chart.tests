@@ -138,3 +138,20 @@ test "it says when marks are too crowded to number" {
     "{missing} marks are too crowded to number on the chart. The list has every one."
   )
 }
+
+test "a chart that's printed in the middle of a shoot says if its marks aren't the shoot's" {
+  tab = open_with(simple_shot())
+  tab.click("Shoot")
+  tab.click("Taken")
+  tab.click("Plan")
+  enter(tab, "Jump limit, mm", "3")
+  tab.click("Shoot")
+  tab.set_printing(true)
+  expect tab.has_text(css("svg.sheet"), "These aren't the marks of the shoot")
+}
+
+test "the printout says when marks have no number" {
+  tab = open_with(level_shot(97, [(1, 100.0), (97, 148.0)]))
+  tab.set_printing(true)
+  expect tab.has_text(css("svg.sheet"), "too crowded to number")
+}
