@@ -1,4 +1,5 @@
-import test_tabs { BrowserTab, css }
+import json
+import test_tabs { BrowserTab, css, wait }
 import ../rules/helpers { level_shot }
 import ../rules/vector { Vector }
 import ../steps { enter, middle_of, open_with, simple_shot }
@@ -154,4 +155,35 @@ test "the printout says when marks have no number" {
   tab = open_with(level_shot(97, [(1, 100.0), (97, 148.0)]))
   tab.set_printing(true)
   expect tab.has_text(css("svg.sheet"), "too crowded to number")
+}
+
+// The Chart tab has this many warnings, and each printed sheet has the same ones.
+fn expect_warnings(tab: BrowserTab, count: Int) {
+  tab.click("Chart")
+  warnings = tab.texts(css(".chart .alert"))
+  expect warnings.size == count
+  tab.click("Plan")
+  tab.set_printing(true)
+  on_each_sheet = List.filled(tab.count(css("svg.sheet")), warnings).flat_map(each_one => each_one)
+  expect tab.texts(css(".sheet .caution")) == on_each_sheet
+  tab.set_printing(false)
+}
+
+test "every sheet has the tab's warnings, and one about a shoot just while it calls other marks" {
+  set_time_limit(120s)
+  tab = open_with(level_shot(2, [(1, 100.0), (2, 400.0)]))
+  taken = each(0, 1, 2)
+  tab.click("Shoot")
+  for _ in 0..taken {
+    tab.click("Taken")
+    wait(1s)
+  }
+
+  tab.click("Plan")
+  enter(tab, "Gauge, mm", "2")
+  expect_warnings(tab, 0)
+  enter(tab, "Across, mm", "99")
+  expect_warnings(tab, if taken == 1 { 1 } else { 0 })
+  tab.store(:unsent, "shot", json.encode(level_shot(97, [(1, 100.0), (96, 110.0), (97, 400.0)])))
+  expect_warnings(tab, if taken == 1 { 2 } else { 1 })
 }
