@@ -14,7 +14,7 @@
   .sheets { display: grid; align-content: start; gap: 1rem; padding: 1rem 1.25rem; overflow-y: auto }
   .controls { display: flex; flex-wrap: wrap; align-items: center; gap: 0.6rem }
   .controls select { width: auto }
-  .controls p, .crowded { margin: 0 }
+  .controls p, .alert { margin: 0 }
 
   .leaf { padding: 3.4%; background: white; box-shadow: 0 1px 2px #0003, 0 8px 24px #0002 }
   .leaf > :global(svg) { width: 100%; height: auto }
@@ -37,7 +37,7 @@
 }
 
 @media print {
-  .controls, .crowded { display: none }
+  .controls, .alert { display: none }
   .leaf { break-after: page }
   .leaf > :global(svg) { max-width: none }
 

@@ -8,11 +8,30 @@ import ../rules/pins { pins_of }
 import ../rules/projection { Projection }
 import ../rules/sheets { Paper, text_size, tiles_of }
 import ../rules/shot { max_frames }
+import ../shooting
 import ./sheet { Sheet }
 
 live paper = storage.slot("paper", Paper.a4, area: :device)
 live pins = pins_of(editor.saved_plan, Projection {}, text_size)
 live tiles = tiles_of(editor.saved_plan, @paper.value)
+
+// These go on the paper too, since she can print without seeing this tab.
+live warnings = find_warnings()
+
+fn find_warnings() -> List<Text> {
+  var found = List<Text>()
+  if shooting.change == :marks and not shooting.is_finished {
+    found.push("These aren't the marks of the shoot that you've begun.")
+  }
+
+  unnumbered = @pins.count(pin => pin.label_at is none)
+  if unnumbered > 0 {
+    marks = unnumbered.with_noun("mark is", "marks are")
+    found.push("{marks} too crowded to number on the chart. The list has every one.")
+  }
+
+  found
+}
 
 // It's always in the page, so that the browser's own Print gives the chart from any tab.
 pub view Chart(is_shown: Bool) {
@@ -28,6 +47,7 @@ pub view Chart(is_shown: Bool) {
             tile={tile}
             number={index + 1}
             count={@tiles.size}
+            warnings={@warnings}
           />
         </div>
       }
@@ -37,8 +57,6 @@ pub view Chart(is_shown: Bool) {
 }
 
 view Controls() {
-  unnumbered = @pins.count(pin => pin.label_at is none)
-
   <div class="controls">
     <button class="primary" on.click={Window.print()}><Icon name={icons.printer}/>"Print"</button>
     <select aria-label="Paper" value={@paper.value} on.change={@paper.set(value)}>
@@ -48,11 +66,7 @@ view Controls() {
       "{@tiles.size.with_noun("sheet", "sheets")} and the list. Print at 100%, not “fit to page”."
     </p>
   </div>
-  if unnumbered > 0 {
-    <p class="alert warning crowded">
-      "{unnumbered.with_noun("mark is", "marks are")} too crowded to number on the chart. The list has every one."
-    </p>
-  }
+  for warning in @warnings { <p class="alert warning">{warning}</p> }
 }
 
 // The order is the order of shooting, so no column sorts.

@@ -160,11 +160,11 @@ test "the printout says when marks have no number" {
 // The Chart tab has this many warnings, and each printed sheet has the same ones.
 fn expect_warnings(tab: BrowserTab, count: Int) {
   tab.click("Chart")
-  warnings = tab.texts(css(".chart .alert"))
-  expect warnings.size == count
+  shown = tab.texts(css(".chart .alert"))
+  expect shown.size == count
   tab.click("Plan")
   tab.set_printing(true)
-  on_each_sheet = List.filled(tab.count(css("svg.sheet")), warnings).flat_map(each_one => each_one)
+  on_each_sheet = List.filled(tab.count(css("svg.sheet")), shown).flat_map(each_one => each_one)
   expect tab.texts(css(".sheet .caution")) == on_each_sheet
   tab.set_printing(false)
 }

@@ -6,5 +6,6 @@ text { fill: var(--ink) }
 .small { font-size: 2.7px }
 .right { text-anchor: end }
 .flags { fill: var(--flag); font-weight: 700 }
+.caution { fill: var(--flag) }
 .border, .rule { fill: none; stroke: var(--ink); stroke-width: 0.15 }
 .printed-arc { fill: none; stroke: var(--faint-ink); stroke-width: 0.15 }

@@ -8,7 +8,15 @@ import ./graph_paper { GraphPaper }
 import ./pin_marks { Pins, PrintedLegend }
 import ./summary { sum_of_holds }
 
-pub view Sheet(plan: Plan, pins: [Pin], paper: Paper, tile: Tile, number: Int, count: Int) {
+pub view Sheet(
+  plan: Plan,
+  pins: [Pin],
+  paper: Paper,
+  tile: Tile,
+  number: Int,
+  count: Int,
+  warnings: [Text],
+) {
   size = paper.printed_size()
   window = paper.window()
 
@@ -38,6 +46,13 @@ pub view Sheet(plan: Plan, pins: [Pin], paper: Paper, tile: Tile, number: Int, c
           "Trim at the border, and overlap the sheets until the crosses meet."
         </text>
       }
+      <text class="small" x="1" y="14">
+        for index, warning in warnings key index {
+          <tspan class="caution" dx={if index > 0 { 3 } else { 0 }}>
+            {warning}
+          </tspan>
+        }
+      </text>
     </g>
   </svg>
 }

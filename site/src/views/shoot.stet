@@ -15,7 +15,7 @@ import ./pin_marks { Pins }
 import ./puppet { Puppet }
 
 live plan = shooting.plan
-live is_finished = shooting.marks_done == @plan.marks.size
+live is_finished = shooting.is_finished
 
 fn start_again() {
   marks = if shooting.change == :marks { "the marks that you began with, and " } else { "" }
