@@ -109,6 +109,12 @@ test "a key after the last one carries the move on" {
   expect shot.last_key().place == Place { x: 25.0, y: 100.0 } and key_frames(shot) == [1, 9, 20]
 }
 
+test "at the edge of the set, a key after the last one turns back" {
+  var shot = level_shot(20, [(1, 50.0), (9, 0.0)])
+  add_key(edit shot, 20)
+  expect shot.last_key().place == Place { x: 25.0, y: 100.0 }
+}
+
 test "deleting a key keeps the slow arrival that followed it" {
   var shot = level_shot(20, [(1, 0.0), (9, 50.0), (20, 90.0)])
   shot.reshape_key(1, Key { ..shot.keys[1], ease: Preset.slow_in.ease })
