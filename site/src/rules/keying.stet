@@ -36,6 +36,15 @@ pub fn add_key(edit shot: Shot, frame: Frame) {
     if from.frame < frame < to.frame { shot.keys[i].is_on_ones == from.is_on_ones }
   }
 
+  // It's in the same place as a neighbour just if it's added in the middle of a pause.
+  claim every i in 1..shot.keys.size {
+    if shot.keys.size > old shot.keys.size and shot.keys[i].frame == frame {
+      (before, place) = (shot.keys[i - 1].place, shot.keys[i].place)
+      after = shot.keys.get(i + 1)?.place
+      if after == before { place == before } else { place != before and after != place }
+    }
+  }
+
   if not can_add_key(shot, frame) { return }
   index = shot.key_before(frame)
   if index == shot.keys.size - 1 {
