@@ -62,7 +62,14 @@ fn key_beyond(shot: Shot, frame: Frame) -> Key {
   arc = shot.arc_after(shot.keys.size - 2)
   heading = arc.end - arc.at(0.95)
   onward = if heading.length() < 1e-6 { Vector { x: 25.0 } } else { heading.with_length(25.0) }
-  Key { frame, place: Place.nearest(arc.end + onward) }
+  var place = Place.nearest(arc.end + onward)
+
+  // At the edge of the set there's no further to go, so it goes toward the middle.
+  if place == shot.last_key().place {
+    place.x = if place.x < 400.0 { place.x + 25.0 } else { place.x - 25.0 }
+  }
+
+  Key { frame, place }
 }
 
 // The keys at each end of a stretch and one between them, which together keep its arc and its ease.
