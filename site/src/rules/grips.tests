@@ -56,3 +56,11 @@ test "an ease that was cut by a key goes by its handles once one is pulled" {
   pull(edit shot, :ease(0, :arriving), Vector { y: -0.5 })
   expect shot.keys[0].ease.graph().arriving == shot.keys[0].ease.arriving.point()
 }
+
+test "pushing a handle of a cut ease against the graph's edge leaves the spacing as it was" {
+  var shot = line()
+  (early, _) = ease.shaped(100, 0, 0, 100).split(0.75)
+  shot.reshape_key(0, Key { ..shot.keys[0], ease: early })
+  pull(edit shot, :ease(0, :leaving), Vector { y: -0.01 })
+  expect shot.keys[0].ease.progress(0.67) == early.progress(0.67)
+}
