@@ -39,6 +39,14 @@ pub fn pull(edit shot: Shot, grip: Grip, by: Vector, snap: F64 = 0.0) {
   claim shot.jump_limit == old shot.jump_limit and shot.gauge == old shot.gauge
   claim every i in 0..shot.keys.size { shot.keys[i].is_on_ones == (old shot.keys)[i].is_on_ones }
 
+  // A stretch's spacing changes only if she pulls one of its own handles, and sees that move.
+  claim every i in 0..shot.keys.size {
+    (was, now) = ((old shot.keys)[i].ease, shot.keys[i].ease)
+    now == was
+      or (grip == :ease(i, :leaving) and now.leaving != was.leaving)
+      or (grip == :ease(i, :arriving) and now.arriving != was.arriving)
+  }
+
   match grip {
     :key(index) => move_key(edit shot, index, by, snap)
     :handle(index, side) => move_handle(edit shot, index, side, by)
