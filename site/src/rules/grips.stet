@@ -103,8 +103,9 @@ fn bend(edit shot: Shot, index: Size, t: F64, by: Vector) {
 }
 
 fn with_ease_pulled(take key: Key, side: Side, by: Vector) -> Key {
-  key.ease = key.ease.rounded()
-  edit handle = if side == :leaving { key.ease.leaving } else { key.ease.arriving }
+  var pulled = key.ease.rounded()
+  edit handle = if side == :leaving { pulled.leaving } else { pulled.arriving }
   handle = Handle.nearest(handle.point() + by)
+  if pulled != key.ease.rounded() { key.ease = pulled }
   key
 }
