@@ -37,6 +37,12 @@ test "a jump out of a pause that's over the limit only along the arc is a jolt" 
   expect flags_of(shot) == [none, :jolt, none]
 }
 
+test "a jolt that's a hair over the limit doesn't read as the limit itself" {
+  var shot = level_shot(6, [(1, 0.0), (5, 0.0), (6, 6.0)])
+  shot.reshape_key(2, Key { ..shot.keys[2], place: measure.Place { x: 6.0, y: 100.5 } })
+  expect explain_flag(Plan(shot), 1) == "6.1 mm from standing still, over the jump limit"
+}
+
 test "a jump that's both a jolt and too small is flagged as too small" {
   var shot = level_shot(6, [(1, 10.0), (5, 10.0), (6, 10.3)])
   shot.reshape_key(1, Key { ..shot.keys[1], leaving: Offset { y: 30.0 } })
