@@ -92,7 +92,7 @@ pub fn explain_flag(plan: Plan, index: Size) -> Text? {
 
   match try flag_at(plan, index) {
     :too_small => "only {seen_move(plan, index)} mm, and the gauge needs {plan.shot.gauge}"
-    :jolt => "{plan.step_after(index) else 0.0} mm from standing still, over the jump limit"
+    :jolt => "{jump_after(plan, index)} mm from standing still, over the jump limit"
   }
 }
 
@@ -108,4 +108,16 @@ pub fn seen_move(plan: Plan, index: Size) -> Mm {
 
   (from, to) = (plan.marks[index].spot, plan.marks[index + 1].spot)
   min(Mm.units(from.place.squared_gap(to.place).isqrt()), to.along - from.along)
+}
+
+// How far the puppet jumps from a mark to the next.
+fn jump_after(plan: Plan, index: Size) -> Mm {
+  require index + 1 < plan.marks.size
+
+  // It reads as over a limit exactly when the move is.
+  claim every length: Limit {
+    (result > length) == is_longer(plan.marks[index], plan.marks[index + 1], length)
+  }
+
+  plan.marks[index + 1].spot.along - plan.marks[index].spot.along
 }
