@@ -110,7 +110,7 @@ pub fn seen_move(plan: Plan, index: Size) -> Mm {
   min(Mm.units(from.place.squared_gap(to.place).isqrt()), to.along - from.along)
 }
 
-// How far the puppet jumps from a mark to the next.
+// How far the puppet jumps from a mark to the next, with the straight line rounded up.
 fn jump_after(plan: Plan, index: Size) -> Mm {
   require index + 1 < plan.marks.size
 
@@ -119,5 +119,8 @@ fn jump_after(plan: Plan, index: Size) -> Mm {
     (result > length) == is_longer(plan.marks[index], plan.marks[index + 1], length)
   }
 
-  plan.marks[index + 1].spot.along - plan.marks[index].spot.along
+  (from, to) = (plan.marks[index].spot, plan.marks[index + 1].spot)
+  squared = from.place.squared_gap(to.place)
+  straight = if squared == 0 { 0 } else { (squared - 1).isqrt() + 1 }
+  max(Mm.units(straight), to.along - from.along)
 }
