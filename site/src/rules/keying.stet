@@ -123,6 +123,13 @@ pub fn delete_key(edit shot: Shot, index: Size) {
     identical(shot, old shot)
   }
 
+  // The other stretches keep their arcs and their eases.
+  claim every i, key in old shot.keys {
+    i == index or any kept in shot.keys {
+      kept == if i + 1 == index { Key { ..key, ease: kept.ease } } else { key }
+    }
+  }
+
   if not shot.can_remove_key(index) { return }
   if index < shot.keys.size - 1 {
     ease = Ease { ..shot.keys[index - 1].ease.rounded(), arriving: shot.keys[index].ease.arriving }

@@ -24,6 +24,11 @@ pub fn Progress.plan(self, latest: Plan) -> Plan {
   claim result.shot.gauge >= latest.shot.gauge
   claim if result.marks == latest.marks { result.shot == latest.shot }
 
+  // Opening another shot loosens neither of the limits that her marks are flagged by.
+  claim if @shot is some(shot) and result.marks != latest.marks {
+    result.shot.gauge >= shot.gauge and result.shot.jump_limit <= shot.jump_limit
+  }
+
   shot = @shot else return latest
   begun = Plan(shot)
   if begun.marks == latest.marks { return latest }
