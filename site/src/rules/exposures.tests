@@ -1,3 +1,4 @@
+import json
 import ./helpers { Sketch, level_shot }
 
 test "the spreadsheet has a row for each mark" {
@@ -22,5 +23,25 @@ test "the spreadsheet reads back as the list, flags and all" (sketch: Sketch) {
     expect (mark.to_int(), frame.to_int(), hold.to_int()) == (row.mark, row.first_frame, row.hold)
     expect (Mm.read(across), Mm.read(up), Mm.read(along)) == (row.across, row.up, row.along)
     expect Mm.read(step) == row.step and letter == row.letter and flag == row.flag
+  }
+}
+
+// A shot as a file holds it, with an ease that a key has cut.
+const sample_file = `{"title":"Mávání","part":"head","rate":25,"jump_limit":12.0,"gauge":1.0,`
+  + `"frame_count":16,"keys":[{"frame":1,"place":{"x":140.0,"y":110.0},`
+  + `"leaving":{"x":8.0,"y":52.0},"is_corner":false,"is_on_ones":false,`
+  + `"ease":{"leaving":{"time":40,"distance":8},"arriving":{"time":70,"distance":60},`
+  + `"exact":{"time":{"first":0.4,"last":0.3},"distance":{"first":0.08,"last":0.4}}}},`
+  + `{"frame":13,"place":{"x":172.0,"y":144.0},"arriving":{"x":-18.0,"y":0.0}}]}`
+
+test "a file with any one byte damaged is refused, or gives a list of all its frames" {
+  expect json.try_decode<Shot>(sample_file)?.frame_count == 16
+  for at in 0..sample_file.size {
+    for byte in "019-.e\"".bytes {
+      var damaged: List<u8> = copy sample_file.bytes
+      damaged[at] = byte
+      shot = json.try_decode<Shot>(damaged.utf8_lossy()) else continue
+      expect exposures_of(Plan(shot)).sum(row => row.hold) == shot.frame_count
+    }
   }
 }

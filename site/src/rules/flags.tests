@@ -1,3 +1,4 @@
+import ./ease { shaped }
 import ./helpers { Sketch, level_shot }
 import ./shot { Key, Offset, Shot }
 
@@ -41,6 +42,13 @@ test "a jolt that's a hair over the limit doesn't read as the limit itself" {
   var shot = level_shot(6, [(1, 0.0), (5, 0.0), (6, 6.0)])
   shot.reshape_key(2, Key { ..shot.keys[2], place: measure.Place { x: 6.0, y: 100.5 } })
   expect explain_flag(Plan(shot), 1) == "6.1 mm from standing still, over the jump limit"
+}
+
+test "a jump after an ease that's too slow to leave its mark is a jolt too" {
+  var shot = level_shot(4, [(1, 0.0), (4, 0.9)])
+  shot.reshape_key(0, Key { ..shot.keys[0], ease: shaped(100, 0, 100, 0) })
+  shot.jump_limit = 0.5
+  expect flags_of(shot) == [:too_small, :jolt, none]
 }
 
 test "a jump that's both a jolt and too small is flagged as too small" {
