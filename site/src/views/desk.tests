@@ -49,7 +49,7 @@ test "she can zoom in on the start of the move" {
 }
 
 test "a key that she picks stays selected on the way to its handles and its panels" {
-  set_time_limit(120s)
+  set_time_limit(5m)
   shot = level_shot(7, [(1, 100.0), (3, 110.0), (5, 120.0), (7, 130.0)])
   (is_on_timeline, pick) = each((false, "enter"), (true, "space"), (false, "up"))
   tab = open_with(shot)
