@@ -1,4 +1,4 @@
-// Adding and deleting keys, with as little change to the rest of the move as there can be.
+// Adding and deleting keys. Neither changes any stretch but those that the key is in.
 import ./curve { Tape }
 import ./ease { Ease }
 import ./measure { Place }
