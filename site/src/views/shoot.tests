@@ -1,7 +1,7 @@
 import test_tabs { BrowserTab, css, open_tab, wait }
 import ../rules/helpers { level_shot }
 import ../rules/measure { Place }
-import ../rules/shot { Key }
+import ../rules/shot { Key, Shot }
 import ../steps { enter, middle_of, open_with, simple_shot }
 
 with test_tabs
@@ -110,6 +110,54 @@ test "the marks that she began with outlast further photographs, and get the new
   expect call(tab).starts_with("Mark 3 of 9 | 108.0")
   expect tab.has_text(css(".call .warning"), "These are still the marks that you began with.")
   expect tab.is_visible("The move to this mark is only 4.0 mm, and the gauge needs 4.1.")
+}
+
+// The shot is open, its first mark is taken, and the jump limit is then changed.
+fn begin_and_set_limit(shot: Shot, limit: Str) -> BrowserTab {
+  tab = open_with(shot)
+  tab.click("Shoot")
+  shoot_marks(tab, 1)
+  tab.click("Plan")
+  enter(tab, "Jump limit, mm", limit)
+  tab.click("Shoot")
+  tab
+}
+
+fn alarms(tab: BrowserTab) -> List<Text> { tab.texts(css(".figures .alert")) }
+
+test "a hold before a jump that's over her new limit has a warning before she takes it" {
+  set_time_limit(120s)
+  limit = each("3.9", "4.0", "20")
+  tab = begin_and_set_limit(simple_shot(), limit)
+  expect call(tab)
+    .starts_with("Mark 2 of 9 | 104.0 | 4.0 right | 100.0 | no change | Take 2 frames (3–4)")
+  for mark in 2..=9 {
+    expect call(tab).starts_with("Mark {mark} of 9")
+    if limit == "3.9" and mark <= 4 {
+      expect alarms(tab)
+        == ["This mark is held, but the next jump is 4.0 mm, and the jump limit is 3.9."]
+    } else {
+      expect alarms(tab) == []
+    }
+
+    shoot_marks(tab, 1)
+  }
+}
+
+test "a jolt goes by her new limit too, and a pause has no warning" {
+  tab = begin_and_set_limit(level_shot(6, [(1, 100.0), (4, 100.0), (5, 105.0), (6, 108.0)]), "4")
+  tab.click("Plan")
+  tab.click("Key D")
+  enter(tab, "Across, mm", "109")
+  tab.click("Shoot")
+  tab.click("Back")
+  expect call(tab) == "Mark 1 of 4, key A | 100.0 | 100.0 | Take 3 frames (1–3)"
+  shoot_marks(tab, 2)
+  expect call(tab).starts_with("Mark 3 of 4, key C | 105.0")
+  expect alarms(tab)
+    == ["The move to this mark is 5.0 mm from standing still, over the jump limit."]
+  shoot_marks(tab, 1)
+  expect call(tab).starts_with("Mark 4 of 4, key D | 108.0")
 }
 
 test "a flag shows when its move is the one to make" {
