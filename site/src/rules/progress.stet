@@ -20,13 +20,15 @@ pub fn Progress.has_begun(self) -> Bool { @shot is not none }
 pub fn Progress.plan(self, latest: Plan) -> Plan {
   claim result.marks == if @shot is some(shot) { Plan(shot).marks } else { latest.marks }
 
-  // A move that's too small for the gauge that she has now is flagged, whichever marks she's on.
-  claim result.shot.gauge >= latest.shot.gauge
+  // Whichever marks she's on, they're judged at least as strictly as by the limits that she has
+  // now.
+  claim result.shot.gauge >= latest.shot.gauge and result.shot.jump_limit <= latest.shot.jump_limit
   claim if result.marks == latest.marks { result.shot == latest.shot }
 
-  // Opening another shot loosens neither of the limits that her marks are flagged by.
+  // While the open plan has other marks, hers go by the stricter of each pair of limits.
   claim if @shot is some(shot) and result.marks != latest.marks {
-    result.shot.gauge >= shot.gauge and result.shot.jump_limit <= shot.jump_limit
+    result.shot.gauge == max(shot.gauge, latest.shot.gauge)
+      and result.shot.jump_limit == min(shot.jump_limit, latest.shot.jump_limit)
   }
 
   shot = @shot else return latest
