@@ -32,12 +32,12 @@ pub fn flag_at(plan: Plan, index: Size) -> Flag? {
   }
 
   // Nor does the puppet stay in one place for two frames, whether as one mark or two, and then jump
-  // past her limit.
+  // past her limit, with neither a flag nor a warning.
   claim if plan.marks.get(index + 1) is some(next) and result is none {
     mark = plan.marks[index]
     has_stayed =
       mark.hold > 1 or (index > 0 and plan.marks[index - 1].spot.place == mark.spot.place)
-    not (has_stayed and is_longer(mark, next, plan.shot.jump_limit))
+    is_overheld(plan, index) or not (has_stayed and is_longer(mark, next, plan.shot.jump_limit))
   }
 
   mark = plan.marks[index]
@@ -47,6 +47,20 @@ pub fn flag_at(plan: Plan, index: Size) -> Flag? {
   has_stood = index > 0 and plan.marks[index - 1].spot.place == mark.spot.place
   if has_stood and not is_within(mark.spot, next.spot, plan.shot.jump_limit) { return :jolt }
   none
+}
+
+// Whether a mark is held before a jump that's over the limit, which only a shoot's can be. This is
+// apart from its flag, so that neither hides the other.
+pub fn is_overheld(plan: Plan, index: Size) -> Bool {
+  require index < plan.marks.size
+  claim result
+    == (plan.marks.get(index + 1) is some(next)
+      and plan.marks[index].hold > 1
+      and is_longer(plan.marks[index], next, plan.shot.jump_limit))
+
+  mark = plan.marks[index]
+  next = plan.marks.get(index + 1) else return false
+  mark.hold > 1 and not is_within(mark.spot, next.spot, plan.shot.jump_limit)
 }
 
 // She has keys on the frames of both marks, and they're in one place. This goes by her own keys,
@@ -111,7 +125,7 @@ pub fn seen_move(plan: Plan, index: Size) -> Mm {
 }
 
 // How far the puppet jumps from a mark to the next, with the straight line rounded up.
-fn jump_after(plan: Plan, index: Size) -> Mm {
+pub fn jump_after(plan: Plan, index: Size) -> Mm {
   require index + 1 < plan.marks.size
 
   // It reads as over a limit exactly when the move is.

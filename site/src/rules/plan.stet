@@ -1,5 +1,6 @@
 // A plan is the marks to set for a shot, and how many frames to take at each. Everything that the
-// page draws, lists or prints comes from one, so the brief's rules are claims on its type.
+// page draws, lists or prints comes from one, so the brief's rules are claims on its type. Those on
+// which poses may be held are claims on `Plan.new`, since a shoot keeps its holds whatever changes.
 import ./measure { Mm }
 import ./score { Score, with_step }
 import ./shot { Frame, Key, Limit, Shot }
@@ -25,10 +26,6 @@ pub type Plan { pub readonly shot: Shot, pub readonly marks: List<Mark> }
     mark.spot.is_key == any key in @shot.keys { key.frame == mark.frame }
       and every key in @shot.keys { key.frame != mark.frame or key.place == mark.spot.place }
   }
-  // No pose is held before a jump that's over her limit.
-  claim every i in 1..@marks.size { may_follow(@marks[i - 1], @marks[i].spot, @shot.jump_limit) }
-  // Each mark lasts as long as its stretch allows, and the last key's lasts to the end.
-  claim every mark in @marks { suits_keys(mark, @shot) }
   // A pause goes no way along the arc.
   claim every i in 1..@marks.size { is_still_if_paused(@marks[i - 1].spot, @marks[i].spot) }
 
@@ -37,6 +34,14 @@ spec fn follow_on(marks: [Mark], last: Int) -> Bool {
   every i, mark in marks {
     mark.hold >= 1 and mark.frame == if i == 0 { 1 } else { marks[i - 1].frame + marks[i - 1].hold }
   } and last == if marks.last() is some(mark) { mark.frame + mark.hold - 1 } else { 0 }
+}
+
+// No pose is held before a jump that's over her limit. Each mark lasts as long as its stretch
+// allows, and the last key's lasts to the end.
+spec fn has_fair_holds(plan: Plan) -> Bool {
+  every i in 1..plan.marks.size {
+    may_follow(plan.marks[i - 1], plan.marks[i].spot, plan.shot.jump_limit)
+  } and every mark in plan.marks { suits_keys(mark, plan.shot) }
 }
 
 // A pose lasts more than one frame only if the next jump is within the limit, both along the arc
@@ -87,11 +92,12 @@ spec fn score_from(marks: [Mark], index: Size, gauge: Mm) -> Score {
 pub fn Plan.new(shot: Shot) -> Plan {
   claim result.shot == shot
   claim are_on_track(result.marks, track_of(shot))
+  claim has_fair_holds(result)
 
   // No other plan for this shot has fewer moves that are too small, or as few with fewer marks, or
   // as few of both with more even steps.
   claim every other: Plan {
-    if identical(other.shot, shot) and are_on_track(other.marks, track_of(shot)) {
+    if identical(other.shot, shot) and has_fair_holds(other) and are_on_track(other.marks, track_of(shot)) {
       score_from(result.marks, 0, shot.gauge) <= score_from(other.marks, 0, shot.gauge)
     }
   }
@@ -123,7 +129,7 @@ pub fn Plan.new(shot: Shot) -> Plan {
   plan = Plan { shot, marks }
   proof advice_is_met(plan, track, advice, 0)
   prove every other: Plan {
-    if identical(other.shot, shot) and are_on_track(other.marks, track) {
+    if identical(other.shot, shot) and has_fair_holds(other) and are_on_track(other.marks, track) {
       score_of(advice[0].cost) <= score_from(other.marks, 0, shot.gauge)
     }
   } by {
@@ -147,12 +153,13 @@ fn hold_at(track: [Spot], at: Size, limit: Limit, prefers_two: Bool) -> Size {
   if prefers_two and twos.may_hold(track, at, limit) { 2 } else { 1 }
 }
 
-// The same marks, to be flagged by another gauge.
-pub fn Plan.with_gauge(self, gauge: Limit) -> Plan {
-  claim result.marks == @marks and result.shot.gauge == gauge
+// The same marks, to be judged by other limits.
+pub fn Plan.with_limits(self, jump_limit: Limit, gauge: Limit) -> Plan {
+  claim result.marks == @marks
+  claim result.shot.jump_limit == jump_limit and result.shot.gauge == gauge
 
   var shot = copy @shot
-  shot.gauge = gauge
+  (shot.jump_limit, shot.gauge) = (jump_limit, gauge)
   Plan { shot, marks: @marks }
 }
 

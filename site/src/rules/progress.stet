@@ -35,8 +35,11 @@ pub fn Progress.plan(self, latest: Plan) -> Plan {
   begun = Plan(shot)
   if begun.marks == latest.marks { return latest }
 
-  // The open shot may be another one altogether, so a finer gauge there clears no flag here.
-  begun.with_gauge(max(shot.gauge, latest.shot.gauge))
+  // The open shot may be another one altogether, so looser limits there clear no flag here.
+  begun.with_limits(
+    min(shot.jump_limit, latest.shot.jump_limit),
+    max(shot.gauge, latest.shot.gauge),
+  )
 }
 
 pub type Change = marks | flags

@@ -1,6 +1,7 @@
-import ./flags { flagged }
-import ./helpers { level_shot }
+import ./flags { flagged, is_overheld }
+import ./helpers { Sketch, level_shot }
 import ./shot { Limit }
+import ./track
 
 // A pause, a jump of 5 mm and then a step of 3 mm, with no frame that could be held.
 fn with_limits(jump_limit: Limit, gauge: Limit) -> Shot {
@@ -29,6 +30,19 @@ test "with another shot open, the marks are flagged by the coarser gauge" {
   expect progress.change(Plan(other)) == :marks and flagged(progress.plan(Plan(other))) == [2]
   other.gauge = 5.1
   expect flagged(progress.plan(Plan(other))) == [1, 2]
+}
+
+test "a hold has a warning just if its jump is over either limit, whatever is open" (
+  hers: Sketch,
+  open: Sketch,
+) {
+  plan = begun_with(hers.shot(shrink: 40)).plan(Plan(open.shot()))
+  if plan.marks == Plan(open.shot()).marks { return }
+  for index in 1..plan.marks.size {
+    (from, to) = (plan.marks[index - 1], plan.marks[index])
+    is_short = track.is_within(from.spot, to.spot, min(hers.limit, open.limit))
+    expect is_overheld(plan, index - 1) == (from.hold > 1 and not is_short)
+  }
 }
 
 test "a shoot that was saved with too many marks done goes back from its last" {

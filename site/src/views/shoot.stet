@@ -3,7 +3,7 @@ import icons { Icon }
 import widgets/dialog
 import ../rules/armature { Armature }
 import ../rules/exposures { exposure_at }
-import ../rules/flags { explain_flag }
+import ../rules/flags { explain_flag, is_overheld, jump_after }
 import ../rules/measure { Mm }
 import ../rules/pins { pins_of }
 import ../rules/projection { Bounds, Projection, outline }
@@ -98,6 +98,11 @@ view Figures(index: Size) {
   <p class="take" class.held={row.hold > 1}>
     "Take {row.hold.with_noun("frame", "frames")} " <small>"({row.frames()})"</small>
   </p>
+  if is_overheld(@plan, index) {
+    <p class="alert danger">
+      "This mark is held, but the next jump is {jump_after(@plan, index)} mm, and the jump limit is {@plan.shot.jump_limit}."
+    </p>
+  }
   if index > 0 and explain_flag(@plan, index - 1) is some(reason) {
     <p class="alert danger">"The move to this mark is {reason}."</p>
   }

@@ -110,6 +110,9 @@ test "the marks that she began with outlast further photographs, and get the new
   expect call(tab).starts_with("Mark 3 of 9 | 108.0")
   expect tab.has_text(css(".call .warning"), "These are still the marks that you began with.")
   expect tab.is_visible("The move to this mark is only 4.0 mm, and the gauge needs 4.1.")
+  expect tab.is_visible(
+    "This mark is held, but the next jump is 4.0 mm, and the jump limit is 3.0."
+  )
 }
 
 // The shot is open, its first mark is taken, and the jump limit is then changed.

@@ -16,10 +16,10 @@ spec fn takes_advice(mark: Mark, track: [Spot], advice: [Advice]) -> Bool {
     }
 }
 
-// A plan's claims allow no hold that the advice hasn't weighed.
+// The rules allow no hold that the advice hasn't weighed.
 proof fn hold_is_weighed(plan: Plan, track: [Spot], index: Size) {
   require is_track_of(track, plan.shot) and are_on_track(plan.marks, track)
-  require index < plan.marks.size
+  require has_fair_holds(plan) and index < plan.marks.size
 
   spec mark = plan.marks[index]
   spec at = mark.frame - 1
@@ -45,7 +45,7 @@ proof fn hold_is_weighed(plan: Plan, track: [Spot], index: Size) {
 
 proof fn advice_is_least(plan: Plan, track: [Spot], advice: [Advice], index: Size) {
   require is_advice_for(plan.shot, track, advice) and are_on_track(plan.marks, track)
-  require index < plan.marks.size
+  require has_fair_holds(plan) and index < plan.marks.size
   claim score_of(advice[plan.marks[index].frame - 1].cost)
     <= score_from(plan.marks, index, plan.shot.gauge)
   decreases plan.marks.size - index
@@ -64,7 +64,7 @@ proof fn advice_is_least(plan: Plan, track: [Spot], advice: [Advice], index: Siz
 proof fn advice_is_met(plan: Plan, track: [Spot], advice: [Advice], index: Size) {
   require is_advice_for(plan.shot, track, advice) and are_on_track(plan.marks, track)
   require every mark in plan.marks { takes_advice(mark, track, advice) }
-  require index < plan.marks.size
+  require has_fair_holds(plan) and index < plan.marks.size
   claim score_of(advice[plan.marks[index].frame - 1].cost)
     == score_from(plan.marks, index, plan.shot.gauge)
   decreases plan.marks.size - index
