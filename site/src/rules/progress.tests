@@ -1,6 +1,6 @@
 import ./flags { flagged, is_overheld }
 import ./helpers { Sketch, level_shot }
-import ./shot { Limit }
+import ./shot { Key, Limit }
 import ./track
 
 // A pause, a jump of 5 mm and then a step of 3 mm, with no frame that could be held.
@@ -22,6 +22,13 @@ test "a new limit or gauge is a change just if it changes a flag" {
   expect progress.change(Plan(with_limits(4.9, 1.0))) == :flags
   expect progress.change(Plan(with_limits(6.0, 3.1))) == :flags
   expect flagged(progress.plan(Plan(with_limits(4.9, 3.1)))) == [1, 2]
+}
+
+test "putting a stretch on ones is no change, if it had no holds" {
+  var shot = level_shot(5, [(1, 0.0), (5, 40.0)])
+  progress = begun_with(shot)
+  shot.reshape_key(0, Key { ..shot.keys[0], is_on_ones: true })
+  expect progress.change(Plan(shot)) is none
 }
 
 test "with another shot open, the marks are flagged by the coarser gauge" {
