@@ -1,3 +1,4 @@
+import ./exposures { exposures_of }
 import ./flags { flagged, is_overheld }
 import ./helpers { Sketch, level_shot }
 import ./shot { Key, Limit }
@@ -29,6 +30,25 @@ test "putting a stretch on ones is no change, if it had no holds" {
   progress = begun_with(shot)
   shot.reshape_key(0, Key { ..shot.keys[0], is_on_ones: true })
   expect progress.change(Plan(shot)) is none
+}
+
+test "the plan has other marks just if its list is different" (sketch: Sketch, other: Key) {
+  var shot = sketch.shot()
+  before = Plan(shot)
+  key = copy shot.keys[0]
+  shot.reshape_key(
+    0,
+    each(
+      Key { ..key, is_on_ones: not key.is_on_ones },
+      Key { ..key, is_corner: not key.is_corner },
+      Key { ..key, ease: other.ease },
+      Key { ..key, arriving: other.arriving },
+      Key { ..key, leaving: other.leaving },
+      Key { ..key, place: other.place },
+    ),
+  )
+  expect (begun_with(before.shot).change(Plan(shot)) == :marks)
+    == (exposures_of(before) != exposures_of(Plan(shot)))
 }
 
 test "with another shot open, the marks are flagged by the coarser gauge" {
