@@ -79,7 +79,8 @@ spec fn is_still_if_paused(from: Spot, to: Spot) -> Bool {
 // Each mark is where the puppet would be on its first frame.
 spec fn are_on_track(marks: [Mark], track: [Spot]) -> Bool {
   every mark in marks {
-    1 <= mark.frame <= track.size and mark.spot == track[mark.frame - 1]
+    1 <= mark.frame <= track.size
+      and mark.spot == Spot { ..track[mark.frame - 1], is_on_ones: false }
   }
 }
 
@@ -97,7 +98,9 @@ pub fn Plan.new(shot: Shot) -> Plan {
   // No other plan for this shot has fewer moves that are too small, or as few with fewer marks, or
   // as few of both with more even steps.
   claim every other: Plan {
-    if identical(other.shot, shot) and has_fair_holds(other) and are_on_track(other.marks, track_of(shot)) {
+    if identical(other.shot, shot)
+        and has_fair_holds(other)
+        and are_on_track(other.marks, track_of(shot)) {
       score_from(result.marks, 0, shot.gauge) <= score_from(other.marks, 0, shot.gauge)
     }
   }
@@ -122,7 +125,9 @@ pub fn Plan.new(shot: Shot) -> Plan {
 
     hold = hold_at(track, at, shot.jump_limit, advice[at].prefers_two)
     proof hold_suits_keys(shot, track, at, hold)
-    marks.push(Mark { frame: at + 1, hold, spot: track[at] })
+
+    // A mark has only what she can see of its spot, so two marks that look alike are equal.
+    marks.push(Mark { frame: at + 1, hold, spot: Spot { ..track[at], is_on_ones: false } })
     at += hold
   }
 

@@ -104,6 +104,6 @@ test "each mark is where the track is on its first frame" (sketch: Sketch) {
   shot = sketch.shot(shrink: each(1, 40))
   track = track_of(shot)
   marks = Plan(shot).marks
-  expect marks.all(mark => mark.spot == track[mark.frame - 1])
+  expect marks.all(mark => mark.spot == Spot { ..track[mark.frame - 1], is_on_ones: false })
   expect marks.last()?.frame == shot.last_key().frame
 }
