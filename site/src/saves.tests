@@ -1,0 +1,62 @@
+// Shoots as the page has saved them. She may be in the middle of any of these, so a change that
+// fails a test here would spoil her shot. Mend the code, and never the text or the marks.
+import test_tabs { BrowserTab, css }
+import ./rules/helpers { level_shot }
+import ./steps { open_with }
+
+with test_tabs
+
+const plain_key = `"arriving":{"x":0.0,"y":0.0},"leaving":{"x":0.0,"y":0.0},"is_corner":false,`
+  + `"ease":{"leaving":{"time":33,"distance":33},"arriving":{"time":67,"distance":67}},`
+  + `"is_on_ones":false`
+
+// Each stretch has a hold and a single frame, which are as good in either order.
+const tied_shot = `{"title":"","part":"hand","rate":24,"jump_limit":6.0,"gauge":0.5,`
+  + `"frame_count":7,"keys":[{"frame":1,"place":{"x":100.0,"y":100.0},`
+  + plain_key
+  + `},{"frame":4,"place":{"x":103.0,"y":100.0},`
+  + plain_key
+  + `},{"frame":7,"place":{"x":106.0,"y":100.0},`
+  + plain_key
+  + `}]}`
+
+// The first release saved a shoot without its marks.
+const without_marks = `{"shot":` + tied_shot + `,"marks_done":1}`
+
+const with_other_marks = `{"shot":`
+  + tied_shot
+  + `,"marks_done":1,"marks":[`
+  + `{"frame":1,"hold":1,"spot":{"place":{"x":100.0,"y":100.0},"along":0.0,"is_key":true}},`
+  + `{"frame":2,"hold":2,"spot":{"place":{"x":101.0,"y":100.0},"along":1.0,"is_key":false}},`
+  + `{"frame":4,"hold":1,"spot":{"place":{"x":103.0,"y":100.0},"along":3.0,"is_key":true}},`
+  + `{"frame":5,"hold":2,"spot":{"place":{"x":104.0,"y":100.0},"along":4.0,"is_key":false}},`
+  + `{"frame":7,"hold":1,"spot":{"place":{"x":106.0,"y":100.0},"along":6.0,"is_key":true}}]}`
+
+fn open_shoot(saved: Str) -> BrowserTab {
+  tab = open_with(level_shot(7, [(1, 100.0), (4, 103.0), (7, 106.0)]))
+  tab.store(:unsent, "shoot", saved, is_heard: false)
+  tab.reload()
+  tab.click("Shoot")
+  tab
+}
+
+fn call(tab: BrowserTab) -> Text {
+  tab.texts(css(".figures :is(h2, .large, .take)")).join(" | ")
+}
+
+test "a shoot that was saved without its marks opens at the same mark" {
+  tab = open_shoot(without_marks)
+  expect call(tab) == "Mark 2 of 5 | 102.0 | 100.0 | Take 1 frame (3)"
+  expect tab.count(css(".call .alert")) == 0
+}
+
+test "a shoot opens at the marks that it was saved with, though the page would plan others" {
+  tab = open_shoot(with_other_marks)
+  expect call(tab) == "Mark 2 of 5 | 101.0 | 100.0 | Take 2 frames (2–3)"
+  expect tab.has_text(css(".call .alert"), "These are still the marks that you began with.")
+  tab.click("Taken")
+  tab.reload()
+  tab.click("Shoot")
+  tab.click("Back")
+  expect call(tab) == "Mark 2 of 5 | 101.0 | 100.0 | Take 2 frames (2–3)"
+}
