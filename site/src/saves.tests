@@ -1,6 +1,6 @@
 // Shoots as the page has saved them. She may be in the middle of any of these, so a change that
 // fails a test here would spoil her shot. Mend the code, and never the text or the marks.
-import test_tabs { BrowserTab, css }
+import test_tabs { BrowserTab, css, wait }
 import ./rules/helpers { level_shot }
 import ./steps { open_with }
 
@@ -48,6 +48,15 @@ test "a shoot that was saved without its marks opens at the same mark" {
   tab = open_shoot(without_marks)
   expect call(tab) == "Mark 2 of 5 | 102.0 | 100.0 | Take 1 frame (3)"
   expect tab.count(css(".call .alert")) == 0
+
+  // Its marks are saved without her taking another.
+  wait(2s)
+  expect (tab.stored(:unsent, "shoot") else "").contains(
+    `{"frame":3,"hold":1,"spot":{"place":{"x":102.0`
+  )
+  tab.reload()
+  tab.click("Shoot")
+  expect call(tab) == "Mark 2 of 5 | 102.0 | 100.0 | Take 1 frame (3)"
 }
 
 test "a shoot opens at the marks that it was saved with, though the page would plan others" {

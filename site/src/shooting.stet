@@ -12,6 +12,15 @@ pub live is_finished = @marks_done == @plan.marks.size
 pub live frames_done = @plan.marks[..@marks_done].sum(mark => mark.hold)
 pub live change = @progress.value.change(editor.saved_plan)
 
+// A shoot that was saved without its marks gets them now, and not only at her next photograph.
+task keep_marks {
+  run while @progress.value.lacks_marks()
+
+  // After a crash, her latest place comes back a moment after the page opens.
+  await sleep(1s)
+  @progress.change(it => it.keep_marks())
+}
+
 // Nobody photographs a pose in a moment, so a second press that soon is a slip.
 pub action finish_mark() {
   skip if running

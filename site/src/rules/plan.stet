@@ -1,9 +1,10 @@
 // A plan is the marks to set for a shot, and how many frames to take at each. Everything that the
 // page draws, lists or prints comes from one, so the brief's rules are claims on its type. Those on
 // which poses may be held are claims on `Plan.new`, since a shoot keeps its holds whatever changes.
+import json { Json }
 import ./measure { Mm }
 import ./score { Score, with_step }
-import ./shot { Frame, Key, Limit, Shot }
+import ./shot { Frame, Key, Limit, Shot, max_frames }
 import ./track { Spot, is_within, rest_at, shows_keys, shows_stretch, track_of }
 import ./twos { Advice, is_cheapest, score_of }
 
@@ -11,28 +12,42 @@ part proofs/plan
 part proofs/best_holds
 
 // She sets the puppet at `spot`, and takes `hold` frames, of which the first is `frame`.
-pub data Mark { frame: Int, hold: Int, spot: Spot }
+pub data Mark { frame: Frame, hold: Hold, spot: Spot }
+pub Mark is Json
+
+pub type Hold = Int where 1 <= it <= max_frames
 
 pub type Plan { pub readonly shot: Shot, pub readonly marks: List<Mark> }
-  // The holds add up to the frame count, and each starts where the one before it ends.
-  claim @marks.sum(mark => mark.hold) == @shot.frame_count
-  claim follow_on(@marks, @shot.frame_count)
-  // Every key pose is a mark, in its own place, that starts on its own frame.
-  claim every key in @shot.keys {
-    any mark in @marks { mark.frame == key.frame and mark.spot.place == key.place }
-  }
-  // Just those marks are labeled as keys, and no mark on a key's frame is anywhere else.
-  claim every mark in @marks {
-    mark.spot.is_key == any key in @shot.keys { key.frame == mark.frame }
-      and every key in @shot.keys { key.frame != mark.frame or key.place == mark.spot.place }
-  }
-  // A pause goes no way along the arc.
-  claim every i in 1..@marks.size { is_still_if_paused(@marks[i - 1].spot, @marks[i].spot) }
+  claim are_marks_for(@marks, @shot)
+
+// What's true of any plan's marks, even if another release placed them.
+pub fn are_marks_for(marks: [Mark], shot: Shot) -> Bool {
+  marks.sum(mark => mark.hold) == shot.frame_count
+    and follow_on(marks, shot.frame_count)
+    and have_keys(marks, shot.keys)
+    and label_keys(marks, shot.keys)
+    and every i in 1..marks.size { is_still_if_paused(marks[i - 1].spot, marks[i].spot) }
+}
+
+// Every key pose is a mark, in its own place, that starts on its own frame.
+fn have_keys(marks: [Mark], keys: [Key]) -> Bool {
+  keys.all(key => {
+    marks.any(mark => mark.frame == key.frame and mark.spot.place == key.place)
+  })
+}
+
+// Just those marks are labeled as keys, and no mark on a key's frame is anywhere else.
+fn label_keys(marks: [Mark], keys: [Key]) -> Bool {
+  marks.all(mark => {
+    mark.spot.is_key == keys.any(key => key.frame == mark.frame)
+      and keys.all(key => key.frame != mark.frame or key.place == mark.spot.place)
+  })
+}
 
 // The marks cover frames 1 to `last`, with no frame skipped or taken twice.
-spec fn follow_on(marks: [Mark], last: Int) -> Bool {
+fn follow_on(marks: [Mark], last: Int) -> Bool {
   every i, mark in marks {
-    mark.hold >= 1 and mark.frame == if i == 0 { 1 } else { marks[i - 1].frame + marks[i - 1].hold }
+    mark.frame == if i == 0 { 1 } else { marks[i - 1].frame + marks[i - 1].hold }
   } and last == if marks.last() is some(mark) { mark.frame + mark.hold - 1 } else { 0 }
 }
 
@@ -72,8 +87,9 @@ spec fn suits_stretch(mark: Mark, from: Key, to: Key) -> Bool {
   mark.hold <= if from.is_on_ones { 1 } else { 2 }
 }
 
-spec fn is_still_if_paused(from: Spot, to: Spot) -> Bool {
-  if from.is_key and to.is_key and from.place == to.place { from.along == to.along }
+// A pause goes no way along the arc.
+fn is_still_if_paused(from: Spot, to: Spot) -> Bool {
+  not (from.is_key and to.is_key and from.place == to.place) or from.along == to.along
 }
 
 // Each mark is where the puppet would be on its first frame.
@@ -131,6 +147,9 @@ pub fn Plan.new(shot: Shot) -> Plan {
     at += hold
   }
 
+  prove have_keys(marks, shot.keys)
+  prove label_keys(marks, shot.keys)
+  prove every i in 1..marks.size { is_still_if_paused(marks[i - 1].spot, marks[i].spot) }
   plan = Plan { shot, marks }
   proof advice_is_met(plan, track, advice, 0)
   prove every other: Plan {
@@ -156,6 +175,14 @@ fn hold_at(track: [Spot], at: Size, limit: Limit, prefers_two: Bool) -> Size {
 
   if rest_at(track, at) is some(frames) { return frames }
   if prefers_two and twos.may_hold(track, at, limit) { 2 } else { 1 }
+}
+
+// The plan that has these very marks, as a shoot has saved them.
+pub fn Plan.of(shot: Shot, marks: List<Mark>) -> Plan {
+  proved require are_marks_for(marks, shot)
+  claim result.shot == shot and result.marks == marks
+
+  Plan { shot, marks }
 }
 
 // The same marks, to be judged by other limits.

@@ -1,14 +1,23 @@
 // How far she has got with taking the photographs, and what a shoot does when the plan changes.
 import json { Json }
 import ./flags { flag_at }
-import ./plan { Plan }
+import ./plan { Mark, Plan, are_marks_for }
 import ./shot { Shot }
 
-// From the first photograph, the shoot keeps its own copy of the shot. A stray drag on the plan
-// can't then move the marks of a move that's half taken.
-pub type Progress { shot: Shot? = none, pub readonly marks_done: Size = 0 }
+// From the first photograph, the shoot keeps its own copy of the shot and its marks. Neither a
+// stray drag on the plan nor a newer page can then move the marks of a move that's half taken.
+pub type Progress {
+  shot: Shot? = none,
+  pub readonly marks_done: Size = 0,
+  marks: List<Mark>? = none,
+}
+  claim @marks is none
+    or (@shot is some(shot) and @marks is some(marks) and are_marks_for(marks, shot))
   // Nothing changes or drops that copy. To start again takes a new Progress.
   claim every method { (old @shot) is none or @shot == old @shot }
+  claim every method {
+    (old self).begun() is none or @begun()?.marks == (old self).begun()?.marks
+  }
 
 pub Progress is Json
 
@@ -16,9 +25,19 @@ pub fn Progress.new() -> Progress { Progress {} }
 
 pub fn Progress.has_begun(self) -> Bool { @shot is not none }
 
+// The plan that she began with. The first release saved no marks, so a shoot of its is planned
+// again, which has to give what it gave then. saved_shoots.tests checks that.
+fn Progress.begun(self) -> Plan? {
+  claim result?.shot == @shot
+  claim @marks is none or result?.marks == @marks
+
+  shot = try @shot
+  if @marks is some(marks) { Plan.of(shot, marks) } else { Plan(shot) }
+}
+
 // The plan to call the marks from, where `latest` is the one that's open.
 pub fn Progress.plan(self, latest: Plan) -> Plan {
-  claim result.marks == if @shot is some(shot) { Plan(shot).marks } else { latest.marks }
+  claim result.marks == (@begun() else latest).marks
 
   // Whichever marks she's on, they're judged at least as strictly as by the limits that she has
   // now.
@@ -31,14 +50,13 @@ pub fn Progress.plan(self, latest: Plan) -> Plan {
       and result.shot.jump_limit == min(shot.jump_limit, latest.shot.jump_limit)
   }
 
-  shot = @shot else return latest
-  begun = Plan(shot)
+  begun = @begun() else return latest
   if begun.marks == latest.marks { return latest }
 
   // The open shot may be another one altogether, so looser limits there clear no flag here.
   begun.with_limits(
-    min(shot.jump_limit, latest.shot.jump_limit),
-    max(shot.gauge, latest.shot.gauge),
+    min(begun.shot.jump_limit, latest.shot.jump_limit),
+    max(begun.shot.gauge, latest.shot.gauge),
   )
 }
 
@@ -46,8 +64,7 @@ pub type Change = marks | flags
 
 // What's different in the open plan since she began.
 pub fn Progress.change(self, latest: Plan) -> Change? {
-  claim if @shot is some(shot) {
-    begun = Plan(shot)
+  claim if @begun() is some(begun) {
     (result == :marks) == (begun.marks != latest.marks)
       and (result is none)
         == (begun.marks == latest.marks and every index in 0..begun.marks.size {
@@ -57,7 +74,7 @@ pub fn Progress.change(self, latest: Plan) -> Change? {
     result is none
   }
 
-  begun = Plan(try @shot)
+  begun = try @begun()
   if begun.marks != latest.marks { return :marks }
   for index in 0..begun.marks.size {
     if flag_at(begun, index) != flag_at(latest, index) { return :flags }
@@ -66,26 +83,35 @@ pub fn Progress.change(self, latest: Plan) -> Change? {
   none
 }
 
-// The first mark that she takes settles the shot, and no later one changes it.
+// The first mark that she takes settles the shot and its marks, and no later one changes them.
 pub fn Progress.finish_mark(edit self, latest: Shot) {
   claim @shot == ((old @shot) else latest)
-  spec count = Plan((old @shot) else latest).marks.size
-  claim @marks_done == min(old @marks_done + 1, count)
+  spec marks = ((old self).begun() else Plan(latest)).marks
+  claim @marks == marks and @marks_done == min(old @marks_done + 1, marks.size)
 
-  @marks_done = min(@marks_done + 1, Plan(@shot else latest).marks.size)
-  if @shot is none { @shot = latest }
+  begun = @begun() else Plan(latest)
+  (@shot, @marks) = (begun.shot, begun.marks)
+  @marks_done = min(@marks_done + 1, begun.marks.size)
 }
 
 pub fn Progress.go_back(edit self) {
-  claim if @shot is some(shot) {
-    @marks_done == max(min(old @marks_done, Plan(shot).marks.size) - 1, 0)
+  claim if (old self).begun() is some(begun) {
+    @marks_done == max(min(old @marks_done, begun.marks.size) - 1, 0)
   } else {
     @marks_done == 0
   }
 
-  if @shot is some(shot) and @marks_done > 1 {
-    @marks_done = min(@marks_done, Plan(shot).marks.size) - 1
+  if @marks_done > 1 and @begun() is some(begun) {
+    @marks_done = min(@marks_done, begun.marks.size) - 1
   } else {
     @marks_done = 0
   }
+}
+
+pub fn Progress.lacks_marks(self) -> Bool { @shot is not none and @marks is none }
+
+pub fn Progress.keep_marks(edit self) {
+  claim not @lacks_marks() and @marks_done == old @marks_done
+
+  @marks = @begun()?.marks
 }

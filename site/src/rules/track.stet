@@ -1,15 +1,20 @@
 // Where the puppet would be on every frame, if it were moved between all of them.
+import json { Json }
 import ./curve { Tape }
 import ./measure { Mm, Place }
 import ./shot { Key, Shot, arc_between }
 
+pub type Along = Mm where it >= 0.0
+
 pub data Spot {
   place: Place,
   // How far this is along the arc, from the first key.
-  along: Mm,
+  along: Along,
   is_key: Bool = false,
   is_on_ones: Bool = false,
 }
+
+pub Spot is Json { skip is_on_ones }
 
 // Each key's frame has that key's place, and no other frame is marked as a key.
 pub spec fn shows_keys(spots: [Spot], keys: [Key]) -> Bool {
