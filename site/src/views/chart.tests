@@ -187,3 +187,43 @@ test "every sheet has the tab's warnings, and one about a shoot just while it ca
   tab.store(:unsent, "shot", json.encode(level_shot(97, [(1, 100.0), (96, 110.0), (97, 400.0)])))
   expect_warnings(tab, if taken == 1 { 2 } else { 1 })
 }
+
+// The simple shot's first mark is taken, and the plan then has a limit that allows none of its
+// holds.
+fn open_mid_shoot() -> BrowserTab {
+  tab = open_with(simple_shot())
+  tab.click("Shoot")
+  tab.click("Taken")
+  tab.click("Plan")
+  enter(tab, "Jump limit, mm", "3")
+  tab.reload()
+  tab.click("Chart")
+  tab
+}
+
+test "she can print the chart that she's shooting, until she starts again" {
+  tab = open_mid_shoot()
+  expect rows(tab).size == 13 and tab.texts(css(".sheet .source")) == ["The open plan's marks"]
+  expect tab.texts(css(".chart .alert"))
+    == ["These aren't the marks of the shoot that you've begun."]
+  tab.click("The shoot")
+  tab.click("Plan")
+  tab.set_printing(true)
+  dots = middles(tab, ".sheet .pin .dot")
+  expect dots.map(dot => in_mm(dot.x - dots[0].x)).join(" ")
+    == "0.0 4.0 8.0 12.0 16.0 26.0 36.0 46.0 56.0"
+  expect tab.texts(css(".chart .source")) == ["The shoot's marks", "The shoot's marks"]
+  expect tab.texts(css(".sheet .caution"))
+    == ["4 marks in squares are held before too long a jump."]
+  expect tab.texts(css(".sheet .pin:has(.square) text")) == ["A·1", "2", "3", "4"]
+  expect rows(tab).map(row => row.contains("Held before too long a jump"))
+    == [true, true, true, true, false, false, false, false, false]
+  tab.set_printing(false)
+  tab.click("Shoot")
+  tab.click("Start again")
+  tab.click("Start from mark 1")
+  tab.click("Chart")
+  expect not tab.is_visible("The shoot") and not tab.is_visible("The open plan")
+  tab.set_printing(true)
+  expect tab.count(css(".sheet .pin")) == 13 and rows(tab).size == 13
+}
