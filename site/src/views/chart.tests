@@ -1,5 +1,6 @@
 import json
 import test_tabs { BrowserTab, css, wait }
+import ../rules/examples
 import ../rules/helpers { level_shot }
 import ../rules/vector { Vector }
 import ../steps { enter, middle_of, open_with, simple_shot }
@@ -226,4 +227,51 @@ test "she can print the chart that she's shooting, until she starts again" {
   expect not tab.is_visible("The shoot") and not tab.is_visible("The open plan")
   tab.set_printing(true)
   expect tab.count(css(".sheet .pin")) == 13 and rows(tab).size == 13
+}
+
+// Each mark's number, place and frames, and whether it has a warning, from the first to the last.
+fn called_marks(tab: BrowserTab) -> List<Text> {
+  var marks = List<Text>()
+  tab.click("Shoot")
+  tab.click("Back")
+  while not tab.is_disabled("Taken") {
+    place = tab.texts(css(".figures .large")).join(" ")
+    frames = tab.texts(css(".take small"))[0]
+    is_warned = tab.has_text(css(".figures"), "This mark is held")
+    marks.push("{marks.size + 1} {place} {frames} {is_warned}")
+    tab.click("Taken")
+    wait(1s)
+  }
+
+  marks
+}
+
+test "whatever is open, the shoot's sheets and list have just the marks that Shoot calls" {
+  set_time_limit(120s)
+  hers = level_shot(9, [(1, 100.0), (5, 108.0), (7, 108.0), (8, 108.3), (9, 400.0)])
+  var stricter = copy hers, moved = copy hers
+  stricter.jump_limit = 3.0
+  moved.retime_key(1, 4)
+  tab = open_with(hers)
+  tab.click("Shoot")
+  tab.click("Taken")
+  tab.store(:unsent, "shot", json.encode(each(stricter, moved, examples.bow())))
+  tab.reload()
+  tab.click("Chart")
+  tab.click("The shoot")
+  tab.set_printing(true)
+  listed = rows(tab).map(row => row.split_text(" | ").list()).map(cells => {
+    number = cells[0].cut_text("·").1 else cells[0]
+    "{number} {cells[3]} {cells[4]} ({cells[1]}) {cells[6].contains("Held")}"
+  })
+
+  dots = middles(tab, ".leaf:nth-last-child(2) .pin .dot")
+  expect dots.map(dot => in_mm(dot.x - dots[0].x)).join(" ") == "0.0 4.0 8.0 8.0 8.3"
+  expect tab.texts(css(".sheet .pin text")).join(" ") == "A·1 2 B·3 C·4 D·5 E·6"
+  expect tab.texts(css(".sheet .pin.flagged text")) == ["C·4"]
+  expect tab.texts(css(".exposures .flag")) == ["Too small: 0.3 apart"]
+  expect tab.texts(css(".sheet .source")) == ["The shoot's marks", "The shoot's marks"]
+  expect tab.count(css(".sheet .square")) == listed.count(mark => mark.ends_with("true"))
+  tab.set_printing(false)
+  expect listed == called_marks(tab)
 }
