@@ -1,7 +1,7 @@
 // The exposure list, which has the same marks as the chart, in figures.
 import csv
 import fields
-import ./flags { flag_at, seen_move }
+import ./flags { flag_at, is_overheld, seen_move }
 import ./measure { Mm }
 import ./pins { key_letter }
 import ./plan { Plan }
@@ -20,6 +20,7 @@ pub data Exposure {
   step: Mm?,
   // Why the move to the next mark is flagged, and otherwise empty.
   flag: Text,
+  is_overheld: Bool,
 }
 
 pub Exposure is fields.Fields
@@ -40,6 +41,7 @@ spec fn describes(row: Exposure, plan: Plan, index: Size) -> Bool {
     and has_letter(row, plan.shot)
     and has_step(row, plan.marks.get(index + 1)?.spot.along)
     and has_flag(row, plan, index)
+    and row.is_overheld == is_overheld(plan, index)
 }
 
 // A row has a key's letter if it starts on that key's frame, and otherwise has none.
@@ -81,6 +83,7 @@ pub fn exposure_at(plan: Plan, index: Size) -> Exposure {
       some(:jolt) => "Jolt from still"
       none => ""
     },
+    is_overheld: is_overheld(plan, index),
   }
 }
 

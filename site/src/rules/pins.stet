@@ -1,5 +1,5 @@
 // A pin is a mark as it's drawn, on the screen or on paper.
-import ./flags { Flag, flag_at }
+import ./flags { Flag, flag_at, is_overheld }
 import ./labels
 import ./measure { to_float }
 import ./plan { Plan }
@@ -16,6 +16,7 @@ pub data Pin {
   hold: Int,
   is_key: Bool,
   flag: Flag?,
+  is_overheld: Bool,
 }
 
 // The letter of the key that a mark is, if it's one.
@@ -37,13 +38,14 @@ pub fn stride_for(plan: Plan, projection: Projection, text_size: F64) -> Int {
   [5, 10, 20].first_where(stride => gap * F64(stride) >= 2.5 * text_size) else 50
 }
 
-// A pin has the number, letter, hold and flag of the mark at `index`.
+// A pin has the number, letter, hold, flag and warning of the mark at `index`.
 spec fn stands_for(pin: Pin, plan: Plan, index: Size) -> Bool {
   mark = plan.marks[index]
   pin.number == index + 1
     and pin.hold == mark.hold
     and pin.is_key == mark.spot.is_key
     and pin.flag == flag_at(plan, index)
+    and pin.is_overheld == is_overheld(plan, index)
     and if key_letter(plan, index) is some(letter) {
       pin.name == "{letter}·{pin.number}"
     } else {
@@ -66,6 +68,7 @@ pub fn pins_of(plan: Plan, projection: Projection, text_size: F64, stride: Int =
       hold: mark.hold,
       is_key: mark.spot.is_key,
       flag: flag_at(plan, index),
+      is_overheld: is_overheld(plan, index),
     })
   }
 

@@ -1,6 +1,7 @@
 .hold { color: var(--ones) }
 .hold.held { color: var(--twos) }
-.flag { display: block; color: var(--flag); font-size: 0.85em; white-space: nowrap }
+.flag, .overheld { display: block; color: var(--flag); font-size: 0.85em; white-space: nowrap }
+.overheld { white-space: normal }
 
 .exposures h2 { overflow-wrap: anywhere; margin: 0; font-size: 1.15rem; letter-spacing: 0 }
 .exposures small { color: var(--faint-ink); font-weight: 400 }

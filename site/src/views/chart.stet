@@ -12,16 +12,41 @@ import ../shooting
 import ./sheet { Sheet }
 
 live paper = storage.slot("paper", Paper.a4, area: :device)
-live pins = pins_of(editor.saved_plan, Projection {}, text_size)
-live tiles = tiles_of(editor.saved_plan, @paper.value)
+
+table Source | choice: Str     | label: Str {
+  open_plan  | "The open plan" | "The open plan's marks"
+  shoot      | "The shoot"     | "The shoot's marks"
+}
+
+var chosen = Source.open_plan
+live has_choice = shooting.change == :marks and not shooting.is_finished
+
+// Whose marks these are, when there are two sets.
+live source: Source? = if @has_choice { @chosen } else { none }
+live plan = if @source == :shoot { shooting.plan } else { editor.saved_plan }
+live pins = pins_of(@plan, Projection {}, text_size)
+live tiles = tiles_of(@plan, @paper.value)
+
+// The next choice that she's given begins at the open plan again.
+task forget_choice {
+  run while not @has_choice
+
+  @chosen = :open_plan
+}
 
 // These go on the paper too, since she can print without seeing this tab.
 live warnings = find_warnings()
 
 fn find_warnings() -> List<Text> {
   var found = List<Text>()
-  if shooting.change == :marks and not shooting.is_finished {
+  if @source == :open_plan {
     found.push("These aren't the marks of the shoot that you've begun.")
+  }
+
+  overheld = @pins.count(pin => pin.is_overheld)
+  if overheld > 0 {
+    marks = overheld.with_noun("mark in a square is", "marks in squares are")
+    found.push("{marks} held before too long a jump.")
   }
 
   unnumbered = @pins.count(pin => pin.label_at is none)
@@ -41,7 +66,8 @@ pub view Chart(is_shown: Bool) {
       for index, tile in @tiles key index {
         <div class="leaf">
           <Sheet
-            plan={editor.saved_plan}
+            plan={@plan}
+            source={@source?.label}
             pins={@pins}
             paper={@paper.value}
             tile={tile}
@@ -62,6 +88,15 @@ view Controls() {
     <select aria-label="Paper" value={@paper.value} on.change={@paper.set(value)}>
       for choice in Paper.all { <option value={choice.name}>{choice.label}</option> }
     </select>
+    if @has_choice {
+      <div class="segmented" role="group" aria-label="Marks to show">
+        for source in Source.all {
+          <button aria-pressed={source == @chosen} on.click={@chosen = source}>
+            {source.choice}
+          </button>
+        }
+      </div>
+    }
     <p class="hint">
       "{@tiles.size.with_noun("sheet", "sheets")} and the list. Print at 100%, not “fit to page”."
     </p>
@@ -88,15 +123,18 @@ view ExposureList() {
   // One page has every row. A table that draws only the rows in view would print blank ones from
   // behind another tab.
   live table = data_table.table(
-    exposures_of(editor.saved_plan),
+    exposures_of(@plan),
     row => "{row.mark}",
     @columns,
     query: data_table.Query { page_size: max_frames },
   )
 
   <section class="exposures">
-    <h2>"Exposure list " <small>"{editor.saved_plan.shot.title}"</small></h2>
-    <p class="hint">"In mm: across from the set's left, up from its floor, and along the arc."</p>
+    <h2>"Exposure list " <small>"{@plan.shot.title}"</small></h2>
+    <p class="hint">
+      if @source is some(source) { <b class="source">{source.label}</b> ". " }
+      "In mm: across from the set's left, up from its floor, and along the arc."
+    </p>
     <data_table.Table table={@table} label="Exposure list" cards={false} class="exposure-table">
       view cell(row, field) { <Cell row={row} field={field}/> }
     </data_table.Table>
@@ -114,6 +152,7 @@ view Cell(row: Exposure, field: Str) {
     else => if row.step is some(step) {
       "{step}"
       if not row.flag.is_empty() { <b class="flag">{row.flag}</b> }
+      if row.is_overheld { <b class="overheld">"Held before too long a jump"</b> }
     } else {
       "–"
     }

@@ -275,3 +275,19 @@ test "whatever is open, the shoot's sheets and list have just the marks that Sho
   tab.set_printing(false)
   expect listed == called_marks(tab)
 }
+
+test "choosing the shoot leaves the spreadsheet alone, and doesn't carry over to the next shoot" {
+  tab = open_mid_shoot()
+  tab.click("The shoot")
+  tab.click("Save")
+  tab.click("The list, for a spreadsheet")
+  expect tab.downloads()[0].text().lines().size == 1 + 13
+  tab.click("Shoot")
+  tab.click("Start again")
+  tab.click("Start from mark 1")
+  tab.click("Taken")
+  tab.click("Plan")
+  enter(tab, "Jump limit, mm", "6")
+  tab.click("Chart")
+  expect tab.attribute("The open plan", "aria-pressed") == "true" and rows(tab).size == 9
+}

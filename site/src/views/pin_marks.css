@@ -7,6 +7,7 @@
 .symbol { fill: none; stroke: currentColor; stroke-width: 1.1 }
 .dot { fill: currentColor; stroke: none }
 .triangle { fill: currentColor; fill-opacity: 0.12; stroke-linejoin: round }
+.square { stroke: var(--flag) }
 .leader { stroke: currentColor; opacity: 0.6 }
 
 text {

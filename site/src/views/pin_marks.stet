@@ -17,6 +17,7 @@ pub view Pins(pins: [Pin], text_size: F64) {
         }
         <g class="symbol" transform="translate({pin.at.pair()}) scale({text_size / 10.0})">
           <Symbol is_held={pin.hold > 1} is_key={pin.is_key} is_flagged={pin.flag is not none}/>
+          if pin.is_overheld { <path class="square" d="M -6.5 -6.5 h 13 v 13 h -13 Z"/> }
         </g>
       </g>
     }

@@ -4,6 +4,7 @@
 text { fill: var(--ink) }
 .name { font: 700 5px var(--font-heading) }
 .small { font-size: 2.7px }
+.source { font-weight: 700 }
 .right { text-anchor: end }
 .flags { fill: var(--flag); font-weight: 700 }
 .caution { fill: var(--flag) }

@@ -10,6 +10,7 @@ import ./summary { sum_of_holds }
 
 pub view Sheet(
   plan: Plan,
+  source: Str?,
   pins: [Pin],
   paper: Paper,
   tile: Tile,
@@ -28,7 +29,7 @@ pub view Sheet(
     role="img"
     aria-label="Sheet {number} of {count}"
   >
-    <Heading plan={plan} width={size.x} sheet="Sheet {number} of {count}"/>
+    <Heading plan={plan} source={source} width={size.x} sheet="Sheet {number} of {count}"/>
     <svg y={heading_height} width={window.x} height={window.y}>
       <GraphPaper projection={tile.projection()} size={window} text_size={text_size}/>
       if count > 1 { <Crosses window={window}/> }
@@ -57,12 +58,15 @@ pub view Sheet(
   </svg>
 }
 
-view Heading(plan: Plan, width: F64, sheet: Str) {
+view Heading(plan: Plan, source: Str?, width: F64, sheet: Str) {
   shot = plan.shot
   flags = flagged(plan).size
 
   <text class="name" y="5">{shot.title}</text>
-  <text class="small right" x={width} y="5">{sheet}</text>
+  <text class="small right" x={width} y="5">
+    if source is some(label) { <tspan class="source">{label}</tspan> " · " }
+    {sheet}
+  </text>
   <text class="small facts" y="10.5">
     "{shot.part.label} · holds {sum_of_holds(plan)} at {shot.rate} a second · jump limit {shot.jump_limit} mm · gauge {shot.gauge} mm"
   </text>
