@@ -1,4 +1,4 @@
-import test_tabs { BrowserTab, css, open_tab }
+import test_tabs { BrowserTab, css, open_tab, wait }
 import ../steps { enter }
 
 with test_tabs
@@ -10,10 +10,12 @@ fn notices(tab: BrowserTab) -> List<Text> {
 // It saves a new value over whatever is stored under `key`.
 fn work_on(tab: BrowserTab, key: Str, frames: Int = 90) {
   if key == "shot" {
+    tab.click("Plan")
     enter(tab, "Frames", "{frames}")
   } else {
     tab.click("Shoot")
     tab.click("Taken")
+    wait(1s)
   }
 }
 
@@ -34,4 +36,72 @@ test "a save that can't be read is offered through edits and reloads, until she 
   expect notices(tab) == []
   tab.reload()
   expect notices(tab) == [] and saved != "garbage" and tab.stored(:unsent, key) == saved
+}
+
+fn button_of(index: Int, label: Str) -> Text {
+  css(".unreadable:nth-child({index + 1}) button", text: label)
+}
+
+// What each notice's download holds.
+fn offered(tab: BrowserTab) -> List<Text> {
+  before = tab.downloads().size
+  for index in 0..notices(tab).size { tab.click(button_of(index, "Download it")) }
+
+  tab.downloads()[before..].map(file => file.text())
+}
+
+fn discard(tab: BrowserTab, index: Int) {
+  tab.click(button_of(index, "Discard it"))
+  tab.click("Discard")
+}
+
+test "every text that couldn't be read is offered in every tab, until that one is discarded" {
+  set_time_limit(120s)
+  key = each("shot", "shoot")
+  (tab, other) = (open_tab("/"), open_tab("/"))
+  texts = ["", "null", "Kašpárek\n", `{"shot":{"keys":[]}}`, `{"marks":[]}`, `{"title":"cut o`]
+  for index, text in texts {
+    tab.store(:unsent, key, text)
+    if index % 2 == 0 { tab.reload() }
+    expect notices(tab).size == index + 1 and notices(other).size == index + 1
+    if index + 1 < texts.size {
+      work_on(if index < 3 { tab } else { other }, key, frames: 90 + index)
+    }
+  }
+
+  tab.reload()
+  var left = offered(tab)
+  expect left.sorted() == texts.map(text => "{text}").sorted()
+  while not left.is_empty() {
+    index = left.size / 2
+    discard(tab, index)
+    _ = left.remove(index)
+    expect offered(other) == left
+  }
+
+  work_on(tab, key)
+  tab.reload()
+  expect notices(tab) == []
+}
+
+test "the same text is offered for a shot and for a shoot, and is kept unless she's sure" {
+  tab = open_tab("/")
+  for key in ["shot", "shoot"] { tab.store(:unsent, key, "garbage") }
+
+  tab.click(button_of(0, "Discard it"))
+  tab.press("escape")
+  expect notices(tab) == ["A saved shot couldn't be read", "A saved shoot couldn't be read"]
+  discard(tab, 0)
+  tab.reload()
+  expect notices(tab) == ["A saved shoot couldn't be read"]
+}
+
+test "with storage full, the text is still offered, and discarding it keeps her edits" {
+  tab = open_tab("/")
+  tab.store(:unsent, "shot", "garbage")
+  tab.set_storage_full(true)
+  work_on(tab, "shot")
+  expect offered(tab) == ["garbage"]
+  discard(tab, 0)
+  expect notices(tab) == [] and tab.value("Frames") == "90"
 }
