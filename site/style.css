@@ -25,7 +25,7 @@
 body { background: var(--desk) }
 
 @media screen {
-  .app { display: grid; grid-template: auto minmax(0, 1fr) / minmax(0, 1fr); height: 100dvh }
+  .app { display: grid; grid-template: auto auto minmax(0, 1fr) / minmax(0, 1fr); height: 100dvh }
   main > [role="tabpanel"] { height: 100%; margin: 0; padding: 0 }
 }
 
@@ -133,7 +133,7 @@ svg:focus:not(:focus-visible) { outline: none }
 /* Whichever tab is open, only the chart is printed, on the paper that it was laid out for. */
 @media print {
   body { background: none }
-  .bar, .desk { display: none }
+  .bar, .notices, .desk { display: none }
   main > [role="tabpanel"] { margin: 0; padding: 0 }
 }
 

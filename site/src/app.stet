@@ -16,6 +16,7 @@ import ./views/help { Help }
 import ./views/icon_button { IconButton }
 import ./views/settings { TitleField }
 import ./views/shoot { Shoot }
+import ./views/unreadable { UnreadableNotices }
 
 var step = Step.plan
 var is_helping = false
@@ -44,6 +45,7 @@ view Page() {
     on.pointercancel={editor.cancel_drag()}
   >
     <Bar/>
+    <UnreadableNotices/>
     <main>
       <tabs.Panel id="steps">
         if @step == :plan { <Desk/> }
