@@ -1,4 +1,4 @@
-import test_tabs { css }
+import test_tabs { BrowserTab, css, wait }
 import ../rules/helpers { key_frames }
 import ../steps { enter, figures, open_with, saved_shot, simple_shot }
 
@@ -43,4 +43,31 @@ test "the name and the part are saved" {
   tab.click("Head")
   tab.reload()
   expect tab.value("Name of the shot") == "Špalíček, shot 12" and tab.count(css(".cheek")) == 1
+}
+
+// What the page says about an entry, once its earlier notices have gone.
+fn answer_to(tab: BrowserTab, field: Str, text: Str) -> List<Text> {
+  wait(6s)
+  enter(tab, field, text)
+  tab.texts(css(".toast")).map(toast => toast.trim())
+}
+
+test "a refused entry is told what's allowed, goes back, and is no step to undo" {
+  tab = open_with(simple_shot())
+  for (field, text, words, shown) in [
+    ("Gauge, mm", "4.25", "Enter 0.1 to 100 mm, in tenths.", "0.5"),
+    ("Jump limit, mm", "", "Enter 0.1 to 100 mm, in tenths.", "6.0"),
+    ("Frames", "601", "Enter 13 to 600 frames, as a whole number.", "15"),
+    ("Across, mm", "801", "Enter 0 to 800 mm, in tenths.", "100.0"),
+  ] {
+    expect answer_to(tab, field, text) == [words] and tab.value(field) == shown
+  }
+
+  expect tab.is_disabled("Undo")
+}
+
+test "a decimal comma or point is taken in any language" {
+  tab = open_with(simple_shot(), language: each("en", "cs"))
+  enter(tab, "Gauge, mm", each("0,3", "0.3"))
+  expect saved_shot(tab).gauge == 0.3 and tab.value("Gauge, mm") == "0.3"
 }
