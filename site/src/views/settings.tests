@@ -71,3 +71,33 @@ test "a decimal comma or point is taken in any language" {
   enter(tab, "Gauge, mm", each("0,3", "0.3"))
   expect saved_shot(tab).gauge == 0.3 and tab.value("Gauge, mm") == "0.3"
 }
+
+// With key B selected, each field's words, the ends of its range, and what's just outside those.
+table NumberField | label: Str       | words: Str                                   | least: Str | most: Str | under: Str | over: Str {
+  frames          | "Frames"         | "Enter 13 to 600 frames, as a whole number." | "13"       | "600"     | "12"       | "601"
+  rate            | "Per second"     | "Enter 1 to 60 frames a second, as a whole number." | "1" | "60"      | "0"        | "61"
+  jump_limit      | "Jump limit, mm" | "Enter 0.1 to 100 mm, in tenths."            | "0.1"      | "100.0"   | "0"        | "100.1"
+  gauge           | "Gauge, mm"      | "Enter 0.1 to 100 mm, in tenths."            | "0.1"      | "100.0"   | "0"        | "100.1"
+  frame           | "On frame"       | "Key B can be on frames 2 to 12."            | "2"        | "12"      | "1"        | "13"
+  across          | "Across, mm"     | "Enter 0 to 800 mm, in tenths."              | "0.0"      | "800.0"   | "-0.1"     | "800.1"
+  up              | "Up, mm"         | "Enter 0 to 500 mm, in tenths."              | "0.0"      | "500.0"   | "-0.1"     | "500.1"
+}
+
+test "every number field takes just what its words allow, and says them for anything else" {
+  set_time_limit(120s)
+  field = NumberField.all[each(0..NumberField.all.size)]
+  tab = open_with(simple_shot())
+  expect tab.count(css("input[inputmode]")) == NumberField.all.size
+  tab.click("Key B")
+  shown = tab.value(field.label)
+  for text in [field.under, field.over, "", " ", "many", "4,25", "1,2.3", "99999999999999999999"] {
+    expect answer_to(tab, field.label, text).has(field.words) and tab.value(field.label) == shown
+  }
+
+  expect tab.is_disabled("Undo")
+  for text in [field.least, field.most] {
+    before = saved_shot(tab)
+    expect answer_to(tab, field.label, " {text.replace(".", ",")} ") == []
+    expect tab.value(field.label) == text and saved_shot(tab) != before
+  }
+}
