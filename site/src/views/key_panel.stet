@@ -1,12 +1,12 @@
 // The selected key pose, in numbers.
 import icons { Icon }
-import widgets/toasts
 import ../editor
 import ../player
 import ../rules/grips { handle_of, with_handle }
 import ../rules/keying { can_add_key }
 import ../rules/measure { Place }
 import ../rules/shot { Key, key_name }
+import ../typed { refuse }
 
 live selected = editor.shot.keys[editor.selected]
 
@@ -15,14 +15,24 @@ fn reshape(key: Key) {
   editor.change(shot => shot.reshape_key(index, key))
 }
 
-fn set_frame(frame: Int) {
+fn set_frame(text: Str) {
   index = editor.selected
   (first, last) = editor.shot.room_for(index)
-  if first <= frame <= last {
+  if typed.frame(text) is some(frame) and first <= frame <= last {
     editor.change(shot => shot.retime_key(index, frame))
   } else {
-    toasts.show("Key {key_name(index)} can be on frames {first} to {last}.", kind: :warning)
+    refuse("Key {key_name(index)} can be on frames {first} to {last}.")
   }
+}
+
+fn set_across(text: Str) {
+  x = typed.across(text) else return refuse("Enter 0 to 800 mm, in tenths.")
+  reshape(Key { ..@selected, place: Place { ..@selected.place, x } })
+}
+
+fn set_up(text: Str) {
+  y = typed.up(text) else return refuse("Enter 0 to 500 mm, in tenths.")
+  reshape(Key { ..@selected, place: Place { ..@selected.place, y } })
 }
 
 // When a corner is rounded again, its handles come back into line.
@@ -51,25 +61,17 @@ pub view KeyPanel() {
         <input
           inputmode="numeric"
           disabled={editor.selected == 0}
-          value={Int(key.frame)}
+          value="{key.frame}"
           on.change={set_frame(value)}
         />
       </label>
       <label>
         "Across, mm"
-        <input
-          inputmode="decimal"
-          value={key.place.x}
-          on.change={reshape(Key { ..@selected, place: Place { ..@selected.place, x: value } })}
-        />
+        <input inputmode="decimal" value="{key.place.x}" on.change={set_across(value)}/>
       </label>
       <label>
         "Up, mm"
-        <input
-          inputmode="decimal"
-          value={key.place.y}
-          on.change={reshape(Key { ..@selected, place: Place { ..@selected.place, y: value } })}
-        />
+        <input inputmode="decimal" value="{key.place.y}" on.change={set_up(value)}/>
       </label>
     </div>
     <div class="row">

@@ -1,16 +1,37 @@
 // The shot's length and rate, and her two limits.
 import widgets/toasts
 import ../editor
-import ../rules/shot { Frame, Part, key_name }
+import ../rules/shot { Part, key_name, max_frames }
+import ../typed { refuse }
 
-fn set_frame_count(count: Frame) {
+const limit_range = "Enter 0.1 to 100 mm, in tenths."
+
+fn set_frame_count(text: Str) {
+  (name, frame) = (key_name(editor.shot.keys.size - 1), editor.shot.last_key().frame)
+  allowed = "Enter {frame} to {max_frames} frames, as a whole number."
+  count = typed.frame(text) else return refuse(allowed)
   editor.change(shot => _ = shot.set_frame_count(count))
   if editor.shot.frame_count == count { return }
-  (name, frame) = (key_name(editor.shot.keys.size - 1), editor.shot.last_key().frame)
+  refuse(allowed)
   toasts.show(
     "Key {name} is on frame {frame}. Move it earlier to shorten the shot.",
     kind: :warning,
   )
+}
+
+fn set_rate(text: Str) {
+  rate = typed.rate(text) else return refuse("Enter 1 to 60 frames a second, as a whole number.")
+  editor.change(shot => shot.rate = rate)
+}
+
+fn set_jump_limit(text: Str) {
+  limit = typed.limit(text) else return refuse(limit_range)
+  editor.change(shot => shot.jump_limit = limit)
+}
+
+fn set_gauge(text: Str) {
+  gauge = typed.limit(text) else return refuse(limit_range)
+  editor.change(shot => shot.gauge = gauge)
 }
 
 pub view Settings() {
@@ -19,33 +40,25 @@ pub view Settings() {
       "Frames"
       <input
         inputmode="numeric"
-        value={editor.shot.frame_count}
+        value="{editor.shot.frame_count}"
         on.change={set_frame_count(value)}
       />
     </label>
     <label>
       "Per second"
-      <input
-        inputmode="numeric"
-        value={editor.shot.rate}
-        on.change={editor.change(shot => shot.rate = value)}
-      />
+      <input inputmode="numeric" value="{editor.shot.rate}" on.change={set_rate(value)}/>
     </label>
     <label data-tip="A pose lasts two frames only if the next jump is no longer than this.">
       "Jump limit, mm"
       <input
         inputmode="decimal"
-        value={editor.shot.jump_limit}
-        on.change={editor.change(shot => shot.jump_limit = value)}
+        value="{editor.shot.jump_limit}"
+        on.change={set_jump_limit(value)}
       />
     </label>
     <label data-tip="The smallest move that you can set. Any that's smaller is flagged.">
       "Gauge, mm"
-      <input
-        inputmode="decimal"
-        value={editor.shot.gauge}
-        on.change={editor.change(shot => shot.gauge = value)}
-      />
+      <input inputmode="decimal" value="{editor.shot.gauge}" on.change={set_gauge(value)}/>
     </label>
     <div class="segmented end" role="group" aria-label="Part of the puppet">
       for part in Part.all {

@@ -49,7 +49,7 @@ test "the name and the part are saved" {
 fn answer_to(tab: BrowserTab, field: Str, text: Str) -> List<Text> {
   wait(6s)
   enter(tab, field, text)
-  tab.texts(css(".toast")).map(toast => toast.trim())
+  tab.texts(css(".toast")).map(toast => toast.replace(" ×", ""))
 }
 
 test "a refused entry is told what's allowed, goes back, and is no step to undo" {
