@@ -94,17 +94,26 @@ pub fn exposures_of(plan: Plan) -> List<Exposure> {
   List.filled_by(plan.marks.size, index => exposure_at(plan, index))
 }
 
-pub fn to_csv(plan: Plan) -> Text {
-  var out = csv.Writer.for_people(',')
+// How a spreadsheet's settings expect its cells and its decimals to be marked.
+pub table Dialect | separator: csv.Separator | decimal_mark: Str {
+  english         | ','                      | "."
+  czech           | ';'                      | ","
+}
+
+pub fn to_csv(plan: Plan, dialect: Dialect = :english) -> Text {
+  var out = csv.Writer.for_people(dialect.separator)
   out.write_row([
     "Mark", "Key", "First frame", "Hold", "Across mm", "Up mm", "Along mm", "Next move mm", "Flag",
   ])
   for row in exposures_of(plan) {
     step = row.step.map(step => "{step}") else ""
-    out.write_row([
+    cells: List<Text> = [
       "{row.mark}", row.letter, "{row.first_frame}", "{row.hold}",
       "{row.across}", "{row.up}", "{row.along}", step, row.flag,
-    ])
+    ]
+
+    // A cell has no full stop but a decimal point.
+    out.write_row(cells.map(cell => cell.replace(".", dialect.decimal_mark)))
   }
 
   out.take_text()

@@ -26,6 +26,14 @@ test "the spreadsheet reads back as the list, flags and all" (sketch: Sketch) {
   }
 }
 
+test "the Czech spreadsheet has the same cells, with decimal commas" (sketch: Sketch) {
+  plan = Plan(sketch.shot(shrink: each(1, 40)))
+  czech = to_csv(plan, dialect: :czech)
+  expect not czech.has('.')
+  expect csv.rows(czech, ';').map(row => row.map(cell => cell.replace(",", ".")))
+    == csv.rows(to_csv(plan), ',')
+}
+
 // A shot as a file holds it, with an ease that a key has cut.
 const sample_file = `{"title":"Mávání","part":"head","rate":25,"jump_limit":12.0,"gauge":1.0,`
   + `"frame_count":16,"keys":[{"frame":1,"place":{"x":140.0,"y":110.0},`

@@ -84,5 +84,8 @@ pub view FileMenus() {
     <menus.MenuItem on.click={download(to_csv(editor.plan), "csv")}>
       "The list, for a spreadsheet"
     </menus.MenuItem>
+    <menus.MenuItem on.click={download(to_csv(editor.plan, dialect: :czech), "csv")}>
+      "The list, for a Czech spreadsheet"
+    </menus.MenuItem>
   </menus.Menu>
 }

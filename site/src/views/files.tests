@@ -1,5 +1,5 @@
 import test_tabs { BrowserTab, css, role }
-import ../rules/helpers { key_frames }
+import ../rules/helpers { key_frames, level_shot }
 import ../steps { enter, figures, middle_of, open_with, saved_shot, simple_shot }
 
 with test_tabs
@@ -42,6 +42,19 @@ test "the list downloads for a spreadsheet" {
   tab.click("The list, for a spreadsheet")
   [file] = tab.downloads() else panic("there should be one download")
   expect file.name == "Shot.csv" and file.text().lines()[5] == "5,B,9,1,116.0,100.0,16.0,10.0,"
+}
+
+test "the list downloads for a Czech spreadsheet" {
+  tab = open_with(level_shot(3, [(1, 50.0), (2, 50.3), (3, 53.0)]))
+  download_as(tab, "The list, for a Czech spreadsheet")
+  [file] = tab.downloads() else panic("there should be one download")
+  expect file.name == "Shot.csv"
+  expect file.text().replace(`"`, "").lines() == [
+    "Mark;Key;First frame;Hold;Across mm;Up mm;Along mm;Next move mm;Flag",
+    "1;A;1;1;50,0;100,0;0,0;0,3;Too small: 0,3 apart",
+    "2;B;2;1;50,3;100,0;0,3;2,7;",
+    "3;C;3;1;53,0;100,0;3,0;;",
+  ]
 }
 
 test "a new shot keeps her limits, and Undo brings the old one back into view" {
