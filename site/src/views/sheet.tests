@@ -1,5 +1,5 @@
 // What a printout has on it, whatever else the page is showing.
-import test_tabs { BrowserTab, css }
+import test_tabs { BrowserTab, css, wait }
 import ../steps { enter, open_with, simple_shot }
 
 with test_tabs
@@ -14,4 +14,46 @@ test "with the help open, the chart is printed and the help isn't" {
   expect tab.is_visible("Shape the arc.")
   tab.set_printing(true)
   expect not tab.is_visible("Shape the arc.") and has_chart_and_list(tab)
+}
+
+type Extra = help | question | menu | toast | tooltip | unreadable_save | failed_save
+
+fn bring_up(tab: BrowserTab, extra: Extra) {
+  match extra {
+    :help => tab.click("How it works")
+    :question => {
+      tab.click("New")
+      tab.click("A straight move")
+    }
+    :menu => tab.click("Save")
+    :toast => enter(tab, "Frames", "")
+    :tooltip => tab.hover("Gauge, mm")
+    :unreadable_save => tab.store(:unsent, "shoot", "garbage")
+    :failed_save => {
+      tab.set_storage_full(true)
+      enter(tab, "Per second", "25")
+      enter(tab, "Per second", "24")
+    }
+  }
+
+  wait(2s)
+}
+
+// All its words, and where the sheet and the list are.
+fn printout(tab: BrowserTab) -> Text {
+  tab.set_printing(true)
+  expect has_chart_and_list(tab)
+  boxes = tab.bounding_boxes(css(".sheet, .exposures")).map(box => "{box.x} {box.y} {box.height}")
+  printed = "{tab.screen()} {boxes.join(", ")}"
+  tab.set_printing(false)
+  printed
+}
+
+test "no dialog, menu or notice changes the printout" {
+  set_time_limit(120s)
+  extra = Extra.all[each(0..Extra.all.size)]
+  tab = open_with(simple_shot())
+  (screen, plain) = (tab.screen(), printout(tab))
+  bring_up(tab, extra)
+  expect tab.screen() != screen and printout(tab) == plain
 }
