@@ -133,7 +133,7 @@ svg:focus:not(:focus-visible) { outline: none }
 /* Whichever tab is open, only the chart is printed, on the paper that it was laid out for. */
 @media print {
   body { background: none }
-  .bar, .notices, .desk { display: none }
+  .bar, .notices, .desk, dialog { display: none }
   main > [role="tabpanel"] { margin: 0; padding: 0 }
 }
 
