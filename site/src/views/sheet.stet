@@ -63,7 +63,7 @@ view Heading(plan: Plan, source: Str?, width: F64, sheet: Str) {
   flags = flagged(plan).size
 
   <text class="name" y="5">{shot.title}</text>
-  <text class="small right" x={width} y="5">
+  <text class="small right number" x={width} y="5">
     if source is some(label) { <tspan class="source">{label}</tspan> " · " }
     {sheet}
   </text>

@@ -57,3 +57,26 @@ test "no dialog, menu or notice changes the printout" {
   bring_up(tab, extra)
   expect tab.screen() != screen and printout(tab) == plain
 }
+
+const long_title = "KAŠPÁREK MÁVÁ NA MLYNÁŘE A MLYNÁŘKU, ZÁBĚR 12, DRUHÁ KAMERA."
+
+// The title is on the sheet, with at least 2 mm between it and the words on its right.
+fn is_title_clear(tab: BrowserTab) -> Bool {
+  (sheet, title) = (tab.bounding_box(css("svg.sheet")), tab.bounding_box(css(".sheet .name")))
+  number = tab.bounding_box(css(".sheet .number"))
+  title.x >= sheet.x - 1.0
+    and title.x + title.width + 7.5 < number.x
+    and number.x + number.width < sheet.x + sheet.width + 1.0
+}
+
+test "a long title is clear of the sheet's number, and the sheet is still at full size" {
+  tab = open_with(simple_shot())
+  enter(tab, "Name of the shot", each(long_title, "W".repeat(60)))
+  tab.click("Chart")
+  tab.type("Paper", "A4, tall")
+  tab.click("How it works")
+  tab.set_printing(true)
+  expect tab.texts(css(".sheet .number")) == ["Sheet 1 of 1"] and is_title_clear(tab)
+  expect has_chart_and_list(tab) and not tab.is_visible("Shape the arc.")
+  expect (tab.bounding_box(css(".ruler")).width * 25.4 / 96.0).to_fixed(1) == "100.0"
+}
