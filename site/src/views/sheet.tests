@@ -1,5 +1,7 @@
 // What a printout has on it, whatever else the page is showing.
+import json
 import test_tabs { BrowserTab, css, wait }
+import ../rules/sheets { Paper }
 import ../steps { enter, open_with, simple_shot }
 
 with test_tabs
@@ -79,4 +81,26 @@ test "a long title is clear of the sheet's number, and the sheet is still at ful
   expect tab.texts(css(".sheet .number")) == ["Sheet 1 of 1"] and is_title_clear(tab)
   expect has_chart_and_list(tab) and not tab.is_visible("Shape the arc.")
   expect (tab.bounding_box(css(".ruler")).width * 25.4 / 96.0).to_fixed(1) == "100.0"
+}
+
+// A file can have a longer title than the field takes, and a shoot puts more words beside it.
+test "any title is clear of the sheet's number on every paper" {
+  set_time_limit(120s)
+  tab = open_with(simple_shot())
+  tab.click("Shoot")
+  tab.click("Taken")
+  tab.click("Chart")
+  var shot = simple_shot()
+  shot.jump_limit = each(6.0, 3.0)
+  for paper in Paper.all {
+    tab.type("Paper", paper.label)
+    tab.set_printing(true)
+    for title in ["Wave", long_title, "W".repeat(60), "—".repeat(60), "Mává ".repeat(200)] {
+      shot.title = title
+      tab.store(:unsent, "shot", json.encode(shot))
+      expect is_title_clear(tab) and tab.bounding_box(css(".sheet .name")).width > 30.0
+    }
+
+    tab.set_printing(false)
+  }
 }
