@@ -62,11 +62,21 @@ view Heading(plan: Plan, source: Str?, width: F64, sheet: Str) {
   shot = plan.shot
   flags = flagged(plan).size
 
-  <text class="name" y="5">{shot.title}</text>
-  <text class="small right number" x={width} y="5">
-    if source is some(label) { <tspan class="source">{label}</tspan> " · " }
-    {sheet}
-  </text>
+  // A long title is shrunk by a guess at its width, and the browser cuts off what still doesn't
+  // fit.
+  room = width - if source is none { 25.0 } else { 60.0 }
+  title_size = (room / (0.7 * F64(shot.title.char_count() + 1))).clamp(3.0, 5.0)
+
+  // These units are quarters of a millimetre, since a browser may enlarge tiny text.
+  <foreignObject width={width * 4.0} height="28" transform="scale(0.25)">
+    <div class="top-line">
+      <span class="name" style.font-size="{title_size * 4.0}px">{shot.title}</span>
+      <span class="number">
+        if source is some(label) { <b class="source">{label}</b> " · " }
+        {sheet}
+      </span>
+    </div>
+  </foreignObject>
   <text class="small facts" y="10.5">
     "{shot.part.label} · holds {sum_of_holds(plan)} at {shot.rate} a second · jump limit {shot.jump_limit} mm · gauge {shot.gauge} mm"
   </text>
