@@ -1,8 +1,9 @@
 // How far she has got with taking the photographs, and what a shoot does when the plan changes.
 import json { Json }
-import ./flags { flag_at }
+import ./flags { flag_at, is_overheld }
 import ./plan { Mark, Plan, are_marks_for }
 import ./shot { Shot }
+import ./track { is_within }
 
 // From the first photograph, the shoot keeps its own copy of the shot and its marks. Neither a
 // stray drag on the plan nor a newer page can then move the marks of a move that's half taken.
@@ -43,6 +44,14 @@ pub fn Progress.plan(self, latest: Plan) -> Plan {
   // now.
   claim result.shot.gauge >= latest.shot.gauge and result.shot.jump_limit <= latest.shot.jump_limit
   claim if result.marks == latest.marks { result.shot == latest.shot }
+
+  // She never holds a pose before a jump that's over the limit that she has now, with no warning.
+  claim every i in 1..result.marks.size {
+    (from, to) = (result.marks[i - 1], result.marks[i])
+    from.hold == 1
+      or is_within(from.spot, to.spot, latest.shot.jump_limit)
+      or is_overheld(result, i - 1)
+  }
 
   // While the open plan has other marks, hers go by the stricter of each pair of limits.
   claim if @shot is some(shot) and result.marks != latest.marks {
