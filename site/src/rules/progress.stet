@@ -16,6 +16,8 @@ pub type Progress {
     or (@shot is some(shot) and @marks is some(marks) and are_marks_for(marks, shot))
   // Nothing changes or drops that copy. To start again takes a new Progress.
   claim every method { (old @shot) is none or @shot == old @shot }
+  claim every method { (old @marks) is none or @marks == old @marks }
+  // If the marks are saved late, they're those that Shoot was already calling.
   claim every method {
     (old self).begun() is none or @begun()?.marks == (old self).begun()?.marks
   }
@@ -40,8 +42,7 @@ fn Progress.begun(self) -> Plan? {
 pub fn Progress.plan(self, latest: Plan) -> Plan {
   claim result.marks == (@begun() else latest).marks
 
-  // Whichever marks she's on, they're judged at least as strictly as by the limits that she has
-  // now.
+  // Whichever marks she's on, they're judged no more loosely than by her present limits.
   claim result.shot.gauge >= latest.shot.gauge and result.shot.jump_limit <= latest.shot.jump_limit
   claim if result.marks == latest.marks { result.shot == latest.shot }
 

@@ -62,8 +62,7 @@ view Heading(plan: Plan, source: Str?, width: F64, sheet: Str) {
   shot = plan.shot
   flags = flagged(plan).size
 
-  // A long title is shrunk by a guess at its width, and the browser cuts off what still doesn't
-  // fit.
+  // A long title is shrunk by a guess at its width, and the browser cuts off any excess.
   room = width - if source is none { 25.0 } else { 60.0 }
   title_size = (room / (0.7 * F64(shot.title.char_count() + 1))).clamp(3.0, 5.0)
 
