@@ -27,6 +27,16 @@ pub fn Curve.split(self, t: F64) -> (Curve, Curve) {
   )
 }
 
+// The curve that's at these points when `t` is 0, a third, two thirds and 1.
+pub fn Curve.through(start: Vector, early: Vector, late: Vector, end: Vector) -> Curve {
+  Curve {
+    start,
+    leaving: (early * 18.0 - late * 9.0 - start * 5.0 + end * 2.0) / 6.0,
+    arriving: (late * 18.0 - early * 9.0 - end * 5.0 + start * 2.0) / 6.0,
+    end,
+  }
+}
+
 // With this many straight pieces, a tape is right to a twentieth of a millimetre on a curve as
 // large as the set.
 const pieces = 512
@@ -50,8 +60,11 @@ pub fn Curve.nearest(self, point: Vector) -> F64 {
 // How far it is along a curve to the end of each piece.
 pub type Tape { distances: List<F64> }
 
-pub fn Tape.new(curve: Curve) -> Tape {
-  points = curve.points()
+pub fn Tape.new(curve: Curve) -> Tape { Tape.along(t => curve.at(t)) }
+
+// A tape along any line that has a point for each `t` from 0 to 1.
+pub fn Tape.along(point_at: fn(F64) -> Vector) -> Tape {
+  points = List.filled_by(pieces + 1, i => point_at(F64(i) / F64(pieces)))
   var distances: List<F64> = [0.0]
   for i in 0..pieces {
     distances.push(distances[i] + (points[i + 1] - points[i]).length())
@@ -61,6 +74,13 @@ pub fn Tape.new(curve: Curve) -> Tape {
 }
 
 pub fn Tape.length(self) -> F64 { @distances[pieces] }
+
+// How far along the curve a `t` is.
+pub fn Tape.distance_at(self, t: F64) -> F64 {
+  piece = (t * F64(pieces)).floor().to_int_clamped(0, pieces - 1)
+  (before, after) = (@distances[piece], @distances[piece + 1])
+  before + (after - before) * (t * F64(pieces) - F64(piece))
+}
 
 // The `t` that's this far along the curve.
 pub fn Tape.t_at(self, distance: F64) -> F64 {

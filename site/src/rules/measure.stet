@@ -24,6 +24,11 @@ pub fn Place.nearest(point: Vector) -> Place {
   Place { x: rounded(point.x).clamp(0.0, set_width), y: rounded(point.y).clamp(0.0, set_height) }
 }
 
+// The same, with no rounding.
+pub fn on_set(point: Vector) -> Vector {
+  Vector { x: point.x.clamp(0.0, to_float(set_width)), y: point.y.clamp(0.0, to_float(set_height)) }
+}
+
 pub fn Place.point(self) -> Vector { Vector { x: to_float(@x), y: to_float(@y) } }
 
 // The square of the straight distance, in tenths of a millimetre. Unlike its root, it's exact.

@@ -1,0 +1,103 @@
+import ./helpers { Sketch, level_shot }
+import ./measure { Across, Up, to_float }
+import ./shot { Offset }
+import ./ease
+
+fn standing(x: Across, y: Up) -> Spot { Spot { place: Place { x, y }, along: 50.0 } }
+
+fn figures(spots: [Spot]) -> List<Text> {
+  spots.map(spot => "{spot.place.x} {spot.place.y} {spot.along}")
+}
+
+test "the gap closes as the distance to the next key is covered, and distances go on" {
+  shot = level_shot(7, [(1, 100.0), (5, 112.0), (6, 120.0)])
+  expect figures(bent_track(shot, 2, standing(103.0, 112.0))[2..]) == [
+    "106.0 108.0 55.0", "109.0 104.0 60.0", "112.0 100.0 65.0", "120.0 100.0 73.0",
+    "120.0 100.0 73.0",
+  ]
+}
+
+test "in a pause somewhere else, the gap closes frame by frame, whatever the ease" {
+  var shot = level_shot(5, [(1, 100.0), (5, 100.0)])
+  shot.reshape_key(0, Key { ..shot.keys[0], ease: ease.Preset.slow_both.ease })
+  expect figures(bent_track(shot, 2, standing(106.0, 100.0))[2..])
+    == ["104.0 100.0 52.0", "102.0 100.0 54.0", "100.0 100.0 56.0"]
+}
+
+test "a large gap closes evenly over a distance of only a tenth or two" {
+  shot = level_shot(11, [(1, 100.0), (11, 100.2)])
+  expect bent_track(shot, 6, standing(100.1, 150.0))[6..].map(spot => "{spot.place.y}")
+    == ["140.0", "130.0", "120.0", "110.0", "100.0"]
+}
+
+test "with no key left, the puppet stays where it is" {
+  shot = level_shot(6, [(1, 100.0), (3, 104.0)])
+  expect figures(bent_track(shot, 4, standing(120.0, 90.0))[4..])
+    == ["120.0 90.0 50.0", "120.0 90.0 50.0"]
+}
+
+// The plan goes down to the floor and along it, and the puppet is on the floor already.
+test "a bent arc stops at the edge of the set, and is measured along that" {
+  var shot = level_shot(5, [(1, 0.0), (5, 200.0)])
+  shot.reshape_key(1, Key {
+    frame: 5,
+    place: Place { x: 200.0, y: 0.0 },
+    arriving: Offset { x: -200.0 },
+  })
+
+  bent = bent_track(shot, 1, standing(0.0, 0.0))[1..]
+  expect bent.all(spot => spot.place.y == 0.0 and spot.along == 50.0 + spot.place.x)
+}
+
+// The ticket's rule on the track's rounded figures, whose share is only as exact as those.
+test "each frame has the plan's place, plus its share of the gap" (
+  sketch: Sketch,
+  frame: helpers.Gap,
+  place: Place,
+) {
+  shot = sketch.shot(shrink: each(1, 10))
+  join = min(frame, shot.last_key().frame - 1)
+  key = shot.keys[shot.key_before(join) + 1].frame
+  (planned, bent) = (track_of(shot), bent_track(shot, join, Spot { place, along: 0.0 }))
+  gap = place.point() - planned[join - 1].place.point()
+  whole = to_float(planned[key - 1].along - planned[join - 1].along)
+  for at in join..key {
+    (share, doubt) = if whole == 0.0 {
+      (F64(key - 1 - at) / F64(key - join), 0.0)
+    } else {
+      (to_float(planned[key - 1].along - planned[at].along) / whole, 0.2 / whole)
+    }
+
+    wanted = Place.nearest(planned[at].place.point() + gap * share)
+    expect (bent[at].place.point() - wanted.point()).length() <= 0.15 + gap.length() * doubt
+  }
+
+  for at in key..bent.size {
+    expect bent[at].place == planned[at].place
+    expect bent[at].along - bent[key - 1].along == planned[at].along - planned[key - 1].along
+  }
+}
+
+fn arch(frames: Frame) -> Shot {
+  var shot = level_shot(frames, [(1, 100.0), (frames, 300.0)])
+  shot.reshape_key(0, Key { ..shot.keys[0], leaving: Offset { y: 300.0 } })
+  shot
+}
+
+// Both have their join a third of the way. The finer one's straight steps add up to its arc.
+test "distances are along the bent arc, however few frames are on it" {
+  stand = standing(60.0, 180.0)
+  points =
+    [stand.place.point()] + bent_track(arch(91), 31, stand)[31..].map(spot => spot.place.point())
+  walked = List.filled_by(60, i => (points[i + 1] - points[i]).length()).sum()
+  expect (to_float(bent_track(arch(4), 2, stand)[3].along) - 50.0 - walked).abs() < 0.15
+}
+
+test "the part between two frames follows the bent arc" {
+  stand = standing(60.0, 180.0)
+  part = Bend(arch(4), 2, stand.place).between(2, 3)
+  for spot in bent_track(arch(91), 31, stand)[31..61] {
+    point = spot.place.point()
+    expect (part.at(part.nearest(point)) - point).length() < 0.5
+  }
+}
