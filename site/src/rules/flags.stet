@@ -11,10 +11,12 @@ pub type Flag = too_small | jolt
 pub fn flag_at(plan: Plan, index: Size) -> Flag? {
   require index < plan.marks.size
 
-  // A move is flagged as too small exactly when it's less than the gauge can show.
+  // A move is flagged as too small exactly when it's less than the gauge can show, unless she
+  // means the puppet to stay.
   claim (result == :too_small)
     == (plan.marks.get(index + 1) is some(next)
       and not asks_for_pause(plan.shot, plan.marks[index], next)
+      and not plan.waits_after(index)
       and is_shorter(plan.marks[index], next, plan.shot.gauge))
 
   // Any other move is a jolt exactly when it follows two marks in one place, and is over her limit.
@@ -42,7 +44,7 @@ pub fn flag_at(plan: Plan, index: Size) -> Flag? {
 
   mark = plan.marks[index]
   next = try plan.marks.get(index + 1)
-  if is_pause(mark.spot, next.spot) { return none }
+  if is_pause(mark.spot, next.spot) or plan.waits_after(index) { return none }
   if is_below(mark.spot, next.spot, plan.shot.gauge) { return :too_small }
   has_stood = index > 0 and plan.marks[index - 1].spot.place == mark.spot.place
   if has_stood and not is_within(mark.spot, next.spot, plan.shot.jump_limit) { return :jolt }

@@ -64,3 +64,15 @@ test "a move reads as less than the gauge just when it's flagged so" (sketch: Sk
     expect (seen_move(plan, index) < plan.shot.gauge) == (flag_at(plan, index) == :too_small)
   }
 }
+
+// The first two marks are in one place, and the second isn't a key.
+test "a wait isn't a move too small, and a jump out of it is still a jolt" {
+  var shot = level_shot(3, [(1, 100.0), (3, 104.0)])
+  shot.jump_limit = 3.0
+  shot.reshape_key(0, Key { ..shot.keys[0], ease: shaped(100, 0, 100, 0) })
+  planned = Plan(shot)
+  expect flagged(planned) == [0, 1] and flag_at(planned, 0) == :too_small
+  (start, end) = (shot.keys[0].place, shot.keys[1].place)
+  waiting = Plan.of(shot, planned.marks, moves: [:wait, :curve(start, end)])
+  expect flagged(waiting) == [1] and flag_at(waiting, 1) == :jolt
+}

@@ -79,7 +79,7 @@ pub fn pins_of(plan: Plan, projection: Projection, text_size: F64, stride: Int =
     is_wanted: pin.is_key or pin.number % stride == 0,
   })
 
-  arc = outline(plan.shot).map(point => projection.draw(point))
+  arc = outline(plan.arcs()).map(point => projection.draw(point))
   for index, label_at in labels.place(requests, arc, text_size) { pins[index].label_at = label_at }
 
   pins

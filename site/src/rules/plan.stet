@@ -2,7 +2,8 @@
 // page draws, lists or prints comes from one, so the brief's rules are claims on its type. Those on
 // which poses may be held are claims on `Plan.new`, since a shoot keeps its holds whatever changes.
 import json { Json }
-import ./measure { Mm }
+import ./curve { Curve }
+import ./measure { Mm, Place }
 import ./score { Score, with_step }
 import ./shot { Frame, Key, Limit, Shot, max_frames }
 import ./track { Spot, is_within, rest_at, shows_keys, shows_stretch, track_of }
@@ -17,8 +18,27 @@ pub Mark is Json
 
 pub type Hold = Int where 1 <= it <= max_frames
 
-pub type Plan { pub readonly shot: Shot, pub readonly marks: List<Mark> }
+// How the puppet gets from a mark to the next: along a curve with these two handles, or not at all,
+// since she means it to stay.
+pub type Move = curve(leaving: Place, arriving: Place) | wait
+pub Move is Json
+
+// A shoot that has been carried on has `moves`, since its marks aren't all on its shot's arc.
+pub type Plan {
+  pub readonly shot: Shot,
+  pub readonly marks: List<Mark>,
+  pub readonly moves: List<Move>? = none,
+}
   claim are_marks_for(@marks, @shot)
+  claim if @moves is some(moves) { are_moves_for(moves, @marks) }
+
+// There's a move between each mark and the next, and a wait goes nowhere.
+pub fn are_moves_for(moves: [Move], marks: [Mark]) -> Bool {
+  moves.size + 1 == marks.size and every i, move in moves {
+    (from, to) = (marks[i].spot, marks[i + 1].spot)
+    move != :wait or (from.place == to.place and from.along == to.along)
+  }
+}
 
 // What's true of any plan's marks, even if another release placed them.
 pub fn are_marks_for(marks: [Mark], shot: Shot) -> Bool {
@@ -107,7 +127,7 @@ spec fn score_from(marks: [Mark], index: Size, gauge: Mm) -> Score {
 }
 
 pub fn Plan.new(shot: Shot) -> Plan {
-  claim result.shot == shot
+  claim result.shot == shot and result.moves is none
   claim are_on_track(result.marks, track_of(shot))
   claim has_fair_holds(result)
 
@@ -178,21 +198,22 @@ fn hold_at(track: [Spot], at: Size, limit: Limit, prefers_two: Bool) -> Size {
 }
 
 // The plan that has these very marks, as a shoot has saved them.
-pub fn Plan.of(shot: Shot, marks: List<Mark>) -> Plan {
+pub fn Plan.of(shot: Shot, marks: List<Mark>, moves: List<Move>? = none) -> Plan {
   proved require are_marks_for(marks, shot)
-  claim result.shot == shot and result.marks == marks
+  proved require if moves is some(all) { are_moves_for(all, marks) }
+  claim result.shot == shot and result.marks == marks and result.moves == moves
 
-  Plan { shot, marks }
+  Plan { shot, marks, moves }
 }
 
 // The same marks, to be judged by other limits.
 pub fn Plan.with_limits(self, jump_limit: Limit, gauge: Limit) -> Plan {
-  claim result.marks == @marks
+  claim result.marks == @marks and result.moves == @moves
   claim result.shot.jump_limit == jump_limit and result.shot.gauge == gauge
 
   var shot = copy @shot
   (shot.jump_limit, shot.gauge) = (jump_limit, gauge)
-  Plan { shot, marks: @marks }
+  Plan { ..self, shot }
 }
 
 // The index of the mark that a frame shows.
@@ -208,6 +229,25 @@ pub fn Plan.mark_at(self, frame: Frame) -> Size {
 pub fn Plan.step_after(self, index: Size) -> Mm? {
   next = try @marks.get(index + 1)
   next.spot.along - @marks[index].spot.along
+}
+
+pub fn Plan.waits_after(self, index: Size) -> Bool { @moves?.get(index) == :wait }
+
+// The arc that's drawn through the marks, in pieces.
+pub fn Plan.arcs(self) -> List<Curve> {
+  moves = @moves else return @shot.arcs()
+  List.filled_by(moves.size, index => {
+    (start, end) = (@marks[index].spot.place.point(), @marks[index + 1].spot.place.point())
+    match moves[index] {
+      :curve(leaving, arriving) => Curve {
+        start,
+        leaving: leaving.point(),
+        arriving: arriving.point(),
+        end,
+      }
+      :wait => Curve { start, leaving: start, arriving: end, end }
+    }
+  })
 }
 
 pub fn Plan.length(self) -> Mm { @marks[@marks.size - 1].spot.along }

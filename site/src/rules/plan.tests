@@ -107,3 +107,12 @@ test "each mark is where the track is on its first frame" (sketch: Sketch) {
   expect marks.all(mark => mark.spot == Spot { ..track[mark.frame - 1], is_on_ones: false })
   expect marks.last()?.frame == shot.last_key().frame
 }
+
+test "a plan with moves of its own is drawn by those, from mark to mark" {
+  planned = Plan(level_shot(5, [(1, 0.0), (5, 8.0)]))
+  expect planned.arcs() == [planned.shot.arc_after(0)]
+  handle = Place { x: 2.0, y: 110.0 }
+  bent = Plan.of(planned.shot, planned.marks, moves: List.filled(2, Move.curve(handle, handle)))
+  expect bent.arcs().map(arc => (arc.start.x, arc.leaving.y, arc.end.x))
+    == [(0.0, 110.0, 4.0), (4.0, 110.0, 8.0)]
+}

@@ -1,6 +1,5 @@
 // How the set is laid on a screen or a sheet of paper. Up on the set is down on a drawing.
 import ./curve { Curve }
-import ./shot { Shot }
 import ./vector { Vector }
 
 pub data Bounds { low: Vector, high: Vector }
@@ -18,11 +17,10 @@ pub fn Bounds.around(points: [Vector]) -> Bounds {
 pub fn Bounds.middle(self) -> Vector { @low.toward(@high, 0.5) }
 pub fn Bounds.size(self) -> Vector { @high - @low }
 
-// Points all along a shot's arc, which include its keys.
-pub fn outline(shot: Shot) -> List<Vector> {
+// Points all along these arcs, which include their ends.
+pub fn outline(arcs: [Curve]) -> List<Vector> {
   var points = List<Vector>()
-  for index in 0..shot.keys.size - 1 {
-    arc = shot.arc_after(index)
+  for arc in arcs {
     for part in 0..=48 { points.push(arc.at(F64(part) / 48.0)) }
   }
 

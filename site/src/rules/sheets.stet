@@ -67,7 +67,7 @@ pub fn tiles_of(plan: Plan, paper: Paper) -> List<Tile> {
   }
 
   marks = plan.marks.map(mark => mark.spot.place)
-  tiles_under(marks + outline(plan.shot).map(Place.nearest), paper)
+  tiles_under(marks + outline(plan.arcs()).map(Place.nearest), paper)
 }
 
 fn tiles_under(places: [Place], paper: Paper) -> List<Tile> {

@@ -183,3 +183,5 @@ pub fn arc_between(from: Key, to: Key) -> Curve {
 
 // The arc from a key to the next.
 pub fn Shot.arc_after(self, index: Size) -> Curve { arc_between(@keys[index], @keys[index + 1]) }
+
+pub fn Shot.arcs(self) -> List<Curve> { List.filled_by(@keys.size - 1, index => @arc_after(index)) }

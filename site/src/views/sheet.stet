@@ -33,8 +33,8 @@ pub view Sheet(
     <svg y={heading_height} width={window.x} height={window.y}>
       <GraphPaper projection={tile.projection()} size={window} text_size={text_size}/>
       if count > 1 { <Crosses window={window}/> }
-      for index in 0..plan.shot.keys.size - 1 {
-        <path class="printed-arc" d={tile.projection().path(plan.shot.arc_after(index))}/>
+      for index, arc in plan.arcs() key index {
+        <path class="printed-arc" d={tile.projection().path(arc)}/>
       }
       <Pins pins={pins_on(pins, tile, paper)} text_size={text_size}/>
     </svg>

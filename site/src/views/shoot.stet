@@ -127,12 +127,12 @@ view Picture(index: Size) {
       <GraphPaper projection={@projection} size={@size} text_size={13.0}/>
       <Puppet
         part={@plan.shot.part}
-        armature={Armature.under(outline(@plan.shot))}
+        armature={Armature.under(outline(@plan.arcs()))}
         tip={@tip}
         projection={@projection}
       />
-      for stretch in 0..@plan.shot.keys.size - 1 {
-        <path class="arc" d={@projection.path(@plan.shot.arc_after(stretch))}/>
+      for piece, arc in @plan.arcs() key piece {
+        <path class="arc" d={@projection.path(arc)}/>
       }
       <Pins pins={pins_of(@plan, @projection, 14.0)} text_size={14.0}/>
     </svg>

@@ -24,14 +24,14 @@ pub view Stage() {
   var pointers = gestures.Pointers.new()
 
   // The view is of the arc as it was, so it holds still while she edits, until she pans or zooms.
-  var framed = Bounds.around(outline(editor.shot))
+  var framed = Bounds.around(outline(editor.shot.arcs()))
   var moved: Projection? = none
 
   live text_size = if @size.x < 500.0 { 9.0 } else { 11.5 }
   live projection = @moved else Projection.fitting(@framed, @size, min(@size.x / 8.0, 64.0))
   live stride = stride_for(editor.plan, @projection, @text_size)
   live pins = pins_of(editor.plan, @projection, @text_size, stride: @stride)
-  live armature = Armature.under(outline(editor.shot))
+  live armature = Armature.under(outline(editor.shot.arcs()))
   live tip = editor.plan.marks[player.mark].spot.place.point()
 
   fn move_view(motion: gestures.Motion) {
@@ -54,7 +54,7 @@ pub view Stage() {
   }
 
   fn fit() {
-    (@framed, @moved) = (Bounds.around(outline(editor.shot)), none)
+    (@framed, @moved) = (Bounds.around(outline(editor.shot.arcs())), none)
   }
 
   // A typed place or an undo can put a key out of sight. Unless she chose this view, it follows.
