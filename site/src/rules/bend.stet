@@ -50,9 +50,8 @@ pub fn Bend.between(self, first: Frame, last: Frame) -> Curve {
 // Whether the puppet, which is at `stand` on a frame, is to stay there until the next key or the
 // end.
 pub fn is_waiting(shot: Shot, frame: Frame, stand: Place) -> Bool {
-  index = shot.key_before(frame)
-  next = shot.keys.get(index + 1) else return true
-  shot.keys[index].place == stand and next.place == stand
+  next = shot.key_after(frame) else return true
+  shot.keys[shot.key_before(frame)].place == stand and next.place == stand
 }
 
 // The shot's track, for a puppet that's at `stand` on the frame `join`. Only later frames change.
@@ -60,7 +59,7 @@ pub fn bent_track(shot: Shot, join: Frame, stand: Spot) -> List<Spot> {
   require join < shot.frame_count
 
   planned = track_of(shot)
-  end = shot.keys.get(shot.key_before(join) + 1)?.frame else shot.frame_count
+  end = shot.key_after(join)?.frame else shot.frame_count
   var track = copy planned
   if is_waiting(shot, join, stand.place) {
     for at in join..end {

@@ -1,10 +1,17 @@
-import ./measure { Across, Place }
+import ./measure { Across, Place, Up }
 import ./shot { Frame, Key, Limit, Offset, Shot }
 
 // A shot along a level line, from each key's frame and x.
 pub fn level_shot(frame_count: Frame, stops: [(Frame, Across)]) -> Shot {
   keys = stops.map(((frame, x)) => Key { frame, place: Place { x, y: 100.0 } })
   Shot.of(frame_count, keys) else panic("the keys are out of order")
+}
+
+// The same shot, with one key in another place.
+pub fn with_key_at(shot: Shot, index: Size, x: Across, y: Up = 100.0) -> Shot {
+  var moved = copy shot
+  moved.reshape_key(index, Key { ..shot.keys[index], place: Place { x, y } })
+  moved
 }
 
 pub fn key_frames(shot: Shot) -> List<Int> { shot.keys.map(key => Int(key.frame)) }

@@ -16,6 +16,8 @@ part proofs/best_holds
 pub data Mark { frame: Frame, hold: Hold, spot: Spot }
 pub Mark is Json
 
+pub fn Mark.last_frame(self) -> Int { @frame + @hold - 1 }
+
 pub type Hold = Int where 1 <= it <= max_frames
 
 // How the puppet gets from a mark to the next: along a curve with these two handles, or not at all,
@@ -183,7 +185,7 @@ pub fn Plan.new(shot: Shot) -> Plan {
   plan
 }
 
-fn hold_at(track: [Spot], at: Size, limit: Limit, prefers_two: Bool) -> Size {
+pub fn hold_at(track: [Spot], at: Size, limit: Limit, prefers_two: Bool) -> Size {
   require at < track.size
   claim 1 <= result <= track.size - at
   claim is_allowed(track, at, result, limit)

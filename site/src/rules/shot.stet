@@ -80,6 +80,9 @@ pub fn Shot.key_before(self, frame: Frame) -> Size {
   @keys.find_last_where(key => key.frame <= frame) else panic("the first key is on frame 1")
 }
 
+// The first key after a frame, if there is one.
+pub fn Shot.key_after(self, frame: Frame) -> read Key? { @keys.get(@key_before(frame) + 1) }
+
 // Refuses to cut off a key. Frames that are added go at the end, where the last pose is held.
 pub fn Shot.set_frame_count(edit self, count: Frame) -> Bool {
   claim result == every key in old @keys { key.frame <= count }

@@ -1,0 +1,129 @@
+import ./ease { Preset }
+import ./flags { flag_at, flagged }
+import ./helpers { level_shot, with_key_at }
+import ./shot { Key }
+
+fn simple() -> Shot { level_shot(15, [(1, 100.0), (9, 116.0), (13, 156.0)]) }
+
+fn limited(take shot: Shot, limit: Limit) -> Shot {
+  shot.jump_limit = limit
+  shot
+}
+
+fn after(taken: Size, latest: Shot) -> Plan { carried_on(Plan(simple()), taken, Plan(latest)) }
+
+// Each mark's place across, and its hold.
+fn marks_of(plan: Plan) -> Text {
+  plan.marks.map(mark => "{mark.spot.place.x}×{mark.hold}").join(" ")
+}
+
+test "the taken marks stay, and the rest close the gap by the next key" {
+  plan = after(2, with_key_at(simple(), 1, 122.0))
+  expect marks_of(plan) == "100.0×2 104.0×2 110.0×2 116.0×2 122.0×1 130.5×1 139.0×1 147.5×1 156.0×3"
+  expect jump_after(plan, 1) == 6.0 and flagged(plan) == []
+}
+
+test "the join moves to a hold's second frame if the first jump would be too long" {
+  plan = after(2, limited(simple(), 3.0))
+  expect marks_of(plan)
+    == "100.0×2 104.0×2 106.4×1 108.8×1 111.2×1 113.6×1 116.0×1 126.0×1 136.0×1 146.0×1 156.0×3"
+  expect is_overheld(plan, 0) and not is_overheld(plan, 1)
+  expect after(2, limited(simple(), 4.0)).marks == Plan(simple()).marks
+}
+
+test "a held mark is refused a first jump that's still too long, and a single frame isn't" {
+  expect after(2, limited(simple(), 2.0)) fails Refusal.long_jump(2, 2.4, 2.0)
+  expect jump_after(after(2, limited(simple(), 2.4)), 1) == 2.4
+  expect jump_after(after(5, with_key_at(simple(), 2, 516.0)), 4) == 100.0
+  expect after(9, level_shot(16, [
+    (1, 100.0), (9, 116.0), (13, 156.0), (16, 163.0),
+  ])) fails Refusal.long_jump(9, 7.0, 6.0)
+}
+
+test "distances go on along the bent arc" {
+  marks = after(2, with_key_at(simple(), 1, 116.0, y: 112.0)).marks[2..5]
+  expect marks.map(
+    mark => "{mark.frame}: {mark.spot.place.x} {mark.spot.place.y} {mark.spot.along}"
+  ) == ["5: 108.0 104.0 9.7", "7: 112.0 108.0 15.3", "9: 116.0 112.0 21.0"]
+}
+
+test "the gap is shared by distance, and not by time" {
+  var shot = simple()
+  shot.reshape_key(0, Key { ..shot.keys[0], ease: Preset.slow_in.ease })
+  expect marks_of(after(2, shot)).starts_with("100.0×2 104.0×2 109.8×2 114.0×2 116.0×1")
+}
+
+test "with no gap, or with nothing taken, the marks are just the open plan's" {
+  longer = level_shot(20, [(1, 100.0), (9, 116.0), (17, 156.0)])
+  expect after(3, longer).marks == Plan(longer).marks and Plan(longer).marks.size == 13
+  other = level_shot(4, [(1, 300.0), (3, 310.0)])
+  expect after(0, other) == Plan(other)
+}
+
+test "it's refused at the earliest taken frame whose key differs" {
+  key_b = Place { x: 116.0, y: 100.0 }
+  expect after(5, with_key_at(simple(), 1, 117.0)) fails Refusal.other_keys(9, key_b)
+  expect after(5, level_shot(15, [(1, 100.0), (13, 156.0)])) fails Refusal.other_keys(9, key_b)
+  expect after(5, level_shot(15, [(1, 100.0), (10, 116.0)])) fails Refusal.other_keys(9, key_b)
+  expect after(
+    each(2, 5),
+    level_shot(15, [(1, 100.0), (4, 116.0), (13, 156.0)]),
+  ) fails Refusal.other_keys(4, none)
+}
+
+test "a plan with no frame left is refused before anything else" {
+  expect after(9, level_shot(14, [
+    (1, 100.0), (9, 116.0), (13, 156.0),
+  ])) fails Refusal.no_frame_left(15, 14)
+  expect after(9, with_key_at(simple(), 0, 90.0)) fails Refusal.no_frame_left(15, 15)
+  expect after(2, limited(with_key_at(simple(), 0, 90.0), 0.1)) fails Refusal.other_keys(1, Place {
+    x: 100.0,
+    y: 100.0,
+  })
+}
+
+test "a finished shoot can wait for longer, or go on to another key" {
+  waiting = after(9, level_shot(20, [(1, 100.0), (9, 116.0), (13, 156.0)]))
+  expect marks_of(waiting).ends_with(" 146.0×1 156.0×3 156.0×5") and flagged(waiting) == []
+  going = after(9, level_shot(20, [(1, 100.0), (9, 116.0), (13, 156.0), (20, 163.0)]))
+  expect marks_of(going).ends_with(" 156.0×3 157.4×2 160.2×2 163.0×1")
+}
+
+test "with no key left, the puppet waits where it stands, which needn't be a key" {
+  plan = after(6, level_shot(15, [(1, 100.0), (9, 116.0)]))
+  expect marks_of(plan).ends_with(" 116.0×1 126.0×1 126.0×5") and flagged(plan) == []
+}
+
+fn pausing(until: Frame) -> Shot { level_shot(8, [(1, 100.0), (until, 100.0), (8, 108.0)]) }
+
+test "a longer pause is one more mark, with no flag" {
+  plan = carried_on(Plan(pausing(4)), 1, Plan(pausing(6)))
+  expect marks_of(plan) == "100.0×3 100.0×2 100.0×1 104.0×1 108.0×1" and flagged(plan) == []
+}
+
+test "a pause somewhere else is reached frame by frame" {
+  expect marks_of(after(2, with_key_at(simple(), 1, 100.0)))
+    .starts_with("100.0×2 104.0×2 102.7×2 101.3×2 100.0×1")
+}
+
+test "a wait that's taken stays unflagged when its pause has gone" {
+  waited = carried_on(Plan(pausing(4)), 1, Plan(pausing(6)))
+  plan = carried_on(waited, 2, Plan(with_key_at(pausing(6), 1, 103.0)))
+  expect marks_of(plan) == "100.0×3 100.0×2 103.0×2 108.0×1" and flagged(plan) == []
+}
+
+test "a first move is flagged like any other, and only a pause or the end makes a wait" {
+  waited = carried_on(Plan(pausing(4)), 1, Plan(pausing(5)))
+  expect flag_at(carried_on(waited, 2, Plan(with_key_at(pausing(5), 1, 110.0))), 1) == :jolt
+  stalled = after(2, with_key_at(simple(), 1, 104.0))
+  expect flagged(stalled).map(index => "{index} {flag_at(stalled, index)?.name else ""}")
+    == ["1 too_small", "2 too_small", "3 too_small", "4 jolt"]
+}
+
+test "she can carry on from marks that were carried on" {
+  var latest = with_key_at(simple(), 1, 112.0)
+  latest.gauge = 1.5
+  plan = carried_on(after(2, with_key_at(simple(), 1, 122.0)), 3, Plan(latest))
+  expect marks_of(plan).starts_with("100.0×2 104.0×2 110.0×2 111.0×2 112.0×1")
+  expect flagged(plan) == [2, 3]
+}
