@@ -1,7 +1,7 @@
 import ./ease { Preset }
 import ./flags { flag_at, flagged }
 import ./helpers { level_shot, with_key_at }
-import ./shot { Key }
+import ./shot { Key, Offset }
 
 fn simple() -> Shot { level_shot(15, [(1, 100.0), (9, 116.0), (13, 156.0)]) }
 
@@ -126,4 +126,17 @@ test "she can carry on from marks that were carried on" {
   plan = carried_on(after(2, with_key_at(simple(), 1, 122.0)), 3, Plan(latest))
   expect marks_of(plan).starts_with("100.0×2 104.0×2 110.0×2 111.0×2 112.0×1")
   expect flagged(plan) == [2, 3]
+}
+
+// Kept on ones, the same bend has a mark in the middle of each move that follows a hold.
+test "the drawn arc follows the bend between its marks" {
+  var arch = limited(simple(), 100.0)
+  arch.reshape_key(0, Key { ..arch.keys[0], leaving: Offset { y: 60.0 } })
+  arcs = after(2, arch).arcs()
+  arch.reshape_key(0, Key { ..arch.keys[0], is_on_ones: true })
+  on_ones = after(2, arch).marks
+  for (arc, mark) in [(arcs[2], on_ones[3]), (arcs[3], on_ones[5])] {
+    point = mark.spot.place.point()
+    expect (arc.at(arc.nearest(point)) - point).length() < 0.3
+  }
 }

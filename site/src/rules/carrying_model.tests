@@ -1,0 +1,151 @@
+// Generated shoots are carried on again and again, and judged by the ticket's own words.
+import ./bend { bent_track }
+import ./carrying { Refusal, carried_on }
+import ./curve { Curve, Tape }
+import ./ease { Ease }
+import ./flags { flag_at }
+import ./measure { Mm, Place, to_float }
+import ./plan { Mark, Plan }
+import ./shot { Key, Offset, Shot }
+import ./track { Spot, track_of }
+
+type Frames = Int where 1 <= it <= 6
+type Tenths = Int where 1 <= it <= 90
+type Manner = free | also_free | on_ones | pause
+data Stretch { frames: Frames, to: (Tenths, Tenths), bend: Tenths, ease: Ease, manner: Manner }
+
+// She takes some marks, and then replaces every key after those with these stretches.
+data Change {
+  taken: Frames,
+  stretches: [Stretch; 2],
+  keeps_keys: Bool,
+  rest: Frames,
+  limit: Tenths,
+}
+
+fn changed(kept: [Key], frames_taken: Int, change: Change) -> Shot {
+  var keys: List<Key> = kept, frame = frames_taken
+  for stretch in change.stretches[..if change.keeps_keys and kept.size > 1 { 0 } else { 2 }] {
+    edit from = keys[keys.size - 1]
+    from.leaving = Offset { y: Mm.units(stretch.bend) }
+    (from.ease, from.is_on_ones) = (stretch.ease, stretch.manner == :on_ones)
+    end = Place { x: Mm.units(1000 + stretch.to.0), y: Mm.units(1000 + stretch.to.1) }
+    frame += stretch.frames
+    next = Key { frame, place: if stretch.manner == :pause { from.place } else { end } }
+    keys.push(next)
+  }
+
+  var shot = Shot.of(frame + change.rest, keys) else panic("the keys are in order")
+  shot.jump_limit = Mm.units(change.limit)
+  shot
+}
+
+// Checks each time that she's allowed to carry on.
+fn each_time(changes: [Change], check: fn(Plan, Size, Plan)) {
+  first = Key { frame: 1, place: Place { x: 100.0, y: 100.0 } }
+  var shoot = Plan(changed([first], 1, changes[0]))
+  for change in changes[1..] {
+    taken = min(change.taken, shoot.marks.size)
+    frames = shoot.marks[..taken].sum(mark => mark.hold)
+    latest = changed(shoot.shot.keys.filter(key => key.frame <= frames), frames, change)
+    plan = carried_on(shoot, taken, Plan(latest)) catch refusal {
+      expect refusal is :long_jump(_, _, _) and shoot.marks[taken - 1].hold > 1
+      continue
+    }
+
+    check(shoot, taken, plan)
+    shoot = plan
+  }
+}
+
+fn is_short(from: Spot, to: Spot, limit: Mm) -> Bool {
+  to.along - from.along <= limit and from.place.squared_gap(to.place) <= limit.units * limit.units
+}
+
+// The place on every frame. bend.tests checks the bend itself.
+fn track_after(last: Mark, shot: Shot) -> List<Spot> {
+  end = last.frame + last.hold - 1
+  track = bent_track(shot, if last.hold > 2 { end } else { last.frame }, last.spot)
+  if last.hold != 2 or is_short(last.spot, track[end], shot.jump_limit) { return track }
+  bent_track(shot, end, last.spot)
+}
+
+// Each way is the frames on which its marks start, from this one on.
+fn ways_from(shot: Shot, track: [Spot], frame: Int, stand: Place) -> List<List<Int>> {
+  next = shot.keys.first_where(key => key.frame > frame) else return [[frame]]
+  key = shot.keys.last_where(key => key.frame <= frame) else panic("a key is on frame 1")
+  stays = key.place == next.place and (frame == key.frame or stand == key.place)
+  var rests = ways_from(shot, track, if stays { next.frame } else { frame + 1 }, stand)
+  if not stays and not key.is_on_ones and frame + 2 <= next.frame {
+    if is_short(track[frame - 1], track[frame + 1], shot.jump_limit) {
+      rests.append(ways_from(shot, track, frame + 2, stand))
+    }
+  }
+
+  rests.map(rest => [frame] + rest)
+}
+
+// Every way has the same pauses and waits, so it's no matter that those count as small here.
+fn score(track: [Spot], way: [Int], gauge: Mm) -> (Int, Int, Int) {
+  moves = List.filled_by(way.size - 1, i => (track[way[i] - 1], track[way[i + 1] - 1]))
+  (
+    moves.count(((from, to)) => {
+      to.along - from.along < gauge or from.place.squared_gap(to.place) < gauge.units * gauge.units
+    }),
+    way.size,
+    moves.sum(((from, to)) => (to.along - from.along).units.pow(2)),
+  )
+}
+
+test "the new marks are on the bent track, and no other way to hold them is better" (
+  changes: [Change; 4],
+) {
+  each_time(changes, (shoot, taken, plan) => {
+    last = shoot.marks[taken - 1]
+    track = track_after(last, plan.shot)
+    new = plan.marks[taken..]
+    expect plan.marks[..taken] == shoot.marks[..taken]
+    expect new.all(mark => mark.spot == Spot { ..track[mark.frame - 1], is_on_ones: false })
+    ways = ways_from(plan.shot, track, last.frame + last.hold, last.spot.place)
+    chosen = new.map(mark => Int(mark.frame))
+    expect ways.has(chosen)
+    expect ways.map(way => score(track, way, 0.5)).min() == score(track, chosen, 0.5)
+  })
+}
+
+test "a move that's taken is drawn as it was, and is too small only if it was" (
+  changes: [Change; 4],
+) {
+  each_time(changes, (shoot, taken, plan) => {
+    if shoot.moves is not none { expect plan.arcs()[..taken - 1] == shoot.arcs()[..taken - 1] }
+    for index in 0..taken - 1 {
+      expect (flag_at(plan, index) == :too_small) == (flag_at(shoot, index) == :too_small)
+    }
+  })
+}
+
+// Between two marks, a bent piece is only fitted, so it rounds off a corner. bend.tests checks
+// those.
+test "the drawn arc goes from mark to mark, and is the planned arc where that isn't bent" (
+  changes: [Change; 4],
+) {
+  each_time(changes, (shoot, taken, plan) => {
+    arcs = plan.arcs()
+    expect arcs.size == plan.marks.size - 1
+    for index, arc in arcs {
+      (from, to) = (plan.marks[index], plan.marks[index + 1])
+      expect arc.start == from.spot.place.point() and arc.end == to.spot.place.point()
+      if index + 1 < taken and shoot.moves is none { expect is_on_arc(arc, shoot.shot, from, to) }
+      if index >= taken and plan.marks[taken..=index].any(mark => mark.spot.is_key) {
+        expect is_on_arc(arc, plan.shot, from, to)
+      }
+    }
+  })
+}
+
+// The marks, the handles and the distances are each rounded.
+fn is_on_arc(piece: Curve, shot: Shot, from: Mark, to: Mark) -> Bool {
+  (whole, middle) = (shot.arc_after(shot.key_before(from.frame)), piece.at(0.5))
+  (whole.at(whole.nearest(middle)) - middle).length() < 0.15
+    and (Tape(piece).length() - to_float(to.spot.along - from.spot.along)).abs() < 0.35
+}
