@@ -1,8 +1,9 @@
 // How far she has got with taking the photographs, and what a shoot does when the plan changes.
 import json { Json }
+import ./carrying { Refusal, carried_on }
 import ./flags { flag_at, is_overheld }
-import ./plan { Mark, Plan, are_marks_for }
-import ./shot { Shot }
+import ./plan { Mark, Move, Plan, are_marks_for, are_moves_for }
+import ./shot { Frame, Shot }
 import ./track { is_within }
 
 // From the first photograph, the shoot keeps its own copy of the shot and its marks. Neither a
@@ -11,14 +12,22 @@ pub type Progress {
   shot: Shot? = none,
   pub readonly marks_done: Size = 0,
   marks: List<Mark>? = none,
+  // The first frame from which she last carried on. `shot` is then the one that was open.
+  pub readonly carried_from: Frame? = none,
+  moves: List<Move>? = none,
 }
   claim @marks is none
     or (@shot is some(shot) and @marks is some(marks) and are_marks_for(marks, shot))
-  // Nothing changes or drops that copy. To start again takes a new Progress.
-  claim every method { (old @shot) is none or @shot == old @shot }
-  claim every method { (old @marks) is none or @marks == old @marks }
+  claim @moves is none
+    or (@marks is some(marks) and @moves is some(moves) and are_moves_for(moves, marks))
+  // Only carrying on changes that copy, and nothing drops it. To start again takes a new Progress.
+  claim every method except [carry_on] { (old @shot) is none or @shot == old @shot }
+  claim every method except [carry_on] { (old @marks) is none or @marks == old @marks }
+  claim every method except [carry_on] {
+    @carried_from == old @carried_from and @moves == old @moves
+  }
   // If the marks are saved late, they're those that Shoot was already calling.
-  claim every method {
+  claim every method except [carry_on] {
     (old self).begun() is none or @begun()?.marks == (old self).begun()?.marks
   }
 
@@ -28,14 +37,14 @@ pub fn Progress.new() -> Progress { Progress {} }
 
 pub fn Progress.has_begun(self) -> Bool { @shot is not none }
 
-// The plan that she began with. The first release saved no marks, so a shoot of its is planned
-// again, which has to give what it gave then. saved_shoots.tests checks that.
+// The plan that she began or last carried on with. The first release saved no marks, so a shoot of
+// its is planned again, which has to give what it gave then. saved_shoots.tests checks that.
 fn Progress.begun(self) -> Plan? {
   claim result?.shot == @shot
   claim @marks is none or result?.marks == @marks
 
   shot = try @shot
-  if @marks is some(marks) { Plan.of(shot, marks) } else { Plan(shot) }
+  if @marks is some(marks) { Plan.of(shot, marks, moves: @moves) } else { Plan(shot) }
 }
 
 // The plan to call the marks from, where `latest` is the one that's open.
@@ -70,27 +79,54 @@ pub fn Progress.plan(self, latest: Plan) -> Plan {
   )
 }
 
+// Whether she has carried on, and the open plan still has the marks that it had then.
+pub fn Progress.follows(self, latest: Plan) -> Bool {
+  @carried_from is not none and @shot is some(shot) and Plan(shot).marks == latest.marks
+}
+
 pub type Change = marks | flags
 
-// What's different in the open plan since she began.
+// What's different in the open plan since she began, or last carried on.
 pub fn Progress.change(self, latest: Plan) -> Change? {
   claim if @begun() is some(begun) {
-    (result == :marks) == (begun.marks != latest.marks)
+    has_other_marks = begun.marks != latest.marks and not @follows(latest)
+    (result == :marks) == has_other_marks
       and (result is none)
-        == (begun.marks == latest.marks and every index in 0..begun.marks.size {
-          flag_at(begun, index) == flag_at(latest, index)
+        == (not has_other_marks and every index in 0..begun.marks.size {
+          flag_at(begun, index) == flag_at(@plan(latest), index)
         })
   } else {
     result is none
   }
 
   begun = try @begun()
-  if begun.marks != latest.marks { return :marks }
+  if begun.marks != latest.marks and not @follows(latest) { return :marks }
+  judged = if begun.marks == latest.marks { latest } else { @plan(latest) }
   for index in 0..begun.marks.size {
-    if flag_at(begun, index) != flag_at(latest, index) { return :flags }
+    if flag_at(begun, index) != flag_at(judged, index) { return :flags }
   }
 
   none
+}
+
+pub type Offer = ready(Plan) | refused(Refusal)
+
+// What carrying on with the open plan would give, if that has other marks.
+pub fn Progress.offer(self, latest: Plan) -> Offer? {
+  if @change(latest) != :marks { return none }
+  begun = try @begun()
+  plan = carried_on(begun, min(@marks_done, begun.marks.size), latest) catch refusal {
+    return Offer.refused(refusal)
+  }
+
+  Offer.ready(plan)
+}
+
+pub fn Progress.carry_on(edit self, latest: Plan) {
+  some(:ready(plan)) = @offer(latest) else return
+  taken = min(@marks_done, (@begun() else panic("an offer is made to a shoot")).marks.size)
+  (@shot, @marks, @moves) = (plan.shot, plan.marks, plan.moves)
+  (@marks_done, @carried_from) = (taken, plan.marks[taken].frame)
 }
 
 // The first mark that she takes settles the shot and its marks, and no later one changes them.

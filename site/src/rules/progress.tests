@@ -1,6 +1,6 @@
 import ./exposures { exposures_of }
 import ./flags { flagged, is_overheld }
-import ./helpers { Sketch, level_shot }
+import ./helpers { Sketch, level_shot, with_key_at }
 import ./shot { Key, Limit }
 import ./track
 
@@ -77,4 +77,57 @@ test "a shoot that was saved with too many marks done goes back from its last" {
   var progress = json.decode<Progress>(text.replace(`"marks_done":1`, `"marks_done":99`))
   progress.go_back()
   expect progress.marks_done == 3
+}
+
+fn simple() -> Shot { level_shot(15, [(1, 100.0), (9, 116.0), (13, 156.0)]) }
+
+fn with_taken(count: Int) -> Progress {
+  var progress = Progress()
+  for _ in 0..count { progress.finish_mark(simple()) }
+
+  progress
+}
+
+test "carrying on gives the shoot what was offered, until the open plan's marks change again" {
+  var progress = with_taken(2), shot = with_key_at(simple(), 1, 122.0)
+  (shot.title, shot.jump_limit) = ("Later", 7.0)
+  expect progress.offer(Plan(simple())) is none and Progress().offer(Plan(shot)) is none
+  some(:ready(offered)) = progress.offer(Plan(shot)) else panic("it's offered")
+  progress.carry_on(Plan(shot))
+  progress = json.decode<Progress>(json.encode(progress))
+  expect progress.plan(Plan(shot)) == offered and offered.shot == shot
+  expect progress.marks_done == 2 and progress.carried_from == 5
+  shot.title = "Later still"
+  expect progress.change(Plan(shot)) is none and progress.offer(Plan(shot)) is none
+  shot.gauge = 6.0
+  expect progress.change(Plan(shot)) == :flags and progress.offer(Plan(shot)) is none
+  expect progress.change(Plan(simple())) == :marks
+}
+
+test "marks that she has gone back over aren't taken, and going back doesn't reverse it" {
+  var progress = with_taken(3)
+  latest = Plan(with_key_at(simple(), 1, 122.0))
+  progress.go_back()
+  progress.carry_on(latest)
+  marks = progress.plan(latest).marks
+  expect marks[2].spot.place.x == 110.0
+  for _ in 0..3 { progress.go_back() }
+
+  expect progress.plan(latest).marks == marks and progress.carried_from == 5
+  progress.carry_on(Plan(simple()))
+  expect progress.plan(latest) == Plan(simple()) and progress.carried_from == 1
+}
+
+test "a refusal changes nothing" {
+  var progress = with_taken(5)
+  latest = Plan(with_key_at(simple(), 1, 117.0))
+  expect progress.offer(latest) is some(:refused(:other_keys(9, _)))
+  progress.carry_on(latest)
+  expect progress == with_taken(5)
+}
+
+test "a shoot that was saved with too many marks done carries on from its last" {
+  var progress = json.decode<Progress>(json.encode(with_taken(9)).replace(`done":9`, `done":99`))
+  progress.carry_on(Plan(level_shot(20, [(1, 100.0), (9, 116.0), (13, 156.0)])))
+  expect progress.marks_done == 9 and progress.carried_from == 16
 }

@@ -77,6 +77,22 @@ test "saved marks can't be read if they don't add up to the frames, or miss a ke
   expect read(shot, damaged) is none
 }
 
+test "a shoot can be carried on, whether it was saved with its marks or without" {
+  shot = level_shot(5, [(1, 100.0), (5, 104.0)])
+  saved: Text? = each(none, some(text_of(Plan(shot).marks)))
+  var progress = read(shot, saved) else panic("it can't be read")
+  progress.carry_on(Plan(level_shot(5, [(1, 100.0), (5, 108.0)])))
+  expect called_marks(progress).map(mark => mark.spot.place.x) == [100.0, 104.0, 108.0]
+}
+
+test "saved moves can't be read unless they join the marks, and each wait goes nowhere" {
+  shot = level_shot(4, [(1, 100.0), (2, 100.0), (3, 110.0)])
+  start = text_of(Plan(shot).marks) + `,"carried_from":2,"moves":`
+  curve = `{"curve":[{"x":103.0,"y":100.0},{"x":107.0,"y":100.0}]}`
+  expect read(shot, start + `["wait",` + curve + "]")?.carried_from == 2
+  expect read(shot, start + each("[]", `["wait"]`, `["wait","wait"]`)) is none
+}
+
 // It has curves, eases, pauses, cut eases and stretches on ones, or else is straight and even,
 // where ways to place the holds often tie.
 fn drawn_shot(edit dice: random.Rng) -> Shot {
