@@ -1,7 +1,7 @@
 // The shoot that's under way. It's saved, since a shot can take days.
 import storage
 import ./editor
-import ./rules/progress { Progress }
+import ./rules/progress { Offer, Progress }
 
 live progress = storage.slot("shoot", Progress(), area: :unsent)
 
@@ -11,6 +11,11 @@ pub live marks_done: Size = min(@progress.value.marks_done, @plan.marks.size)
 pub live is_finished = @marks_done == @plan.marks.size
 pub live frames_done = @plan.marks[..@marks_done].sum(mark => mark.hold)
 pub live change = @progress.value.change(editor.saved_plan)
+pub live carried_from = @progress.value.carried_from
+pub live follows_open_plan = @progress.value.follows(editor.saved_plan)
+
+// It's only worked out while it's being previewed.
+pub fn offer() -> Offer? { @progress.value.offer(editor.saved_plan) }
 
 // A shoot that was saved without its marks gets them now, and not only at her next photograph.
 task keep_marks {
@@ -31,5 +36,12 @@ pub action finish_mark() {
 }
 
 pub fn go_back() { @progress.change(it => it.go_back()) }
+
+// She accepts just what she saw, so nothing happens if another tab has only now taken a mark.
+pub fn carry_on() {
+  seen = copy @progress.value
+  latest = copy editor.saved_plan
+  @progress.change(it => if it == seen { it.carry_on(latest) })
+}
 
 pub fn start_again() { @progress.set(Progress()) }

@@ -1,5 +1,5 @@
 import json
-import test_tabs { BrowserTab, css, open_blank_tab }
+import test_tabs { BrowserTab, css, open_blank_tab, wait }
 import ./rules/helpers { level_shot }
 import ./rules/shot { Shot }
 import ./rules/vector { Vector }
@@ -42,6 +42,32 @@ pub fn start_drag(tab: BrowserTab, from: Vector, by: Vector) {
 pub fn drag_by(tab: BrowserTab, target: Str, by: Vector) {
   start_drag(tab, middle_of(tab, target), by)
   tab.pointer_up()
+}
+
+// Goes to Shoot, and takes some marks.
+pub fn take_marks(tab: BrowserTab, count: Int) {
+  tab.click("Shoot")
+  for _ in 0..count {
+    tab.click("Taken")
+    wait(1s)
+  }
+}
+
+// Goes to Plan, and enters one of a key's figures.
+pub fn edit_key(tab: BrowserTab, name: Str, field: Str, text: Str) {
+  tab.click("Plan")
+  tab.click("Key {name}")
+  enter(tab, field, text)
+}
+
+pub fn open_preview(tab: BrowserTab) {
+  tab.click("Shoot")
+  tab.click("Carry on with the new plan")
+}
+
+pub fn carry_on(tab: BrowserTab) {
+  open_preview(tab)
+  tab.click("Accept")
 }
 
 pub fn enter(tab: BrowserTab, field: Str, text: Str) {

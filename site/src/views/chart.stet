@@ -105,7 +105,7 @@ view Controls() {
 }
 
 // The order is the order of shooting, so no column sorts.
-fn column(field: Str, label: Str, width: data_table.Width) -> data_table.Column {
+pub fn column(field: Str, label: Str, width: data_table.Width) -> data_table.Column {
   data_table.column(field, label, sortable: false, width: width, numeric: true)
 }
 
@@ -141,7 +141,7 @@ view ExposureList() {
   </section>
 }
 
-view Cell(row: Exposure, field: Str) {
+pub view Cell(row: Exposure, field: Str) {
   match field {
     "mark" => if row.letter.is_empty() { "{row.mark}" } else { <b>"{row.letter}·{row.mark}"</b> }
     "first_frame" => "{row.frames()}"

@@ -7,6 +7,7 @@
   flex-direction: column;
   gap: 0.8rem;
   padding: 1.5rem;
+  outline: none;
   overflow-y: auto;
   background: var(--panel);
   border-left: 1px solid var(--border);

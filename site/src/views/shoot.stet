@@ -1,6 +1,7 @@
 // One mark at a time, in figures large enough to read from beside the set.
 import icons { Icon }
 import widgets/dialog
+import ../editor
 import ../rules/armature { Armature }
 import ../rules/exposures { exposure_at }
 import ../rules/flags { explain_flag, is_overheld, jump_after }
@@ -9,6 +10,7 @@ import ../rules/pins { pins_of }
 import ../rules/projection { Bounds, Projection, outline }
 import ../rules/vector { Vector }
 import ../shooting
+import ./carry_on { CarryOn }
 import ./graph_paper { GraphPaper }
 import ./measured { Measured }
 import ./pin_marks { Pins }
@@ -17,8 +19,11 @@ import ./puppet { Puppet }
 live plan = shooting.plan
 live is_finished = shooting.is_finished
 
+live her_marks =
+  "the marks that you {if shooting.carried_from is none { "began" } else { "carried on" }} with"
+
 fn start_again() {
-  marks = if shooting.change == :marks { "the marks that you began with, and " } else { "" }
+  marks = if @plan.marks != editor.saved_plan.marks { "{@her_marks}, and " } else { "" }
   is_sure = @is_finished
     or await dialog.confirm(
       "Start again from mark 1?",
@@ -32,16 +37,17 @@ fn start_again() {
 pub view Shoot() {
   <div class="shoot">
     <Picture index={min(shooting.marks_done, @plan.marks.size - 1)}/>
-    <section class="call" aria-label="This mark">
+    <section id="call" class="call" tabindex="-1" aria-label="This mark">
       if shooting.change is some(change) {
         <p class="alert warning">
           "The plan has changed since you began. "
           match change {
-            :marks => "These are still the marks that you began with. To shoot the new ones, start again."
+            :marks => "These are still {@her_marks}. To shoot the new ones, carry on or start again."
             :flags => "The marks are the same, but they're now flagged by your new limits."
           }
         </p>
       }
+      if shooting.change == :marks { <CarryOn on.accept={Window.focus("call")}/> }
       <div class="figures" aria-live="polite">
         if @is_finished {
           <h2>"That's the shot"</h2>

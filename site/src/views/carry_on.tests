@@ -1,0 +1,174 @@
+// The ticket's cases, as she'd meet them. carrying.tests has the rest of their figures.
+import json
+import test_tabs { BrowserTab, css, open_tab, wait }
+import ../rules/helpers { level_shot, with_key_at }
+import ../steps {
+  carry_on, edit_key, enter, open_preview, open_with, saved_shot, simple_shot, take_marks,
+}
+
+with test_tabs
+
+const offer = "Carry on with the new plan"
+
+fn call(tab: BrowserTab) -> Text {
+  tab.texts(css(".figures :is(h2, .large, .take)")).join(" | ")
+}
+
+fn facts(tab: BrowserTab) -> List<Text> { tab.texts(css(".new-marks dd")) }
+
+fn listed(tab: BrowserTab) -> List<Text> {
+  tab.texts(css(".new-marks tbody td"))
+    .filter(cell => not cell.is_empty())
+    .chunks(5)
+    .map(cells => cells.join(" | "))
+    .list()
+}
+
+fn with_taken(count: Int) -> BrowserTab {
+  tab = open_with(simple_shot())
+  take_marks(tab, count)
+  tab
+}
+
+fn set(tab: BrowserTab, field: Str, text: Str) {
+  tab.click("Plan")
+  enter(tab, field, text)
+}
+
+test "she sees the new marks first, and they're the shoot's only if she accepts" {
+  set_time_limit(120s)
+  tab = with_taken(2)
+  expect not tab.is_visible(offer)
+  edit_key(tab, "B", "Across, mm", "122")
+  saved = tab.stored(:unsent, "shoot")
+  open_preview(tab)
+  expect facts(tab) == ["Mark 3, at 110.0 across and 100.0 up", "6.0 mm", "7 marks", "None"]
+  tab.press("t")
+  tab.press("b")
+  tab.click("Cancel")
+  expect call(tab) == "Mark 3 of 9 | 108.0 | 100.0 | Take 2 frames (5–6)"
+  expect tab.stored(:unsent, "shoot") == saved and tab.count(css(".call .alert")) == 1
+  carry_on(tab)
+  expect tab.is_focused(css(".call")) and tab.count(css("dialog")) == 0
+  for _ in 0..2 {
+    expect call(tab) == "Mark 3 of 9 | 110.0 | 100.0 | Take 2 frames (5–6)"
+    expect tab.count(css(".call .alert")) == 0 and not tab.is_visible(offer)
+    tab.reload()
+    tab.click("Shoot")
+  }
+
+  expect saved_shot(tab) == with_key_at(simple_shot(), 1, 122.0)
+  tab.click("Start again")
+  expect tab.has_text(css("dialog"), "will forget the marks that you carried on with")
+}
+
+// Returns the reason that she's given.
+fn be_refused(tab: BrowserTab) -> Text {
+  saved = tab.stored(:unsent, "shoot")
+  open_preview(tab)
+  reason = tab.texts(css(".reason"))[0]
+  expect not tab.is_visible("Accept")
+  tab.click("Close")
+  expect tab.stored(:unsent, "shoot") == saved and tab.is_visible(offer)
+  reason
+}
+
+test "each refusal gives its figures, and changes nothing" {
+  set_time_limit(120s)
+  tab = with_taken(2)
+  set(tab, "Jump limit, mm", "2")
+  expect be_refused(tab)
+    == "Mark 2 was held, and the jump from it would be 2.4 mm, against a limit of 2.0."
+  edit_key(tab, "B", "On frame", "4")
+  expect be_refused(tab).ends_with("Frame 4 was taken with no key.")
+  take_marks(tab, 3)
+  tab.store(:unsent, "shot", json.encode(with_key_at(simple_shot(), 1, 117.0)))
+  expect be_refused(tab).ends_with("Frame 9 was taken as a key at 116.0 across and 100.0 up.")
+  take_marks(tab, 4)
+  tab.store(:unsent, "shot", json.encode(simple_shot()))
+  set(tab, "Frames", "14")
+  expect be_refused(tab).ends_with("15 frames are taken, and the plan has 14.")
+}
+
+test "a finished shoot can be carried on" {
+  set_time_limit(120s)
+  tab = with_taken(9)
+  set(tab, "Frames", "20")
+  open_preview(tab)
+  expect facts(tab) == ["Mark 10, at 156.0 across and 100.0 up", "0.0 mm", "1 mark", "None"]
+  tab.click("Accept")
+  tab.reload()
+  tab.click("Shoot")
+  expect call(tab) == "Mark 10 of 10 | 156.0 | 100.0 | Take 5 frames (16–20)"
+  expect tab.count(css(".call .alert")) == 0 and tab.is_visible("15 of 20 frames taken")
+}
+
+test "with no mark taken, the preview has the open plan's marks and no jump" {
+  tab = with_taken(1)
+  tab.click("Back")
+  edit_key(tab, "A", "Across, mm", "98")
+  open_preview(tab)
+  expect facts(tab)
+    == ["Mark 1, at 98.0 across and 100.0 up", "None, since no mark is taken", "9 marks", "None"]
+  tab.click("Accept")
+  expect call(tab) == "Mark 1 of 9, key A | 98.0 | 100.0 | Take 2 frames (1–2)"
+}
+
+test "she can carry on again, and neither Undo nor Back reverses it" {
+  set_time_limit(120s)
+  tab = with_taken(2)
+  edit_key(tab, "B", "Across, mm", "122")
+  carry_on(tab)
+  take_marks(tab, 1)
+  edit_key(tab, "B", "Across, mm", "112")
+  enter(tab, "Gauge, mm", "1.5")
+  open_preview(tab)
+  expect listed(tab)[..2] == ["4 | 7–8 | 2 | 111.0 | 100.0", "B·5 | 9 | 1 | 112.0 | 100.0"]
+  expect facts(tab)[2..] == ["6 marks", "2 moves"] and listed(tab).size == 6
+  expect tab.texts(css(".new-marks li")) == [
+    "The move to mark 4 is only 1.0 mm, and the gauge needs 1.5.",
+    "The move to mark 5 is only 1.0 mm, and the gauge needs 1.5.",
+  ]
+
+  tab.click("Accept")
+  for step in ["Undo", "Undo", "Back", "Back"] { tab.click(step) }
+
+  expect call(tab) == "Mark 2 of 9 | 104.0 | 100.0 | Take 2 frames (3–4)" and tab.is_visible(offer)
+  expect tab.has_text(css(".call .warning"), "These are still the marks that you carried on with.")
+  take_marks(tab, 1)
+  expect call(tab).starts_with("Mark 3 of 9 | 110.0")
+  take_marks(tab, 1)
+  expect call(tab).starts_with("Mark 4 of 9 | 111.0")
+}
+
+test "the preview leaves out the flags of moves that she has made" {
+  tab = open_with(level_shot(4, [(1, 50.0), (2, 50.2), (3, 53.0)]))
+  take_marks(tab, 2)
+  edit_key(tab, "C", "Across, mm", "54")
+  open_preview(tab)
+  expect facts(tab) == ["Mark 3, at 54.0 across and 100.0 up", "3.8 mm", "1 mark", "None"]
+}
+
+test "the preview follows another tab, and closes if that carries on" {
+  set_time_limit(120s)
+  tab = with_taken(2)
+  edit_key(tab, "B", "Across, mm", "120")
+  open_preview(tab)
+  other = open_tab("/")
+  take_marks(other, 1)
+  expect facts(tab)[0] == "Mark 4, at 114.0 across and 100.0 up"
+  carry_on(other)
+  expect tab.count(css("dialog")) == 0 and call(tab).starts_with("Mark 4 of 9 | 114.0")
+}
+
+test "accepting changes no mark that another tab has only just taken" {
+  tab = with_taken(3)
+  three_taken = tab.stored(:unsent, "shoot") else ""
+  tab.click("Back")
+  edit_key(tab, "B", "Across, mm", "120")
+  open_preview(tab)
+  tab.store(:unsent, "shoot", three_taken, is_heard: false)
+  tab.click("Accept")
+  expect tab.stored(:unsent, "shoot") == three_taken
+  expect facts(tab)[0] == "Mark 4, at 114.0 across and 100.0 up"
+}
