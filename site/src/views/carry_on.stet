@@ -8,6 +8,7 @@ import ../rules/plan { Plan }
 import ../rules/shot { max_frames }
 import ../shooting
 import ./chart { Cell, column }
+import ./rehearsal { Rehearsal }
 
 pub view CarryOn(on.accept) {
   var is_open = false
@@ -27,7 +28,10 @@ view Question(on.accept, on.close) {
   match outcome {
     :ready(plan) => <dialog.Dialog aria-label="Preview" class="preview" on.close={on.close()}>
       <h2 tabindex="-1" autofocus>"Carry on with these marks?"</h2>
-      <NewMarks plan={plan} taken={shooting.marks_done}/>
+      <div class="parts">
+        <Rehearsal plan={plan} taken={shooting.marks_done}/>
+        <NewMarks plan={plan} taken={shooting.marks_done}/>
+      </div>
       <footer>
         <button on.click={on.close()}>"Cancel"</button>
         <button

@@ -3,7 +3,8 @@ import json
 import test_tabs { BrowserTab, css, open_tab, wait }
 import ../rules/helpers { level_shot, with_key_at }
 import ../steps {
-  carry_on, edit_key, enter, open_preview, open_with, saved_shot, simple_shot, take_marks,
+  carry_on, edit_key, enter, middle_of, open_preview, open_with, saved_shot, simple_shot,
+  take_marks,
 }
 
 with test_tabs
@@ -15,6 +16,8 @@ fn call(tab: BrowserTab) -> Text {
 }
 
 fn facts(tab: BrowserTab) -> List<Text> { tab.texts(css(".new-marks dd")) }
+
+fn now(tab: BrowserTab) -> Text { tab.texts(css("dialog .now"))[0] }
 
 fn listed(tab: BrowserTab) -> List<Text> {
   tab.texts(css(".new-marks tbody td"))
@@ -147,6 +150,39 @@ test "the preview leaves out the flags of moves that she has made" {
   edit_key(tab, "C", "Across, mm", "54")
   open_preview(tab)
   expect facts(tab) == ["Mark 3, at 54.0 across and 100.0 up", "3.8 mm", "1 mark", "None"]
+}
+
+test "the preview draws the taken marks apart from the new, and plays them all at the plan's rate" {
+  set_time_limit(120s)
+  tab = with_taken(2)
+  edit_key(tab, "B", "Across, mm", "122")
+  enter(tab, "Per second", "2")
+  open_preview(tab)
+  expect tab.texts(css("dialog .taken .pin text")) == ["A·1", "2"]
+  expect tab.texts(css("dialog .new .pin text")).join(" ") == "3 4 B·5 6 7 8 C·9"
+  expect tab.count(css("dialog .taken .arc")) == 1 and tab.count(css("dialog .new .arc")) == 7
+  expect now(tab) == "Frame 4 of 15, mark 2, taken"
+  tab.set_frame_rate(20)
+  tab.click("Play")
+  wait(1250ms)
+  expect now(tab) == "Frame 6 of 15, mark 3, new"
+  third = middle_of(tab, css("dialog .new .pin:first-child .dot"))
+  expect (middle_of(tab, css("dialog .pointer")) - third).length() < 0.5
+  wait(5s)
+  tab.click("Stop")
+  wait(2s)
+  expect now(tab) == "Frame 1 of 15, mark 1, taken"
+}
+
+test "the preview fits a phone" {
+  tab = with_taken(2)
+  edit_key(tab, "B", "Across, mm", "122")
+  tab.resize(360, 740)
+  open_preview(tab)
+  box = tab.bounding_box(css("dialog"))
+  expect box.x >= 0.0
+    and box.x + box.width <= 360.0
+    and not tab.overflows_horizontally(css("dialog"))
 }
 
 test "the preview follows another tab, and closes if that carries on" {
