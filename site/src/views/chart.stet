@@ -18,8 +18,14 @@ table Source | choice: Str     | label: Str {
   shoot      | "The shoot"     | "The shoot's marks"
 }
 
-var chosen = Source.open_plan
-live has_choice = shooting.change == :marks and not shooting.is_finished
+var picked: Source? = none
+live chosen: Source = @picked else if shooting.follows_open_plan { :shoot } else { :open_plan }
+
+live has_choice = if shooting.follows_open_plan {
+  shooting.plan.marks != editor.saved_plan.marks
+} else {
+  shooting.change == :marks and not shooting.is_finished
+}
 
 // Whose marks these are, when there are two sets.
 live source: Source? = if @has_choice { @chosen } else { none }
@@ -27,11 +33,19 @@ live plan = if @source == :shoot { shooting.plan } else { editor.saved_plan }
 live pins = pins_of(@plan, Projection {}, text_size)
 live tiles = tiles_of(@plan, @paper.value)
 
-// The next choice that she's given begins at the open plan again.
-task forget_choice {
-  run while not @has_choice
+// This tells the shoot's marks from her old printout, even if they're the open plan's too.
+live carrying: Text? = if shooting.carried_from is some(frame)
+    and @plan.marks == shooting.plan.marks {
+  "Carried on from frame {frame}"
+} else {
+  none
+}
 
-  @chosen = :open_plan
+// What she picked doesn't count for the next choice that she's given, or once she has carried on.
+task forget_choice {
+  restart on @has_choice, shooting.follows_open_plan
+
+  if not @has_choice or shooting.follows_open_plan { @picked = none }
 }
 
 // These go on the paper too, since she can print without seeing this tab.
@@ -68,6 +82,7 @@ pub view Chart(is_shown: Bool) {
           <Sheet
             plan={@plan}
             source={@source?.label}
+            carrying={@carrying}
             pins={@pins}
             paper={@paper.value}
             tile={tile}
@@ -91,7 +106,7 @@ view Controls() {
     if @has_choice {
       <div class="segmented" role="group" aria-label="Marks to show">
         for source in Source.all {
-          <button aria-pressed={source == @chosen} on.click={@chosen = source}>
+          <button aria-pressed={source == @chosen} on.click={@picked = source}>
             {source.choice}
           </button>
         }
@@ -133,6 +148,7 @@ view ExposureList() {
     <h2>"Exposure list " <small>"{@plan.shot.title}"</small></h2>
     <p class="hint">
       if @source is some(source) { <b class="source">{source.label}</b> ". " }
+      if @carrying is some(note) { <b class="carrying">{note}</b> ". " }
       "In mm: across from the set's left, up from its floor, and along the arc."
     </p>
     <data_table.Table table={@table} label="Exposure list" cards={false} class="exposure-table">

@@ -3,7 +3,7 @@ import test_tabs { BrowserTab, css, wait }
 import ../rules/examples
 import ../rules/helpers { level_shot }
 import ../rules/vector { Vector }
-import ../steps { enter, middle_of, open_with, simple_shot }
+import ../steps { carry_on, edit_key, enter, middle_of, open_with, simple_shot, take_marks }
 
 with test_tabs
 
@@ -290,4 +290,88 @@ test "choosing the shoot leaves the spreadsheet alone, and doesn't carry over to
   enter(tab, "Jump limit, mm", "6")
   tab.click("Chart")
   expect tab.attribute("The open plan", "aria-pressed") == "true" and rows(tab).size == 9
+}
+
+// She takes two marks, and carries on with one of key B's figures changed.
+fn open_carried_on(field: Str, text: Str) -> BrowserTab {
+  tab = open_with(simple_shot())
+  take_marks(tab, 2)
+  edit_key(tab, "B", field, text)
+  carry_on(tab)
+  tab.click("Chart")
+  tab
+}
+
+fn places(tab: BrowserTab) -> Text {
+  rows(tab).map(row => row.split_text(" | ").list()[3]).join(" ")
+}
+
+fn on_sheet_and_list(frame: Int) -> List<Text> { List.filled(2, "Carried on from frame {frame}") }
+
+test "once she has carried on, the chart opens on the shoot, until the plan's marks change" {
+  set_time_limit(120s)
+  tab = open_carried_on("Across, mm", "122")
+  tab.reload()
+  tab.click("Chart")
+  expect places(tab) == "100.0 104.0 110.0 116.0 122.0 130.5 139.0 147.5 156.0"
+  expect tab.texts(css(".carrying")) == on_sheet_and_list(5)
+  expect tab.attribute("The shoot", "aria-pressed") == "true"
+    and tab.count(css(".chart .alert")) == 0
+  edit_key(tab, "B", "Across, mm", "120")
+  tab.click("Chart")
+  expect places(tab).starts_with("100.0 105.0") and tab.count(css(".carrying")) == 0
+  tab.click("The shoot")
+  expect tab.texts(css(".carrying")) == on_sheet_and_list(5)
+
+  // What she picks before she carries on again is forgotten.
+  tab.click("The open plan")
+  take_marks(tab, 1)
+  carry_on(tab)
+  tab.click("Chart")
+  expect places(tab).starts_with("100.0 104.0 110.0 115.0 120.0")
+  expect tab.texts(css(".carrying")) == on_sheet_and_list(7)
+  tab.click("The open plan")
+  expect places(tab).starts_with("100.0 105.0") and tab.count(css(".carrying")) == 0
+}
+
+test "the carried-on chart warns of just the taken holds, and stays when the shoot is finished" {
+  set_time_limit(120s)
+  tab = open_carried_on("Jump limit, mm", "3")
+  expect places(tab) == "100.0 104.0 106.4 108.8 111.2 113.6 116.0 126.0 136.0 146.0 156.0"
+  expect tab.texts(css(".sheet .pin:has(.square) text")) == ["A·1"]
+  take_marks(tab, 9)
+  expect tab.is_visible("That's the shot")
+  tab.click("Chart")
+  expect rows(tab).size == 11 and tab.is_visible("The open plan")
+}
+
+test "the printed arc goes through the taken marks, and bends to the new ones" {
+  set_time_limit(120s)
+  tab = open_carried_on("Up, mm", "112")
+  expect rows(tab)[2..5] == [
+    "3 | 5–6 | 2 | 108.0 | 104.0 | 9.7 | 5.6",
+    "4 | 7–8 | 2 | 112.0 | 108.0 | 15.3 | 5.7",
+    "B·5 | 9 | 1 | 116.0 | 112.0 | 21.0 | 10.4",
+  ]
+
+  tab.set_printing(true)
+  key_a = middles(tab, ".sheet .pin .dot")[0]
+  arcs = tab.bounding_boxes(css(".printed-arc"))
+  expect arcs[..3].map(arc => "{in_mm(arc.x + arc.width - key_a.x)} {in_mm(arc.y - key_a.y)}")
+    == ["4.0 0.0", "8.0 4.0", "12.0 8.0"]
+}
+
+test "if carrying on gives just the open plan's marks, there's one chart, which says where" {
+  set_time_limit(120s)
+  tab = open_with(simple_shot())
+  take_marks(tab, 3)
+  tab.click("Plan")
+  enter(tab, "Frames", "20")
+  edit_key(tab, "C", "On frame", "17")
+  carry_on(tab)
+  expect tab.texts(css(".figures :is(h2, .large, .take)"))
+    == ["Mark 4 of 13", "112.0", "100.0", "Take 2 frames (7–8)"]
+  tab.click("Chart")
+  expect rows(tab).size == 13 and not tab.is_visible("The shoot")
+  expect tab.texts(css(".carrying")) == on_sheet_and_list(7)
 }

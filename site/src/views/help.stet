@@ -19,6 +19,10 @@ pub view Help(on.close) {
         " A pose is held for two frames only if the next jump is within your limit. A move that's smaller than your gauge turns red."
       </li>
       <li><b>"Print the chart"</b>" at 100%, or follow the marks one at a time in Shoot."</li>
+      <li>
+        <b>"Change your mind."</b>
+        " If you change the plan halfway, Shoot can carry on with it from where the puppet stands."
+      </li>
     </ol>
     <shortcuts.Sheet commands={commands_for(:plan) + commands_for(:shoot)}/>
     <p class="hint">

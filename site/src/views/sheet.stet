@@ -11,6 +11,7 @@ import ./summary { sum_of_holds }
 pub view Sheet(
   plan: Plan,
   source: Str?,
+  carrying: Str?,
   pins: [Pin],
   paper: Paper,
   tile: Tile,
@@ -29,7 +30,13 @@ pub view Sheet(
     role="img"
     aria-label="Sheet {number} of {count}"
   >
-    <Heading plan={plan} source={source} width={size.x} sheet="Sheet {number} of {count}"/>
+    <Heading
+      plan={plan}
+      source={source}
+      carrying={carrying}
+      width={size.x}
+      sheet="Sheet {number} of {count}"
+    />
     <svg y={heading_height} width={window.x} height={window.y}>
       <GraphPaper projection={tile.projection()} size={window} text_size={text_size}/>
       if count > 1 { <Crosses window={window}/> }
@@ -58,12 +65,14 @@ pub view Sheet(
   </svg>
 }
 
-view Heading(plan: Plan, source: Str?, width: F64, sheet: Str) {
+view Heading(plan: Plan, source: Str?, carrying: Str?, width: F64, sheet: Str) {
   shot = plan.shot
   flags = flagged(plan).size
 
   // A long title is shrunk by a guess at its width, and the browser cuts off any excess.
-  room = width - if source is none { 25.0 } else { 60.0 }
+  room = width
+    - (if source is none { 25.0 } else { 60.0 })
+    - if carrying is none { 0.0 } else { 40.0 }
   title_size = (room / (0.7 * F64(shot.title.char_count() + 1))).clamp(3.0, 5.0)
 
   // These units are quarters of a millimetre, since a browser may enlarge tiny text.
@@ -72,6 +81,7 @@ view Heading(plan: Plan, source: Str?, width: F64, sheet: Str) {
       <span class="name" style.font-size="{title_size * 4.0}px">{shot.title}</span>
       <span class="number">
         if source is some(label) { <b class="source">{label}</b> " · " }
+        if carrying is some(note) { <b class="carrying">{note}</b> " · " }
         {sheet}
       </span>
     </div>

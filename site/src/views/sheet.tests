@@ -2,7 +2,7 @@
 import json
 import test_tabs { BrowserTab, css, wait }
 import ../rules/sheets { Paper }
-import ../steps { enter, open_with, simple_shot }
+import ../steps { carry_on, edit_key, enter, open_preview, open_with, simple_shot, take_marks }
 
 with test_tabs
 
@@ -103,4 +103,23 @@ test "any title is clear of the sheet's number on every paper" {
 
     tab.set_printing(false)
   }
+}
+
+test "the preview isn't printed, and a long title is clear of where she carried on" {
+  set_time_limit(120s)
+  tab = open_with(simple_shot())
+  enter(tab, "Name of the shot", long_title)
+  tab.click("Chart")
+  tab.type("Paper", "A4, tall")
+  take_marks(tab, 2)
+  edit_key(tab, "B", "Across, mm", "122")
+  plain = printout(tab)
+  open_preview(tab)
+  expect printout(tab) == plain
+  tab.click("Cancel")
+  carry_on(tab)
+  tab.set_printing(true)
+  expect tab.texts(css(".sheet .number"))
+    == ["The shoot's marks · Carried on from frame 5 · Sheet 1 of 1"]
+  expect is_title_clear(tab) and tab.bounding_box(css(".sheet .name")).width > 30.0
 }
