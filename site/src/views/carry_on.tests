@@ -185,6 +185,18 @@ test "the preview fits a phone" {
     and not tab.overflows_horizontally(css("dialog"))
 }
 
+test "a double click on a button that's over Taken takes no mark" {
+  tab = with_taken(2)
+  edit_key(tab, "B", "Across, mm", "122")
+  tab.resize(1280, 720)
+  open_preview(tab)
+  button = each("Accept", "Cancel")
+  taken = tab.bounding_box(css(".done"))
+  expect taken.y < middle_of(tab, button).y < taken.y + taken.height
+  tab.double_click(button)
+  expect tab.count(css("dialog")) == 0 and tab.is_visible("4 of 15 frames taken")
+}
+
 test "the preview follows another tab, and closes if that carries on" {
   set_time_limit(120s)
   tab = with_taken(2)
