@@ -1,9 +1,9 @@
 // Bends a shot's arc so that it starts where the puppet stands, and is itself again at the next
 // key.
 import ./curve { Curve, Tape }
-import ./measure { Place }
+import ./measure { Mm, Place }
 import ./shot { Frame, Key, Shot, arc_between }
-import ./track { Spot, track_of }
+import ./track { Spot, shows_keys, shows_stretch, track_of }
 import ./vector { Vector }
 
 // What's left of a stretch after the frame `join`. It has a `t` of its own, which is 0 at the join
@@ -54,37 +54,85 @@ pub fn is_waiting(shot: Shot, frame: Frame, stand: Place) -> Bool {
   shot.keys[shot.key_before(frame)].place == stand and next.place == stand
 }
 
+pub spec fn has_stretches_after(track: [Spot], shot: Shot, join: Frame) -> Bool {
+  every i in 1..shot.keys.size {
+    shot.keys[i - 1].frame <= join or shows_stretch(track, shot.keys[i - 1], shot.keys[i])
+  }
+}
+
 // The shot's track, for a puppet that's at `stand` on the frame `join`. Only later frames change.
 pub fn bent_track(shot: Shot, join: Frame, stand: Spot) -> List<Spot> {
   require join < shot.frame_count
+  claim result.size == shot.frame_count and shows_keys(result, shot.keys)
+  claim every at, spot in result { spot.is_on_ones == track_of(shot)[at].is_on_ones }
+  claim has_stretches_after(result, shot, join)
+
+  // From the next key on, the places are the shot's own, and so are the distances between them.
+  claim if shot.key_after(join) is some(key) {
+    every at in key.frame - 1..result.size {
+      (own, at_key) = (track_of(shot)[at], track_of(shot)[key.frame - 1])
+      result[at].place == own.place
+        and result[at].along.units - result[key.frame - 1].along.units
+          == own.along.units - at_key.along.units
+    }
+  }
+
+  // Until then, a puppet that's waiting stays where it is, and otherwise a figure with no gap is
+  // the shot's own.
+  claim every at in join..(shot.key_after(join)?.frame else shot.frame_count) {
+    (own, at_join) = (track_of(shot)[at].place, track_of(shot)[join - 1].place)
+    if is_waiting(shot, join, stand.place) {
+      result[at].place == stand.place and result[at].along == stand.along
+    } else {
+      (stand.place.x != at_join.x or result[at].place.x == own.x)
+        and (stand.place.y != at_join.y or result[at].place.y == own.y)
+    }
+  }
 
   planned = track_of(shot)
   end = shot.key_after(join)?.frame else shot.frame_count
-  var track = copy planned
-  if is_waiting(shot, join, stand.place) {
-    for at in join..end {
-      track[at] = Spot { ..planned[at], place: stand.place, along: stand.along }
-    }
+  prove every at in join..end - 1 { not planned[at].is_key }
+  between = if is_waiting(shot, join, stand.place) {
+    planned[join..end].map(spot => Spot { ..spot, place: stand.place, along: stand.along })
   } else if stand.place == planned[join - 1].place {
-    for at in join..end { track[at].along += stand.along - planned[join - 1].along }
+    moved_along(planned[join..end], stand.along - planned[join - 1].along)
   } else {
-    bend = Bend(shot, join, stand.place)
-    tape = Tape.along(t => bend.at(t))
-    for at in join..end {
-      t = bend.t_on(at + 1)
-      track[at].along = stand.along + measure.rounded(tape.distance_at(t))
+    Bend(shot, join, stand.place).spots(planned[join..end], planned[join - 1].place, stand)
+  }
 
-      // The key keeps its very place, and so does a figure that has no gap.
-      if at + 1 == end { continue }
-      place = Place.nearest(bend.at(t))
-      if stand.place.x != planned[join - 1].place.x { track[at].place.x = place.x }
-      if stand.place.y != planned[join - 1].place.y { track[at].place.y = place.y }
+  longer = between[between.size - 1].along - planned[end - 1].along
+  planned[..join] + between + moved_along(planned[end..], longer)
+}
+
+fn moved_along(spots: [Spot], by: Mm) -> List<Spot> {
+  spots.map(spot => Spot { ..spot, along: spot.along + by })
+}
+
+// `planned` has the frames after the join, as far as the key. That keeps its very place, and so
+// does a figure that has no gap.
+fn Bend.spots(self, planned: [Spot], at_join: Place, stand: Spot) -> List<Spot> {
+  claim result.size == planned.size
+  claim every i, spot in result {
+    own = planned[i]
+    spot.is_key == own.is_key
+      and spot.is_on_ones == own.is_on_ones
+      and (not own.is_key or spot.place == own.place)
+      and (stand.place.x != at_join.x or spot.place.x == own.place.x)
+      and (stand.place.y != at_join.y or spot.place.y == own.place.y)
+  }
+
+  tape = Tape.along(t => @at(t))
+  var spots = List<Spot>()
+  for i, own in planned {
+    t = @t_on(@join + 1 + i)
+    bent = if own.is_key { own.place } else { Place.nearest(@at(t)) }
+    place = Place {
+      x: if stand.place.x == at_join.x { own.place.x } else { bent.x },
+      y: if stand.place.y == at_join.y { own.place.y } else { bent.y },
     }
+
+    spots.push(Spot { ..own, place, along: stand.along + measure.rounded(tape.distance_at(t)) })
   }
 
-  for at in end..track.size {
-    track[at].along += track[end - 1].along - planned[end - 1].along
-  }
-
-  track
+  spots
 }

@@ -1,13 +1,18 @@
 // Carrying on with a changed plan. The marks that she has taken stay, and the rest come from the
 // open plan, bent to start where the puppet stands.
-import ./bend { Bend, bent_track, is_waiting }
+import ./bend { Bend, bent_track, has_stretches_after, is_waiting }
 import ./curve { Curve }
 import ./flags { is_overheld, jump_after }
 import ./measure { Mm, Place }
-import ./plan { Mark, Move, Plan, hold_at }
+import ./plan {
+  Mark, Move, Plan, are_marks_for, are_moves_for, follow_on, hold_at, is_still_if_paused,
+  label_keys, may_follow,
+}
 import ./shot { Frame, Limit, Shot }
-import ./track { Spot }
+import ./track { Spot, shows_keys, shows_stretch, track_of }
 import ./twos
+
+part proofs/carrying
 
 pub type Refusal =
   | no_frame_left(taken: Int, planned: Frame)
@@ -15,19 +20,96 @@ pub type Refusal =
   | other_keys(frame: Int, taken_key: Place?)
   | long_jump(mark: Int, jump: Mm, limit: Limit)
 
-// The marks to go on with, when she has taken the first `taken` of the shoot's.
-pub fn carried_on(shoot: Plan, taken: Size, latest: Plan) -> Plan fails Refusal {
-  require taken <= shoot.marks.size
+// The first `taken` marks are as they were. The plan is for the open shot, so its holds add up to
+// that shot's frames, and have its keys. From the last taken mark on, no hold breaks its limit.
+pub spec fn goes_on(plan: Plan, shoot: Plan, taken: Size, shot: Shot) -> Bool {
+  plan.shot == shot
+    and taken < plan.marks.size
+    and plan.marks[..taken] == shoot.marks[..taken]
+    and (taken == 0 or not is_overheld(plan, taken - 1))
+    and every i in taken + 1..plan.marks.size {
+      may_follow(plan.marks[i - 1], plan.marks[i].spot, shot.jump_limit)
+    }
+}
 
-  if taken == 0 { return latest }
-  (last, shot) = (shoot.marks[taken - 1], latest.shot)
+spec fn are_back_on_track(marks: [Mark], taken: Size, shot: Shot, track: [Spot]) -> Bool {
+  0 < taken <= marks.size and every mark in marks[taken..] {
+    if shot.key_after(marks[taken - 1].frame) is some(key) and key.frame <= mark.frame {
+      mark.frame <= track.size and mark.spot.place == track[mark.frame - 1].place
+    }
+  }
+}
+
+// Both shots have a key in one place on this frame, or neither has a key there.
+spec fn agree_on(frame: Int, one: Shot, other: Shot) -> Bool {
+  every key in one.keys { key.frame != frame or has_key(other, frame, key.place) }
+    and every key in other.keys { key.frame != frame or has_key(one, frame, key.place) }
+}
+
+spec fn has_key(shot: Shot, frame: Int, place: Place) -> Bool {
+  any key in shot.keys { key.frame == frame and key.place == place }
+}
+
+// The marks to go on with, when she has taken the first `taken` of the shoot's, and `shot` is
+// the one that's open.
+pub fn carried_on(shoot: Plan, taken: Size, shot: Shot) -> Plan fails Refusal {
+  require taken <= shoot.marks.size
+  claim if succeeds { goes_on(result, shoot, taken, shot) }
+  claim if taken == 0 { succeeds and result == Plan(shot) }
+
+  // From the next key on, the places are the open plan's.
+  claim if succeeds and taken > 0 { are_back_on_track(result.marks, taken, shot, track_of(shot)) }
+
+  // A move that's taken is a wait just if it was one. A new one is a wait just if it's in a pause
+  // where the puppet stands, or no key is left.
+  claim if succeeds and taken > 0 {
+    last = shoot.marks[taken - 1]
+    every i in 1..result.marks.size {
+      result.waits_after(i - 1)
+        == if i < taken {
+          shoot.waits_after(i - 1)
+        } else {
+          is_wait_until(result.marks[i], shot, last.frame, last.spot.place)
+        }
+    }
+  }
+
+  // It's refused for the first reason that applies, and only a held mark can be refused its jump.
+  spec done = shoot.marks[..taken].sum(mark => mark.hold)
+  spec has_room = shot.frame_count > done
+  spec has_same_keys = every frame in 1..=done { agree_on(frame, shoot.shot, shot) }
+  claim if succeeds { has_room and has_same_keys }
+  claim if fails refusal {
+    match refusal {
+      :no_frame_left(count, planned) =>
+        not has_room and count == done and planned == shot.frame_count
+      :other_keys(frame, taken_key) => has_room
+        and 1 <= frame <= done
+        and not agree_on(frame, shoot.shot, shot)
+        and every earlier in 1..frame { agree_on(earlier, shoot.shot, shot) }
+        and every place: Place { (taken_key == place) == has_key(shoot.shot, frame, place) }
+      :long_jump(mark, jump, limit) => has_room
+        and has_same_keys
+        and mark == taken
+        and shoot.marks[taken - 1].hold > 1
+        and jump > limit
+        and limit == shot.jump_limit
+    }
+  }
+
+  if taken == 0 { return Plan(shot) }
+  last = shoot.marks[taken - 1]
   frames = last.last_frame()
+  proof holds_add_up(shoot.marks[..taken], frames)
   if shot.frame_count <= frames { fail Refusal.no_frame_left(frames, shot.frame_count) }
   for frame in 1..=frames {
+    invariant every earlier in 1..frame { agree_on(earlier, shoot.shot, shot) }
+
     taken_key = key_on(shoot.shot, frame)
     if key_on(shot, frame) != taken_key { fail Refusal.other_keys(frame, taken_key) }
   }
 
+  proof taken_marks_fit(shoot, taken, shot)
   var plan = joined(shoot, taken, shot, if last.hold > 2 { frames } else { last.frame })
   if last.hold == 2 and is_overheld(plan, taken - 1) { plan = joined(shoot, taken, shot, frames) }
   if is_overheld(plan, taken - 1) {
@@ -38,15 +120,33 @@ pub fn carried_on(shoot: Plan, taken: Size, latest: Plan) -> Plan fails Refusal 
 }
 
 fn key_on(shot: Shot, frame: Int) -> Place? {
+  claim every place: Place { (result == place) == has_key(shot, frame, place) }
+
   shot.keys.first_where(key => key.frame == frame)?.place
 }
 
 fn joined(shoot: Plan, taken: Size, shot: Shot, join: Frame) -> Plan {
+  proved require taken <= shoot.marks.size and can_join(shoot.marks[..taken], shot, join)
+  claim result.shot == shot and are_continued(result.marks, shoot.marks[..taken], shot, join)
+  claim are_back_on_track(result.marks, taken, shot, track_of(shot))
+  claim every i in 1..result.marks.size {
+    result.waits_after(i - 1)
+      == if i < taken {
+        shoot.waits_after(i - 1)
+      } else {
+        is_wait_until(result.marks[i], shot, join, shoot.marks[taken - 1].spot.place)
+      }
+  }
+
   marks = with_new_marks(shoot.marks[..taken], shot, join)
   Plan.of(shot, marks, moves: taken_moves(shoot, taken) + new_moves(marks[taken - 1..], shot, join))
 }
 
 fn with_new_marks(taken: [Mark], shot: Shot, join: Frame) -> List<Mark> {
+  proved require can_join(taken, shot, join)
+  claim are_marks_for(result, shot) and are_continued(result, taken, shot, join)
+  claim are_back_on_track(result, taken.size, shot, track_of(shot))
+
   last = taken[taken.size - 1]
   track = bent_track(shot, join, last.spot)
   advice = twos.advise(track, shot.jump_limit, shot.gauge)
@@ -59,22 +159,52 @@ fn with_new_marks(taken: [Mark], shot: Shot, join: Frame) -> List<Mark> {
   }
 
   while at < track.size {
+    invariant at <= track.size and are_marks_until(marks, shot, at)
+    invariant marks.size >= taken.size and marks[..taken.size] == taken
+    invariant every mark in marks[taken.size..] {
+      mark.frame <= track.size and mark.spot.place == track[mark.frame - 1].place
+    }
+
+    invariant marks.size > taken.size or at == last.last_frame()
+    invariant have_fair_holds(marks, taken.size, shot)
+      and wait_if_asked(marks, taken.size, shot, join)
+    invariant if is_waiting(shot, join, last.spot.place) {
+      at + 1 >= (shot.key_after(join)?.frame else shot.frame_count + 1)
+    }
+
+    invariant if at < track.size {
+      before = marks[marks.size - 1]
+      is_still_if_paused(before.spot, track[at])
+        and (marks.size == taken.size or may_follow(before, track[at], shot.jump_limit))
+    }
+
     hold = hold_at(track, at, shot.jump_limit, advice[at].prefers_two)
+    proof pause_is_still(shot, join, track, at, at + hold)
     marks.push(Mark { frame: at + 1, hold, spot: Spot { ..track[at], is_on_ones: false } })
     at += hold
   }
 
+  proof holds_add_up(marks, at)
   marks
 }
 
 // The moves between the marks that she has taken, as the shoot drew them.
 fn taken_moves(shoot: Plan, taken: Size) -> List<Move> {
+  require 0 < taken <= shoot.marks.size
+  claim are_moves_for(result, shoot.marks[..taken])
+  claim every i, move in result { (move == :wait) == shoot.waits_after(i) }
+
   if shoot.moves is some(moves) { return moves[..taken - 1] }
   List.filled_by(taken - 1, i => planned_move(shoot.shot, shoot.marks[i], shoot.marks[i + 1]))
 }
 
 // The moves between these marks, of which only the first is taken.
 fn new_moves(marks: [Mark], shot: Shot, join: Frame) -> List<Move> {
+  claim result.size == marks.size - 1
+  claim every i, move in result {
+    (move == :wait) == is_wait_until(marks[i + 1], shot, join, marks[0].spot.place)
+  }
+
   stand = marks[0].spot.place
   end = shot.key_after(join)?.frame else shot.frame_count
   bend: Bend? = if is_waiting(shot, join, stand) { none } else { Bend(shot, join, stand) }
@@ -88,6 +218,8 @@ fn new_moves(marks: [Mark], shot: Shot, join: Frame) -> List<Move> {
 
 // Both marks are on the shot's own arc, so there's no gap to bend it.
 fn planned_move(shot: Shot, from: Mark, to: Mark) -> Move {
+  claim result != :wait
+
   move_along(Bend(shot, from.frame, from.spot.place).between(from.frame, to.frame))
 }
 

@@ -10,7 +10,7 @@ fn limited(take shot: Shot, limit: Limit) -> Shot {
   shot
 }
 
-fn after(taken: Size, latest: Shot) -> Plan { carried_on(Plan(simple()), taken, Plan(latest)) }
+fn after(taken: Size, latest: Shot) -> Plan { carried_on(Plan(simple()), taken, latest) }
 
 // Each mark's place across, and its hold.
 fn marks_of(plan: Plan) -> Text {
@@ -97,7 +97,7 @@ test "with no key left, the puppet waits where it stands, which needn't be a key
 fn pausing(until: Frame) -> Shot { level_shot(8, [(1, 100.0), (until, 100.0), (8, 108.0)]) }
 
 test "a longer pause is one more mark, with no flag" {
-  plan = carried_on(Plan(pausing(4)), 1, Plan(pausing(6)))
+  plan = carried_on(Plan(pausing(4)), 1, pausing(6))
   expect marks_of(plan) == "100.0×3 100.0×2 100.0×1 104.0×1 108.0×1" and flagged(plan) == []
 }
 
@@ -107,14 +107,14 @@ test "a pause somewhere else is reached frame by frame" {
 }
 
 test "a wait that's taken stays unflagged when its pause has gone" {
-  waited = carried_on(Plan(pausing(4)), 1, Plan(pausing(6)))
-  plan = carried_on(waited, 2, Plan(with_key_at(pausing(6), 1, 103.0)))
+  waited = carried_on(Plan(pausing(4)), 1, pausing(6))
+  plan = carried_on(waited, 2, with_key_at(pausing(6), 1, 103.0))
   expect marks_of(plan) == "100.0×3 100.0×2 103.0×2 108.0×1" and flagged(plan) == []
 }
 
 test "a first move is flagged like any other, and only a pause or the end makes a wait" {
-  waited = carried_on(Plan(pausing(4)), 1, Plan(pausing(5)))
-  expect flag_at(carried_on(waited, 2, Plan(with_key_at(pausing(5), 1, 110.0))), 1) == :jolt
+  waited = carried_on(Plan(pausing(4)), 1, pausing(5))
+  expect flag_at(carried_on(waited, 2, with_key_at(pausing(5), 1, 110.0)), 1) == :jolt
   stalled = after(2, with_key_at(simple(), 1, 104.0))
   expect flagged(stalled).map(index => "{index} {flag_at(stalled, index)?.name else ""}")
     == ["1 too_small", "2 too_small", "3 too_small", "4 jolt"]
@@ -123,7 +123,7 @@ test "a first move is flagged like any other, and only a pause or the end makes 
 test "she can carry on from marks that were carried on" {
   var latest = with_key_at(simple(), 1, 112.0)
   latest.gauge = 1.5
-  plan = carried_on(after(2, with_key_at(simple(), 1, 122.0)), 3, Plan(latest))
+  plan = carried_on(after(2, with_key_at(simple(), 1, 122.0)), 3, latest)
   expect marks_of(plan).starts_with("100.0×2 104.0×2 110.0×2 111.0×2 112.0×1")
   expect flagged(plan) == [2, 3]
 }

@@ -48,7 +48,7 @@ fn each_time(changes: [Change], check: fn(Plan, Size, Plan)) {
     taken = min(change.taken, shoot.marks.size)
     frames = shoot.marks[..taken].sum(mark => mark.hold)
     latest = changed(shoot.shot.keys.filter(key => key.frame <= frames), frames, change)
-    plan = carried_on(shoot, taken, Plan(latest)) catch refusal {
+    plan = carried_on(shoot, taken, latest) catch refusal {
       expect refusal is :long_jump(_, _, _) and shoot.marks[taken - 1].hold > 1
       continue
     }

@@ -59,7 +59,7 @@ fn have_keys(marks: [Mark], keys: [Key]) -> Bool {
 }
 
 // Just those marks are labeled as keys, and no mark on a key's frame is anywhere else.
-fn label_keys(marks: [Mark], keys: [Key]) -> Bool {
+pub fn label_keys(marks: [Mark], keys: [Key]) -> Bool {
   marks.all(mark => {
     mark.spot.is_key == keys.any(key => key.frame == mark.frame)
       and keys.all(key => key.frame != mark.frame or key.place == mark.spot.place)
@@ -67,7 +67,7 @@ fn label_keys(marks: [Mark], keys: [Key]) -> Bool {
 }
 
 // The marks cover frames 1 to `last`, with no frame skipped or taken twice.
-fn follow_on(marks: [Mark], last: Int) -> Bool {
+pub fn follow_on(marks: [Mark], last: Int) -> Bool {
   every i, mark in marks {
     mark.frame == if i == 0 { 1 } else { marks[i - 1].frame + marks[i - 1].hold }
   } and last == if marks.last() is some(mark) { mark.frame + mark.hold - 1 } else { 0 }
@@ -84,7 +84,7 @@ spec fn has_fair_holds(plan: Plan) -> Bool {
 // A pose lasts more than one frame only if the next jump is within the limit, both along the arc
 // and in a straight line. It lasts more than two only in a pause. This is spelled out apart from
 // the code that it checks.
-spec fn may_follow(mark: Mark, next: Spot, limit: Mm) -> Bool {
+pub spec fn may_follow(mark: Mark, next: Spot, limit: Mm) -> Bool {
   along = next.along.units - mark.spot.along.units
   across = next.place.x.units - mark.spot.place.x.units
   up = next.place.y.units - mark.spot.place.y.units
@@ -110,7 +110,7 @@ spec fn suits_stretch(mark: Mark, from: Key, to: Key) -> Bool {
 }
 
 // A pause goes no way along the arc.
-fn is_still_if_paused(from: Spot, to: Spot) -> Bool {
+pub fn is_still_if_paused(from: Spot, to: Spot) -> Bool {
   not (from.is_key and to.is_key and from.place == to.place) or from.along == to.along
 }
 

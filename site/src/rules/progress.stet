@@ -1,6 +1,6 @@
 // How far she has got with taking the photographs, and what a shoot does when the plan changes.
 import json { Json }
-import ./carrying { Refusal, carried_on }
+import ./carrying { Refusal, carried_on, goes_on }
 import ./flags { flag_at, is_overheld }
 import ./plan { Mark, Move, Plan, are_marks_for, are_moves_for }
 import ./shot { Frame, Shot }
@@ -30,6 +30,15 @@ pub type Progress {
   claim every method except [carry_on] {
     (old self).begun() is none or @begun()?.marks == (old self).begun()?.marks
   }
+  // Not even carrying on changes a mark that she has taken.
+  claim every method {
+    if (old self).begun() is some(before) {
+      taken = min(old @marks_done, before.marks.size)
+      @begun() is some(after)
+        and taken <= after.marks.size
+        and after.marks[..taken] == before.marks[..taken]
+    }
+  }
 
 pub Progress is Json
 
@@ -41,7 +50,7 @@ pub fn Progress.has_begun(self) -> Bool { @shot is not none }
 // its is planned again, which has to give what it gave then. saved_shoots.tests checks that.
 fn Progress.begun(self) -> Plan? {
   claim result?.shot == @shot
-  claim @marks is none or result?.marks == @marks
+  claim @marks is none or (result?.marks == @marks and result?.moves == @moves)
 
   shot = try @shot
   if @marks is some(marks) { Plan.of(shot, marks, moves: @moves) } else { Plan(shot) }
@@ -101,7 +110,7 @@ pub fn Progress.change(self, latest: Plan) -> Change? {
 
   begun = try @begun()
   if begun.marks != latest.marks and not @follows(latest) { return :marks }
-  judged = if begun.marks == latest.marks { latest } else { @plan(latest) }
+  judged = @plan(latest)
   for index in 0..begun.marks.size {
     if flag_at(begun, index) != flag_at(judged, index) { return :flags }
   }
@@ -113,9 +122,15 @@ pub type Offer = ready(Plan) | refused(Refusal)
 
 // What carrying on with the open plan would give, if that has other marks.
 pub fn Progress.offer(self, latest: Plan) -> Offer? {
+  claim (result is not none) == (@change(latest) == :marks)
+  claim if result is some(:ready(plan)) {
+    @begun() is some(begun)
+      and goes_on(plan, begun, min(@marks_done, begun.marks.size), latest.shot)
+  }
+
   if @change(latest) != :marks { return none }
   begun = try @begun()
-  plan = carried_on(begun, min(@marks_done, begun.marks.size), latest) catch refusal {
+  plan = carried_on(begun, min(@marks_done, begun.marks.size), latest.shot) catch refusal {
     return Offer.refused(refusal)
   }
 
@@ -123,6 +138,17 @@ pub fn Progress.offer(self, latest: Plan) -> Offer? {
 }
 
 pub fn Progress.carry_on(edit self, latest: Plan) {
+  // The shoot gets just what was offered, and she's at its first new mark. Otherwise nothing
+  // changes.
+  claim if (old self).offer(latest) is some(:ready(offered)) {
+    @begun() == offered
+      and (old self).begun() is some(before)
+      and @marks_done == min(old @marks_done, before.marks.size)
+      and @carried_from == offered.marks[@marks_done].frame
+  } else {
+    identical(self, old self)
+  }
+
   some(:ready(plan)) = @offer(latest) else return
   taken = min(@marks_done, (@begun() else panic("an offer is made to a shoot")).marks.size)
   (@shot, @marks, @moves) = (plan.shot, plan.marks, plan.moves)

@@ -317,6 +317,9 @@ test "once she has carried on, the chart opens on the shoot, until the plan's ma
   expect tab.texts(css(".carrying")) == on_sheet_and_list(5)
   expect tab.attribute("The shoot", "aria-pressed") == "true"
     and tab.count(css(".chart .alert")) == 0
+  tab.click("The open plan")
+  expect places(tab).starts_with("100.0 105.5") and tab.count(css(".carrying")) == 0
+  tab.reload()
   edit_key(tab, "B", "Across, mm", "120")
   tab.click("Chart")
   expect places(tab).starts_with("100.0 105.0") and tab.count(css(".carrying")) == 0

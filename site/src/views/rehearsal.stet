@@ -27,7 +27,8 @@ pub view Rehearsal(plan: Plan, taken: Size) {
   live armature = Armature.under(@points)
   live text_size = if @size.x < 500.0 { 9.0 } else { 11.0 }
   live projection = Projection.fitting(Bounds.around(@points), @size, max_reach * @text_size)
-  live pins = pins_of(plan, @projection, @text_size, stride: stride_for(plan, @projection, @text_size))
+  live pins =
+    pins_of(plan, @projection, @text_size, stride: stride_for(plan, @projection, @text_size))
 
   task play {
     run while @is_playing
@@ -73,6 +74,8 @@ pub view Rehearsal(plan: Plan, taken: Size) {
         if @mark < taken { "taken" } else { "new" }
       </p>
     </div>
-    <p class="hint">"Taken marks are grey, on a dashed arc. New ones are in colour, on a solid arc."</p>
+    <p class="hint">
+      "Taken marks are grey, on a dashed arc. New ones are in colour, on a solid arc."
+    </p>
   </div>
 }

@@ -1,0 +1,96 @@
+// Why the taken marks and the new ones together make a plan for the open shot.
+part of carrying
+
+// All that's true of a plan's marks, as far as the frame `last`.
+spec fn are_marks_until(marks: [Mark], shot: Shot, last: Int) -> Bool {
+  follow_on(marks, last)
+    and label_keys(marks, shot.keys)
+    and every key in shot.keys {
+      key.frame > last
+        or any mark in marks { mark.frame == key.frame and mark.spot.place == key.place }
+    }
+    and every i in 1..marks.size { is_still_if_paused(marks[i - 1].spot, marks[i].spot) }
+}
+
+// The taken marks suit the shot, which has more frames, and `join` is a frame of the last one.
+spec fn can_join(taken: [Mark], shot: Shot, join: Int) -> Bool {
+  last = taken.last() else return false
+  are_marks_until(taken, shot, last.last_frame())
+    and last.frame <= join <= last.last_frame() < shot.frame_count
+    and every key in shot.keys { key.frame <= last.frame or key.frame > last.last_frame() }
+}
+
+spec fn are_continued(marks: [Mark], taken: [Mark], shot: Shot, join: Frame) -> Bool {
+  0 < taken.size < marks.size
+    and marks[..taken.size] == taken
+    and have_fair_holds(marks, taken.size, shot)
+    and wait_if_asked(marks, taken.size, shot, join)
+}
+
+// No new mark is held before too long a jump.
+spec fn have_fair_holds(marks: [Mark], taken: Size, shot: Shot) -> Bool {
+  every i in taken + 1..marks.size { may_follow(marks[i - 1], marks[i].spot, shot.jump_limit) }
+}
+
+// Whether the puppet, which is at `stand` at the join, is to wait there until this mark.
+spec fn is_wait_until(mark: Mark, shot: Shot, join: Frame, stand: Place) -> Bool {
+  is_waiting(shot, join, stand)
+    and mark.frame <= (shot.key_after(join)?.frame else shot.frame_count)
+}
+
+spec fn wait_if_asked(marks: [Mark], taken: Size, shot: Shot, join: Frame) -> Bool {
+  0 < taken <= marks.size and every i in taken..marks.size {
+    stand = marks[taken - 1].spot
+    if is_wait_until(marks[i], shot, join, stand.place) {
+      marks[i].spot.place == stand.place and marks[i].spot.along == stand.along
+    }
+  }
+}
+
+proof fn holds_add_up(marks: [Mark], last: Int) {
+  require follow_on(marks, last)
+  claim marks.sum(mark => mark.hold) == last
+  decreases marks.size
+
+  if marks.size > 0 {
+    holds_add_up(marks[..marks.size - 1], marks[marks.size - 1].frame - 1)
+  }
+}
+
+proof fn taken_marks_fit(shoot: Plan, taken: Size, shot: Shot) {
+  require 0 < taken <= shoot.marks.size
+
+  spec last = shoot.marks[taken - 1]
+
+  require every frame in 1..=last.last_frame() { agree_on(frame, shoot.shot, shot) }
+
+  claim are_marks_until(shoot.marks[..taken], shot, last.last_frame())
+  claim every key in shot.keys { key.frame <= last.frame or key.frame > last.last_frame() }
+
+  prove every i in taken..shoot.marks.size { shoot.marks[i].frame > last.last_frame() }
+  prove every i in 0..taken { shoot.marks[i].frame <= last.frame }
+  prove every mark in shoot.marks[..taken] { agree_on(mark.frame, shoot.shot, shot) }
+  prove label_keys(shoot.marks[..taken], shot.keys)
+  prove every key in shot.keys {
+    key.frame > last.last_frame() or has_key(shoot.shot, key.frame, key.place)
+  } by {
+    prove key.frame > last.last_frame() or agree_on(key.frame, shoot.shot, shot)
+  }
+}
+
+// A pause that starts after the join goes no way along the bent arc.
+proof fn pause_is_still(shot: Shot, join: Frame, track: [Spot], at: Size, next: Size) {
+  require shows_keys(track, shot.keys) and has_stretches_after(track, shot, join)
+  require join <= at < next <= track.size
+  require every between in at + 1..next { not track[between].is_key }
+
+  claim next == track.size or is_still_if_paused(track[at], track[next])
+
+  if next < track.size and track[at].is_key and track[next].is_key {
+    index = shot.key_before(at + 1)
+    prove shot.keys[index].frame == at + 1
+    prove index + 1 < shot.keys.size and track[shot.keys[index + 1].frame - 1].is_key
+    prove shot.keys[index + 1].frame == next + 1
+    prove shows_stretch(track, shot.keys[index], shot.keys[index + 1])
+  }
+}
