@@ -73,8 +73,6 @@ proof fn taken_marks_fit(shoot: Plan, taken: Size, shot: Shot) {
   prove label_keys(shoot.marks[..taken], shot.keys)
   prove every key in shot.keys {
     key.frame > last.last_frame() or has_key(shoot.shot, key.frame, key.place)
-  } by {
-    prove key.frame > last.last_frame() or agree_on(key.frame, shoot.shot, shot)
   }
 }
 
@@ -88,9 +86,6 @@ proof fn pause_is_still(shot: Shot, join: Frame, track: [Spot], at: Size, next: 
 
   if next < track.size and track[at].is_key and track[next].is_key {
     index = shot.key_before(at + 1)
-    prove shot.keys[index].frame == at + 1
     prove index + 1 < shot.keys.size and track[shot.keys[index + 1].frame - 1].is_key
-    prove shot.keys[index + 1].frame == next + 1
-    prove shows_stretch(track, shot.keys[index], shot.keys[index + 1])
   }
 }
