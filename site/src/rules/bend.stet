@@ -8,7 +8,16 @@ import ./vector { Vector }
 
 // What's left of a stretch after the frame `join`. It has a `t` of its own, which is 0 at the join
 // and 1 at the next key. On the whole stretch's arc, the join is at `start`.
-pub type Bend { from: Key, to: Key, join: Frame, arc: Curve, tape: Tape, start: F64, gap: Vector }
+pub type Bend {
+  from: Key,
+  to: Key,
+  join: Frame,
+  arc: Curve,
+  tape: Tape,
+  start: F64,
+  gap: Vector,
+  counts_frames: Bool,
+}
 
 pub fn Bend.new(shot: Shot, join: Frame, stand: Place) -> Bend {
   require join < shot.last_key().frame
@@ -17,8 +26,14 @@ pub fn Bend.new(shot: Shot, join: Frame, stand: Place) -> Bend {
   (from, to) = (shot.keys[index], shot.keys[index + 1])
   arc = arc_between(from, to)
   tape = Tape(arc)
-  start = tape.t_at(tape.length() * progress_on(join, from, to))
-  Bend { from, to, join, arc, tape, start, gap: stand.point() - arc.at(start) }
+  passed = tape.length() * progress_on(join, from, to)
+  start = tape.t_at(passed)
+
+  // If there's no distance left to share the gap over, or none in the plan's rounded figures, it's
+  // shared over the frames.
+  counts_frames = measure.rounded(tape.length() - passed) == 0.0
+    or measure.rounded(tape.length()) == measure.rounded(passed)
+  Bend { from, to, join, arc, tape, start, gap: stand.point() - arc.at(start), counts_frames }
 }
 
 fn progress_on(frame: Frame, from: Key, to: Key) -> F64 {
@@ -27,17 +42,14 @@ fn progress_on(frame: Frame, from: Key, to: Key) -> F64 {
 
 fn Bend.distance_left(self, arc_t: F64) -> F64 { @tape.length() - @tape.distance_at(arc_t) }
 
-// With no distance to share the gap over, it's shared over the frames.
-fn Bend.counts_frames(self) -> Bool { measure.rounded(@distance_left(@start)) == 0.0 }
-
 fn Bend.t_on(self, frame: Frame) -> F64 {
-  if frame == @to.frame or @counts_frames() { return F64(frame - @join) / F64(@to.frame - @join) }
+  if frame == @to.frame or @counts_frames { return F64(frame - @join) / F64(@to.frame - @join) }
   (@tape.t_at(@tape.length() * progress_on(frame, @from, @to)) - @start) / (1.0 - @start)
 }
 
 fn Bend.at(self, t: F64) -> Vector {
   arc_t = @start + (1.0 - @start) * t
-  share = if @counts_frames() { 1.0 - t } else { @distance_left(arc_t) / @distance_left(@start) }
+  share = if @counts_frames { 1.0 - t } else { @distance_left(arc_t) / @distance_left(@start) }
   measure.on_set(@arc.at(arc_t) + @gap * share)
 }
 

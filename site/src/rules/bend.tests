@@ -30,6 +30,24 @@ test "a large gap closes evenly over a distance of only a tenth or two" {
     == ["140.0", "130.0", "120.0", "110.0", "100.0"]
 }
 
+// Over 0.05 mm is left, but both ends of it round to the same figure.
+test "frames are counted if the plan's figures show no distance to the key" {
+  var shot = level_shot(9, [(1, 0.2), (4, 0.3), (9, 0.2)])
+  end = Place { x: 0.2, y: 0.1 }
+  shot.reshape_key(0, Key { frame: 1, place: end })
+  shot.reshape_key(1, Key {
+    frame: 4,
+    place: Place { x: 0.3, y: 0.0 },
+    leaving: Offset { y: 0.2 },
+    ease: ease.shaped(30, 6, 0, 27),
+  })
+
+  shot.reshape_key(2, Key { frame: 9, place: end, arriving: Offset { x: 0.1 } })
+  planned = track_of(shot)
+  expect planned[6].along == planned[8].along
+  expect bent_track(shot, 7, standing(0.0, 100.1))[7].place.y == 50.1
+}
+
 test "with no key left, the puppet stays where it is" {
   shot = level_shot(6, [(1, 100.0), (3, 104.0)])
   expect figures(bent_track(shot, 4, standing(120.0, 90.0))[4..])
