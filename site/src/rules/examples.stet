@@ -96,6 +96,7 @@ pub fn blank(like: Shot) -> Shot {
   ])
 
   (shot.rate, shot.jump_limit, shot.gauge) = (like.rate, like.jump_limit, like.gauge)
+  shot.mark_step = like.mark_step
   shot
 }
 

@@ -1,4 +1,4 @@
-import ./measure { Across, Place, Up }
+import ./measure { Across, MarkStep, Mm, Place, Up }
 import ./shot { Frame, Key, Limit, Offset, Shot }
 
 // A shot along a level line, from each key's frame and x.
@@ -12,6 +12,27 @@ pub fn with_key_at(shot: Shot, index: Size, x: Across, y: Up = 100.0) -> Shot {
   var moved = copy shot
   moved.reshape_key(index, Key { ..shot.keys[index], place: Place { x, y } })
   moved
+}
+
+pub fn rounded_to(take shot: Shot, step: MarkStep) -> Shot {
+  shot.mark_step = step
+  shot
+}
+
+// Its marks are a third of a millimetre off the whole ones.
+pub fn in_thirds() -> Shot { level_shot(13, [(1, 100.0), (13, 120.0)]) }
+
+// Rounding by search: of the multiples on either side of each figure, the nearest, or the higher.
+pub fn nearest_on_scale(place: Place, step: MarkStep) -> Place {
+  [x, y] = [place.x.units, place.y.units].map(figure => {
+    List
+        .filled_by(21, i => figure + 10 - i)
+        .filter(other => other % step.units == 0)
+        .min_by(other => (other - figure).abs())
+      else panic("a multiple is within a millimetre")
+  }) else panic("a place has two figures")
+
+  Place { x: Mm.units(x), y: Mm.units(y) }
 }
 
 pub fn key_frames(shot: Shot) -> List<Int> { shot.keys.map(key => Int(key.frame)) }

@@ -3,7 +3,7 @@ import ./curve { Tape }
 import ./ease { Ease }
 import ./measure { Place }
 import ./shot { Frame, Key, Shot }
-import ./track { track_of }
+import ./track { fine_track_of }
 import ./vector { Vector }
 
 pub fn can_add_key(shot: Shot, frame: Frame) -> Bool {
@@ -141,7 +141,7 @@ pub fn delete_key(edit shot: Shot, index: Size) {
 
 // The frame between a key and the next on which the puppet is nearest to a point, if there's any.
 pub fn frame_near(shot: Shot, index: Size, point: Vector) -> Frame? {
-  track = track_of(shot)
+  track = fine_track_of(shot)
   (from, to) = (shot.keys[index].frame, shot.keys[index + 1].frame)
   between = List.filled_by(to - from - 1, i => from + 1 + i)
   Frame.of(try between.min_by(frame => (track[frame - 1].place.point() - point).length()))

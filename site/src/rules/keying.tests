@@ -4,6 +4,7 @@ import ./flags { flagged }
 import ./helpers { Sketch, key_frames, level_shot }
 import ./plan { Plan }
 import ./shot { Offset }
+import ./track { track_of }
 
 fn paused_frames(shot: Shot) -> Int {
   List

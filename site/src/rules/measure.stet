@@ -11,6 +11,9 @@ pub const set_height: Mm = 500.0
 pub type Across = Mm where 0.0 <= it <= set_width, "The set is 0 to 800 mm across."
 pub type Up = Mm where 0.0 <= it <= set_height, "The set is 0 to 500 mm high."
 
+// What the marks between keys are rounded to, so that she can read them on her gauge's scale.
+pub type MarkStep = Mm where it == 0.1 or it == 0.5 or it == 1.0, "The step is 0.1, 0.5 or 1 mm."
+
 // A place is measured from the set's left edge, and up from its floor.
 pub data Place { x: Across, y: Up }
 pub Place is Json
@@ -29,6 +32,16 @@ pub fn on_set(point: Vector) -> Vector {
   Vector { x: point.x.clamp(0.0, to_float(set_width)), y: point.y.clamp(0.0, to_float(set_height)) }
 }
 
+// The set's edges are multiples of every step, so this is on the set too.
+pub fn Place.rounded_to(self, step: MarkStep) -> Place {
+  Place { x: nearest_multiple(@x, step), y: nearest_multiple(@y, step) }
+}
+
+// A half goes up.
+fn nearest_multiple(length: Mm, step: MarkStep) -> Mm {
+  Mm.units((length.units + step.units / 2) / step.units * step.units)
+}
+
 pub fn Place.point(self) -> Vector { Vector { x: to_float(@x), y: to_float(@y) } }
 
 // The square of the straight distance, in tenths of a millimetre. Unlike its root, it's exact.
@@ -41,6 +54,9 @@ pub fn Place.squared_gap(self, other: Place) -> Int {
 expect Place.nearest(Vector { x: 12.34, y: 5.67 }) == Place { x: 12.3, y: 5.7 }
 expect Place.nearest(Vector { x: -3.0, y: 900.0 }) == Place { x: 0.0, y: 500.0 }
 expect Place { x: 1.0, y: 5.0 }.squared_gap(Place { x: 4.0, y: 1.0 }) == 50 * 50
+expect Place { x: 102.5, y: 98.4 }.rounded_to(1.0) == Place { x: 103.0, y: 98.0 }
+expect Place { x: 103.3, y: 106.7 }.rounded_to(0.5) == Place { x: 103.5, y: 106.5 }
+expect Place { x: 799.9, y: 0.1 }.rounded_to(1.0) == Place { x: 800.0, y: 0.0 }
 
 test "a place survives a trip through floats" (place: Place) {
   expect Place.nearest(place.point()) == place

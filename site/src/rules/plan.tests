@@ -1,5 +1,5 @@
 import ./ease { Preset }
-import ./helpers { Sketch, level_shot }
+import ./helpers { Sketch, level_shot, rounded_to }
 import ./shot { Key }
 
 fn holds(shot: Shot) -> List<Int> { Plan(shot).marks.map(mark => mark.hold) }
@@ -101,7 +101,7 @@ test "no other way has fewer tiny moves, or as few with fewer marks" (
 }
 
 test "each mark is where the track is on its first frame" (sketch: Sketch) {
-  shot = sketch.shot(shrink: each(1, 40))
+  shot = rounded_to(sketch.shot(shrink: each(1, 40)), each(0.1, 1.0))
   track = track_of(shot)
   marks = Plan(shot).marks
   expect marks.all(mark => mark.spot == Spot { ..track[mark.frame - 1], is_on_ones: false })

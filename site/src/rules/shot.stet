@@ -2,7 +2,7 @@
 import json { Json }
 import ./curve { Curve }
 import ./ease { Ease, Preset }
-import ./measure { Mm, Place }
+import ./measure { MarkStep, Mm, Place }
 import ./vector { Vector }
 
 pub const max_frames = 600
@@ -47,6 +47,7 @@ pub type Shot {
   pub jump_limit: Limit = 6.0,
   // The smallest move that the pointer gauge can show.
   pub gauge: Limit = 0.5,
+  pub mark_step: MarkStep = 0.1,
   pub readonly frame_count: Frame,
   pub readonly keys: List<Key>,
 }
@@ -82,6 +83,12 @@ pub fn Shot.key_before(self, frame: Frame) -> Size {
 
 // The first key after a frame, if there is one.
 pub fn Shot.key_after(self, frame: Frame) -> read Key? { @keys.get(@key_before(frame) + 1) }
+
+// Whether the puppet is to stay at a key after this frame, in a pause or at the end.
+pub fn Shot.rests_after(self, frame: Frame) -> Bool {
+  next = @key_after(frame) else return true
+  next.place == @keys[@key_before(frame)].place
+}
 
 // Refuses to cut off a key. Frames that are added go at the end, where the last pose is held.
 pub fn Shot.set_frame_count(edit self, count: Frame) -> Bool {

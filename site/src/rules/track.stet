@@ -1,7 +1,7 @@
 // Where the puppet would be on every frame, if it were moved between all of them.
 import json { Json }
 import ./curve { Tape }
-import ./measure { Mm, Place }
+import ./measure { MarkStep, Mm, Place }
 import ./shot { Key, Shot, arc_between }
 
 pub type Along = Mm where it >= 0.0
@@ -37,8 +37,31 @@ pub spec fn shows_stretch(spots: [Spot], from: Key, to: Key) -> Bool {
     and every at in from.frame - 1..to.frame - 1 { spots[at].is_on_ones == from.is_on_ones }
 }
 
-// The spot for frame 1 is at index 0.
+// A key keeps its place, and the distance along the arc stays in tenths.
+pub fn Spot.rounded_to(self, step: MarkStep) -> Spot {
+  if @is_key { self } else { Spot { ..self, place: @place.rounded_to(step) } }
+}
+
+// The spots that she'd set, so these are what holds and flags go by. Frame 1's is at index 0.
 pub fn track_of(shot: Shot) -> List<Spot> {
+  claim result.size == shot.frame_count
+  claim shows_keys(result, shot.keys)
+  claim every i in 1..shot.keys.size { shows_stretch(result, shot.keys[i - 1], shot.keys[i]) }
+
+  rounded_track(shot, fine_track_of(shot))
+}
+
+// A shot's fine track, rounded to her step wherever the puppet is on the move.
+pub fn rounded_track(shot: Shot, fine: [Spot]) -> List<Spot> {
+  require fine.size == shot.frame_count
+
+  List.filled_by(fine.size, at => {
+    if shot.rests_after(at + 1) { fine[at] } else { fine[at].rounded_to(shot.mark_step) }
+  })
+}
+
+// The spots on the arc itself, to a tenth of a millimetre.
+pub fn fine_track_of(shot: Shot) -> List<Spot> {
   claim result.size == shot.frame_count
   claim shows_keys(result, shot.keys)
   claim every i in 1..shot.keys.size { shows_stretch(result, shot.keys[i - 1], shot.keys[i]) }

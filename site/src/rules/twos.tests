@@ -75,6 +75,7 @@ test "over several curved stretches, no way beats the page's on all three counts
 ) {
   var shot = short_shot(stretches)
   (shot.jump_limit, shot.gauge) = (Mm.units(limit), Mm.units(gauge).div(3, :up))
+  shot.mark_step = each(0.1, 0.5, 1.0)
   track = track_of(shot)
   ways = ways_from(shot, track, 1)
   chosen = Plan(shot).marks.map(mark => mark.frame)
