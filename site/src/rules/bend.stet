@@ -3,7 +3,9 @@
 import ./curve { Curve, Tape }
 import ./measure { Mm, Place }
 import ./shot { Frame, Key, Shot, arc_between }
-import ./track { Spot, shows_keys, shows_stretch, track_of }
+import ./track {
+  Spot, fine_track_of, rounded_spot, rounded_track, shows_keys, shows_stretch, track_of,
+}
 import ./vector { Vector }
 
 // What's left of a stretch after the frame `join`. It has a `t` of its own, which is 0 at the join
@@ -92,7 +94,8 @@ pub fn bent_track(shot: Shot, join: Frame, stand: Spot) -> List<Spot> {
   // Until then, a puppet that's waiting stays where it is, and otherwise a figure with no gap is
   // the shot's own.
   claim every at in join..(shot.key_after(join)?.frame else shot.frame_count) {
-    (own, at_join) = (track_of(shot)[at].place, track_of(shot)[join - 1].place)
+    own = fine_track_of(shot)[at].rounded_to(shot.mark_step).place
+    at_join = fine_track_of(shot)[join - 1].place
     if is_waiting(shot, join, stand.place) {
       result[at].place == stand.place and result[at].along == stand.along
     } else {
@@ -101,19 +104,29 @@ pub fn bent_track(shot: Shot, join: Frame, stand: Spot) -> List<Spot> {
     }
   }
 
-  planned = track_of(shot)
+  fine = fine_track_of(shot)
+  planned = rounded_track(shot, fine)
   end = shot.key_after(join)?.frame else shot.frame_count
   prove every at in join..end - 1 { not planned[at].is_key }
   between = if is_waiting(shot, join, stand.place) {
     planned[join..end].map(spot => Spot { ..spot, place: stand.place, along: stand.along })
-  } else if stand.place == planned[join - 1].place {
-    moved_along(planned[join..end], stand.along - planned[join - 1].along)
   } else {
-    Bend(shot, join, stand.place).spots(planned[join..end], planned[join - 1].place, stand)
+    way_to_key(shot, fine[..end], join, stand).map(spot => spot.rounded_to(shot.mark_step))
   }
 
   longer = between[between.size - 1].along - planned[end - 1].along
   planned[..join] + between + moved_along(planned[end..], longer)
+}
+
+// The spots after the join, in tenths, where `fine` is the shot's fine track up to the next key. A
+// puppet that's on the rounded place at the join has no gap, just as if it were on the arc.
+fn way_to_key(shot: Shot, fine: [Spot], join: Frame, stand: Spot) -> List<Spot> {
+  at_join = fine[join - 1]
+  if stand.place == at_join.place or stand.place == rounded_spot(shot, join, at_join).place {
+    return moved_along(fine[join..], stand.along - at_join.along)
+  }
+
+  Bend(shot, join, stand.place).spots(fine[join..], at_join.place, stand)
 }
 
 fn moved_along(spots: [Spot], by: Mm) -> List<Spot> {

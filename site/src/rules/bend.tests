@@ -1,4 +1,4 @@
-import ./helpers { Sketch, level_shot }
+import ./helpers { Sketch, level_shot, nearest_on_scale, rounded_to }
 import ./measure { Across, Up, to_float }
 import ./shot { Offset }
 import ./ease
@@ -93,6 +93,40 @@ test "each frame has the plan's place, plus its share of the gap" (
   for at in key..bent.size {
     expect bent[at].place == planned[at].place
     expect bent[at].along - bent[key - 1].along == planned[at].along - planned[key - 1].along
+  }
+}
+
+// The puppet stands a little way from the plan, so it's often on the rounded place or on the arc.
+type Nudge = Int where -3 <= it <= 3
+
+test "the bent track is the one in tenths, rounded, with no gap from the rounded place" (
+  sketch: Sketch,
+  frame: helpers.Gap,
+  nudge: (Nudge, Nudge),
+) {
+  fine = sketch.shot(shrink: 10)
+  shot = rounded_to(fine, each(0.5, 1.0))
+  join = min(frame, shot.frame_count - 1)
+  (on_arc, on_scale) = (track_of(fine)[join - 1].place, track_of(shot)[join - 1].place)
+  aside = Place.nearest(on_scale.point() + Vector { x: F64(nudge.0), y: F64(nudge.1) } / 10.0)
+  stand = Spot { place: each(on_arc, on_scale, aside), along: 50.0 }
+  in_tenths = bent_track(fine, join, Spot {
+    ..stand,
+    place: if stand.place == on_scale { on_arc } else { stand.place },
+  })
+
+  key = shot.keys.first_where(other => other.frame > join)?.frame else shot.frame_count
+  for at, spot in bent_track(shot, join, stand)[join..] {
+    own = in_tenths[join + at]
+    place = if join + at >= key {
+      track_of(shot)[join + at].place
+    } else if own.is_key or is_waiting(shot, join, stand.place) {
+      own.place
+    } else {
+      nearest_on_scale(own.place, shot.mark_step)
+    }
+
+    expect spot == Spot { ..own, place }
   }
 }
 

@@ -212,17 +212,20 @@ fn new_moves(marks: [Mark], shot: Shot, join: Frame) -> List<Move> {
     (from, to) = (marks[i], marks[i + 1])
     if to.frame > end { return planned_move(shot, from, to) }
     bent = bend else return Move.wait
-    move_along(bent.between(max(from.frame, join), to.frame))
+    move_along(bent.between(max(from.frame, join), to.frame), from, to)
   })
 }
 
-// Both marks are on the shot's own arc, so there's no gap to bend it.
+// Both marks are on the shot's own arc, or beside it by no more than their rounding.
 fn planned_move(shot: Shot, from: Mark, to: Mark) -> Move {
   claim result != :wait
 
-  move_along(Bend(shot, from.frame, from.spot.place).between(from.frame, to.frame))
+  move_along(Bend(shot, from.frame, from.spot.place).between(from.frame, to.frame), from, to)
 }
 
-fn move_along(arc: Curve) -> Move {
-  :curve(Place.nearest(arc.leaving), Place.nearest(arc.arriving))
+// A rounded mark lies beside the end of its arc. Its handle goes with it, or the arc would hook.
+fn move_along(arc: Curve, from: Mark, to: Mark) -> Move {
+  leaving = arc.leaving + (from.spot.place.point() - Place.nearest(arc.start).point())
+  arriving = arc.arriving + (to.spot.place.point() - Place.nearest(arc.end).point())
+  :curve(Place.nearest(leaving), Place.nearest(arriving))
 }

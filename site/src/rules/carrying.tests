@@ -1,6 +1,6 @@
 import ./ease { Preset }
 import ./flags { flag_at, flagged }
-import ./helpers { level_shot, with_key_at }
+import ./helpers { in_thirds, level_shot, rounded_to, with_key_at }
 import ./shot { Key, Offset }
 
 fn simple() -> Shot { level_shot(15, [(1, 100.0), (9, 116.0), (13, 156.0)]) }
@@ -139,4 +139,66 @@ test "the drawn arc follows the bend between its marks" {
     point = mark.spot.place.point()
     expect (arc.at(arc.nearest(point)) - point).length() < 0.3
   }
+}
+
+fn on_whole_mm() -> Shot { rounded_to(in_thirds(), 1.0) }
+
+test "the new marks are worked out in tenths, and then rounded to the open plan's step" {
+  latest = with_key_at(on_whole_mm(), 1, 124.0)
+  plan = carried_on(Plan(on_whole_mm()), 2, latest)
+  expect marks_of(plan) == "100.0×2 103.0×2 107.0×2 111.0×2 116.0×2 120.0×2 124.0×1"
+  expect plan.marks[2].spot.along == 7.5 and flagged(plan) == []
+  expect marks_of(carried_on(Plan(on_whole_mm()), 2, rounded_to(latest, 0.1)))
+    == "100.0×2 103.0×2 107.2×2 111.4×2 115.6×2 119.8×2 124.0×1"
+}
+
+// A gap of 0.3 would put mark 3 at 106.4, which rounds down.
+test "a puppet that's on the open plan's rounded place has no gap" {
+  longer = rounded_to(level_shot(16, [(1, 100.0), (13, 120.0)]), 1.0)
+  expect carried_on(Plan(on_whole_mm()), each(1..=6), longer).marks == Plan(longer).marks
+}
+
+test "a puppet that's off the rounded place one way has its whole gap, from the place in tenths" {
+  plan = carried_on(Plan(on_whole_mm()), 2, with_key_at(on_whole_mm(), 1, 120.0, y: 112.0))
+  expect plan.marks[2].spot.place == Place { x: 106.0, y: 102.0 }
+}
+
+test "marks that were taken in tenths aren't rounded, and nor is a wait at one" {
+  expect marks_of(carried_on(Plan(in_thirds()), 2, on_whole_mm()))
+    == "100.0×2 103.3×2 107.0×2 110.0×2 113.0×2 117.0×2 120.0×1"
+  shoot = Plan(level_shot(8, [(1, 100.0), (2, 101.0), (8, 111.0)]))
+  plan = carried_on(shoot, 3, rounded_to(level_shot(9, [(1, 100.0), (2, 101.0)]), 1.0))
+  expect marks_of(plan) == "100.0×1 101.0×2 104.3×2 104.3×4" and flagged(plan) == []
+}
+
+test "a longer pause isn't rounded, but the way to a pause somewhere else is" {
+  shoot = Plan(level_shot(8, [(1, 100.4), (4, 100.4), (8, 108.4)]))
+  longer = rounded_to(level_shot(8, [(1, 100.4), (6, 100.4), (8, 108.4)]), 1.0)
+  expect marks_of(carried_on(shoot, 1, longer)) == "100.4×3 100.4×2 100.4×1 104.0×1 108.4×1"
+  expect marks_of(after(2, rounded_to(with_key_at(simple(), 1, 100.0), 1.0)))
+    .starts_with("100.0×2 104.0×2 103.0×2 101.0×2 100.0×1")
+}
+
+// From a join on frame 3, the first jump is 3.4 in tenths, but 3.7 to the rounded mark at 107.
+test "the join and the third refusal go by the rounded jump" {
+  shoot = Plan(in_thirds())
+  expect jump_after(carried_on(shoot, 2, limited(in_thirds(), 3.5)), 1) == 3.4
+  expect jump_after(carried_on(shoot, 2, limited(on_whole_mm(), 3.5)), 1) == 1.9
+  further = limited(with_key_at(on_whole_mm(), 1, 126.0), 2.6)
+  expect jump_after(carried_on(shoot, 2, rounded_to(further, 0.1)), 1) == 2.5
+  expect carried_on(shoot, 2, further) fails Refusal.long_jump(2, 2.7, 2.6)
+}
+
+test "moves to a key that's just where the puppet stands are flagged at every step" {
+  latest = rounded_to(with_key_at(in_thirds(), 1, 103.3), each(0.1, 0.5, 1.0))
+  expect flagged(carried_on(Plan(in_thirds()), 2, latest)) == [1, 2, 3, 4, 5]
+}
+
+test "the drawn arc runs on through rounded marks, and never hooks back to one" {
+  var slow = rounded_to(level_shot(21, [(1, 100.0), (21, 111.0)]), 1.0)
+  slow.jump_limit = 2.0
+  plan = carried_on(Plan(slow), each(2..8), with_key_at(slow, 1, 112.0))
+  expect plan.arcs().all(arc => {
+    arc.start.x <= arc.leaving.x <= arc.end.x and arc.start.x <= arc.arriving.x <= arc.end.x
+  })
 }

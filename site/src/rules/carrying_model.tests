@@ -4,7 +4,7 @@ import ./carrying { Refusal, carried_on }
 import ./curve { Curve, Tape }
 import ./ease { Ease }
 import ./flags { flag_at }
-import ./measure { Mm, Place, to_float }
+import ./measure { MarkStep, Mm, Place, to_float }
 import ./plan { Mark, Plan }
 import ./shot { Key, Offset, Shot }
 import ./track { Spot, track_of }
@@ -23,7 +23,7 @@ data Change {
   limit: Tenths,
 }
 
-fn changed(kept: [Key], frames_taken: Int, change: Change) -> Shot {
+fn changed(kept: [Key], frames_taken: Int, change: Change, step: MarkStep) -> Shot {
   var keys: List<Key> = kept, frame = frames_taken
   for stretch in change.stretches[..if change.keeps_keys and kept.size > 1 { 0 } else { 2 }] {
     edit from = keys[keys.size - 1]
@@ -36,18 +36,26 @@ fn changed(kept: [Key], frames_taken: Int, change: Change) -> Shot {
   }
 
   var shot = Shot.of(frame + change.rest, keys) else panic("the keys are in order")
-  shot.jump_limit = Mm.units(change.limit)
+  (shot.jump_limit, shot.mark_step) = (Mm.units(change.limit), step)
   shot
 }
 
+// The step of each of the four shots.
+type Steps = [MarkStep; 4]
+
+const in_tenths: Steps = [0.1, 0.1, 0.1, 0.1]
+const mixed: Steps = [0.1, 1.0, 0.5, 0.1]
+const in_whole_mm: Steps = [1.0, 1.0, 1.0, 1.0]
+
 // Checks each time that she's allowed to carry on.
-fn each_time(changes: [Change], check: fn(Plan, Size, Plan)) {
+fn each_time(changes: [Change], steps: Steps, check: fn(Plan, Size, Plan)) {
   first = Key { frame: 1, place: Place { x: 100.0, y: 100.0 } }
-  var shoot = Plan(changed([first], 1, changes[0]))
-  for change in changes[1..] {
+  var shoot = Plan(changed([first], 1, changes[0], steps[0]))
+  for i, change in changes[1..] {
     taken = min(change.taken, shoot.marks.size)
     frames = shoot.marks[..taken].sum(mark => mark.hold)
-    latest = changed(shoot.shot.keys.filter(key => key.frame <= frames), frames, change)
+    kept = shoot.shot.keys.filter(key => key.frame <= frames)
+    latest = changed(kept, frames, change, steps[i + 1])
     plan = carried_on(shoot, taken, latest) catch refusal {
       expect refusal is :long_jump(_, _, _) and shoot.marks[taken - 1].hold > 1
       continue
@@ -100,7 +108,7 @@ fn score(track: [Spot], way: [Int], gauge: Mm) -> (Int, Int, Int) {
 test "the new marks are on the bent track, and no other way to hold them is better" (
   changes: [Change; 4],
 ) {
-  each_time(changes, (shoot, taken, plan) => {
+  each_time(changes, each(in_tenths, mixed, in_whole_mm), (shoot, taken, plan) => {
     last = shoot.marks[taken - 1]
     track = track_after(last, plan.shot)
     new = plan.marks[taken..]
@@ -116,7 +124,7 @@ test "the new marks are on the bent track, and no other way to hold them is bett
 test "a move that's taken is drawn as it was, and is too small only if it was" (
   changes: [Change; 4],
 ) {
-  each_time(changes, (shoot, taken, plan) => {
+  each_time(changes, each(in_tenths, mixed, in_whole_mm), (shoot, taken, plan) => {
     if shoot.moves is not none { expect plan.arcs()[..taken - 1] == shoot.arcs()[..taken - 1] }
     for index in 0..taken - 1 {
       expect (flag_at(plan, index) == :too_small) == (flag_at(shoot, index) == :too_small)
@@ -129,7 +137,7 @@ test "a move that's taken is drawn as it was, and is too small only if it was" (
 test "the drawn arc goes from mark to mark, and is the planned arc where that isn't bent" (
   changes: [Change; 4],
 ) {
-  each_time(changes, (shoot, taken, plan) => {
+  each_time(changes, in_tenths, (shoot, taken, plan) => {
     arcs = plan.arcs()
     expect arcs.size == plan.marks.size - 1
     for index, arc in arcs {
@@ -138,6 +146,22 @@ test "the drawn arc goes from mark to mark, and is the planned arc where that is
       if index + 1 < taken and shoot.moves is none { expect is_on_arc(arc, shoot.shot, from, to) }
       if index >= taken and plan.marks[taken..=index].any(mark => mark.spot.is_key) {
         expect is_on_arc(arc, plan.shot, from, to)
+      }
+    }
+  })
+}
+
+// A piece is pulled aside by the rounding of both its marks, each of which is under 0.75 mm.
+test "with rounded marks, the drawn arc goes through each, and stays near the planned one" (
+  changes: [Change; 4],
+) {
+  each_time(changes, each(mixed, in_whole_mm), (_, taken, plan) => {
+    for index, arc in plan.arcs() {
+      (from, to) = (plan.marks[index], plan.marks[index + 1])
+      expect arc.start == from.spot.place.point() and arc.end == to.spot.place.point()
+      if index >= taken and plan.marks[taken..=index].any(mark => mark.spot.is_key) {
+        (whole, middle) = (plan.shot.arc_after(plan.shot.key_before(from.frame)), arc.at(0.5))
+        expect (whole.at(whole.nearest(middle)) - middle).length() < 0.9
       }
     }
   })

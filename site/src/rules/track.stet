@@ -2,7 +2,7 @@
 import json { Json }
 import ./curve { Tape }
 import ./measure { MarkStep, Mm, Place }
-import ./shot { Key, Shot, arc_between }
+import ./shot { Frame, Key, Shot, arc_between }
 
 pub type Along = Mm where it >= 0.0
 
@@ -51,13 +51,15 @@ pub fn track_of(shot: Shot) -> List<Spot> {
   rounded_track(shot, fine_track_of(shot))
 }
 
-// A shot's fine track, rounded to her step wherever the puppet is on the move.
 pub fn rounded_track(shot: Shot, fine: [Spot]) -> List<Spot> {
   require fine.size == shot.frame_count
 
-  List.filled_by(fine.size, at => {
-    if shot.rests_after(at + 1) { fine[at] } else { fine[at].rounded_to(shot.mark_step) }
-  })
+  List.filled_by(fine.size, at => rounded_spot(shot, at + 1, fine[at]))
+}
+
+// A frame's spot is rounded to her step only if the puppet is on the move.
+pub fn rounded_spot(shot: Shot, frame: Frame, fine: Spot) -> Spot {
+  if shot.rests_after(frame) { fine } else { fine.rounded_to(shot.mark_step) }
 }
 
 // The spots on the arc itself, to a tenth of a millimetre.
