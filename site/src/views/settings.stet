@@ -1,10 +1,20 @@
-// The shot's length and rate, and her two limits.
+// The shot's length and rate, her two limits, and the step that its marks are rounded to.
 import widgets/toasts
 import ../editor
+import ../rules/measure { MarkStep }
 import ../rules/shot { Part, key_name, max_frames }
 import ../typed { refuse }
 
 const limit_range = "Enter 0.1 to 100 mm, in tenths."
+
+table Rounding | label: Str | step: MarkStep {
+  tenth        | "0.1 mm"   | 0.1
+  half         | "0.5 mm"   | 0.5
+  whole        | "1 mm"     | 1.0
+}
+
+live rounding = Rounding.all.first_where(choice => choice.step == editor.shot.mark_step)
+  else panic("every step is offered")
 
 fn set_frame_count(text: Str) {
   (name, frame) = (key_name(editor.shot.keys.size - 1), editor.shot.last_key().frame)
@@ -59,6 +69,12 @@ pub view Settings() {
     <label data-tip="The smallest move that you can set. Any that's smaller is flagged.">
       "Gauge, mm"
       <input inputmode="decimal" value="{editor.shot.gauge}" on.change={set_gauge(value)}/>
+    </label>
+    <label data-tip="Marks between keys go on your gauge's scale. Keys stay where you put them.">
+      "Round marks to"
+      <select value={@rounding} on.change={editor.change(shot => shot.mark_step = value.step)}>
+        for choice in Rounding.all { <option value={choice.name}>{choice.label}</option> }
+      </select>
     </label>
     <div class="segmented end" role="group" aria-label="Part of the puppet">
       for part in Part.all {
