@@ -1,6 +1,7 @@
 // The ticket's cases, as she'd meet them. carrying.tests has the rest of their figures.
 import json
-import test_tabs { BrowserTab, css, open_tab, wait }
+import test_tabs { BoundingBox, BrowserTab, css, open_tab, wait }
+import ../rules/examples
 import ../rules/helpers { level_shot, with_key_at }
 import ../steps {
   carry_on, edit_key, enter, middle_of, open_preview, open_with, saved_shot, simple_shot,
@@ -183,6 +184,32 @@ test "the preview fits a phone" {
   expect box.x >= 0.0
     and box.x + box.width <= 360.0
     and not tab.overflows_horizontally(css("dialog"))
+    and not tab.overflows_horizontally(css("dialog .parts"))
+}
+
+fn is_inside(inner: BoundingBox, outer: BoundingBox) -> Bool {
+  inner.y >= outer.y - 1.0 and inner.y + inner.height <= outer.y + outer.height + 1.0
+}
+
+test "on a phone, Accept and Cancel stay in view, and the list scrolls to its last mark" {
+  set_time_limit(120s)
+  tab = open_with(examples.flourish())
+  take_marks(tab, 7)
+  edit_key(tab, "B", "Up, mm", "230")
+  (width, height) = each((375, 740), (740, 375))
+  tab.resize(width, height)
+  open_preview(tab)
+  (box, buttons) =
+    (tab.bounding_box(css("dialog")), tab.bounding_boxes(css("dialog footer button")))
+  expect box.y >= 0.0 and box.y + box.height <= F64(height)
+  expect buttons.size == 2 and buttons.all(button => is_inside(button, box))
+  tab.scroll_by(css("dialog .parts"), 0.0, 2000.0)
+  tab.scroll_by(css("dialog .marks-left"), 0.0, 5000.0)
+  last = tab.bounding_box(css("dialog td", text: "D·52"))
+  expect is_inside(last, tab.bounding_box(css("dialog .parts")))
+  expect is_inside(last, tab.bounding_box(css("dialog .marks-left")))
+  expect tab.bounding_boxes(css("dialog footer button")) == buttons
+  expect buttons.all(button => button.y > last.y + last.height)
 }
 
 test "a double click on a button that's over Taken takes no mark" {

@@ -7,3 +7,8 @@
 .play { min-width: 5.8rem }
 .now { font-variant-numeric: tabular-nums }
 p { margin: 0 }
+
+/* On a phone this leaves room to see the flags, above Accept. */
+@media (max-width: 30rem) {
+  .scene { height: clamp(12rem, 34dvh, 26rem) }
+}
