@@ -5,6 +5,7 @@ import json
 import random
 import sha256
 import ./ease { shaped }
+import ./flags { flagged }
 import ./helpers { Sketch, level_shot }
 import ./measure { Mm, Place }
 import ./plan { Mark, Plan }
@@ -128,4 +129,26 @@ test "shoots that were saved without marks have those that the first release gav
 
   expect codec.hex(sha256.sha256(all_marks))
     == "1dad6dad3ccac7a5467c72b24c3dd9553611dc020f077b0ef47bc25efdd8ec5a"
+}
+
+// The digest is from the last release that had no step.
+test "at a step of 0.1, carrying on gives the marks, flags and refusals that it always did" {
+  var dice = random.new(2), all_marks = ""
+  for _ in 0..300 {
+    var shot = drawn_shot(edit dice), progress = Progress()
+    for _ in 0..=dice.below(5) { progress.finish_mark(shot) }
+
+    for index in 1 + dice.below(2)..4 {
+      key = copy shot.keys[index]
+      place = Place { x: key.place.x + Mm.units(dice.below(3) * 17), y: key.place.y }
+      shot.reshape_key(index, Key { ..key, place })
+    }
+
+    progress.carry_on(Plan(shot))
+    plan = progress.plan(Plan(shot))
+    all_marks += text_of(plan.marks) + json.encode(flagged(plan))
+  }
+
+  expect codec.hex(sha256.sha256(all_marks))
+    == "e52ce7b2e1f333572c270cb4275c06264e3b9fe9ea7efbb4aacda53c213086d3"
 }
