@@ -1,11 +1,9 @@
 // Bends a shot's arc so that it starts where the puppet stands, and is itself again at the next
 // key.
 import ./curve { Curve, Tape }
-import ./measure { Mm, Place }
+import ./measure { Mm, Place, is_rounding_of }
 import ./shot { Frame, Key, Shot, arc_between }
-import ./track {
-  Spot, fine_track_of, rounded_spot, rounded_track, shows_keys, shows_stretch, track_of,
-}
+import ./track { Spot, fine_track_of, rounded_spot, shows_keys, shows_stretch, track_of }
 import ./vector { Vector }
 
 // What's left of a stretch after the frame `join`. It has a `t` of its own, which is 0 at the join
@@ -74,59 +72,100 @@ pub spec fn has_stretches_after(track: [Spot], shot: Shot, join: Frame) -> Bool 
   }
 }
 
+// From the next key on, the places are those of `own`, and so are the distances between them.
+spec fn rejoins(track: [Spot], own: [Spot], shot: Shot, join: Frame) -> Bool {
+  key = shot.key_after(join) else return true
+  track.size == own.size and every at in key.frame - 1..track.size {
+    track[at].place == own[at].place
+      and track[at].along.units - track[key.frame - 1].along.units
+        == own[at].along.units - own[key.frame - 1].along.units
+  }
+}
+
+// Until the next key or the end, a puppet that's waiting stays where it is.
+spec fn stays_if_waiting(track: [Spot], shot: Shot, join: Frame, stand: Spot) -> Bool {
+  end = shot.key_after(join)?.frame else shot.frame_count
+  end <= track.size
+    and if is_waiting(shot, join, stand.place) {
+      every at in join..end {
+        track[at].place == stand.place and track[at].along == stand.along
+      }
+    }
+}
+
 // The shot's track, for a puppet that's at `stand` on the frame `join`. Only later frames change.
 pub fn bent_track(shot: Shot, join: Frame, stand: Spot) -> List<Spot> {
   require join < shot.frame_count
   claim result.size == shot.frame_count and shows_keys(result, shot.keys)
   claim every at, spot in result { spot.is_on_ones == track_of(shot)[at].is_on_ones }
   claim has_stretches_after(result, shot, join)
+  claim rejoins(result, track_of(shot), shot, join) and stays_if_waiting(result, shot, join, stand)
 
-  // From the next key on, the places are the shot's own, and so are the distances between them.
-  claim if shot.key_after(join) is some(key) {
-    every at in key.frame - 1..result.size {
-      (own, at_key) = (track_of(shot)[at], track_of(shot)[key.frame - 1])
-      result[at].place == own.place
-        and result[at].along.units - result[key.frame - 1].along.units
-          == own.along.units - at_key.along.units
-    }
+  // A puppet that's on the shot's rounded place, in a move, goes on by the shot's own places.
+  claim if stand.place == track_of(shot)[join - 1].place and not shot.rests_after(join) {
+    every at in join..result.size { result[at].place == track_of(shot)[at].place }
   }
 
-  // Until then, a puppet that's waiting stays where it is, and otherwise a figure with no gap is
-  // the shot's own.
-  claim every at in join..(shot.key_after(join)?.frame else shot.frame_count) {
-    own = fine_track_of(shot)[at].rounded_to(shot.mark_step).place
-    at_join = fine_track_of(shot)[join - 1].place
-    if is_waiting(shot, join, stand.place) {
-      result[at].place == stand.place and result[at].along == stand.along
+  // Wherever it's on the move between keys, it's on her gauge's scale.
+  claim every at in join..result.size {
+    fine = fine_bent_track(shot, join, stand)[at]
+    is_resting = if at < (shot.key_after(join)?.frame else shot.frame_count) {
+      is_waiting(shot, join, stand.place)
     } else {
-      (stand.place.x != at_join.x or result[at].place.x == own.x)
-        and (stand.place.y != at_join.y or result[at].place.y == own.y)
+      shot.rests_after(at + 1)
+    }
+
+    result[at].along == fine.along
+      and (result[at].is_key
+        or is_resting
+        or is_rounding_of(result[at].place, fine.place, shot.mark_step))
+  }
+
+  (planned, fine) = (track_of(shot), fine_bent_track(shot, join, stand))
+  end = shot.key_after(join)?.frame else shot.frame_count
+  waits = is_waiting(shot, join, stand.place)
+  List.filled_by(fine.size, at => {
+    if at < join or at >= end { return Spot { ..fine[at], place: planned[at].place } }
+    if waits { fine[at] } else { fine[at].rounded_to(shot.mark_step) }
+  })
+}
+
+// The same in tenths of a millimetre, before it's rounded to her step.
+pub fn fine_bent_track(shot: Shot, join: Frame, stand: Spot) -> List<Spot> {
+  require join < shot.frame_count
+  claim result.size == shot.frame_count and shows_keys(result, shot.keys)
+  claim every at, spot in result { spot.is_on_ones == fine_track_of(shot)[at].is_on_ones }
+  claim has_stretches_after(result, shot, join)
+  claim rejoins(result, fine_track_of(shot), shot, join)
+  claim stays_if_waiting(result, shot, join, stand)
+
+  // Otherwise, a figure with no gap is the shot's own.
+  claim every at in join..(shot.key_after(join)?.frame else shot.frame_count) {
+    (own, at_join) = (fine_track_of(shot)[at].place, fine_track_of(shot)[join - 1])
+    if not is_waiting(shot, join, stand.place) {
+      (stand.place.x != at_join.place.x or result[at].place.x == own.x)
+        and (stand.place.y != at_join.place.y or result[at].place.y == own.y)
+        and (stand.place != rounded_spot(shot, join, at_join).place or result[at].place == own)
     }
   }
 
-  fine = fine_track_of(shot)
-  planned = rounded_track(shot, fine)
+  planned = fine_track_of(shot)
   end = shot.key_after(join)?.frame else shot.frame_count
   prove every at in join..end - 1 { not planned[at].is_key }
+
+  // A puppet that's on the plan's rounded place has no gap, just as if it were on the arc.
+  at_join = planned[join - 1]
+  has_gap = stand.place != at_join.place and stand.place != rounded_spot(shot, join, at_join).place
   between = if is_waiting(shot, join, stand.place) {
     planned[join..end].map(spot => Spot { ..spot, place: stand.place, along: stand.along })
+  } else if has_gap {
+    Bend(shot, join, stand.place).spots(planned[join..end], at_join.place, stand)
   } else {
-    way_to_key(shot, fine[..end], join, stand).map(spot => spot.rounded_to(shot.mark_step))
+    moved_along(planned[join..end], stand.along - at_join.along)
   }
 
   longer = between[between.size - 1].along - planned[end - 1].along
   planned[..join] + between + moved_along(planned[end..], longer)
-}
-
-// The spots after the join, in tenths, where `fine` is the shot's fine track up to the next key. A
-// puppet that's on the rounded place at the join has no gap, just as if it were on the arc.
-fn way_to_key(shot: Shot, fine: [Spot], join: Frame, stand: Spot) -> List<Spot> {
-  at_join = fine[join - 1]
-  if stand.place == at_join.place or stand.place == rounded_spot(shot, join, at_join).place {
-    return moved_along(fine[join..], stand.along - at_join.along)
-  }
-
-  Bend(shot, join, stand.place).spots(fine[join..], at_join.place, stand)
 }
 
 fn moved_along(spots: [Spot], by: Mm) -> List<Spot> {

@@ -1,15 +1,15 @@
 // Carrying on with a changed plan. The marks that she has taken stay, and the rest come from the
 // open plan, bent to start where the puppet stands.
-import ./bend { Bend, bent_track, has_stretches_after, is_waiting }
+import ./bend { Bend, bent_track, fine_bent_track, has_stretches_after, is_waiting }
 import ./curve { Curve }
 import ./flags { is_overheld, jump_after }
-import ./measure { Mm, Place }
+import ./measure { Mm, Place, is_rounding_of }
 import ./plan {
   Mark, Move, Plan, are_marks_for, are_moves_for, follow_on, hold_at, is_still_if_paused,
   label_keys, may_follow,
 }
 import ./shot { Frame, Limit, Shot }
-import ./track { Spot, shows_keys, shows_stretch, track_of }
+import ./track { Spot, rest_at, shows_keys, shows_stretch, track_of }
 import ./twos
 
 part proofs/carrying
@@ -40,6 +40,16 @@ spec fn are_back_on_track(marks: [Mark], taken: Size, shot: Shot, track: [Spot])
   }
 }
 
+// Each new mark is a key, or a wait, or its frame's place on `fine`, rounded to the shot's step.
+spec fn are_on_scale(marks: [Mark], taken: Size, shot: Shot, join: Frame, fine: [Spot]) -> Bool {
+  0 < taken <= marks.size and every mark in marks[taken..] {
+    mark.frame <= fine.size
+      and (mark.spot.is_key
+        or is_wait_until(mark, shot, join, marks[taken - 1].spot.place)
+        or is_rounding_of(mark.spot.place, fine[mark.frame - 1].place, shot.mark_step))
+  }
+}
+
 // Both shots have a key in one place on this frame, or neither has a key there.
 spec fn agree_on(frame: Int, one: Shot, other: Shot) -> Bool {
   every key in one.keys { key.frame != frame or has_key(other, frame, key.place) }
@@ -59,6 +69,14 @@ pub fn carried_on(shoot: Plan, taken: Size, shot: Shot) -> Plan fails Refusal {
 
   // From the next key on, the places are the open plan's.
   claim if succeeds and taken > 0 { are_back_on_track(result.marks, taken, shot, track_of(shot)) }
+
+  // The new marks are rounded, from a join on one of the last taken mark's frames.
+  claim if succeeds and taken > 0 {
+    last = shoot.marks[taken - 1]
+    any join in last.frame..=last.last_frame() {
+      are_on_scale(result.marks, taken, shot, join, fine_bent_track(shot, join, last.spot))
+    }
+  }
 
   // A move that's taken is a wait just if it was one. A new one is a wait just if it's in a pause
   // where the puppet stands, or no key is left.
@@ -129,6 +147,13 @@ fn joined(shoot: Plan, taken: Size, shot: Shot, join: Frame) -> Plan {
   proved require taken <= shoot.marks.size and can_join(shoot.marks[..taken], shot, join)
   claim result.shot == shot and are_continued(result.marks, shoot.marks[..taken], shot, join)
   claim are_back_on_track(result.marks, taken, shot, track_of(shot))
+  claim are_on_scale(
+    result.marks,
+    taken,
+    shot,
+    join,
+    fine_bent_track(shot, join, shoot.marks[taken - 1].spot),
+  )
   claim every i in 1..result.marks.size {
     result.waits_after(i - 1)
       == if i < taken {
@@ -146,6 +171,13 @@ fn with_new_marks(taken: [Mark], shot: Shot, join: Frame) -> List<Mark> {
   proved require can_join(taken, shot, join)
   claim are_marks_for(result, shot) and are_continued(result, taken, shot, join)
   claim are_back_on_track(result, taken.size, shot, track_of(shot))
+  claim are_on_scale(
+    result,
+    taken.size,
+    shot,
+    join,
+    fine_bent_track(shot, join, taken[taken.size - 1].spot),
+  )
 
   last = taken[taken.size - 1]
   track = bent_track(shot, join, last.spot)
@@ -165,6 +197,13 @@ fn with_new_marks(taken: [Mark], shot: Shot, join: Frame) -> List<Mark> {
       mark.frame <= track.size and mark.spot.place == track[mark.frame - 1].place
     }
 
+    invariant at == track.size or not is_in_later_rest(shot, join, track, at)
+    invariant every mark in marks[taken.size..] {
+      mark.frame > join
+        and mark.spot.is_key == track[mark.frame - 1].is_key
+        and not is_in_later_rest(shot, join, track, mark.frame - 1)
+    }
+
     invariant marks.size > taken.size or at == last.last_frame()
     invariant have_fair_holds(marks, taken.size, shot)
       and wait_if_asked(marks, taken.size, shot, join)
@@ -179,6 +218,7 @@ fn with_new_marks(taken: [Mark], shot: Shot, join: Frame) -> List<Mark> {
     }
 
     hold = hold_at(track, at, shot.jump_limit, advice[at].prefers_two)
+    proof rest_is_one_mark(shot, join, track, at, at + hold)
     proof pause_is_still(shot, join, track, at, at + hold)
     marks.push(Mark { frame: at + 1, hold, spot: Spot { ..track[at], is_on_ones: false } })
     at += hold

@@ -35,8 +35,9 @@ pub fn pull(edit shot: Shot, grip: Grip, by: Vector, snap: F64 = 0.0) {
     grip == :key(i) or shot.keys[i].place == (old shot.keys)[i].place
   }
 
-  // No pull changes her limits, or which stretches are on ones.
+  // No pull changes her limits, her step, or which stretches are on ones.
   claim shot.jump_limit == old shot.jump_limit and shot.gauge == old shot.gauge
+  claim shot.mark_step == old shot.mark_step
   claim every i in 0..shot.keys.size { shot.keys[i].is_on_ones == (old shot.keys)[i].is_on_ones }
 
   // A stretch's spacing changes only if she pulls one of its own handles, and sees that move.

@@ -19,6 +19,7 @@ spec fn is_same_pose(one: Key, other: Key) -> Bool {
 pub fn add_key(edit shot: Shot, frame: Frame) {
   claim shot.frame_count == old shot.frame_count
   claim shot.jump_limit == old shot.jump_limit and shot.gauge == old shot.gauge
+  claim shot.mark_step == old shot.mark_step
   claim every key in old shot.keys {
     any kept in shot.keys { is_same_pose(kept, key) }
   }
@@ -112,6 +113,7 @@ fn place_between(from: Place, to: Place, point: Vector) -> Place {
 pub fn delete_key(edit shot: Shot, index: Size) {
   claim shot.frame_count == old shot.frame_count
   claim shot.jump_limit == old shot.jump_limit and shot.gauge == old shot.gauge
+  claim shot.mark_step == old shot.mark_step
   claim every i, key in old shot.keys {
     i == index or any kept in shot.keys { is_same_pose(kept, key) }
   }

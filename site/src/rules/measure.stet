@@ -32,8 +32,22 @@ pub fn on_set(point: Vector) -> Vector {
   Vector { x: point.x.clamp(0.0, to_float(set_width)), y: point.y.clamp(0.0, to_float(set_height)) }
 }
 
+// Across and up are each on a multiple of the step, and no more than half a step from the figures
+// in tenths. A half goes up. This is spelled out apart from the code that it checks.
+pub spec fn is_rounding_of(place: Place, fine: Place, step: MarkStep) -> Bool {
+  across = place.x.units - fine.x.units
+  up = place.y.units - fine.y.units
+  place.x.units % step.units == 0
+    and place.y.units % step.units == 0
+    and -step.units < 2 * across <= step.units
+    and -step.units < 2 * up <= step.units
+}
+
 // The set's edges are multiples of every step, so this is on the set too.
 pub fn Place.rounded_to(self, step: MarkStep) -> Place {
+  claim is_rounding_of(result, self, step)
+  claim if step == 0.1 { result == self }
+
   Place { x: nearest_multiple(@x, step), y: nearest_multiple(@y, step) }
 }
 

@@ -3,10 +3,10 @@
 // which poses may be held are claims on `Plan.new`, since a shoot keeps its holds whatever changes.
 import json { Json }
 import ./curve { Curve }
-import ./measure { Mm, Place }
+import ./measure { Mm, Place, is_rounding_of }
 import ./score { Score, with_step }
 import ./shot { Frame, Key, Limit, Shot, max_frames }
-import ./track { Spot, is_within, rest_at, shows_keys, shows_stretch, track_of }
+import ./track { Spot, fine_track_of, is_within, rest_at, shows_keys, shows_stretch, track_of }
 import ./twos { Advice, is_cheapest, score_of }
 
 part proofs/plan
@@ -132,6 +132,14 @@ pub fn Plan.new(shot: Shot) -> Plan {
   claim result.shot == shot and result.moves is none
   claim are_on_track(result.marks, track_of(shot))
   claim has_fair_holds(result)
+
+  // Every mark but a key is on her gauge's scale, as near as can be to its frame's place on the
+  // arc.
+  claim every mark in result.marks {
+    fine = fine_track_of(shot)[mark.frame - 1]
+    mark.spot.along == fine.along
+      and (mark.spot.is_key or is_rounding_of(mark.spot.place, fine.place, shot.mark_step))
+  }
 
   // No other plan for this shot has fewer moves that are too small, or as few with fewer marks, or
   // as few of both with more even steps.

@@ -1,7 +1,7 @@
 // Where the puppet would be on every frame, if it were moved between all of them.
 import json { Json }
 import ./curve { Tape }
-import ./measure { MarkStep, Mm, Place }
+import ./measure { MarkStep, Mm, Place, is_rounding_of }
 import ./shot { Frame, Key, Shot, arc_between }
 
 pub type Along = Mm where it >= 0.0
@@ -47,13 +47,20 @@ pub fn track_of(shot: Shot) -> List<Spot> {
   claim result.size == shot.frame_count
   claim shows_keys(result, shot.keys)
   claim every i in 1..shot.keys.size { shows_stretch(result, shot.keys[i - 1], shot.keys[i]) }
+  claim if shot.mark_step == 0.1 { result == fine_track_of(shot) }
 
-  rounded_track(shot, fine_track_of(shot))
-}
+  // Only the places between keys change, and not where the puppet rests.
+  claim every at, spot in result {
+    fine = fine_track_of(shot)[at]
+    spot.along == fine.along
+      and if spot.is_key or shot.rests_after(at + 1) {
+        spot == fine
+      } else {
+        is_rounding_of(spot.place, fine.place, shot.mark_step)
+      }
+  }
 
-pub fn rounded_track(shot: Shot, fine: [Spot]) -> List<Spot> {
-  require fine.size == shot.frame_count
-
+  fine = fine_track_of(shot)
   List.filled_by(fine.size, at => rounded_spot(shot, at + 1, fine[at]))
 }
 

@@ -89,3 +89,35 @@ proof fn pause_is_still(shot: Shot, join: Frame, track: [Spot], at: Size, next: 
     prove index + 1 < shot.keys.size and track[shot.keys[index + 1].frame - 1].is_key
   }
 }
+
+// Whether the frame at index `at` is past the next key, and partway through a pause or the last
+// rest.
+spec fn is_in_later_rest(shot: Shot, join: Frame, track: [Spot], at: Int) -> Bool {
+  (shot.key_after(join)?.frame else shot.frame_count) <= at < min(track.size, shot.frame_count)
+    and not track[at].is_key
+    and shot.rests_after(at + 1)
+}
+
+// No new mark starts there, where it wouldn't be rounded.
+proof fn rest_is_one_mark(shot: Shot, join: Frame, track: [Spot], at: Size, next: Size) {
+  require shows_keys(track, shot.keys) and has_stretches_after(track, shot, join)
+  require join <= at < next <= track.size and track.size == shot.frame_count
+  require every between in at + 1..next { not track[between].is_key }
+  require if rest_at(track, at) is some(frames) { next == at + frames }
+  require not is_in_later_rest(shot, join, track, at)
+
+  claim not is_in_later_rest(shot, join, track, next)
+
+  index = shot.key_before(at + 1)
+  if next < track.size and not track[next].is_key {
+    if index + 1 < shot.keys.size {
+      prove track[shot.keys[index + 1].frame - 1].is_key
+      prove next + 1 < shot.keys[index + 1].frame
+      prove every between in at + 1..shot.keys[index + 1].frame - 1 { not track[between].is_key }
+    } else {
+      prove every between in at + 1..track.size { not track[between].is_key }
+    }
+
+    prove shot.key_before(next + 1) == index
+  }
+}
