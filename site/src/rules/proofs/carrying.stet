@@ -83,11 +83,6 @@ proof fn pause_is_still(shot: Shot, join: Frame, track: [Spot], at: Size, next: 
   require every between in at + 1..next { not track[between].is_key }
 
   claim next == track.size or is_still_if_paused(track[at], track[next])
-
-  if next < track.size and track[at].is_key and track[next].is_key {
-    index = shot.key_before(at + 1)
-    prove index + 1 < shot.keys.size and track[shot.keys[index + 1].frame - 1].is_key
-  }
 }
 
 // Whether the frame at index `at` is past the next key, and partway through a pause or the last
