@@ -1,4 +1,8 @@
+import ./examples
 import ./helpers { key_frames, level_shot }
+import ./keying { add_key }
+import ./shot { Frame }
+import ./track { fine_track_of }
 
 fn line() -> Shot { level_shot(20, [(1, 100.0), (10, 200.0), (20, 300.0)]) }
 
@@ -63,4 +67,45 @@ test "pushing a handle of a cut ease against the graph's edge leaves the spacing
   shot.reshape_key(0, Key { ..shot.keys[0], ease: early })
   pull(edit shot, :ease(0, :leaving), Vector { y: -0.01 })
   expect shot.keys[0].ease.progress(0.67) == early.progress(0.67)
+}
+
+fn with_key_on(take shot: Shot, frame: Frame) -> Shot {
+  _ = shot.set_frame_count(max(frame, shot.frame_count))
+  add_key(edit shot, frame)
+  shot
+}
+
+fn straight_on() -> Shot { with_key_on(examples.blank(examples.flourish()), 33) }
+
+// Drags the arc after a key, and gives the furthest that this moves any frame of another stretch.
+fn shift_by_dragging(edit shot: Shot, index: Size, by: Vector, t: F64 = 0.5) -> F64 {
+  was = fine_track_of(shot)
+  pull(edit shot, :arc(index, t), by)
+  var furthest = 0.0
+  for at, now in fine_track_of(shot) {
+    if shot.keys[index].frame < at + 1 < shot.keys[index + 1].frame { continue }
+    furthest = max(furthest, (now.place.point() - was[at].place.point()).length())
+  }
+
+  furthest
+}
+
+test "a tiny drag on a stretch that was added at the end bows it, and throws no other" {
+  var shot = straight_on()
+  expect fine_track_of(shot)[18].place == Place { x: 247.5, y: 150.0 }
+
+  // Shots are already saved like this, with the new stretch's handles under its keys.
+  expect shot.keys[1].leaving == Offset {} and shot.keys[2].arriving == Offset {}
+  expect shift_by_dragging(edit shot, 1, Vector { y: 0.5 }) <= 1.7
+  expect (shot.arc_after(1).at(0.5).y - 150.5).abs() <= 0.1
+}
+
+test "nor does one after the end of the flourish" {
+  var shot = with_key_on(examples.flourish(), 80)
+  expect shift_by_dragging(edit shot, 3, Vector { x: 0.5 }) <= 1.7
+}
+
+test "nor does one on a short stretch" {
+  var shot = with_key_on(examples.flourish(), 29)
+  expect shift_by_dragging(edit shot, 1, Vector { y: 0.5 }) <= 1.7
 }
