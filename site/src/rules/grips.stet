@@ -2,6 +2,7 @@
 import ./ease { Handle }
 import ./measure { Place }
 import ./shot { Key, Offset, Shot }
+import ./track { fine_track_of }
 import ./vector { Vector }
 
 pub type Side = leaving | arriving
@@ -18,6 +19,11 @@ pub fn Grip.index(self) -> Size {
   match self {
     :key(index) | :frame(index) | :handle(index, _) | :arc(index, _) | :ease(index, _) => index
   }
+}
+
+// A place has moved by no more than three times the drag, plus 0.2 mm. The figures are in tenths.
+spec fn stays_near(was: Place, now: Place, drag: Vector) -> Bool {
+  now == was or F64(was.squared_gap(now)).sqrt() <= 30.0 * drag.length() + 2.0
 }
 
 // `by` is in millimetres for a key, a handle or the arc, in frames across for a frame, and in
@@ -46,6 +52,16 @@ pub fn pull(edit shot: Shot, grip: Grip, by: Vector, snap: F64 = 0.0) {
     now == was
       or (grip == :ease(i, :leaving) and now.leaving != was.leaving)
       or (grip == :ease(i, :arriving) and now.arriving != was.arriving)
+  }
+
+  // A drag on the arc throws no frame of another stretch.
+  claim if grip is :arc(index, _)
+      and fine_track_of(old shot) returns was
+      and fine_track_of(shot) returns now {
+    every at in 0..shot.frame_count {
+      shot.keys[index].frame < at + 1 < shot.keys[index + 1].frame
+        or stays_near(was[at].place, now[at].place, by)
+    }
   }
 
   match grip {

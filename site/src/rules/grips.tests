@@ -1,5 +1,6 @@
+import ./ease { Percent }
 import ./examples
-import ./helpers { key_frames, level_shot }
+import ./helpers { Sketch, key_frames, level_shot }
 import ./keying { add_key }
 import ./shot { Frame }
 import ./track { fine_track_of }
@@ -108,4 +109,20 @@ test "nor does one after the end of the flourish" {
 test "nor does one on a short stretch" {
   var shot = with_key_on(examples.flourish(), 29)
   expect shift_by_dragging(edit shot, 1, Vector { y: 0.5 }) <= 1.7
+}
+
+test "no drag on the arc moves another stretch by more than three times as far, plus 0.2 mm" (
+  sketch: Sketch,
+  held_at: Percent,
+  heading: Percent,
+) {
+  before = sketch.shot(shrink: each(1, 10))
+  for index in 0..before.keys.size - 1 {
+    for drag in [0.0, 0.1, 0.5, 4.0, 60.0] {
+      var shot = copy before
+      by = Vector { x: drag }.turned(3.6 * F64(heading))
+      shift = shift_by_dragging(edit shot, index, by, t: F64(held_at) / 100.0)
+      expect shift <= 3.0 * drag + 0.2 + 1e-9
+    }
+  }
 }
