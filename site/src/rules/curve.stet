@@ -59,8 +59,13 @@ pub fn Curve.nearest(self, point: Vector) -> F64 {
 
 // How far it is along a curve to the end of each piece.
 pub type Tape { distances: List<F64> }
+  claim @distances.size == pieces + 1
 
-pub fn Tape.new(curve: Curve) -> Tape { Tape.along(t => curve.at(t)) }
+pub fn Tape.new(curve: Curve) -> Tape {
+  claim never panics
+
+  Tape.along(t => curve.at(t))
+}
 
 // A tape along any line that has a point for each `t` from 0 to 1.
 pub fn Tape.along(point_at: fn(F64) -> Vector) -> Tape {

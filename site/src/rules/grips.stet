@@ -2,7 +2,7 @@
 import ./ease { Handle }
 import ./measure { Place }
 import ./shot { Key, Offset, Shot }
-import ./track { fine_track_of }
+import ./track { fine_track_of, place_on, places_between }
 import ./vector { Vector }
 
 pub type Side = leaving | arriving
@@ -111,12 +111,63 @@ pub fn with_handle(key: Key, side: Side, point: Vector) -> Key {
 // Moves both handles as little as it takes for the point at `t` to follow the pointer. Right beside
 // a key that would fling them far off, so there the arc lags instead.
 fn bend(edit shot: Shot, index: Size, t: F64, by: Vector) {
+  claim every frame in 1..=shot.frame_count {
+    shot.keys[index].frame < frame < shot.keys[index + 1].frame
+      or stays_near(place_on(old shot, frame), place_on(shot, frame), by)
+  }
+
   held = t.clamp(0.12, 0.88)
   first = 3.0 * held * (1.0 - held) * (1.0 - held)
   second = 3.0 * held * held * (1.0 - held)
   total = first * first + second * second
-  move_handle(edit shot, index, :leaving, by * (first / total))
-  move_handle(edit shot, index + 1, :arriving, by * (second / total))
+  (from, to) = (shot.keys[index], shot.keys[index + 1])
+  var start = with_handle(from, :leaving, handle_of(from, :leaving) + by * (first / total))
+  var end = with_handle(to, :arriving, handle_of(to, :arriving) + by * (second / total))
+
+  // A short handle turns a long way for a small drag. If its partner can't follow without throwing
+  // the stretch beyond the key, that stays as it is, and the key becomes a corner.
+  if shot.keys.get(index - 1) is some(earlier)
+      and is_thrown(places_between(earlier, from), places_between(earlier, start), by) {
+    (start.arriving, start.is_corner) = (from.arriving, true)
+  }
+
+  if shot.keys.get(index + 2) is some(later)
+      and is_thrown(places_between(to, later), places_between(end, later), by) {
+    (end.leaving, end.is_corner) = (to.leaving, true)
+  }
+
+  prove if shot.keys.get(index - 1) is some(earlier) {
+    every at, now in places_between(earlier, start) {
+      stays_near(places_between(earlier, from)[at], now, by)
+    }
+  }
+
+  prove if shot.keys.get(index + 2) is some(later) {
+    every at, now in places_between(end, later) {
+      stays_near(places_between(to, later)[at], now, by)
+    }
+  }
+
+  shot.reshape_key(index, start)
+  shot.reshape_key(index + 1, end)
+  prove every frame in 1..=shot.frame_count {
+    shot.key_before(frame) == (old shot).key_before(frame)
+  }
+
+  prove every i in 0..shot.keys.size {
+    identical(
+      shot.keys[i],
+      if i == index { start } else if i == index + 1 { end } else { (old shot.keys)[i] },
+    )
+  }
+}
+
+// Whether any of a stretch's frames has moved further than a drag on another stretch may move it.
+fn is_thrown(was: [Place], now: [Place], drag: Vector) -> Bool {
+  require was.size == now.size
+
+  most_tenths = 30.0 * drag.length() + 2.0
+  not every at, place in now { F64(was[at].squared_gap(place)).sqrt() <= most_tenths }
 }
 
 fn with_ease_pulled(take key: Key, side: Side, by: Vector) -> Key {

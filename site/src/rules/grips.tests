@@ -126,3 +126,16 @@ test "no drag on the arc moves another stretch by more than three times as far, 
     }
   }
 }
+
+test "a key becomes a corner only where the arc can't stay smooth, and the next stretch then stays" {
+  var shot = straight_on()
+  expect shift_by_dragging(edit shot, 1, Vector { y: 0.5 }) == 0.0
+  expect shot.keys.map(key => key.is_corner) == [false, true, false]
+  shot = examples.flourish()
+  expect shift_by_dragging(edit shot, each(0, 1, 2), Vector { x: 3.0, y: 4.0 }) > 1.0
+  for key in shot.keys[1..3] {
+    inward = key.place.point() - handle_of(key, :arriving)
+    outward = handle_of(key, :leaving) - key.place.point()
+    expect not key.is_corner and (inward.degrees() - outward.degrees()).abs() < 0.2
+  }
+}

@@ -1,6 +1,7 @@
 // Where the puppet would be on every frame, if it were moved between all of them.
 import json { Json }
-import ./curve { Tape }
+import ./curve { Curve, Tape }
+import ./ease { Ease }
 import ./measure { MarkStep, Mm, Place, is_rounding_of }
 import ./shot { Frame, Key, Shot, arc_between }
 
@@ -69,17 +70,26 @@ pub fn rounded_spot(shot: Shot, frame: Frame, fine: Spot) -> Spot {
   if shot.rests_after(frame) { fine } else { fine.rounded_to(shot.mark_step) }
 }
 
+// A frame's place goes by nothing but the keys on either side of it.
+pub spec fn place_on(shot: Shot, frame: Frame) -> Place {
+  from = shot.keys[shot.key_before(frame)]
+  to = shot.key_after(frame) else return from.place
+  if frame == from.frame { from.place } else { places_between(from, to)[frame - from.frame - 1] }
+}
+
 // The spots on the arc itself, to a tenth of a millimetre.
 pub fn fine_track_of(shot: Shot) -> List<Spot> {
   claim result.size == shot.frame_count
   claim shows_keys(result, shot.keys)
   claim every i in 1..shot.keys.size { shows_stretch(result, shot.keys[i - 1], shot.keys[i]) }
+  claim every at, spot in result { spot.place == place_on(shot, at + 1) }
 
   var spots = List<Spot>(), along: Mm = 0.0
   for index, key in shot.keys {
     invariant spots.size
       == if index < shot.keys.size { shot.keys[index].frame - 1 } else { shot.frame_count }
     invariant every i in 1..index { shows_stretch(spots, shot.keys[i - 1], shot.keys[i]) }
+    invariant every at, spot in spots { spot.place == place_on(shot, at + 1) }
     invariant if 0 < index < shot.keys.size {
       (from, to) = (shot.keys[index - 1], shot.keys[index])
       (from.place != to.place or spots[from.frame - 1].along == along)
@@ -99,25 +109,35 @@ pub fn fine_track_of(shot: Shot) -> List<Spot> {
   spots
 }
 
-// The ease says how far along the arc each frame is, and the tape finds that place.
 fn in_betweens(from: Key, to: Key, tape: Tape, start: Mm) -> List<Spot> {
   require from.frame < to.frame
   claim result.size == to.frame - from.frame - 1
   claim every spot in result { not spot.is_key and spot.is_on_ones == from.is_on_ones }
 
-  arc = arc_between(from, to)
-  frames = to.frame - from.frame
-  var spots = List<Spot>()
-  for passed in 1..frames {
-    distance = tape.length() * from.ease.progress(F64(passed) / F64(frames))
-    spots.push(Spot {
-      place: Place.nearest(arc.at(tape.t_at(distance))),
-      along: start + measure.rounded(distance),
-      is_on_ones: from.is_on_ones,
-    })
-  }
+  stops_along(arc_between(from, to), tape, from.ease, to.frame - from.frame).map(stop => {
+    Spot { place: stop.place, along: start + stop.distance, is_on_ones: from.is_on_ones }
+  })
+}
 
-  spots
+// The puppet's place on each frame between two keys, in tenths.
+pub fn places_between(from: Key, to: Key) -> List<Place> {
+  require from.frame < to.frame
+
+  arc = arc_between(from, to)
+  stops_along(arc, Tape(arc), from.ease, to.frame - from.frame).map(stop => stop.place)
+}
+
+data Stop { place: Place, distance: Mm }
+
+// The ease says how far along the arc each frame is, and the tape finds that place.
+fn stops_along(arc: Curve, tape: Tape, ease: Ease, frames: Frame) -> List<Stop> {
+  claim never panics
+  claim result.size == frames - 1
+
+  List.filled_by(frames - 1, i => {
+    distance = tape.length() * ease.progress(F64(i + 1) / F64(frames))
+    Stop { place: Place.nearest(arc.at(tape.t_at(distance))), distance: measure.rounded(distance) }
+  })
 }
 
 // How long the puppet rests at a key: until the next key if that's in the same place, or until the

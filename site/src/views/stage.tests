@@ -1,7 +1,8 @@
 import test_tabs { BrowserTab, css, open_tab }
+import ../rules/examples
 import ../rules/helpers { level_shot }
 import ../steps {
-  drag_by, figures, middle_of, move_to, open_with, saved_shot, simple_shot, start_drag,
+  drag_by, enter, figures, middle_of, move_to, open_with, saved_shot, simple_shot, start_drag,
 }
 
 with test_tabs
@@ -54,6 +55,21 @@ test "the arc bends to where it's dragged, and the keys stay" {
   tab.pointer_up()
   expect (saved_shot(tab).arc_after(1).at(0.5) - Vector { x: 136.0, y: 109.0 }).length() < 0.2
   expect saved_shot(tab).keys.map(key => key.place) == simple_shot().keys.map(key => key.place)
+}
+
+test "a small drag on a new last stretch makes a corner, and Undo takes back both" {
+  tab = open_with(examples.blank(examples.flourish()))
+  enter(tab, "Frames", "33")
+  tab.press_in(css(".bars"), "end")
+  tab.press("k")
+  before = saved_shot(tab)
+  (from, to) = (middle_of(tab, "Key B"), middle_of(tab, "Key C"))
+  start_drag(tab, from.toward(to, 0.5), Vector { y: -4.0 })
+  tab.pointer_up()
+  expect saved_shot(tab).arc_after(0) == before.arc_after(0) and tab.is_checked("Sharp corner")
+  expect (saved_shot(tab).arc_after(1).at(0.5).y - 150.0 - 4.0 * 25.0 / (to.x - from.x)).abs() < 0.1
+  tab.click("Undo")
+  expect saved_shot(tab) == before
 }
 
 test "a click on a key changes nothing" {
