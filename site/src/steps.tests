@@ -1,6 +1,6 @@
 import json
 import test_tabs { BrowserTab, css, open_blank_tab, wait }
-import ./rules/helpers { level_shot }
+import ./rules/helpers { in_thirds, level_shot }
 import ./rules/shot { Shot }
 import ./rules/vector { Vector }
 
@@ -68,6 +68,16 @@ pub fn open_preview(tab: BrowserTab) {
 pub fn carry_on(tab: BrowserTab) {
   open_preview(tab)
   tab.click("Accept")
+}
+
+// She has taken two marks, moved B from 120 to 124, and carried on. Shoot calls 107.4 next.
+pub fn open_carried_shoot(gauge: Str = "0.5") -> BrowserTab {
+  tab = open_with(in_thirds())
+  take_marks(tab, 2)
+  edit_key(tab, "B", "Across, mm", "124")
+  enter(tab, "Gauge, mm", gauge)
+  carry_on(tab)
+  tab
 }
 
 pub fn enter(tab: BrowserTab, field: Str, text: Str) {

@@ -4,8 +4,8 @@ import test_tabs { BoundingBox, BrowserTab, css, open_tab, wait }
 import ../rules/examples
 import ../rules/helpers { level_shot, with_key_at }
 import ../steps {
-  carry_on, edit_key, enter, middle_of, open_preview, open_with, saved_shot, simple_shot,
-  take_marks,
+  carry_on, edit_key, enter, middle_of, open_carried_shoot, open_preview, open_with, saved_shot,
+  simple_shot, take_marks,
 }
 
 with test_tabs
@@ -246,4 +246,75 @@ test "accepting changes no mark that another tab has only just taken" {
   tab.click("Accept")
   expect tab.stored(:unsent, "shoot") == three_taken
   expect facts(tab)[0] == "Mark 4, at 114.0 across and 100.0 up"
+}
+
+fn choose_step(tab: BrowserTab, step: Str) {
+  tab.click("Plan")
+  tab.type("Round marks to", step)
+}
+
+// The notice and the offer come and go together.
+fn is_offered(tab: BrowserTab) -> Bool {
+  tab.click("Shoot")
+  expect tab.is_visible(offer) == tab.has_text(css(".call"), "still the marks that you carried on")
+  tab.is_visible(offer)
+}
+
+// The frames and the place across of each mark in Chart's list.
+fn charted(tab: BrowserTab) -> Text {
+  tab.click("Chart")
+  cells = tab.texts(css(".exposures tbody td")).filter(cell => not cell.is_empty())
+  cells.chunks(7).map(row => "{row[1]} {row[3]}").list().join(", ")
+}
+
+test "once she has carried on, another step brings the offer, though the plan's marks are the same" {
+  set_time_limit(120s)
+  tab = open_carried_shoot()
+  choose_step(tab, "1 mm")
+  expect is_offered(tab)
+  tab.reload()
+  expect is_offered(tab) and call(tab).starts_with("Mark 3 of 7 | 107.4")
+  choose_step(tab, "0.1 mm")
+  expect not is_offered(tab)
+  choose_step(tab, "1 mm")
+
+  // As ever, what she picked in Chart is forgotten when she accepts.
+  tab.click("Chart")
+  tab.click("The open plan")
+  carry_on(tab)
+  expect not is_offered(tab) and tab.count(css(".call .alert")) == 0
+  expect charted(tab)
+    == "1–2 100.0, 3–4 103.3, 5–6 107.0, 7–8 112.0, 9–10 116.0, 11–12 120.0, 13 124.0"
+}
+
+test "a finished shoot has no such offer, until she goes back" {
+  set_time_limit(120s)
+  tab = open_carried_shoot()
+  take_marks(tab, 5)
+  choose_step(tab, "1 mm")
+  expect not is_offered(tab) and tab.is_visible("That's the shot")
+  tab.click("Back")
+  expect is_offered(tab)
+}
+
+test "a corrected limit brings the offer, which mends its warnings" {
+  set_time_limit(120s)
+  tab = open_carried_shoot()
+  set(tab, "Jump limit, mm", "4")
+  expect is_offered(tab) and tab.has_text(css(".figures"), "held, but the next jump is 4.2 mm")
+  carry_on(tab)
+  expect tab.count(css(".call .alert")) == 0
+  expect charted(tab)
+    == "1–2 100.0, 3–4 103.3, 5 105.6, 6 107.9, 7 110.2, 8 112.5, 9 114.8, 10 117.1, 11 119.4, 12 121.7, 13 124.0"
+  expect tab.count(css(".exposures .overheld")) == 0
+}
+
+test "a corrected gauge brings the offer, which clears its flags" {
+  set_time_limit(120s)
+  tab = open_carried_shoot(gauge: "5")
+  set(tab, "Gauge, mm", "0.5")
+  marks = charted(tab)
+  expect tab.count(css(".exposures .flag")) == 6 and is_offered(tab)
+  carry_on(tab)
+  expect not is_offered(tab) and charted(tab) == marks and tab.count(css(".exposures .flag")) == 0
 }
