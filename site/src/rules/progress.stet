@@ -128,6 +128,16 @@ pub fn Progress.offer(self, latest: Plan) -> Offer? {
       and goes_on(plan, begun, min(@marks_done, begun.marks.size), latest.shot)
   }
 
+  // Once she has carried on, she's never left to take marks for another step, limit or gauge with
+  // no offer, unless they're just the open plan's.
+  claim if @carried_from is not none and @begun() is some(begun) and result is none {
+    @marks_done >= begun.marks.size
+      or begun.marks == latest.marks
+      or (begun.shot.mark_step == latest.shot.mark_step
+        and begun.shot.jump_limit == latest.shot.jump_limit
+        and begun.shot.gauge == latest.shot.gauge)
+  }
+
   if @change(latest) != :marks { return none }
   begun = try @begun()
   plan = carried_on(begun, min(@marks_done, begun.marks.size), latest.shot) catch refusal {

@@ -1,6 +1,6 @@
 import ./exposures { exposures_of }
 import ./flags { flagged, is_overheld }
-import ./helpers { Sketch, level_shot, with_key_at }
+import ./helpers { Sketch, in_thirds, level_shot, with_key_at }
 import ./shot { Key, Limit }
 import ./track
 
@@ -130,4 +130,40 @@ test "a shoot that was saved with too many marks done carries on from its last" 
   var progress = json.decode<Progress>(json.encode(with_taken(9)).replace(`done":9`, `done":99`))
   progress.carry_on(Plan(level_shot(20, [(1, 100.0), (9, 116.0), (13, 156.0)])))
   expect progress.marks_done == 9 and progress.carried_from == 16
+}
+
+type Deed = shoot | back | accept | switch_step | switch_limit | switch_gauge | switch_key
+
+fn rig(shot: Shot) -> Text { "{shot.mark_step} {shot.jump_limit} {shot.gauge}" }
+
+// With B at 124, none of these settings changes the open plan's marks.
+test "whatever she does, there's an offer just if the plan or a mark that's left is out of date" (
+  deeds: [Deed; 16],
+) {
+  var progress = begun_with(in_thirds()), shot = with_key_at(in_thirds(), 1, 124.0)
+  var accepted = Plan(in_thirds()), rigs = List.filled(7, rig(shot))
+  for deed in [Deed.shoot, Deed.accept] + deeds[..] {
+    match deed {
+      :shoot => progress.finish_mark(shot)
+      :back => progress.go_back()
+      :accept => if progress.offer(Plan(shot)) is some(:ready(offered)) {
+        rigs.truncate(progress.marks_done)
+        rigs.grow_by(offered.marks.size - rigs.size, rig(shot))
+        accepted = Plan(shot)
+        progress.carry_on(accepted)
+      }
+      :switch_step => shot.mark_step = if shot.mark_step == 0.1 { 1.0 } else { 0.1 }
+      :switch_limit => shot.jump_limit = if shot.jump_limit == 6.0 { 4.0 } else { 6.0 }
+      :switch_gauge => shot.gauge = if shot.gauge == 0.5 { 5.0 } else { 0.5 }
+      :switch_key =>
+        shot = with_key_at(shot, 1, if shot.keys[1].place.x == 124.0 { 120.0 } else { 124.0 })
+    }
+
+    progress = json.decode<Progress>(json.encode(progress))
+    latest = Plan(shot)
+    is_outdated =
+      accepted.marks != latest.marks or rigs[progress.marks_done..].any(made => made != rig(shot))
+    expect (progress.offer(latest) is not none)
+      == (is_outdated and progress.plan(latest).marks != latest.marks)
+  }
 }
