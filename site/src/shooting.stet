@@ -11,6 +11,7 @@ pub live marks_done: Size = min(@progress.value.marks_done, @plan.marks.size)
 pub live is_finished = @marks_done == @plan.marks.size
 pub live frames_done = @plan.marks[..@marks_done].sum(mark => mark.hold)
 pub live change = @progress.value.change(editor.saved_plan)
+pub live own_shot = @progress.value.shot
 pub live carried_from = @progress.value.carried_from
 pub live follows_open_plan = @progress.value.follows(editor.saved_plan)
 

@@ -3,28 +3,31 @@ import json { Json }
 import ./carrying { Refusal, carried_on, goes_on }
 import ./flags { flag_at, is_overheld }
 import ./plan { Mark, Move, Plan, are_marks_for, are_moves_for }
-import ./shot { Frame, Shot }
+import ./shot { Frame, Rig, Shot }
 import ./track { is_within }
 
 // From the first photograph, the shoot keeps its own copy of the shot and its marks. Neither a
 // stray drag on the plan nor a newer page can then move the marks of a move that's half taken.
 pub type Progress {
-  shot: Shot? = none,
+  pub readonly shot: Shot? = none,
   pub readonly marks_done: Size = 0,
   marks: List<Mark>? = none,
   // The first frame from which she last carried on. `shot` is then the one that was open.
   pub readonly carried_from: Frame? = none,
   moves: List<Move>? = none,
+  // What each of the marks that she had taken by then was made for. She may go back over them.
+  taken_rigs: List<Rig>? = none,
 }
   claim @marks is none
     or (@shot is some(shot) and @marks is some(marks) and are_marks_for(marks, shot))
   claim @moves is none
     or (@marks is some(marks) and @moves is some(moves) and are_moves_for(moves, marks))
+  claim if @taken_rigs is some(rigs) { @marks is some(marks) and rigs.size < marks.size }
   // Only carrying on changes that copy, and nothing drops it. To start again takes a new Progress.
   claim every method except [carry_on] { (old @shot) is none or @shot == old @shot }
   claim every method except [carry_on] { (old @marks) is none or @marks == old @marks }
   claim every method except [carry_on] {
-    @carried_from == old @carried_from and @moves == old @moves
+    @carried_from == old @carried_from and @moves == old @moves and @taken_rigs == old @taken_rigs
   }
   // If the marks are saved late, they're those that Shoot was already calling.
   claim every method except [carry_on] {
@@ -93,12 +96,25 @@ pub fn Progress.follows(self, latest: Plan) -> Bool {
   @carried_from is not none and @shot is some(shot) and Plan(shot).marks == latest.marks
 }
 
+// What one of the shoot's marks was made for.
+fn Progress.rig_of(self, index: Size) -> Rig {
+  @taken_rigs?.get(index) else (@shot else panic("a shoot with marks has begun")).rig()
+}
+
+// Whether she has carried on, and a mark that's left was made for another step, limit or gauge.
+fn Progress.is_for_other_rig(self, latest: Plan) -> Bool {
+  @carried_from is not none
+    and @begun() is some(begun)
+    and any index in @marks_done..begun.marks.size { @rig_of(index) != latest.shot.rig() }
+}
+
 pub type Change = marks | flags
 
 // What's different in the open plan since she began, or last carried on.
 pub fn Progress.change(self, latest: Plan) -> Change? {
   claim if @begun() is some(begun) {
-    has_other_marks = begun.marks != latest.marks and not @follows(latest)
+    has_other_marks =
+      begun.marks != latest.marks and (not @follows(latest) or @is_for_other_rig(latest))
     (result == :marks) == has_other_marks
       and (result is none)
         == (not has_other_marks and every index in 0..begun.marks.size {
@@ -109,7 +125,10 @@ pub fn Progress.change(self, latest: Plan) -> Change? {
   }
 
   begun = try @begun()
-  if begun.marks != latest.marks and not @follows(latest) { return :marks }
+  if begun.marks != latest.marks and (not @follows(latest) or @is_for_other_rig(latest)) {
+    return :marks
+  }
+
   judged = @plan(latest)
   for index in 0..begun.marks.size {
     if flag_at(begun, index) != flag_at(judged, index) { return :flags }
@@ -120,7 +139,7 @@ pub fn Progress.change(self, latest: Plan) -> Change? {
 
 pub type Offer = ready(Plan) | refused(Refusal)
 
-// What carrying on with the open plan would give, if that has other marks.
+// What carrying on with the open plan would give, if that has other marks or another rig.
 pub fn Progress.offer(self, latest: Plan) -> Offer? {
   claim (result is not none) == (@change(latest) == :marks)
   claim if result is some(:ready(plan)) {
@@ -138,6 +157,13 @@ pub fn Progress.offer(self, latest: Plan) -> Offer? {
         and begun.shot.gauge == latest.shot.gauge)
   }
 
+  // That goes for a mark from before she carried on too, if she has gone back over it.
+  claim if @carried_from is not none and @begun() is some(begun) and result is none {
+    begun.marks == latest.marks
+      or every index in @marks_done..begun.marks.size { @rig_of(index) == latest.shot.rig() }
+  }
+
+  prove if @begun() is some(begun) { @rig_of(begun.marks.size - 1) == begun.shot.rig() }
   if @change(latest) != :marks { return none }
   begun = try @begun()
   plan = carried_on(begun, min(@marks_done, begun.marks.size), latest.shot) catch refusal {
@@ -148,19 +174,24 @@ pub fn Progress.offer(self, latest: Plan) -> Offer? {
 }
 
 pub fn Progress.carry_on(edit self, latest: Plan) {
-  // The shoot gets just what was offered, and she's at its first new mark. Otherwise nothing
-  // changes.
+  // The shoot gets just what was offered, and she's at its first new mark. Only the new marks count
+  // as made for the open plan's rig. Otherwise nothing changes.
   claim if (old self).offer(latest) is some(:ready(offered)) {
     @begun() == offered
       and (old self).begun() is some(before)
       and @marks_done == min(old @marks_done, before.marks.size)
       and @carried_from == offered.marks[@marks_done].frame
+      and every index in 0..offered.marks.size {
+        @rig_of(index)
+          == if index < @marks_done { (old self).rig_of(index) } else { latest.shot.rig() }
+      }
   } else {
     identical(self, old self)
   }
 
   some(:ready(plan)) = @offer(latest) else return
   taken = min(@marks_done, (@begun() else panic("an offer is made to a shoot")).marks.size)
+  @taken_rigs = List.filled_by(taken, index => @rig_of(index))
   (@shot, @marks, @moves) = (plan.shot, plan.marks, plan.moves)
   (@marks_done, @carried_from) = (taken, plan.marks[taken].frame)
 }

@@ -1,6 +1,6 @@
 import ./exposures { exposures_of }
 import ./flags { flagged, is_overheld }
-import ./helpers { Sketch, in_thirds, level_shot, with_key_at }
+import ./helpers { Sketch, in_thirds, level_shot, rounded_to, with_key_at }
 import ./shot { Key, Limit }
 import ./track
 
@@ -88,7 +88,7 @@ fn with_taken(count: Int) -> Progress {
   progress
 }
 
-test "carrying on gives the shoot what was offered, until the open plan's marks change again" {
+test "carrying on gives the shoot what was offered, until the plan or the rig changes again" {
   var progress = with_taken(2), shot = with_key_at(simple(), 1, 122.0)
   (shot.title, shot.jump_limit) = ("Later", 7.0)
   expect progress.offer(Plan(simple())) is none and Progress().offer(Plan(shot)) is none
@@ -100,6 +100,9 @@ test "carrying on gives the shoot what was offered, until the open plan's marks 
   shot.title = "Later still"
   expect progress.change(Plan(shot)) is none and progress.offer(Plan(shot)) is none
   shot.gauge = 6.0
+  expect progress.change(Plan(shot)) == :marks and progress.offer(Plan(shot)) is some(:ready(_))
+  for _ in offered.marks { progress.finish_mark(shot) }
+
   expect progress.change(Plan(shot)) == :flags and progress.offer(Plan(shot)) is none
   expect progress.change(Plan(simple())) == :marks
 }
@@ -166,4 +169,30 @@ test "whatever she does, there's an offer just if the plan or a mark that's left
     expect (progress.offer(latest) is not none)
       == (is_outdated and progress.plan(latest).marks != latest.marks)
   }
+}
+
+test "going back over a mark that was made for her old step brings the offer again" {
+  moved = with_key_at(in_thirds(), 1, 124.0)
+  latest = Plan(rounded_to(moved, 1.0))
+  var progress = begun_with(in_thirds())
+  progress.finish_mark(moved)
+  progress.carry_on(Plan(moved))
+  progress.finish_mark(moved)
+  progress.carry_on(latest)
+  expect progress.offer(latest) is none
+  progress.go_back()
+  expect progress.plan(latest).marks[2].spot.place.x == 107.4
+  progress.carry_on(latest)
+  expect progress.plan(latest).marks[2].spot.place.x == 107.0 and progress.offer(latest) is none
+}
+
+test "a carried shoot that was saved with no rigs keeps its marks, and goes by its shot's" {
+  moved = with_key_at(simple(), 1, 124.0)
+  var progress = with_taken(2)
+  progress.carry_on(Plan(moved))
+  older = json.decode<Progress>(json.encode(progress).cut_text(`,"taken_rigs"`).0 + "}")
+  expect older.taken_rigs is none and older.plan(Plan(moved)) == progress.plan(Plan(moved))
+  latest = Plan(rounded_to(moved, 1.0))
+  expect older.offer(Plan(moved)) is none and older.follows(latest)
+  expect older.offer(latest) is some(:ready(_))
 }

@@ -68,6 +68,12 @@ pub fn Shot.of(frame_count: Frame, take keys: List<Key>) -> Shot? {
   Shot { frame_count, keys }
 }
 
+// The settings that a shot's marks are made for.
+pub data Rig { mark_step: MarkStep, jump_limit: Limit, gauge: Limit }
+pub Rig is Json
+
+pub fn Shot.rig(self) -> Rig { Rig { mark_step: @mark_step, jump_limit: @jump_limit, gauge: @gauge } }
+
 // Keys have letters, so that they aren't mistaken for marks or frames. After Z comes A2.
 pub fn key_name(index: Size) -> Text {
   letter = Char(u8(65 + index % 26))

@@ -43,7 +43,7 @@ live carrying: Text? = if shooting.carried_from is some(frame)
 
 // What she picked doesn't count for the next choice that she's given, or once she has carried on.
 task forget_choice {
-  restart on @has_choice, shooting.follows_open_plan
+  restart on @has_choice, shooting.follows_open_plan, shooting.own_shot, shooting.carried_from
 
   if not @has_choice or shooting.follows_open_plan { @picked = none }
 }
