@@ -1,7 +1,9 @@
 import test_tabs { css, open_tab, wait }
 import ./rules/helpers { key_frames }
 import ./rules/vector { Vector }
-import ./steps { figures, middle_of, move_to, open_with, saved_shot, simple_shot, start_drag }
+import ./steps {
+  figures, middle_of, move_to, open_carried_shoot, open_with, saved_shot, simple_shot, start_drag,
+}
 
 with test_tabs
 
@@ -108,4 +110,22 @@ test "each tab fits a phone" {
 test "it survives being poked at random" {
   set_time_limit(120s)
   open_with(simple_shot()).run_random_steps(80)
+}
+
+test "Undo and Redo are off in Shoot, and keep their history for Plan and Chart" {
+  set_time_limit(120s)
+  tab = open_carried_shoot()
+  tab.click("Taken")
+  expect tab.is_disabled("Undo") and tab.is_disabled("Redo")
+  tab.click("Back")
+  expect tab.texts(css(".figures h2")) == ["Mark 3 of 7"]
+  for step in ["Plan", "Chart"] {
+    for (button, across) in [("Undo", "120.0"), ("Redo", "124.0")] {
+      tab.click("Shoot")
+      expect tab.is_disabled(button)
+      tab.click(step)
+      tab.click(button)
+      expect "{saved_shot(tab).keys[1].place.x}" == across
+    }
+  }
 }
