@@ -129,3 +129,41 @@ test "Undo and Redo are off in Shoot, and keep their history for Plan and Chart"
     }
   }
 }
+
+test "in Shoot, no button of the bar and no shortcut changes the plan by itself" {
+  set_time_limit(120s)
+  tab = open_with(simple_shot())
+  for key in ["right", "right", "ctrl+z"] { tab.press_in("Key B", key) }
+
+  before = saved_shot(tab)
+  tab.click("Shoot")
+  for command in Step.all.flat_map(commands_for) {
+    tab.press(command.keys.replace("mod", "ctrl"))
+    expect saved_shot(tab) == before
+  }
+
+  buttons = ["New", "Open", "Save", "Undo", "Redo", "How it works"]
+  expect tab.count(css(".bar .end button")) == buttons.size
+  for button in buttons {
+    if tab.is_enabled(button) { tab.click(button) }
+    tab.press("escape")
+    expect saved_shot(tab) == before
+  }
+}
+
+test "in Shoot, whatever mentions Undo sends her to Plan" {
+  tab = open_with(simple_shot())
+  tab.click("Shoot")
+  var mentions = Set<Text>()
+  for step in ["How it works", "Close", "New", "A straight move", "Replace it"] {
+    tab.click(step)
+
+    // The button's own name is in brackets, and is no message.
+    for line in tab.screen().replace("[Undo", "[").lines() {
+      if line.lower_ascii().contains("undo") { _ = mentions.add(line) }
+    }
+  }
+
+  expect mentions.size == 3
+  for line in mentions { expect line.contains("Plan") }
+}
