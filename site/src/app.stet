@@ -75,18 +75,19 @@ view Bar() {
     </tabs.Tabs>
     <div class="row end">
       <FileMenus/>
+      // In Shoot these would change the plan out of sight, and Back is the way back.
       <IconButton
         label="Undo"
         icon={icons.undo_2}
         class="ghost"
-        disabled={not editor.can_undo}
+        disabled={@step == :shoot or not editor.can_undo}
         on.click={editor.undo()}
       />
       <IconButton
         label="Redo"
         icon={icons.redo_2}
         class="ghost"
-        disabled={not editor.can_redo}
+        disabled={@step == :shoot or not editor.can_redo}
         on.click={editor.redo()}
       />
       <IconButton

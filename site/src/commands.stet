@@ -30,8 +30,8 @@ pub fn commands_for(step: Step) -> List<Command<Order>> {
       Command { id: Order.next_mark, label: "Next mark", keys: "." },
       Command { id: Order.add_key, label: "Add a key on this frame", keys: "k" },
       Command { id: Order.delete_key, label: "Delete the selected key", keys: "delete" },
-      Command { id: Order.undo, label: "Undo", keys: "mod+z" },
-      Command { id: Order.redo, label: "Redo", keys: "mod+shift+z" },
+      Command { id: Order.undo, label: "Undo, in Plan", keys: "mod+z" },
+      Command { id: Order.redo, label: "Redo, in Plan", keys: "mod+shift+z" },
     ]
     :chart => []
     :shoot => [

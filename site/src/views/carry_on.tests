@@ -135,7 +135,7 @@ test "she can carry on again, and neither Undo nor Back reverses it" {
   ]
 
   tab.click("Accept")
-  for step in ["Undo", "Undo", "Back", "Back"] { tab.click(step) }
+  for step in ["Plan", "Undo", "Undo", "Shoot", "Back", "Back"] { tab.click(step) }
 
   expect call(tab) == "Mark 2 of 9 | 104.0 | 100.0 | Take 2 frames (3–4)" and tab.is_visible(offer)
   expect tab.has_text(css(".call .warning"), "These are still the marks that you carried on with.")

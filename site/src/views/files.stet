@@ -22,7 +22,7 @@ action open(shot: Shot) {
   if is_replacing and @spare != editor.shot and not examples.all().has(editor.shot) {
     is_sure = await dialog.confirm(
       "Replace this shot?",
-      detail: "The page keeps one shot, and Undo doesn't outlast a reload. To keep this one, save it to a file first.",
+      detail: "The page keeps one shot. You can get this one back in Plan, but Undo doesn't outlast a reload. To keep it, save it to a file first.",
       accept: "Replace it",
       is_destructive: true,
     )
@@ -33,7 +33,7 @@ action open(shot: Shot) {
   editor.open(shot)
   @spare = shot
   player.show(1)
-  if is_replacing { toasts.show("Undo brings back the shot that you had.") }
+  if is_replacing { toasts.show("In Plan, Undo brings back the shot that you had.") }
 }
 
 action open_file(file: File) {
