@@ -378,3 +378,21 @@ test "if carrying on gives just the open plan's marks, there's one chart, which 
   expect rows(tab).size == 13 and not tab.is_visible("The shoot")
   expect tab.texts(css(".carrying")) == on_sheet_and_list(7)
 }
+
+// The test browser's scroll bars take up no room, so those that do have to be tried by hand.
+fn expect_whole(tab: BrowserTab, table: Str) {
+  for width in [1024, 1366, 1920] {
+    tab.resize(width, 768)
+    expect not tab.overflows_horizontally(css("{table} :is(th, td, b)"))
+    expect not tab.overflows_horizontally(css("html, {table}"))
+    box = tab.bounding_box(css("{table} table"))
+    expect box.x >= 0.0 and box.x + box.width <= F64(width)
+  }
+}
+
+test "the flourish's list is whole, with no sideways scrolling" {
+  tab = open_with(examples.flourish())
+  tab.click("Chart")
+  expect rows(tab)[0].ends_with("| 3.1") and tab.is_visible("Too small: 0.5 apart")
+  expect_whole(tab, ".exposure-table")
+}
