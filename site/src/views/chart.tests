@@ -2,8 +2,13 @@ import json
 import test_tabs { BrowserTab, css, wait }
 import ../rules/examples
 import ../rules/helpers { level_shot }
+import ../rules/measure { Across }
+import ../rules/shot { Frame, Shot }
 import ../rules/vector { Vector }
-import ../steps { carry_on, edit_key, enter, middle_of, open_with, simple_shot, take_marks }
+import ../steps {
+  carry_on, edit_key, enter, middle_of, open_carried_shoot, open_preview, open_with, simple_shot,
+  take_marks,
+}
 
 with test_tabs
 
@@ -394,5 +399,44 @@ test "the flourish's list is whole, with no sideways scrolling" {
   tab = open_with(examples.flourish())
   tab.click("Chart")
   expect rows(tab)[0].ends_with("| 3.1") and tab.is_visible("Too small: 0.5 apart")
+  expect_whole(tab, ".exposure-table")
+}
+
+// It has 600 frames, with three digits in its marks' numbers, keys past Z, a long arc and both
+// flags.
+fn widest_shot() -> Shot {
+  var stops: List<(Frame, Across)> = [(1, 0.0)]
+  places: List<Across> = [800.0, 800.0, 0.0, 88.8]
+  for i in 0..64 { stops.push((Frame(348 + 4 * i), places[i % 4])) }
+
+  var shot = level_shot(600, stops)
+  (shot.title, shot.jump_limit, shot.gauge) = ("W".repeat(60), 100.0, 100.0)
+  shot
+}
+
+test "the widest figures, flags and warnings are whole too, in the list and in the preview" {
+  set_time_limit(120s)
+  tab = open_with(widest_shot())
+  take_marks(tab, 1)
+  var stricter = widest_shot()
+  stricter.jump_limit = 6.0
+  tab.store(:unsent, "shot", json.encode(stricter))
+  tab.click("Chart")
+  tab.click("The shoot")
+  for words in ["W2·", "Too small: 44.4 apart", "Jolt from still", "Held before too long a jump"] {
+    expect tab.has_text(css(".exposures"), words)
+  }
+
+  expect_whole(tab, ".exposure-table")
+  open_preview(tab)
+  expect_whole(tab, ".marks-left")
+}
+
+test "the carried shoot's warnings are whole at a limit of 4" {
+  set_time_limit(120s)
+  tab = open_carried_shoot()
+  edit_key(tab, "B", "Jump limit, mm", "4")
+  tab.click("Chart")
+  expect tab.count(css(".exposures .overheld")) == 5
   expect_whole(tab, ".exposure-table")
 }
