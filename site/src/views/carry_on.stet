@@ -99,11 +99,11 @@ view NewMarks(plan: Plan, taken: Size) {
 
 view MarksLeft(plan: Plan, taken: Size) {
   live columns = [
-    column("mark", "Mark", 56),
-    column("first_frame", "Frames", 76),
-    column("hold", "Hold", 52),
-    column("across", "Across", 64),
-    column("up", "Up", 60),
+    column("mark", "Mark"),
+    column("first_frame", "Frames"),
+    column("hold", "Hold"),
+    column("across", "Across"),
+    column("up", "Up"),
   ]
 
   live table = data_table.table(

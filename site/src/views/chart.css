@@ -9,7 +9,7 @@
 .exposures :global(:is(th, td)) { height: auto; padding: 0.3rem 0.5rem }
 
 @media screen {
-  .chart { display: grid; grid-template: minmax(0, 1fr) / minmax(0, 1fr) 33rem; height: 100% }
+  .chart { display: grid; grid-template: minmax(0, 1fr) / minmax(0, 1fr) minmax(33rem, max-content); height: 100% }
   .chart.put-away { display: none }
 
   .sheets { display: grid; align-content: start; gap: 1rem; padding: 1rem 1.25rem; overflow-y: auto }
@@ -28,7 +28,9 @@
     border-left: 1px solid var(--border);
   }
 
-  .exposure-table { align-self: start; max-height: 100% }
+  /* The panel widens to fit the table and its scroll bar, but not for a long title. */
+  .exposures :is(h2, p) { contain: inline-size }
+  .exposure-table { align-self: start; max-height: 100%; scrollbar-gutter: stable }
 }
 
 @media screen and (max-width: 60rem) {

@@ -119,20 +119,20 @@ view Controls() {
   for warning in @warnings { <p class="alert warning">{warning}</p> }
 }
 
-// The order is the order of shooting, so no column sorts.
-pub fn column(field: Str, label: Str, width: data_table.Width) -> data_table.Column {
-  data_table.column(field, label, sortable: false, width: width, numeric: true)
+// The order is the order of shooting, so no column sorts. Each is as wide as its longest cell.
+pub fn column(field: Str, label: Str) -> data_table.Column {
+  data_table.column(field, label, sortable: false, numeric: true)
 }
 
 view ExposureList() {
   live columns = [
-    column("mark", "Mark", 56),
-    column("first_frame", "Frames", 76),
-    column("hold", "Hold", 52),
-    column("across", "Across", 64),
-    column("up", "Up", 60),
-    column("along", "Along", 64),
-    column("step", "Next move", 132),
+    column("mark", "Mark"),
+    column("first_frame", "Frames"),
+    column("hold", "Hold"),
+    column("across", "Across"),
+    column("up", "Up"),
+    column("along", "Along"),
+    column("step", "Next move"),
   ]
 
   // One page has every row. A table that draws only the rows in view would print blank ones from
