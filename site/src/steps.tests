@@ -29,6 +29,12 @@ pub fn middle_of(tab: BrowserTab, target: Str) -> Vector {
   Vector { x: box.x + box.width / 2.0, y: box.y + box.height / 2.0 }
 }
 
+// Whether no match of one selector lies over any match of another.
+pub fn are_apart(tab: BrowserTab, one: Str, other: Str) -> Bool {
+  others = tab.bounding_boxes(css(other))
+  not tab.bounding_boxes(css(one)).any(box => others.any(under => box.overlaps(under)))
+}
+
 pub fn move_to(tab: BrowserTab, point: Vector) { tab.point_at(css(".app"), point.x, point.y) }
 
 // Presses at a point of the window, and moves by some pixels without letting go.

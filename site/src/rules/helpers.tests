@@ -22,6 +22,20 @@ pub fn rounded_to(take shot: Shot, step: MarkStep) -> Shot {
 // Its marks are a third of a millimetre off the whole ones.
 pub fn in_thirds() -> Shot { level_shot(13, [(1, 100.0), (13, 120.0)]) }
 
+// It pauses for 10 frames, then for 11, and so on, and each length adds a term to the sum of holds.
+pub fn with_pauses(count: Int, frame_count: Frame, move_frames: Int = 4) -> Shot {
+  var stops: List<(Frame, Across)> = [(1, 100.0)]
+  for pause in 10..10 + count {
+    (frame, x) = copy stops[stops.size - 1]
+    stops.push((frame + pause, x))
+    stops.push((frame + pause + move_frames, x + 10.0))
+  }
+
+  var shot = level_shot(frame_count, stops)
+  shot.gauge = 6.0
+  shot
+}
+
 // Rounding by search: of the multiples on either side of each figure, the nearest, or the higher.
 pub fn nearest_on_scale(place: Place, step: MarkStep) -> Place {
   [x, y] = [place.x.units, place.y.units].map(figure => {

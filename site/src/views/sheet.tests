@@ -1,8 +1,11 @@
 // What a printout has on it, whatever else the page is showing.
 import json
 import test_tabs { BrowserTab, css, wait }
+import ../rules/helpers { with_pauses }
 import ../rules/sheets { Paper }
-import ../steps { carry_on, edit_key, enter, open_preview, open_with, simple_shot, take_marks }
+import ../steps {
+  are_apart, carry_on, edit_key, enter, open_preview, open_with, simple_shot, take_marks,
+}
 
 with test_tabs
 
@@ -122,4 +125,27 @@ test "the preview isn't printed, and a long title is clear of where she carried 
   expect tab.texts(css(".sheet .number"))
     == ["The shoot's marks · Carried on from frame 5 · Sheet 1 of 1"]
   expect is_title_clear(tab) and tab.bounding_box(css(".sheet .name")).width > 30.0
+}
+
+// On each sheet, the line with the holds ends at least 2 mm short of the count of flags.
+fn are_facts_clear(tab: BrowserTab) -> Bool {
+  (facts, flags) = (tab.bounding_boxes(css(".facts")), tab.bounding_boxes(css(".sheet .flags")))
+  every i, box in facts { box.x + box.width + 7.5 < flags[i].x }
+}
+
+test "with seven pauses, the frames, limit, gauge and flags can be read on every paper" {
+  set_time_limit(120s)
+  tab = open_with(with_pauses(7, 120))
+  tab.click("Chart")
+  for paper in Paper.all {
+    tab.type("Paper", paper.label)
+    tab.set_printing(true)
+    expect tab.has_text(
+      css(".facts"),
+      "120 frames at 24 a second · jump limit 6.0 mm · gauge 6.0 mm",
+    )
+    expect tab.texts(css(".sheet .flags")) == ["14 flagged"] and are_facts_clear(tab)
+    expect (tab.bounding_box(css(".ruler")).width * 25.4 / 96.0).to_fixed(1) == "100.0"
+    tab.set_printing(false)
+  }
 }

@@ -2,7 +2,8 @@ import test_tabs { BrowserTab, css, open_tab }
 import ../rules/examples
 import ../rules/helpers { level_shot }
 import ../steps {
-  drag_by, enter, figures, middle_of, move_to, open_with, saved_shot, simple_shot, start_drag,
+  are_apart, drag_by, enter, figures, middle_of, move_to, open_with, saved_shot, simple_shot,
+  start_drag,
 }
 
 with test_tabs
@@ -133,4 +134,17 @@ test "the stage keeps its size when the figures under it grow" {
   tab.click("Kašpárek takes a bow")
   tab.click("Replace it")
   expect tab.bounding_box(css("#stage")) == before
+}
+
+const captions = ".legend-box, .invitation"
+
+test "on a phone, the legend and the hint are clear of each example, and key B can be dragged" {
+  set_time_limit(120s)
+  shot = copy examples.all()[each(0..3)]
+  tab = open_with(shot)
+  tab.resize(375, 740)
+  expect tab.is_visible("Drag the arc to bend it") and tab.is_visible("Flagged move")
+  expect are_apart(tab, captions, "#stage :is(.symbol, .ring)")
+  drag_by(tab, "Key B", Vector { y: 20.0 })
+  expect saved_shot(tab).keys[1].place.y < shot.keys[1].place.y
 }
