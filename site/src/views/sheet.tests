@@ -149,3 +149,23 @@ test "with seven pauses, the frames, limit, gauge and flags can be read on every
     tab.set_printing(false)
   }
 }
+
+test "a sum of any length is clear of the flags on every paper, and is whole or just its total" {
+  set_time_limit(5m)
+  tab = open_with(simple_shot())
+  tab.click("Chart")
+  for paper in Paper.all {
+    tab.type("Paper", paper.label)
+    tab.set_printing(true)
+    for pauses in 1..=25 {
+      var shot = with_pauses(pauses, 600, move_frames: 1)
+      (shot.jump_limit, shot.gauge) = (100.0, 100.0)
+      tab.store(:unsent, "shot", json.encode(shot))
+      holds = tab.texts(css(".facts"))[0].cut_text(" at 24").0
+      expect holds == "Hand · 600 frames" or holds == "Hand · holds {sum_of_holds(Plan(shot))}"
+      expect are_facts_clear(tab)
+    }
+
+    tab.set_printing(false)
+  }
+}

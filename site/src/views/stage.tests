@@ -1,6 +1,7 @@
 import test_tabs { BrowserTab, css, open_tab }
 import ../rules/examples
-import ../rules/helpers { level_shot }
+import ../rules/helpers { level_shot, with_key_at }
+import ../rules/measure { Across, Up }
 import ../steps {
   are_apart, drag_by, enter, figures, middle_of, move_to, open_with, saved_shot, simple_shot,
   start_drag,
@@ -147,4 +148,17 @@ test "on a phone, the legend and the hint are clear of each example, and key B c
   expect are_apart(tab, captions, "#stage :is(.symbol, .ring)")
   drag_by(tab, "Key B", Vector { y: 20.0 })
   expect saved_shot(tab).keys[1].place.y < shot.keys[1].place.y
+}
+
+// A slanting line reaches the corners of the view, and has marks all the way there.
+test "the legend and the hint are clear of an arc of any shape, in any window" {
+  set_time_limit(120s)
+  ends: List<(Across, Up)> = [(300.0, 500.0), (0.0, 500.0), (800.0, 500.0), (0.0, 200.0)]
+  (across, up) = ends[each(0..4)]
+  tab = open_with(with_key_at(level_shot(20, [(1, 400.0), (20, 0.0)]), 1, across, y: up))
+  for (width, height) in [(320, 568), (375, 740), (500, 800), (740, 375), (1024, 768)] {
+    tab.resize(width, height)
+    expect are_apart(tab, captions, "#stage :is(.symbol, .ring)")
+    expect not tab.overflows_horizontally(css(".captions"))
+  }
 }
