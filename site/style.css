@@ -94,6 +94,10 @@ body { background: var(--desk) }
   dd { margin: 0; font-weight: 600 }
 }
 
+.summary-room { position: relative }
+.yardstick { position: absolute; inset: 0 0 auto auto; visibility: hidden; white-space: nowrap }
+.yardstick ::before { content: attr(data-words); padding-left: 0.2rem; font-weight: 600; font-variant-numeric: tabular-nums }
+
 .graph-paper {
   rect { fill: var(--paper) }
   .fine { stroke: var(--fine-rule) }
@@ -127,7 +131,7 @@ svg:focus:not(:focus-visible) { outline: none }
   .inspector { display: grid; grid-template-columns: repeat(auto-fit, minmax(20rem, 1fr)); align-items: start; border: 0 }
   .timing > header { display: block }
   .summary { justify-content: start; margin-top: 0.4rem; min-height: 2.6rem }
-  .summary .holds { white-space: normal }
+  .summary .holds, .yardstick { white-space: normal }
 }
 
 /* Whichever tab is open, only the chart is printed, on the paper that it was laid out for. */

@@ -6,7 +6,7 @@ import ../rules/sheets { Paper, Tile, heading_height, pins_on, surround, text_si
 import ../rules/vector { Vector }
 import ./graph_paper { GraphPaper }
 import ./pin_marks { Pins, PrintedLegend }
-import ./summary { sum_of_holds }
+import ./summary { sum_of_holds, total_of_holds }
 
 pub view Sheet(
   plan: Plan,
@@ -87,11 +87,20 @@ view Heading(plan: Plan, source: Str?, carrying: Str?, width: F64, sheet: Str) {
     </div>
   </foreignObject>
   <text class="small facts" y="10.5">
-    "{shot.part.label} · holds {sum_of_holds(plan)} at {shot.rate} a second · jump limit {shot.jump_limit} mm · gauge {shot.gauge} mm"
+    {facts_of(plan, width - if flags > 0 { 22.0 } else { 0.0 })}
   </text>
   if flags > 0 {
     <text class="small right flags" x={width} y="10.5">"{flags} flagged"</text>
   }
+}
+
+// A character of this line takes about 1.45 mm in a wide font, and `room` is in millimetres.
+fn facts_of(plan: Plan, room: F64) -> Text {
+  shot = plan.shot
+  rest = "at {shot.rate} a second · jump limit {shot.jump_limit} mm · gauge {shot.gauge} mm"
+  whole = "{shot.part.label} · holds {sum_of_holds(plan)} {rest}"
+  if 1.45 * F64(whole.char_count()) <= room { return whole }
+  "{shot.part.label} · {total_of_holds(plan)} {rest}"
 }
 
 // The corners of the tile, which fall in the same places on the sheets around it.

@@ -28,3 +28,11 @@ test "a sum of any length covers nothing in any window, and is whole or just its
     }
   }
 }
+
+test "the sum is cut short only while there's no room for it" {
+  tab = open_with(with_pauses(7, 120))
+  for (width, is_cut) in [(1024, true), (1920, false), (1024, true), (375, false)] {
+    tab.resize(width, 768)
+    expect (figures(tab)[1] == "120 frames") == is_cut
+  }
+}
