@@ -1,4 +1,5 @@
-.stage { position: relative; min-height: 15rem; overflow: hidden; background: var(--desk) }
+.stage { display: grid; grid-template: auto 1fr / minmax(0, 1fr); min-height: 15rem }
+.drawing { position: relative; overflow: hidden; background: var(--desk) }
 
 #stage {
   position: absolute;
@@ -18,17 +19,18 @@
 .behind { pointer-events: none }
 
 .captions {
-  position: absolute;
-  inset: 0.6rem 3.4rem auto 2.4rem;
   display: flex;
-  flex-wrap: wrap;
+  align-items: center;
   justify-content: space-between;
   gap: 0.2rem;
+  padding: 0.2rem 0.6rem;
+  background: var(--paper);
+  border-bottom: 1px solid var(--bold-rule);
   font-size: 0.85rem;
-  pointer-events: none;
 }
 
 .invitation {
+  flex: none;
   margin: 0;
   padding: 0.15rem 0.8rem;
   border-radius: 1rem;
@@ -37,15 +39,11 @@
   font-weight: 600;
 }
 
-.legend-box {
-  padding: 0.15rem 0.6rem 0.15rem 0.3rem;
-  border-radius: var(--radius);
-  background: color-mix(in srgb, var(--paper) 88%, transparent);
-  color: var(--faint-ink);
-}
+.invitation.spent { visibility: hidden }
+.legend-box { color: var(--faint-ink) }
 
 .zoom { position: absolute; inset: 0.6rem 0.6rem auto auto; display: grid; gap: 0.25rem }
 
 @media (max-width: 30rem) {
-  .captions { left: 0.5rem; font-size: 0.75rem }
+  .captions { font-size: 0.75rem }
 }

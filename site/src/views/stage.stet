@@ -19,7 +19,21 @@ import ./measured { Measured }
 import ./pin_marks { Legend, Pins }
 import ./puppet { Puppet }
 
+// The captions have a strip of their own, so they can't cover a mark. The hint keeps its room when
+// it goes, or the drawing would jump as she begins to drag.
 pub view Stage() {
+  <div class="stage">
+    <div class="captions">
+      <div class="legend-box"><Legend/></div>
+      <p class="invitation" class.spent={editor.can_undo or editor.is_dragging}>
+        "Drag the arc to bend it"
+      </p>
+    </div>
+    <Drawing/>
+  </div>
+}
+
+view Drawing() {
   var size = Vector { x: 900.0, y: 450.0 }
   var pointers = gestures.Pointers.new()
 
@@ -65,7 +79,7 @@ pub view Stage() {
     if is_lost and @moved is none { fit() }
   }
 
-  <Measured class="stage" size={edit @size}>
+  <Measured class="drawing" size={edit @size}>
     <svg
       id="stage"
       role="group"
@@ -95,12 +109,6 @@ pub view Stage() {
       }
       for index in 0..editor.shot.keys.size { <KeyKnob index={index} projection={@projection}/> }
     </svg>
-    <div class="captions">
-      <div class="legend-box"><Legend/></div>
-      if not editor.can_undo and not editor.is_dragging {
-        <p class="invitation">"Drag the arc to bend it"</p>
-      }
-    </div>
     <div class="zoom">
       <IconButton label="Zoom in" icon={icons.plus} on.click={zoom(1.5)}/>
       <IconButton label="Zoom out" icon={icons.minus} on.click={zoom(1.0 / 1.5)}/>
