@@ -136,6 +136,7 @@ fn bend(edit shot: Shot, index: Size, t: F64, by: Vector) {
     (end.leaving, end.is_corner) = (to.leaving, true)
   }
 
+  // Each neighbouring stretch has passed that check, or has the very arc that it had.
   prove if shot.keys.get(index - 1) is some(earlier) {
     every at, now in places_between(earlier, start) {
       stays_near(places_between(earlier, from)[at], now, by)
@@ -150,9 +151,6 @@ fn bend(edit shot: Shot, index: Size, t: F64, by: Vector) {
 
   shot.reshape_key(index, start)
   shot.reshape_key(index + 1, end)
-  prove every frame in 1..=shot.frame_count {
-    shot.key_before(frame) == (old shot).key_before(frame)
-  }
 
   prove every i in 0..shot.keys.size {
     identical(

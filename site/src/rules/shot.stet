@@ -72,7 +72,9 @@ pub fn Shot.of(frame_count: Frame, take keys: List<Key>) -> Shot? {
 pub data Rig { mark_step: MarkStep, jump_limit: Limit, gauge: Limit }
 pub Rig is Json
 
-pub fn Shot.rig(self) -> Rig { Rig { mark_step: @mark_step, jump_limit: @jump_limit, gauge: @gauge } }
+pub fn Shot.rig(self) -> Rig {
+  Rig { mark_step: @mark_step, jump_limit: @jump_limit, gauge: @gauge }
+}
 
 // Keys have letters, so that they aren't mistaken for marks or frames. After Z comes A2.
 pub fn key_name(index: Size) -> Text {

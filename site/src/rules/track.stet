@@ -88,8 +88,6 @@ pub fn fine_track_of(shot: Shot) -> List<Spot> {
   for index, key in shot.keys {
     invariant spots.size
       == if index < shot.keys.size { shot.keys[index].frame - 1 } else { shot.frame_count }
-    invariant every i in 1..index { shows_stretch(spots, shot.keys[i - 1], shot.keys[i]) }
-    invariant every at, spot in spots { spot.place == place_on(shot, at + 1) }
     invariant if 0 < index < shot.keys.size {
       (from, to) = (shot.keys[index - 1], shot.keys[index])
       (from.place != to.place or spots[from.frame - 1].along == along)

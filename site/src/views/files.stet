@@ -33,7 +33,9 @@ action open(shot: Shot) {
   editor.open(shot)
   @spare = shot
   player.show(1)
-  if is_replacing { toasts.show("In Plan, Undo brings back the shot that you had.") }
+  if is_replacing {
+    toasts.show("In Plan, Undo brings back the shot that you had.")
+  }
 }
 
 action open_file(file: File) {
