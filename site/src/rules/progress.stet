@@ -174,7 +174,7 @@ pub fn Progress.offer(self, latest: Plan) -> Offer? {
 }
 
 pub fn Progress.carry_on(edit self, latest: Plan) {
-  // The shoot gets just what was offered, and she's at its first new mark. Only the new marks count
+  // The shoot gets just what was offered, and she's at its first new mark. The new marks count
   // as made for the open plan's rig. Otherwise nothing changes.
   claim if (old self).offer(latest) is some(:ready(offered)) {
     @begun() == offered
