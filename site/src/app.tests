@@ -1,7 +1,7 @@
 import test_tabs { css, open_tab, wait }
 import ./rules/helpers { key_frames }
 import ./rules/vector { Vector }
-import ./steps {
+import ./page_helpers {
   figures, middle_of, move_to, open_carried_shoot, open_with, saved_shot, simple_shot, start_drag,
 }
 

@@ -2,7 +2,7 @@
 // fails a test here would spoil her shot. Mend the code, and never the text or the marks.
 import test_tabs { BrowserTab, css, wait }
 import ./rules/helpers { level_shot }
-import ./steps { open_with }
+import ./page_helpers { call, open_with }
 
 with test_tabs
 
@@ -40,13 +40,9 @@ fn open_shoot(saved: Str) -> BrowserTab {
   tab
 }
 
-fn call(tab: BrowserTab) -> Text {
-  tab.texts(css(".figures :is(h2, .large, .take)")).join(" | ")
-}
-
 test "a shoot that was saved without its marks opens at the same mark" {
   tab = open_shoot(without_marks)
-  expect call(tab) == "Mark 2 of 5 | 102.0 | 100.0 | Take 1 frame (3)"
+  expect call(tab) == "Mark 2 of 5 | 102.0 | 2.0 right | 100.0 | no change | Take 1 frame (3)"
   expect tab.count(css(".call .alert")) == 0
 
   // Its marks are saved without her taking another.
@@ -56,16 +52,16 @@ test "a shoot that was saved without its marks opens at the same mark" {
   )
   tab.reload()
   tab.click("Shoot")
-  expect call(tab) == "Mark 2 of 5 | 102.0 | 100.0 | Take 1 frame (3)"
+  expect call(tab) == "Mark 2 of 5 | 102.0 | 2.0 right | 100.0 | no change | Take 1 frame (3)"
 }
 
 test "a shoot opens at the marks that it was saved with, though the page would plan others" {
   tab = open_shoot(with_other_marks)
-  expect call(tab) == "Mark 2 of 5 | 101.0 | 100.0 | Take 2 frames (2–3)"
+  expect call(tab) == "Mark 2 of 5 | 101.0 | 1.0 right | 100.0 | no change | Take 2 frames (2–3)"
   expect tab.has_text(css(".call .alert"), "These are still the marks that you began with.")
   tab.click("Taken")
   tab.reload()
   tab.click("Shoot")
   tab.click("Back")
-  expect call(tab) == "Mark 2 of 5 | 101.0 | 100.0 | Take 2 frames (2–3)"
+  expect call(tab) == "Mark 2 of 5 | 101.0 | 1.0 right | 100.0 | no change | Take 2 frames (2–3)"
 }

@@ -3,40 +3,21 @@ import json
 import test_tabs { BoundingBox, BrowserTab, css, open_tab, wait }
 import ../rules/examples
 import ../rules/helpers { level_shot, with_key_at }
-import ../steps {
-  carry_on, edit_key, enter, middle_of, open_carried_shoot, open_preview, open_with, saved_shot,
-  simple_shot, take_marks,
+import ../page_helpers {
+  call, carry_on, choose_step, edit_key, enter, listed, middle_of, now, open_carried_shoot,
+  open_preview, open_with, rows, saved_shot, set, simple_shot, take_marks,
 }
 
 with test_tabs
 
 const offer = "Carry on with the new plan"
 
-fn call(tab: BrowserTab) -> Text {
-  tab.texts(css(".figures :is(h2, .large, .take)")).join(" | ")
-}
-
 fn facts(tab: BrowserTab) -> List<Text> { tab.texts(css(".new-marks dd")) }
-
-fn now(tab: BrowserTab) -> Text { tab.texts(css("dialog .now"))[0] }
-
-fn listed(tab: BrowserTab) -> List<Text> {
-  tab.texts(css(".new-marks tbody td"))
-    .filter(cell => not cell.is_empty())
-    .chunks(5)
-    .map(cells => cells.join(" | "))
-    .list()
-}
 
 fn with_taken(count: Int) -> BrowserTab {
   tab = open_with(simple_shot())
   take_marks(tab, count)
   tab
-}
-
-fn set(tab: BrowserTab, field: Str, text: Str) {
-  tab.click("Plan")
-  enter(tab, field, text)
 }
 
 test "she sees the new marks first, and they're the shoot's only if she accepts" {
@@ -50,12 +31,12 @@ test "she sees the new marks first, and they're the shoot's only if she accepts"
   tab.press("t")
   tab.press("b")
   tab.click("Cancel")
-  expect call(tab) == "Mark 3 of 9 | 108.0 | 100.0 | Take 2 frames (5–6)"
+  expect call(tab) == "Mark 3 of 9 | 108.0 | 4.0 right | 100.0 | no change | Take 2 frames (5–6)"
   expect tab.stored(:unsent, "shoot") == saved and tab.count(css(".call .alert")) == 1
   carry_on(tab)
   expect tab.is_focused(css(".call")) and tab.count(css("dialog")) == 0
   for _ in 0..2 {
-    expect call(tab) == "Mark 3 of 9 | 110.0 | 100.0 | Take 2 frames (5–6)"
+    expect call(tab) == "Mark 3 of 9 | 110.0 | 6.0 right | 100.0 | no change | Take 2 frames (5–6)"
     expect tab.count(css(".call .alert")) == 0 and not tab.is_visible(offer)
     tab.reload()
     tab.click("Shoot")
@@ -103,7 +84,8 @@ test "a finished shoot can be carried on" {
   tab.click("Accept")
   tab.reload()
   tab.click("Shoot")
-  expect call(tab) == "Mark 10 of 10 | 156.0 | 100.0 | Take 5 frames (16–20)"
+  expect call(tab)
+    == "Mark 10 of 10 | 156.0 | no change | 100.0 | no change | Take 5 frames (16–20)"
   expect tab.count(css(".call .alert")) == 0 and tab.is_visible("15 of 20 frames taken")
 }
 
@@ -127,8 +109,9 @@ test "she can carry on again, and neither Undo nor Back reverses it" {
   edit_key(tab, "B", "Across, mm", "112")
   enter(tab, "Gauge, mm", "1.5")
   open_preview(tab)
-  expect listed(tab)[..2] == ["4 | 7–8 | 2 | 111.0 | 100.0", "B·5 | 9 | 1 | 112.0 | 100.0"]
-  expect facts(tab)[2..] == ["6 marks", "2 moves"] and listed(tab).size == 6
+  left = rows(tab, table: ".new-marks")
+  expect left[..2] == ["4 | 7–8 | 2 | 111.0 | 100.0", "B·5 | 9 | 1 | 112.0 | 100.0"]
+  expect facts(tab)[2..] == ["6 marks", "2 moves"] and left.size == 6
   expect tab.texts(css(".new-marks li")) == [
     "The move to mark 4 is only 1.0 mm, and the gauge needs 1.5.",
     "The move to mark 5 is only 1.0 mm, and the gauge needs 1.5.",
@@ -137,7 +120,8 @@ test "she can carry on again, and neither Undo nor Back reverses it" {
   tab.click("Accept")
   for step in ["Plan", "Undo", "Undo", "Shoot", "Back", "Back"] { tab.click(step) }
 
-  expect call(tab) == "Mark 2 of 9 | 104.0 | 100.0 | Take 2 frames (3–4)" and tab.is_visible(offer)
+  expect call(tab) == "Mark 2 of 9 | 104.0 | 4.0 right | 100.0 | no change | Take 2 frames (3–4)"
+  expect tab.is_visible(offer)
   expect tab.has_text(css(".call .warning"), "These are still the marks that you carried on with.")
   take_marks(tab, 1)
   expect call(tab).starts_with("Mark 3 of 9 | 110.0")
@@ -248,23 +232,11 @@ test "accepting changes no mark that another tab has only just taken" {
   expect facts(tab)[0] == "Mark 4, at 114.0 across and 100.0 up"
 }
 
-fn choose_step(tab: BrowserTab, step: Str) {
-  tab.click("Plan")
-  tab.type("Round marks to", step)
-}
-
 // The notice and the offer come and go together.
 fn is_offered(tab: BrowserTab) -> Bool {
   tab.click("Shoot")
   expect tab.is_visible(offer) == tab.has_text(css(".call"), "still the marks that you carried on")
   tab.is_visible(offer)
-}
-
-// The frames and the place across of each mark in Chart's list.
-fn charted(tab: BrowserTab) -> Text {
-  tab.click("Chart")
-  cells = tab.texts(css(".exposures tbody td")).filter(cell => not cell.is_empty())
-  cells.chunks(7).map(row => "{row[1]} {row[3]}").list().join(", ")
 }
 
 test "once she has carried on, another step brings the offer, though the plan's marks are the same" {
@@ -283,8 +255,8 @@ test "once she has carried on, another step brings the offer, though the plan's 
   tab.click("The open plan")
   carry_on(tab)
   expect not is_offered(tab) and tab.count(css(".call .alert")) == 0
-  expect charted(tab)
-    == "1–2 100.0, 3–4 103.3, 5–6 107.0, 7–8 112.0, 9–10 116.0, 11–12 120.0, 13 124.0"
+  expect listed(tab, "Frames") == "1–2 3–4 5–6 7–8 9–10 11–12 13"
+  expect listed(tab, "Across") == "100.0 103.3 107.0 112.0 116.0 120.0 124.0"
 }
 
 test "a finished shoot has no such offer, until she goes back" {
@@ -304,8 +276,9 @@ test "a corrected limit brings the offer, which mends its warnings" {
   expect is_offered(tab) and tab.has_text(css(".figures"), "held, but the next jump is 4.2 mm")
   carry_on(tab)
   expect tab.count(css(".call .alert")) == 0
-  expect charted(tab)
-    == "1–2 100.0, 3–4 103.3, 5 105.6, 6 107.9, 7 110.2, 8 112.5, 9 114.8, 10 117.1, 11 119.4, 12 121.7, 13 124.0"
+  expect listed(tab, "Frames") == "1–2 3–4 5 6 7 8 9 10 11 12 13"
+  expect listed(tab, "Across")
+    == "100.0 103.3 105.6 107.9 110.2 112.5 114.8 117.1 119.4 121.7 124.0"
   expect tab.count(css(".exposures .overheld")) == 0
 }
 
@@ -313,8 +286,10 @@ test "a corrected gauge brings the offer, which clears its flags" {
   set_time_limit(120s)
   tab = open_carried_shoot(gauge: "5")
   set(tab, "Gauge, mm", "0.5")
-  marks = charted(tab)
+  (frames, places) = (listed(tab, "Frames"), listed(tab, "Across"))
   expect tab.count(css(".exposures .flag")) == 6 and is_offered(tab)
   carry_on(tab)
-  expect not is_offered(tab) and charted(tab) == marks and tab.count(css(".exposures .flag")) == 0
+  expect not is_offered(tab)
+  expect listed(tab, "Frames") == frames and listed(tab, "Across") == places
+  expect tab.count(css(".exposures .flag")) == 0
 }

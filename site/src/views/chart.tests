@@ -5,9 +5,9 @@ import ../rules/helpers { level_shot }
 import ../rules/measure { Across }
 import ../rules/shot { Frame, Shot }
 import ../rules/vector { Vector }
-import ../steps {
-  carry_on, edit_key, enter, middle_of, open_carried_shoot, open_preview, open_with, simple_shot,
-  take_marks,
+import ../page_helpers {
+  call, carry_on, cells, download_as, edit_key, enter, listed, middle_of, open_carried_shoot,
+  open_preview, open_with, rows, set, simple_shot, take_marks,
 }
 
 with test_tabs
@@ -18,14 +18,6 @@ fn in_mm(pixels: F64) -> Text { (pixels * 25.4 / 96.0).abs().to_fixed(1) }
 fn middles(tab: BrowserTab, selector: Str) -> List<Vector> {
   tab.bounding_boxes(css(selector))
     .map(box => Vector { x: box.x + box.width / 2.0, y: box.y + box.height / 2.0 })
-}
-
-fn rows(tab: BrowserTab) -> List<Text> {
-  tab.texts(css(".exposures tbody td"))
-    .filter(cell => not cell.is_empty())
-    .chunks(7)
-    .map(cells => cells.join(" | "))
-    .list()
 }
 
 test "the list has each mark's frames, hold, place and next move" {
@@ -150,8 +142,7 @@ test "a chart that's printed in the middle of a shoot says if its marks aren't t
   tab = open_with(simple_shot())
   tab.click("Shoot")
   tab.click("Taken")
-  tab.click("Plan")
-  enter(tab, "Jump limit, mm", "3")
+  set(tab, "Jump limit, mm", "3")
   tab.click("Shoot")
   tab.set_printing(true)
   expect tab.has_text(css("svg.sheet"), "These aren't the marks of the shoot")
@@ -179,14 +170,8 @@ test "every sheet has the tab's warnings, and one about a shoot just while it ca
   set_time_limit(120s)
   tab = open_with(level_shot(2, [(1, 100.0), (2, 400.0)]))
   taken = each(0, 1, 2)
-  tab.click("Shoot")
-  for _ in 0..taken {
-    tab.click("Taken")
-    wait(1s)
-  }
-
-  tab.click("Plan")
-  enter(tab, "Gauge, mm", "2")
+  take_marks(tab, taken)
+  set(tab, "Gauge, mm", "2")
   expect_warnings(tab, 0)
   enter(tab, "Across, mm", "99")
   expect_warnings(tab, if taken == 1 { 1 } else { 0 })
@@ -200,8 +185,7 @@ fn open_mid_shoot() -> BrowserTab {
   tab = open_with(simple_shot())
   tab.click("Shoot")
   tab.click("Taken")
-  tab.click("Plan")
-  enter(tab, "Jump limit, mm", "3")
+  set(tab, "Jump limit, mm", "3")
   tab.reload()
   tab.click("Chart")
   tab
@@ -265,9 +249,9 @@ test "whatever is open, the shoot's sheets and list have just the marks that Sho
   tab.click("Chart")
   tab.click("The shoot")
   tab.set_printing(true)
-  listed = rows(tab).map(row => row.split_text(" | ").list()).map(cells => {
-    number = cells[0].cut_text("·").1 else cells[0]
-    "{number} {cells[3]} {cells[4]} ({cells[1]}) {cells[6].contains("Held")}"
+  printed = cells(tab).map(row => {
+    number = row[0].cut_text("·").1 else row[0]
+    "{number} {row[3]} {row[4]} ({row[1]}) {row[6].contains("Held")}"
   })
 
   dots = middles(tab, ".leaf:nth-last-child(2) .pin .dot")
@@ -276,23 +260,20 @@ test "whatever is open, the shoot's sheets and list have just the marks that Sho
   expect tab.texts(css(".sheet .pin.flagged text")) == ["C·4"]
   expect tab.texts(css(".exposures .flag")) == ["Too small: 0.3 apart"]
   expect tab.texts(css(".sheet .source")) == ["The shoot's marks", "The shoot's marks"]
-  expect tab.count(css(".sheet .square")) == listed.count(mark => mark.ends_with("true"))
+  expect tab.count(css(".sheet .square")) == printed.count(mark => mark.ends_with("true"))
   tab.set_printing(false)
-  expect listed == called_marks(tab)
+  expect printed == called_marks(tab)
 }
 
 test "choosing the shoot leaves the spreadsheet alone, and doesn't carry over to the next shoot" {
   tab = open_mid_shoot()
   tab.click("The shoot")
-  tab.click("Save")
-  tab.click("The list, for a spreadsheet")
-  expect tab.downloads()[0].text().lines().size == 1 + 13
+  expect download_as(tab, "The list, for a spreadsheet").lines().size == 1 + 13
   tab.click("Shoot")
   tab.click("Start again")
   tab.click("Start from mark 1")
   tab.click("Taken")
-  tab.click("Plan")
-  enter(tab, "Jump limit, mm", "6")
+  set(tab, "Jump limit, mm", "6")
   tab.click("Chart")
   expect tab.attribute("The open plan", "aria-pressed") == "true" and rows(tab).size == 9
 }
@@ -307,10 +288,6 @@ fn open_carried_on(field: Str, text: Str) -> BrowserTab {
   tab
 }
 
-fn places(tab: BrowserTab) -> Text {
-  rows(tab).map(row => row.split_text(" | ").list()[3]).join(" ")
-}
-
 fn on_sheet_and_list(frame: Int) -> List<Text> { List.filled(2, "Carried on from frame {frame}") }
 
 test "once she has carried on, the chart opens on the shoot, until the plan's marks change" {
@@ -318,16 +295,16 @@ test "once she has carried on, the chart opens on the shoot, until the plan's ma
   tab = open_carried_on("Across, mm", "122")
   tab.reload()
   tab.click("Chart")
-  expect places(tab) == "100.0 104.0 110.0 116.0 122.0 130.5 139.0 147.5 156.0"
+  expect listed(tab, "Across") == "100.0 104.0 110.0 116.0 122.0 130.5 139.0 147.5 156.0"
   expect tab.texts(css(".carrying")) == on_sheet_and_list(5)
   expect tab.attribute("The shoot", "aria-pressed") == "true"
     and tab.count(css(".chart .alert")) == 0
   tab.click("The open plan")
-  expect places(tab).starts_with("100.0 105.5") and tab.count(css(".carrying")) == 0
+  expect listed(tab, "Across").starts_with("100.0 105.5") and tab.count(css(".carrying")) == 0
   tab.reload()
   edit_key(tab, "B", "Across, mm", "120")
   tab.click("Chart")
-  expect places(tab).starts_with("100.0 105.0") and tab.count(css(".carrying")) == 0
+  expect listed(tab, "Across").starts_with("100.0 105.0") and tab.count(css(".carrying")) == 0
   tab.click("The shoot")
   expect tab.texts(css(".carrying")) == on_sheet_and_list(5)
 
@@ -336,16 +313,17 @@ test "once she has carried on, the chart opens on the shoot, until the plan's ma
   take_marks(tab, 1)
   carry_on(tab)
   tab.click("Chart")
-  expect places(tab).starts_with("100.0 104.0 110.0 115.0 120.0")
+  expect listed(tab, "Across").starts_with("100.0 104.0 110.0 115.0 120.0")
   expect tab.texts(css(".carrying")) == on_sheet_and_list(7)
   tab.click("The open plan")
-  expect places(tab).starts_with("100.0 105.0") and tab.count(css(".carrying")) == 0
+  expect listed(tab, "Across").starts_with("100.0 105.0") and tab.count(css(".carrying")) == 0
 }
 
 test "the carried-on chart warns of just the taken holds, and stays when the shoot is finished" {
   set_time_limit(120s)
   tab = open_carried_on("Jump limit, mm", "3")
-  expect places(tab) == "100.0 104.0 106.4 108.8 111.2 113.6 116.0 126.0 136.0 146.0 156.0"
+  expect listed(tab, "Across")
+    == "100.0 104.0 106.4 108.8 111.2 113.6 116.0 126.0 136.0 146.0 156.0"
   expect tab.texts(css(".sheet .pin:has(.square) text")) == ["A·1"]
   take_marks(tab, 9)
   expect tab.is_visible("That's the shot")
@@ -373,12 +351,10 @@ test "if carrying on gives just the open plan's marks, there's one chart, which 
   set_time_limit(120s)
   tab = open_with(simple_shot())
   take_marks(tab, 3)
-  tab.click("Plan")
-  enter(tab, "Frames", "20")
+  set(tab, "Frames", "20")
   edit_key(tab, "C", "On frame", "17")
   carry_on(tab)
-  expect tab.texts(css(".figures :is(h2, .large, .take)"))
-    == ["Mark 4 of 13", "112.0", "100.0", "Take 2 frames (7–8)"]
+  expect call(tab) == "Mark 4 of 13 | 112.0 | 4.0 right | 100.0 | no change | Take 2 frames (7–8)"
   tab.click("Chart")
   expect rows(tab).size == 13 and not tab.is_visible("The shoot")
   expect tab.texts(css(".carrying")) == on_sheet_and_list(7)

@@ -2,7 +2,7 @@
 import test_tabs { BrowserTab, css, role }
 import ../rules/helpers { key_frames, level_shot }
 import ../rules/shot { key_name }
-import ../steps { middle_of, open_with, saved_shot, simple_shot }
+import ../page_helpers { middle_of, open_with, saved_shot, simple_shot }
 
 with test_tabs
 

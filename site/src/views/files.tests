@@ -1,22 +1,18 @@
 import test_tabs { BrowserTab, css, role }
 import ../rules/helpers { key_frames, level_shot }
-import ../steps { enter, figures, middle_of, open_with, saved_shot, simple_shot }
+import ../page_helpers {
+  choose_file, download_as, enter, figures, middle_of, open_with, saved_shot, simple_shot,
+  start_new,
+}
 
 with test_tabs
-
-fn choose_file(tab: BrowserTab, name: Str, contents: [u8]) {
-  tab.add_file(name, "application/json", contents)
-  tab.type(css("input[type=file]"), name)
-}
 
 test "a saved shot opens again as it was" {
   tab = open_with(simple_shot())
   enter(tab, "Name of the shot", "Wave")
-  tab.click("Save")
-  tab.click("The shot, to open again")
+  _ = download_as(tab, "The shot, to open again")
   kept = saved_shot(tab)
-  tab.click("New")
-  tab.click("Kašpárek takes a bow")
+  start_new(tab, "Kašpárek takes a bow")
   expect saved_shot(tab) == examples.bow()
   [file] = tab.downloads() else panic("there should be one download")
   choose_file(tab, file.name, file.body)
@@ -38,15 +34,14 @@ test "a file that isn't a shot, or breaks a rule, changes nothing" {
 
 test "the list downloads for a spreadsheet" {
   tab = open_with(simple_shot())
-  tab.click("Save")
-  tab.click("The list, for a spreadsheet")
+  _ = download_as(tab, "The list, for a spreadsheet")
   [file] = tab.downloads() else panic("there should be one download")
   expect file.name == "Shot.csv" and file.text().lines()[5] == "5,B,9,1,116.0,100.0,16.0,10.0,"
 }
 
 test "the list downloads for a Czech spreadsheet" {
   tab = open_with(level_shot(3, [(1, 50.0), (2, 50.3), (3, 53.0)]))
-  download_as(tab, "The list, for a Czech spreadsheet")
+  _ = download_as(tab, "The list, for a Czech spreadsheet")
   [file] = tab.downloads() else panic("there should be one download")
   expect file.name == "Shot.csv"
   expect file.text().replace(`"`, "").lines() == [
@@ -62,8 +57,7 @@ test "a new shot keeps her limits, and Undo brings the old one back into view" {
   enter(tab, "Gauge, mm", "0.3")
   tab.click("Key C")
   before = middle_of(tab, "Key C")
-  tab.click("New")
-  tab.click("A straight move")
+  start_new(tab, "A straight move")
   tab.click("Replace it")
   expect figures(tab)[2] == "90.0 mm" and tab.value("Gauge, mm") == "0.3"
   tab.click("Undo")
@@ -72,8 +66,7 @@ test "a new shot keeps her limits, and Undo brings the old one back into view" {
 
 test "her shot outlasts a look at the examples and a reload" {
   tab = open_with(simple_shot())
-  tab.click("New")
-  tab.click("Kašpárek takes a bow")
+  start_new(tab, "Kašpárek takes a bow")
   tab.reload()
   expect key_frames(saved_shot(tab)) == [1, 9, 13]
 }
@@ -90,18 +83,13 @@ fn replace_shot(tab: BrowserTab, way: Int) {
   tab.click(choices[way - 1])
 }
 
-fn download_as(tab: BrowserTab, choice: Str) {
-  tab.click("Save")
-  tab.click(choice)
-}
-
 test "no way to replace a shot loses a change that's in no file, unless she agrees" {
   set_time_limit(120s)
   way = each(0..5)
   tab = open_with(simple_shot())
-  download_as(tab, "The shot, to open again")
+  _ = download_as(tab, "The shot, to open again")
   tab.press_in("Key C", "right")
-  download_as(tab, "The list, for a spreadsheet")
+  _ = download_as(tab, "The list, for a spreadsheet")
   hers = saved_shot(tab)
   replace_shot(tab, way)
   tab.press("escape")
@@ -113,7 +101,7 @@ test "no way to replace a shot loses a change that's in no file, unless she agre
 
 test "a shot that's in a file, or is as it was opened, is replaced without a question" {
   tab = open_with(simple_shot())
-  download_as(tab, "The shot, to open again")
+  _ = download_as(tab, "The shot, to open again")
   for way in [1, 0, 2, 3, 4] {
     before = saved_shot(tab)
     replace_shot(tab, way)

@@ -1,6 +1,6 @@
 import test_tabs { css, open_tab }
 import ../rules/helpers { level_shot }
-import ../steps { enter, open_with, simple_shot }
+import ../page_helpers { enter, open_with, simple_shot }
 
 with test_tabs
 

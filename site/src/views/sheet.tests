@@ -3,7 +3,7 @@ import json
 import test_tabs { BrowserTab, css, wait }
 import ../rules/helpers { with_pauses }
 import ../rules/sheets { Paper }
-import ../steps {
+import ../page_helpers {
   are_apart, carry_on, edit_key, enter, open_preview, open_with, simple_shot, take_marks,
 }
 

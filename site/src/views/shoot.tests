@@ -2,18 +2,9 @@ import test_tabs { BrowserTab, css, open_tab, wait }
 import ../rules/helpers { level_shot }
 import ../rules/measure { Place }
 import ../rules/shot { Key, Shot }
-import ../steps { enter, middle_of, open_with, simple_shot }
+import ../page_helpers { call, enter, middle_of, open_with, set, simple_shot, take_marks }
 
 with test_tabs
-
-fn call(tab: BrowserTab) -> Text { tab.texts(css(".figures :is(h2, dd, p)")).join(" | ") }
-
-fn shoot_marks(tab: BrowserTab, count: Int) {
-  for _ in 0..count {
-    tab.click("Taken")
-    wait(1s)
-  }
-}
 
 test "it calls each mark, the move to it and its frames, to the end" {
   var shot = level_shot(6, [(1, 100.0), (5, 92.0)])
@@ -21,12 +12,12 @@ test "it calls each mark, the move to it and its frames, to the end" {
   tab = open_with(shot)
   tab.click("Shoot")
   expect call(tab) == "Mark 1 of 3, key A | 100.0 | 100.0 | Take 2 frames (1–2)"
-  shoot_marks(tab, 1)
+  take_marks(tab, 1)
   expect call(tab) == "Mark 2 of 3 | 96.0 | 4.0 left | 103.0 | 3.0 up | Take 2 frames (3–4)"
   expect tab.is_visible("2 of 6 frames taken")
   second_dot = middle_of(tab, css(".picture .pin:not(.key) .dot"))
   expect (middle_of(tab, css(".pointer")) - second_dot).length() < 0.5
-  shoot_marks(tab, 2)
+  take_marks(tab, 2)
   expect tab.is_visible("That's the shot") and tab.is_visible("6 of 6 frames taken")
   tab.click("Back")
   expect call(tab).starts_with("Mark 3 of 3, key B | 92.0")
@@ -43,11 +34,9 @@ test "a double press counts once, and a reload keeps her place" {
 
 test "a change to the plan doesn't move a shoot that has begun" {
   tab = open_with(simple_shot())
-  tab.click("Shoot")
-  shoot_marks(tab, 2)
+  take_marks(tab, 2)
   expect tab.count(css(".call .alert")) == 0
-  tab.click("Plan")
-  enter(tab, "Jump limit, mm", "3")
+  set(tab, "Jump limit, mm", "3")
   tab.click("Shoot")
   expect call(tab).starts_with("Mark 3 of 9 | 108.0")
   expect tab.has_text(css(".call .alert"), "The plan has changed since you began.")
@@ -61,10 +50,8 @@ test "a change to the plan doesn't move a shoot that has begun" {
 
 test "going back to mark 1 keeps the marks that she began with, until she starts again" {
   tab = open_with(simple_shot())
-  tab.click("Shoot")
-  shoot_marks(tab, 1)
-  tab.click("Plan")
-  enter(tab, "Across, mm", "90")
+  take_marks(tab, 1)
+  set(tab, "Across, mm", "90")
   tab.click("Shoot")
   tab.click("Back")
   expect call(tab) == "Mark 1 of 9, key A | 100.0 | 100.0 | Take 2 frames (1–2)"
@@ -78,15 +65,12 @@ test "going back to mark 1 keeps the marks that she began with, until she starts
 // The first move is 3.1 mm along the arc, and a little less in the straight line that a gauge sees.
 test "a coarser gauge flags the next move of a shoot that has begun, and she's told" {
   tab = open_tab("/")
-  tab.click("Shoot")
-  shoot_marks(tab, 1)
+  take_marks(tab, 1)
   before = call(tab)
-  tab.click("Plan")
-  enter(tab, "Name of the shot", "Wave")
+  set(tab, "Name of the shot", "Wave")
   tab.click("Shoot")
   expect tab.count(css(".call .alert")) == 0
-  tab.click("Plan")
-  enter(tab, "Gauge, mm", "4")
+  set(tab, "Gauge, mm", "4")
   tab.click("Shoot")
   expect call(tab).starts_with(before)
     and tab.texts(css(".call .alert")) == [
@@ -97,13 +81,10 @@ test "a coarser gauge flags the next move of a shoot that has begun, and she's t
 
 test "the marks that she began with outlast further photographs, and get the new gauge's flags" {
   tab = open_with(simple_shot())
-  tab.click("Shoot")
-  shoot_marks(tab, 1)
-  tab.click("Plan")
-  enter(tab, "Jump limit, mm", "3")
+  take_marks(tab, 1)
+  set(tab, "Jump limit, mm", "3")
   enter(tab, "Gauge, mm", "4.1")
-  tab.click("Shoot")
-  shoot_marks(tab, 2)
+  take_marks(tab, 2)
   tab.click("Back")
   tab.reload()
   tab.click("Shoot")
@@ -118,10 +99,8 @@ test "the marks that she began with outlast further photographs, and get the new
 // The shot is open, its first mark is taken, and the jump limit is then changed.
 fn begin_and_set_limit(shot: Shot, limit: Str) -> BrowserTab {
   tab = open_with(shot)
-  tab.click("Shoot")
-  shoot_marks(tab, 1)
-  tab.click("Plan")
-  enter(tab, "Jump limit, mm", limit)
+  take_marks(tab, 1)
+  set(tab, "Jump limit, mm", limit)
   tab.click("Shoot")
   tab
 }
@@ -143,7 +122,7 @@ test "a hold before a jump that's over her new limit has a warning before she ta
       expect alarms(tab) == []
     }
 
-    shoot_marks(tab, 1)
+    take_marks(tab, 1)
   }
 }
 
@@ -155,11 +134,11 @@ test "a jolt goes by her new limit too, and a pause has no warning" {
   tab.click("Shoot")
   tab.click("Back")
   expect call(tab) == "Mark 1 of 4, key A | 100.0 | 100.0 | Take 3 frames (1–3)"
-  shoot_marks(tab, 2)
+  take_marks(tab, 2)
   expect call(tab).starts_with("Mark 3 of 4, key C | 105.0")
   expect alarms(tab)
     == ["The move to this mark is 5.0 mm from standing still, over the jump limit."]
-  shoot_marks(tab, 1)
+  take_marks(tab, 1)
   expect call(tab).starts_with("Mark 4 of 4, key D | 108.0")
 }
 
@@ -167,7 +146,7 @@ test "a flag shows when its move is the one to make" {
   tab = open_with(level_shot(3, [(1, 50.0), (2, 50.2), (3, 53.0)]))
   tab.click("Shoot")
   expect tab.count(css(".call .alert")) == 0
-  shoot_marks(tab, 1)
+  take_marks(tab, 1)
   expect tab.is_visible("The move to this mark is only 0.2 mm, and the gauge needs 0.5.")
 }
 
@@ -176,8 +155,8 @@ test "two tabs keep one place in the shoot" {
   other = open_tab("/")
   tab.click("Shoot")
   other.click("Shoot")
-  shoot_marks(tab, 1)
-  shoot_marks(other, 1)
+  take_marks(tab, 1)
+  take_marks(other, 1)
   expect tab.is_visible("4 of 15 frames taken") and other.is_visible("4 of 15 frames taken")
 }
 
@@ -185,7 +164,7 @@ test "with storage full, she can go on shooting" {
   tab = open_with(simple_shot())
   tab.click("Shoot")
   tab.set_storage_full(true)
-  shoot_marks(tab, 3)
+  take_marks(tab, 3)
   tab.click("Back")
   expect call(tab).starts_with("Mark 3 of 9")
 }

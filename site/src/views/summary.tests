@@ -1,7 +1,7 @@
 import json
 import test_tabs { css }
 import ../rules/helpers { with_pauses }
-import ../steps { are_apart, figures, open_with }
+import ../page_helpers { are_apart, figures, open_with }
 
 with test_tabs
 

@@ -1,9 +1,7 @@
-import test_tabs { BrowserTab, css, wait }
-import ../steps { middle_of, open_with, simple_shot }
+import test_tabs { css, wait }
+import ../page_helpers { middle_of, now, open_with, simple_shot }
 
 with test_tabs
-
-fn now(tab: BrowserTab) -> Text { tab.texts(css(".now"))[0] }
 
 test "the steps go from mark to mark, and the puppet goes with them" {
   tab = open_with(simple_shot())

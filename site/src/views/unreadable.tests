@@ -1,5 +1,5 @@
 import test_tabs { BrowserTab, css, open_tab, wait }
-import ../steps { enter }
+import ../page_helpers { set, take_marks }
 
 with test_tabs
 
@@ -9,14 +9,7 @@ fn notices(tab: BrowserTab) -> List<Text> {
 
 // It saves a new value over whatever is stored under `key`.
 fn work_on(tab: BrowserTab, key: Str, frames: Int = 90) {
-  if key == "shot" {
-    tab.click("Plan")
-    enter(tab, "Frames", "{frames}")
-  } else {
-    tab.click("Shoot")
-    tab.click("Taken")
-    wait(1s)
-  }
+  if key == "shot" { set(tab, "Frames", "{frames}") } else { take_marks(tab, 1) }
 }
 
 test "a save that can't be read is offered through edits and reloads, until she discards it" {
