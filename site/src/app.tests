@@ -1,8 +1,8 @@
 import test_tabs { css, open_tab, wait }
-import ./rules/helpers { key_frames }
+import ./rules/helpers { key_frames, simple_shot }
 import ./rules/vector { Vector }
 import ./page_helpers {
-  figures, middle_of, move_to, open_carried_shoot, open_with, saved_shot, simple_shot, start_drag,
+  figures, middle_of, move_to, open_carried_shoot, open_with, saved_shot, start_drag,
 }
 
 with test_tabs

@@ -1,13 +1,9 @@
 // What the page tests share: ways to open the page, to work it, and to read back what it shows.
 import json
 import test_tabs { BrowserTab, css, open_blank_tab, wait }
-import ./rules/helpers { in_thirds, level_shot }
+import ./rules/helpers { in_thirds }
 import ./rules/shot { Shot }
 import ./rules/vector { Vector }
-
-// A shot that can be worked out by hand. From A to B it goes 2 mm a frame, which the limit of 6 mm
-// lets it hold. From B to C it goes 10 mm a frame, on ones. C then stays for three frames.
-pub fn simple_shot() -> Shot { level_shot(15, [(1, 100.0), (9, 116.0), (13, 156.0)]) }
 
 pub fn open_with(shot: Shot, language: Str = "en") -> BrowserTab {
   tab = open_blank_tab()

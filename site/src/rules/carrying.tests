@@ -1,16 +1,14 @@
 import ./ease { Preset }
 import ./flags { flag_at, flagged }
-import ./helpers { in_thirds, level_shot, rounded_to, with_key_at }
+import ./helpers { in_thirds, level_shot, rounded_to, simple_shot, with_key_at }
 import ./shot { Key, Offset }
-
-fn simple() -> Shot { level_shot(15, [(1, 100.0), (9, 116.0), (13, 156.0)]) }
 
 fn limited(take shot: Shot, limit: Limit) -> Shot {
   shot.jump_limit = limit
   shot
 }
 
-fn after(taken: Size, latest: Shot) -> Plan { carried_on(Plan(simple()), taken, latest) }
+fn after(taken: Size, latest: Shot) -> Plan { carried_on(Plan(simple_shot()), taken, latest) }
 
 // Each mark's place across, and its hold.
 fn marks_of(plan: Plan) -> Text {
@@ -18,37 +16,37 @@ fn marks_of(plan: Plan) -> Text {
 }
 
 test "the taken marks stay, and the rest close the gap by the next key" {
-  plan = after(2, with_key_at(simple(), 1, 122.0))
+  plan = after(2, with_key_at(simple_shot(), 1, 122.0))
   expect marks_of(plan) == "100.0×2 104.0×2 110.0×2 116.0×2 122.0×1 130.5×1 139.0×1 147.5×1 156.0×3"
   expect jump_after(plan, 1) == 6.0 and flagged(plan) == []
 }
 
 test "the join moves to a hold's second frame if the first jump would be too long" {
-  plan = after(2, limited(simple(), 3.0))
+  plan = after(2, limited(simple_shot(), 3.0))
   expect marks_of(plan)
     == "100.0×2 104.0×2 106.4×1 108.8×1 111.2×1 113.6×1 116.0×1 126.0×1 136.0×1 146.0×1 156.0×3"
   expect is_overheld(plan, 0) and not is_overheld(plan, 1)
-  expect after(2, limited(simple(), 4.0)).marks == Plan(simple()).marks
+  expect after(2, limited(simple_shot(), 4.0)).marks == Plan(simple_shot()).marks
 }
 
 test "a held mark is refused a first jump that's still too long, and a single frame isn't" {
-  expect after(2, limited(simple(), 2.0)) fails Refusal.long_jump(2, 2.4, 2.0)
-  expect jump_after(after(2, limited(simple(), 2.4)), 1) == 2.4
-  expect jump_after(after(5, with_key_at(simple(), 2, 516.0)), 4) == 100.0
+  expect after(2, limited(simple_shot(), 2.0)) fails Refusal.long_jump(2, 2.4, 2.0)
+  expect jump_after(after(2, limited(simple_shot(), 2.4)), 1) == 2.4
+  expect jump_after(after(5, with_key_at(simple_shot(), 2, 516.0)), 4) == 100.0
   expect after(9, level_shot(16, [
     (1, 100.0), (9, 116.0), (13, 156.0), (16, 163.0),
   ])) fails Refusal.long_jump(9, 7.0, 6.0)
 }
 
 test "distances go on along the bent arc" {
-  marks = after(2, with_key_at(simple(), 1, 116.0, y: 112.0)).marks[2..5]
+  marks = after(2, with_key_at(simple_shot(), 1, 116.0, y: 112.0)).marks[2..5]
   expect marks.map(
     mark => "{mark.frame}: {mark.spot.place.x} {mark.spot.place.y} {mark.spot.along}"
   ) == ["5: 108.0 104.0 9.7", "7: 112.0 108.0 15.3", "9: 116.0 112.0 21.0"]
 }
 
 test "the gap is shared by distance, and not by time" {
-  var shot = simple()
+  var shot = simple_shot()
   shot.reshape_key(0, Key { ..shot.keys[0], ease: Preset.slow_in.ease })
   expect marks_of(after(2, shot)).starts_with("100.0×2 104.0×2 109.8×2 114.0×2 116.0×1")
 }
@@ -62,7 +60,7 @@ test "with no gap, or with nothing taken, the marks are just the open plan's" {
 
 test "it's refused at the earliest taken frame whose key differs" {
   key_b = Place { x: 116.0, y: 100.0 }
-  expect after(5, with_key_at(simple(), 1, 117.0)) fails Refusal.other_keys(9, key_b)
+  expect after(5, with_key_at(simple_shot(), 1, 117.0)) fails Refusal.other_keys(9, key_b)
   expect after(5, level_shot(15, [(1, 100.0), (13, 156.0)])) fails Refusal.other_keys(9, key_b)
   expect after(5, level_shot(15, [(1, 100.0), (10, 116.0)])) fails Refusal.other_keys(9, key_b)
   expect after(
@@ -75,11 +73,11 @@ test "a plan with no frame left is refused before anything else" {
   expect after(9, level_shot(14, [
     (1, 100.0), (9, 116.0), (13, 156.0),
   ])) fails Refusal.no_frame_left(15, 14)
-  expect after(9, with_key_at(simple(), 0, 90.0)) fails Refusal.no_frame_left(15, 15)
-  expect after(2, limited(with_key_at(simple(), 0, 90.0), 0.1)) fails Refusal.other_keys(1, Place {
-    x: 100.0,
-    y: 100.0,
-  })
+  expect after(9, with_key_at(simple_shot(), 0, 90.0)) fails Refusal.no_frame_left(15, 15)
+  expect after(2, limited(with_key_at(simple_shot(), 0, 90.0), 0.1)) fails Refusal.other_keys(
+    1,
+    Place { x: 100.0, y: 100.0 },
+  )
 }
 
 test "a finished shoot can wait for longer, or go on to another key" {
@@ -102,7 +100,7 @@ test "a longer pause is one more mark, with no flag" {
 }
 
 test "a pause somewhere else is reached frame by frame" {
-  expect marks_of(after(2, with_key_at(simple(), 1, 100.0)))
+  expect marks_of(after(2, with_key_at(simple_shot(), 1, 100.0)))
     .starts_with("100.0×2 104.0×2 102.7×2 101.3×2 100.0×1")
 }
 
@@ -115,22 +113,22 @@ test "a wait that's taken stays unflagged when its pause has gone" {
 test "a first move is flagged like any other, and only a pause or the end makes a wait" {
   waited = carried_on(Plan(pausing(4)), 1, pausing(5))
   expect flag_at(carried_on(waited, 2, with_key_at(pausing(5), 1, 110.0)), 1) == :jolt
-  stalled = after(2, with_key_at(simple(), 1, 104.0))
+  stalled = after(2, with_key_at(simple_shot(), 1, 104.0))
   expect flagged(stalled).map(index => "{index} {flag_at(stalled, index)?.name else ""}")
     == ["1 too_small", "2 too_small", "3 too_small", "4 jolt"]
 }
 
 test "she can carry on from marks that were carried on" {
-  var latest = with_key_at(simple(), 1, 112.0)
+  var latest = with_key_at(simple_shot(), 1, 112.0)
   latest.gauge = 1.5
-  plan = carried_on(after(2, with_key_at(simple(), 1, 122.0)), 3, latest)
+  plan = carried_on(after(2, with_key_at(simple_shot(), 1, 122.0)), 3, latest)
   expect marks_of(plan).starts_with("100.0×2 104.0×2 110.0×2 111.0×2 112.0×1")
   expect flagged(plan) == [2, 3]
 }
 
 // Kept on ones, the same bend has a mark in the middle of each move that follows a hold.
 test "the drawn arc follows the bend between its marks" {
-  var arch = limited(simple(), 100.0)
+  var arch = limited(simple_shot(), 100.0)
   arch.reshape_key(0, Key { ..arch.keys[0], leaving: Offset { y: 60.0 } })
   arcs = after(2, arch).arcs()
   arch.reshape_key(0, Key { ..arch.keys[0], is_on_ones: true })
@@ -175,7 +173,7 @@ test "a longer pause isn't rounded, but the way to a pause somewhere else is" {
   shoot = Plan(level_shot(8, [(1, 100.4), (4, 100.4), (8, 108.4)]))
   longer = rounded_to(level_shot(8, [(1, 100.4), (6, 100.4), (8, 108.4)]), 1.0)
   expect marks_of(carried_on(shoot, 1, longer)) == "100.4×3 100.4×2 100.4×1 104.0×1 108.4×1"
-  expect marks_of(after(2, rounded_to(with_key_at(simple(), 1, 100.0), 1.0)))
+  expect marks_of(after(2, rounded_to(with_key_at(simple_shot(), 1, 100.0), 1.0)))
     .starts_with("100.0×2 104.0×2 103.0×2 101.0×2 100.0×1")
 }
 

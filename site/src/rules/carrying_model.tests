@@ -2,37 +2,25 @@
 import ./bend { bent_track }
 import ./carrying { Refusal, carried_on }
 import ./curve { Curve, Tape }
-import ./ease { Ease }
 import ./flags { flag_at }
+import ./helpers { Stretch, Tenths, add_stretch }
 import ./measure { MarkStep, Mm, Place, to_float }
 import ./plan { Mark, Plan }
-import ./shot { Key, Offset, Shot }
+import ./shot { Key, Shot }
 import ./track { Spot, track_of }
 
-type Frames = Int where 1 <= it <= 6
-type Tenths = Int where 1 <= it <= 90
-type Manner = free | also_free | on_ones | pause
-data Stretch { frames: Frames, to: (Tenths, Tenths), bend: Tenths, ease: Ease, manner: Manner }
+const origin = Place { x: 100.0, y: 100.0 }
+
+type Few = Int where 1 <= it <= 6
 
 // She takes some marks, and then replaces every key after those with these stretches.
-data Change {
-  taken: Frames,
-  stretches: [Stretch; 2],
-  keeps_keys: Bool,
-  rest: Frames,
-  limit: Tenths,
-}
+data Change { taken: Few, stretches: [Stretch; 2], keeps_keys: Bool, rest: Few, limit: Tenths }
 
 fn changed(kept: [Key], frames_taken: Int, change: Change, step: MarkStep) -> Shot {
   var keys: List<Key> = kept, frame = frames_taken
   for stretch in change.stretches[..if change.keeps_keys and kept.size > 1 { 0 } else { 2 }] {
-    edit from = keys[keys.size - 1]
-    from.leaving = Offset { y: Mm.units(stretch.bend) }
-    (from.ease, from.is_on_ones) = (stretch.ease, stretch.manner == :on_ones)
-    end = Place { x: Mm.units(1000 + stretch.to.0), y: Mm.units(1000 + stretch.to.1) }
     frame += stretch.frames
-    next = Key { frame, place: if stretch.manner == :pause { from.place } else { end } }
-    keys.push(next)
+    add_stretch(edit keys, stretch, frame, origin)
   }
 
   var shot = Shot.of(frame + change.rest, keys) else panic("the keys are in order")
@@ -49,7 +37,7 @@ const in_whole_mm: Steps = [1.0, 1.0, 1.0, 1.0]
 
 // Checks each time that she's allowed to carry on.
 fn each_time(changes: [Change], steps: Steps, check: fn(Plan, Size, Plan)) {
-  first = Key { frame: 1, place: Place { x: 100.0, y: 100.0 } }
+  first = Key { frame: 1, place: origin }
   var shoot = Plan(changed([first], 1, changes[0], steps[0]))
   for i, change in changes[1..] {
     taken = min(change.taken, shoot.marks.size)

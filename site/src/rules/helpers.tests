@@ -1,3 +1,5 @@
+// Shots for the tests, both written out and generated.
+import ./ease { Ease }
 import ./measure { Across, MarkStep, Mm, Place, Up }
 import ./shot { Frame, Key, Limit, Offset, Shot }
 
@@ -6,6 +8,10 @@ pub fn level_shot(frame_count: Frame, stops: [(Frame, Across)]) -> Shot {
   keys = stops.map(((frame, x)) => Key { frame, place: Place { x, y: 100.0 } })
   Shot.of(frame_count, keys) else panic("the keys are out of order")
 }
+
+// A shot that can be worked out by hand. From A to B it goes 2 mm a frame, which the limit of 6 mm
+// lets it hold. From B to C it goes 10 mm a frame, on ones. C then stays for three frames.
+pub fn simple_shot() -> Shot { level_shot(15, [(1, 100.0), (9, 116.0), (13, 156.0)]) }
 
 // The same shot, with one key in another place.
 pub fn with_key_at(shot: Shot, index: Size, x: Across, y: Up = 100.0) -> Shot {
@@ -79,4 +85,24 @@ pub fn Sketch.shot(self, shrink: Int = 1) -> Shot {
   var shot = Shot.of(frame + @rest - 1, keys) else panic("the keys are in order")
   (shot.jump_limit, shot.gauge) = (@limit, @gauge)
   shot
+}
+
+// The makings of a stretch that's short enough to try every way of holding it. Its moves are a few
+// millimetres long, so that both of her limits come into play.
+pub data Stretch { frames: Frames, to: (Tenths, Tenths), bulge: Tenths, ease: Ease, manner: Manner }
+
+pub type Frames = Int where 1 <= it <= 7
+pub type Tenths = Int where 1 <= it <= 90
+
+// Two of the cases are alike, so that half of the generated stretches are free to be held.
+pub type Manner = free | also_free | on_ones | pause
+
+// Adds a key on `frame`, and shapes the way to it. `stretch.to` is measured from `origin`.
+pub fn add_stretch(edit keys: List<Key>, stretch: Stretch, frame: Frame, origin: Place) {
+  edit from = keys[keys.size - 1]
+  from.leaving = Offset { y: Mm.units(stretch.bulge) }
+  (from.ease, from.is_on_ones) = (stretch.ease, stretch.manner == :on_ones)
+  end = Place { x: origin.x + Mm.units(stretch.to.0), y: origin.y + Mm.units(stretch.to.1) }
+  next = Key { frame, place: if stretch.manner == :pause { from.place } else { end } }
+  keys.push(next)
 }

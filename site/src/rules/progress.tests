@@ -1,6 +1,6 @@
 import ./exposures { exposures_of }
 import ./flags { flagged, is_overheld }
-import ./helpers { Sketch, in_thirds, level_shot, rounded_to, with_key_at }
+import ./helpers { Sketch, in_thirds, level_shot, rounded_to, simple_shot, with_key_at }
 import ./shot { Key, Limit }
 import ./track
 
@@ -79,19 +79,17 @@ test "a shoot that was saved with too many marks done goes back from its last" {
   expect progress.marks_done == 3
 }
 
-fn simple() -> Shot { level_shot(15, [(1, 100.0), (9, 116.0), (13, 156.0)]) }
-
 fn with_taken(count: Int) -> Progress {
   var progress = Progress()
-  for _ in 0..count { progress.finish_mark(simple()) }
+  for _ in 0..count { progress.finish_mark(simple_shot()) }
 
   progress
 }
 
 test "carrying on gives the shoot what was offered, until the plan or the rig changes again" {
-  var progress = with_taken(2), shot = with_key_at(simple(), 1, 122.0)
+  var progress = with_taken(2), shot = with_key_at(simple_shot(), 1, 122.0)
   (shot.title, shot.jump_limit) = ("Later", 7.0)
-  expect progress.offer(Plan(simple())) is none and Progress().offer(Plan(shot)) is none
+  expect progress.offer(Plan(simple_shot())) is none and Progress().offer(Plan(shot)) is none
   some(:ready(offered)) = progress.offer(Plan(shot)) else panic("it's offered")
   progress.carry_on(Plan(shot))
   progress = json.decode<Progress>(json.encode(progress))
@@ -104,12 +102,12 @@ test "carrying on gives the shoot what was offered, until the plan or the rig ch
   for _ in offered.marks { progress.finish_mark(shot) }
 
   expect progress.change(Plan(shot)) == :flags and progress.offer(Plan(shot)) is none
-  expect progress.change(Plan(simple())) == :marks
+  expect progress.change(Plan(simple_shot())) == :marks
 }
 
 test "marks that she has gone back over aren't taken, and going back doesn't reverse it" {
   var progress = with_taken(3)
-  latest = Plan(with_key_at(simple(), 1, 122.0))
+  latest = Plan(with_key_at(simple_shot(), 1, 122.0))
   progress.go_back()
   progress.carry_on(latest)
   marks = progress.plan(latest).marks
@@ -117,13 +115,13 @@ test "marks that she has gone back over aren't taken, and going back doesn't rev
   for _ in 0..3 { progress.go_back() }
 
   expect progress.plan(latest).marks == marks and progress.carried_from == 5
-  progress.carry_on(Plan(simple()))
-  expect progress.plan(latest) == Plan(simple()) and progress.carried_from == 1
+  progress.carry_on(Plan(simple_shot()))
+  expect progress.plan(latest) == Plan(simple_shot()) and progress.carried_from == 1
 }
 
 test "a refusal changes nothing" {
   var progress = with_taken(5)
-  latest = Plan(with_key_at(simple(), 1, 117.0))
+  latest = Plan(with_key_at(simple_shot(), 1, 117.0))
   expect progress.offer(latest) is some(:refused(:other_keys(9, _)))
   progress.carry_on(latest)
   expect progress == with_taken(5)
@@ -187,7 +185,7 @@ test "going back over a mark that was made for her old step brings the offer aga
 }
 
 test "a carried shoot that was saved with no rigs keeps its marks, and goes by its shot's" {
-  moved = with_key_at(simple(), 1, 124.0)
+  moved = with_key_at(simple_shot(), 1, 124.0)
   var progress = with_taken(2)
   progress.carry_on(Plan(moved))
   older = json.decode<Progress>(json.encode(progress).cut_text(`,"taken_rigs"`).0 + "}")

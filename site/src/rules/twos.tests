@@ -1,7 +1,7 @@
 // The page's holds are compared with every way to shoot a short shot. The ways and their scores are
 // worked out here from README.md, with none of the rules' own helpers.
-import ./ease { Ease }
-import ./helpers { level_shot }
+import ./ease
+import ./helpers { Stretch, Tenths, add_stretch, level_shot }
 import ./measure { Place }
 import ./plan { Plan }
 import ./shot { Key, Offset, Shot }
@@ -43,29 +43,15 @@ fn score(shot: Shot, track: [Spot], way: [Int]) -> (Int, Int, Int) {
   )
 }
 
-type Frames = Int where 1 <= it <= 7
-type Tenths = Int where 1 <= it <= 90
-type Manner = free | also_free | on_ones | pause
-
-// The moves are a few millimetres long, so that both of her limits come into play.
-data Stretch { frames: Frames, to: (Tenths, Tenths), bend: Tenths, ease: Ease, manner: Manner }
-
 fn short_shot(stretches: [Stretch]) -> Shot {
-  var keys: List<Key> = [Key { frame: 1, place: Place { x: 0.0, y: 0.0 } }]
+  origin = Place { x: 0.0, y: 0.0 }
+  var keys: List<Key> = [Key { frame: 1, place: origin }], frame = 1
   for stretch in stretches {
-    edit from = keys[keys.size - 1]
-    from.leaving = Offset { y: Mm.units(stretch.bend) }
-    (from.ease, from.is_on_ones) = (stretch.ease, stretch.manner == :on_ones)
-    end = Place { x: Mm.units(stretch.to.0), y: Mm.units(stretch.to.1) }
-    next = Key {
-      frame: from.frame + stretch.frames,
-      place: if stretch.manner == :pause { from.place } else { end },
-    }
-
-    keys.push(next)
+    frame += stretch.frames
+    add_stretch(edit keys, stretch, frame, origin)
   }
 
-  Shot.of(keys[keys.size - 1].frame + 2, keys) else panic("the keys are in order")
+  Shot.of(frame + 2, keys) else panic("the keys are in order")
 }
 
 test "over several curved stretches, no way beats the page's on all three counts" (

@@ -2,10 +2,10 @@
 import json
 import test_tabs { BoundingBox, BrowserTab, css, open_tab, wait }
 import ../rules/examples
-import ../rules/helpers { level_shot, with_key_at }
+import ../rules/helpers { level_shot, simple_shot, with_key_at }
 import ../page_helpers {
   call, carry_on, choose_step, edit_key, enter, listed, middle_of, now, open_carried_shoot,
-  open_preview, open_with, rows, saved_shot, set, simple_shot, take_marks,
+  open_preview, open_with, rows, saved_shot, set, take_marks,
 }
 
 with test_tabs

@@ -1,13 +1,13 @@
 import json
 import test_tabs { BrowserTab, css, wait }
 import ../rules/examples
-import ../rules/helpers { level_shot }
+import ../rules/helpers { level_shot, simple_shot }
 import ../rules/measure { Across }
 import ../rules/shot { Frame, Shot }
 import ../rules/vector { Vector }
 import ../page_helpers {
   call, carry_on, cells, download_as, edit_key, enter, listed, middle_of, open_carried_shoot,
-  open_preview, open_with, rows, set, simple_shot, take_marks,
+  open_preview, open_with, rows, set, take_marks,
 }
 
 with test_tabs

@@ -1,8 +1,8 @@
 // Planning with only a keyboard. These reach each control by Tab, as she would have to.
 import test_tabs { BrowserTab, css, role }
-import ../rules/helpers { key_frames, level_shot }
+import ../rules/helpers { key_frames, level_shot, simple_shot }
 import ../rules/shot { key_name }
-import ../page_helpers { middle_of, open_with, saved_shot, simple_shot }
+import ../page_helpers { middle_of, open_with, saved_shot }
 
 with test_tabs
 

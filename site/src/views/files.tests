@@ -1,8 +1,7 @@
 import test_tabs { BrowserTab, css, role }
-import ../rules/helpers { key_frames, level_shot }
+import ../rules/helpers { key_frames, level_shot, simple_shot }
 import ../page_helpers {
-  choose_file, download_as, enter, figures, middle_of, open_with, saved_shot, simple_shot,
-  start_new,
+  choose_file, download_as, enter, figures, middle_of, open_with, saved_shot, start_new,
 }
 
 with test_tabs

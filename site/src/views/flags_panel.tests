@@ -1,6 +1,6 @@
 import test_tabs { css, open_tab }
-import ../rules/helpers { level_shot }
-import ../page_helpers { enter, open_with, simple_shot }
+import ../rules/helpers { level_shot, simple_shot }
+import ../page_helpers { enter, open_with }
 
 with test_tabs
 

@@ -1,10 +1,8 @@
 import test_tabs { css }
-import ../rules/helpers { key_frames, level_shot }
+import ../rules/helpers { key_frames, level_shot, simple_shot }
 import ../rules/shot { Offset }
 import ../rules/vector { Vector }
-import ../page_helpers {
-  drag_by, enter, figures, middle_of, open_with, saved_shot, simple_shot, start_drag,
-}
+import ../page_helpers { drag_by, enter, figures, middle_of, open_with, saved_shot, start_drag }
 
 with test_tabs
 

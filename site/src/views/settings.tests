@@ -1,6 +1,6 @@
 import test_tabs { BrowserTab, css, wait }
-import ../rules/helpers { key_frames }
-import ../page_helpers { enter, figures, open_with, saved_shot, simple_shot }
+import ../rules/helpers { key_frames, simple_shot }
+import ../page_helpers { enter, figures, open_with, saved_shot }
 
 with test_tabs
 

@@ -1,11 +1,9 @@
 // What a printout has on it, whatever else the page is showing.
 import json
 import test_tabs { BrowserTab, css, wait }
-import ../rules/helpers { with_pauses }
+import ../rules/helpers { simple_shot, with_pauses }
 import ../rules/sheets { Paper }
-import ../page_helpers {
-  are_apart, carry_on, edit_key, enter, open_preview, open_with, simple_shot, take_marks,
-}
+import ../page_helpers { are_apart, carry_on, edit_key, enter, open_preview, open_with, take_marks }
 
 with test_tabs
 

@@ -1,8 +1,8 @@
 import test_tabs { BrowserTab, css, open_tab, wait }
-import ../rules/helpers { level_shot }
+import ../rules/helpers { level_shot, simple_shot }
 import ../rules/measure { Place }
 import ../rules/shot { Key, Shot }
-import ../page_helpers { call, enter, middle_of, open_with, set, simple_shot, take_marks }
+import ../page_helpers { call, enter, middle_of, open_with, set, take_marks }
 
 with test_tabs
 

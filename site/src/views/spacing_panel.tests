@@ -1,7 +1,7 @@
 import test_tabs { BrowserTab, css }
 import ../rules/ease { Handle, shaped }
-import ../rules/helpers { level_shot }
-import ../page_helpers { drag_by, figures, middle_of, open_with, saved_shot, simple_shot, start_drag }
+import ../rules/helpers { level_shot, simple_shot }
+import ../page_helpers { drag_by, figures, middle_of, open_with, saved_shot, start_drag }
 
 with test_tabs
 

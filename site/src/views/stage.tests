@@ -1,10 +1,9 @@
 import test_tabs { BrowserTab, css, open_tab }
 import ../rules/examples
-import ../rules/helpers { level_shot, with_key_at }
+import ../rules/helpers { level_shot, simple_shot, with_key_at }
 import ../rules/measure { Across, Up }
 import ../page_helpers {
-  are_apart, drag_by, enter, figures, middle_of, move_to, open_with, saved_shot, simple_shot,
-  start_drag,
+  are_apart, drag_by, enter, figures, middle_of, move_to, open_with, saved_shot, start_drag,
 }
 
 with test_tabs

@@ -1,6 +1,6 @@
 import test_tabs { BrowserTab, css, wait }
-import ../page_helpers { drag_by, figures, middle_of, move_to, open_with, saved_shot, simple_shot }
-import ../rules/helpers { key_frames, level_shot }
+import ../page_helpers { drag_by, figures, middle_of, move_to, open_with, saved_shot }
+import ../rules/helpers { key_frames, level_shot, simple_shot }
 
 with test_tabs
 

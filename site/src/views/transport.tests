@@ -1,5 +1,6 @@
 import test_tabs { css, wait }
-import ../page_helpers { middle_of, now, open_with, simple_shot }
+import ../rules/helpers { simple_shot }
+import ../page_helpers { middle_of, now, open_with }
 
 with test_tabs
 
