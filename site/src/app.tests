@@ -107,7 +107,7 @@ test "each tab fits a phone" {
   }
 }
 
-test "it survives being poked at random" {
+test "the page survives being poked at random" {
   set_time_limit(120s)
   open_with(simple_shot()).run_random_steps(80)
 }

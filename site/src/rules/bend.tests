@@ -67,7 +67,8 @@ test "a bent arc stops at the edge of the set, and is measured along that" {
   expect bent.all(spot => spot.place.y == 0.0 and spot.along == 50.0 + spot.place.x)
 }
 
-// The ticket's rule on the track's rounded figures, whose share is only as exact as those.
+// This works out README.md's rule from the track's figures in tenths, so a share is only as exact
+// as those.
 test "each frame has the plan's place, plus its share of the gap" (
   sketch: Sketch,
   frame: helpers.Gap,

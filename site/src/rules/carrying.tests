@@ -58,7 +58,7 @@ test "with no gap, or with nothing taken, the marks are just the open plan's" {
   expect after(0, other) == Plan(other)
 }
 
-test "it's refused at the earliest taken frame whose key differs" {
+test "carrying on is refused at the earliest taken frame whose key differs" {
   key_b = Place { x: 116.0, y: 100.0 }
   expect after(5, with_key_at(simple_shot(), 1, 117.0)) fails Refusal.other_keys(9, key_b)
   expect after(5, level_shot(15, [(1, 100.0), (13, 156.0)])) fails Refusal.other_keys(9, key_b)

@@ -1,4 +1,4 @@
-// Generated shoots are carried on again and again, and judged by the ticket's own words.
+// Generated shoots are carried on again and again, and judged by the rules in README.md.
 import ./bend { bent_track }
 import ./carrying { Refusal, carried_on }
 import ./curve { Curve, Tape }

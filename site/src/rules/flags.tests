@@ -44,7 +44,7 @@ test "a jolt that's a hair over the limit doesn't read as the limit itself" {
   expect explain_flag(Plan(shot), 1) == "6.1 mm from standing still, over the jump limit"
 }
 
-test "a jump after an ease that's too slow to leave its mark is a jolt too" {
+test "a jump after an ease that's too slow to leave its mark is a jolt" {
   var shot = level_shot(4, [(1, 0.0), (4, 0.9)])
   shot.reshape_key(0, Key { ..shot.keys[0], ease: shaped(100, 0, 100, 0) })
   shot.jump_limit = 0.5

@@ -101,12 +101,12 @@ test "a tiny drag on a stretch that was added at the end bows it, and throws no 
   expect (shot.arc_after(1).at(0.5).y - 150.5).abs() <= 0.1
 }
 
-test "nor does one after the end of the flourish" {
+test "a tiny drag on a stretch that was added to the flourish throws no other" {
   var shot = with_key_on(examples.flourish(), 80)
   expect shift_by_dragging(edit shot, 3, Vector { x: 0.5 }) <= 1.7
 }
 
-test "nor does one on a short stretch" {
+test "a tiny drag on a short stretch throws no other" {
   var shot = with_key_on(examples.flourish(), 29)
   expect shift_by_dragging(edit shot, 1, Vector { y: 0.5 }) <= 1.7
 }

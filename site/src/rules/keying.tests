@@ -29,13 +29,13 @@ fn expect_every_frame_takes_a_key(before: Shot) {
   }
 }
 
-test "a key on any frame of an example leaves the move within a millimetre of what it was" {
+test "adding a key on any frame of an example moves no frame by a millimetre" {
   for shot in examples.all() { expect_every_frame_takes_a_key(shot) }
 }
 
 // Halves that were rounded to whole percents, and kept on the graph, once shifted these three by
 // 1.1, 3.0 and 100 mm.
-test "so does a key on any frame of a slow arrival, a steep ease or a sudden leap" {
+test "adding a key to a slow arrival, a steep ease or a sudden leap moves no frame by a millimetre" {
   ease = each(Preset.slow_in.ease, shaped(80, 0, 20, 100), shaped(100, 0, 0, 100))
   keys: List<Key> = [
     Key {
@@ -50,14 +50,14 @@ test "so does a key on any frame of a slow arrival, a steep ease or a sudden lea
   expect_every_frame_takes_a_key(Shot.of(49, keys) else panic("the keys are in order"))
 }
 
-test "so does a key where the arc passes back through a key, or comes early to the next" {
+test "adding a key where the arc passes through another moves no frame by a millimetre" {
   var shot = level_shot(41, [(1, 100.0), (41, 101.0)])
   shot.reshape_key(0, Key { ..shot.keys[0], leaving: Offset { x: each(-8.0, 8.0) } })
   shot.reshape_key(1, Key { ..shot.keys[1], arriving: Offset { x: each(-8.0, 0.0, 8.0) } })
   expect_every_frame_takes_a_key(shot)
 }
 
-test "so does a key in the longest and most sudden move that the set allows" {
+test "adding a key to the longest and most sudden stretch moves no frame by a millimetre" {
   var shot = level_shot(599, [(1, 0.0), (599, 800.0)])
   ease = each(shaped(100, 0, 0, 100), shaped(0, 100, 100, 0), shaped(100, 0, 100, 0))
   shot.reshape_key(0, Key { ..shot.keys[0], leaving: Offset { x: 800.0, y: 400.0 }, ease })
@@ -65,7 +65,7 @@ test "so does a key in the longest and most sudden move that the set allows" {
   expect shift_by_adding(edit shot, each(2, 170, 299, 300, 301, 598)) < 1.0
 }
 
-test "so does a key in an ease that has been cut short and drawn out again many times" {
+test "adding a key to an ease that's often been cut and drawn out moves no frame by a millimetre" {
   var shot = level_shot(600, [(1, 0.0), (600, 700.0)])
   shot.reshape_key(0, Key { ..shot.keys[0], ease: shaped(0, 0, 51, 0) })
   for _ in 0..12 {
@@ -78,7 +78,10 @@ test "so does a key in an ease that has been cut short and drawn out again many 
   expect shift_by_adding(edit shot, 300) < 1.0
 }
 
-test "so does each of several keys in any shot" (sketch: Sketch, picks: [u8; 3]) {
+test "adding each of several keys to any shot moves no frame by a millimetre" (
+  sketch: Sketch,
+  picks: [u8; 3],
+) {
   var shot = sketch.shot(shrink: each(1, 40))
   for pick in picks {
     expect shift_by_adding(edit shot, 1 + Int(pick) % shot.last_key().frame) < 1.0

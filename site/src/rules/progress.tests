@@ -105,7 +105,7 @@ test "carrying on gives the shoot what was offered, until the plan or the rig ch
   expect progress.change(Plan(simple_shot())) == :marks
 }
 
-test "marks that she has gone back over aren't taken, and going back doesn't reverse it" {
+test "marks that she has gone back over aren't taken, and going back doesn't reverse carrying on" {
   var progress = with_taken(3)
   latest = Plan(with_key_at(simple_shot(), 1, 122.0))
   progress.go_back()
@@ -119,7 +119,7 @@ test "marks that she has gone back over aren't taken, and going back doesn't rev
   expect progress.plan(latest) == Plan(simple_shot()) and progress.carried_from == 1
 }
 
-test "a refusal changes nothing" {
+test "a refusal to carry on changes nothing" {
   var progress = with_taken(5)
   latest = Plan(with_key_at(simple_shot(), 1, 117.0))
   expect progress.offer(latest) is some(:refused(:other_keys(9, _)))

@@ -1,4 +1,4 @@
-// Rounding the marks to her step, as the ticket words it.
+// Rounding the marks to her step, by the rules in README.md.
 import json
 import ./examples
 import ./flags { flag_at, flagged, seen_move }

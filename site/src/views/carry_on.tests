@@ -1,4 +1,4 @@
-// The ticket's cases, as she'd meet them. carrying.tests has the rest of their figures.
+// Carrying on with a changed plan, as she'd meet it. rules/carrying.tests has more of the figures.
 import json
 import test_tabs { BoundingBox, BrowserTab, css, open_tab, wait }
 import ../rules/examples
@@ -20,7 +20,7 @@ fn with_taken(count: Int) -> BrowserTab {
   tab
 }
 
-test "she sees the new marks first, and they're the shoot's only if she accepts" {
+test "the preview shows the new marks, and they're the shoot's only if she accepts" {
   set_time_limit(120s)
   tab = with_taken(2)
   expect not tab.is_visible(offer)
@@ -58,7 +58,7 @@ fn be_refused(tab: BrowserTab) -> Text {
   reason
 }
 
-test "each refusal gives its figures, and changes nothing" {
+test "each refusal to carry on gives its figures, and changes nothing" {
   set_time_limit(120s)
   tab = with_taken(2)
   set(tab, "Jump limit, mm", "2")
@@ -259,7 +259,7 @@ test "once she has carried on, another step brings the offer, though the plan's 
   expect listed(tab, "Across") == "100.0 103.3 107.0 112.0 116.0 120.0 124.0"
 }
 
-test "a finished shoot has no such offer, until she goes back" {
+test "another step brings a finished shoot no offer, until she goes back" {
   set_time_limit(120s)
   tab = open_carried_shoot()
   take_marks(tab, 5)

@@ -129,7 +129,7 @@ test "a wide move takes several sheets, and fewer of a larger paper" {
   expect in_mm(tab.bounding_box(css("svg.sheet")).width) == "399.0"
 }
 
-test "it says when marks are too crowded to number" {
+test "Chart says when marks are too crowded to number" {
   tab = open_with(level_shot(200, [(1, 100.0), (200, 110.0)]))
   tab.click("Chart")
   missing = 101 - tab.count(css(".sheet .pin text"))
@@ -390,7 +390,7 @@ fn widest_shot() -> Shot {
   shot
 }
 
-test "the widest figures, flags and warnings are whole too, in the list and in the preview" {
+test "the widest figures, flags and warnings are whole, in the list and in the preview" {
   set_time_limit(120s)
   tab = open_with(widest_shot())
   take_marks(tab, 1)

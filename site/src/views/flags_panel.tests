@@ -24,7 +24,7 @@ test "easing less mends the first screen's flag" {
   expect tab.is_visible("Every move can be set") and tab.is_visible("Spacing C to D")
 }
 
-test "if no ease would help, it says what would" {
+test "if no ease would mend a flag, Ease less says what would" {
   tab = open_with(level_shot(5, [(1, 50.0), (5, 50.4)]))
   tab.click("Ease less at mark 1")
   expect tab.is_visible(

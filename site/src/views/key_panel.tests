@@ -37,7 +37,7 @@ test "an entry goes to its own key when another is clicked" {
   expect saved_shot(tab).keys.map(key => "{key.place.y}") == ["100.0", "103.0", "100.0"]
 }
 
-test "so does one when another key is touched with a finger" {
+test "an entry goes to its own key when another is touched with a finger" {
   tab = open_with(simple_shot())
   tab.click("Key B")
   tab.type("Up, mm", "103")

@@ -58,7 +58,7 @@ test "the stage draws the rounded marks, and puts the puppet on them" {
   expect ((middle_of(tab, css("#stage .pointer")).x - dots[0]) / per_mm).to_fixed(1) == "3.0"
 }
 
-test "Undo reverses the choice, and it outlasts a reload" {
+test "Undo reverses the choice of a step, which outlasts a reload" {
   tab = on_whole_mm()
   if each(true, false) { tab.click("Undo") } else { tab.press_in(choice, "control+z") }
   expect chosen(tab) == "tenth" and listed(tab, "Across").starts_with("100.0 103.3 ")

@@ -6,7 +6,7 @@ import ../page_helpers { call, enter, middle_of, open_with, set, take_marks }
 
 with test_tabs
 
-test "it calls each mark, the move to it and its frames, to the end" {
+test "Shoot calls each mark, the move to it and its frames, to the end" {
   var shot = level_shot(6, [(1, 100.0), (5, 92.0)])
   shot.reshape_key(1, Key { ..shot.keys[1], place: Place { x: 92.0, y: 106.0 } })
   tab = open_with(shot)
@@ -126,7 +126,7 @@ test "a hold before a jump that's over her new limit has a warning before she ta
   }
 }
 
-test "a jolt goes by her new limit too, and a pause has no warning" {
+test "a shoot's jolt goes by her new limit, and a pause has no warning" {
   tab = begin_and_set_limit(level_shot(6, [(1, 100.0), (4, 100.0), (5, 105.0), (6, 108.0)]), "4")
   tab.click("Plan")
   tab.click("Key D")

@@ -17,7 +17,7 @@ test "the steps go from mark to mark, and the puppet goes with them" {
   expect now(tab) == "Frame 13 of 15, mark 9"
 }
 
-test "it plays at the shot's rate, holds a pose for its frames, and loops" {
+test "Play runs at the shot's rate, holds a pose for its frames, and loops" {
   var shot = simple_shot()
   shot.rate = 2
   tab = open_with(shot)
