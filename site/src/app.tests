@@ -1,5 +1,5 @@
 import test_tabs { css, open_tab, wait }
-import ./rules/helpers { key_frames, simple_shot }
+import ./rules/helpers { in_thirds, key_frames, simple_shot }
 import ./rules/vector { Vector }
 import ./page_helpers {
   figures, middle_of, move_to, open_carried_shoot, open_with, saved_shot, start_drag,
@@ -110,6 +110,18 @@ test "each tab fits a phone" {
 test "the page survives being poked at random" {
   set_time_limit(120s)
   open_with(simple_shot()).run_random_steps(80)
+}
+
+test "Undo goes back over her last 200 changes, and no further" {
+  set_time_limit(5m)
+  tab = open_with(in_thirds())
+  tab.focus("Key B")
+  for _ in 0..201 { tab.press("right") }
+
+  expect saved_shot(tab).keys[1].place.x == 321.0
+  for _ in 0..200 { tab.press("ctrl+z") }
+
+  expect saved_shot(tab).keys[1].place.x == 121.0 and tab.is_disabled("Undo")
 }
 
 test "Undo and Redo are off in Shoot, and keep their history for Plan and Chart" {

@@ -6,8 +6,8 @@ import random
 import sha256
 import ./ease { shaped }
 import ./flags { flagged }
-import ./helpers { Sketch, level_shot }
-import ./measure { Mm, Place }
+import ./helpers { Sketch, level_shot, rounded_to }
+import ./measure { MarkStep, Mm, Place }
 import ./plan { Mark, Plan }
 import ./progress { Progress }
 import ./shot { Key, Limit, Offset, Shot }
@@ -131,6 +131,15 @@ test "shoots that were saved without marks have those that the first release gav
     == "1dad6dad3ccac7a5467c72b24c3dd9553611dc020f077b0ef47bc25efdd8ec5a"
 }
 
+// Moves the later keys a little way across, or leaves them.
+fn shift_keys(edit shot: Shot, edit dice: random.Rng) {
+  for index in 1 + dice.below(2)..4 {
+    key = copy shot.keys[index]
+    place = Place { x: key.place.x + Mm.units(dice.below(3) * 17), y: key.place.y }
+    shot.reshape_key(index, Key { ..key, place })
+  }
+}
+
 // The digest is from the last release that had no step.
 test "at a step of 0.1, carrying on gives the marks, flags and refusals that it always did" {
   var dice = random.new(2), all_marks = ""
@@ -138,12 +147,7 @@ test "at a step of 0.1, carrying on gives the marks, flags and refusals that it 
     var shot = drawn_shot(edit dice), progress = Progress()
     for _ in 0..=dice.below(5) { progress.finish_mark(shot) }
 
-    for index in 1 + dice.below(2)..4 {
-      key = copy shot.keys[index]
-      place = Place { x: key.place.x + Mm.units(dice.below(3) * 17), y: key.place.y }
-      shot.reshape_key(index, Key { ..key, place })
-    }
-
+    shift_keys(edit shot, edit dice)
     progress.carry_on(Plan(shot))
     plan = progress.plan(Plan(shot))
     all_marks += text_of(plan.marks) + json.encode(flagged(plan))
@@ -151,4 +155,24 @@ test "at a step of 0.1, carrying on gives the marks, flags and refusals that it 
 
   expect codec.hex(sha256.sha256(all_marks))
     == "e52ce7b2e1f333572c270cb4275c06264e3b9fe9ea7efbb4aacda53c213086d3"
+}
+
+// Unlike the digests above, this one takes in the drawn moves and the rigs.
+test "at every step, a shoot that's carried on is saved with the text that it always had" {
+  var dice = random.new(3), all_saves = ""
+  steps: List<MarkStep> = [0.1, 0.5, 1.0]
+  for _ in 0..100 {
+    var shot = rounded_to(drawn_shot(edit dice), steps[dice.below(3)]), progress = Progress()
+    for _ in 0..3 {
+      for _ in 0..=dice.below(3) { progress.finish_mark(shot) }
+
+      shift_keys(edit shot, edit dice)
+      shot.mark_step = steps[dice.below(3)]
+      progress.carry_on(Plan(shot))
+      all_saves += json.encode(progress)
+    }
+  }
+
+  expect codec.hex(sha256.sha256(all_saves))
+    == "9f437d2c354c0c7e2e79d34d43c284c91ccf6afb79f93bb504a7bc7556e130e4"
 }

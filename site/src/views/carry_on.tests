@@ -2,7 +2,7 @@
 import json
 import test_tabs { BoundingBox, BrowserTab, css, open_tab, wait }
 import ../rules/examples
-import ../rules/helpers { level_shot, simple_shot, with_key_at }
+import ../rules/helpers { in_thirds, level_shot, simple_shot, with_key_at }
 import ../page_helpers {
   call, carry_on, choose_step, edit_key, enter, listed, middle_of, now, open_carried_shoot,
   open_preview, open_with, rows, saved_shot, set, take_marks,
@@ -157,6 +157,26 @@ test "the preview draws the taken marks apart from the new, and plays them all a
   tab.click("Stop")
   wait(2s)
   expect now(tab) == "Frame 1 of 15, mark 1, taken"
+}
+
+test "the preview opens stopped each time, and playing it leaves Plan's frame alone" {
+  set_time_limit(120s)
+  tab = open_with(in_thirds())
+  take_marks(tab, 2)
+  edit_key(tab, "B", "Across, mm", "124")
+  tab.press_in(css(".bars"), "end")
+  open_preview(tab)
+  expect now(tab) == "Frame 4 of 13, mark 2, taken"
+  tab.click("Play")
+  wait(250ms)
+  expect now(tab).ends_with("new")
+  tab.click("Cancel")
+  open_preview(tab)
+  wait(250ms)
+  expect now(tab) == "Frame 4 of 13, mark 2, taken" and tab.is_visible("Play")
+  tab.click("Cancel")
+  tab.click("Plan")
+  expect now(tab) == "Frame 13 of 13, mark 7" and tab.is_visible("Play")
 }
 
 test "the preview fits a phone" {

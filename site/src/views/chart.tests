@@ -7,7 +7,7 @@ import ../rules/shot { Frame, Shot }
 import ../rules/vector { Vector }
 import ../page_helpers {
   call, carry_on, cells, download_as, edit_key, enter, listed, middle_of, open_carried_shoot,
-  open_preview, open_with, rows, set, take_marks,
+  open_preview, open_with, rows, saved_shot, set, take_marks,
 }
 
 with test_tabs
@@ -358,6 +358,35 @@ test "if carrying on gives just the open plan's marks, there's one chart, which 
   tab.click("Chart")
   expect rows(tab).size == 13 and not tab.is_visible("The shoot")
   expect tab.texts(css(".carrying")) == on_sheet_and_list(7)
+}
+
+test "a new title, rate or part goes on the open plan's sheet, and leaves a carried shoot alone" {
+  set_time_limit(120s)
+  tab = open_carried_shoot()
+  set(tab, "Name of the shot", "Wave")
+  enter(tab, "Per second", "12")
+  tab.click("Head")
+  tab.click("Shoot")
+  expect call(tab).starts_with("Mark 3 of 7 | 107.4") and tab.count(css(".call .alert")) == 0
+  expect not tab.is_visible("Carry on with the new plan")
+  tab.click("Chart")
+  expect tab.attribute("The shoot", "aria-pressed") == "true"
+  expect not tab.has_text(css("svg.sheet"), "Wave")
+  expect tab.has_text(css(".facts"), "Hand") and tab.has_text(css(".facts"), "at 24 a second")
+  tab.click("The open plan")
+  expect tab.texts(css(".sheet .name")) == ["Wave"]
+  expect tab.has_text(css(".facts"), "Head") and tab.has_text(css(".facts"), "at 12 a second")
+}
+
+test "Undo in Chart reverses the last change to the plan, and leaves the paper as she chose it" {
+  set_time_limit(120s)
+  tab = open_carried_shoot()
+  tab.click("Chart")
+  tab.type("Paper", "A3, tall")
+  tab.click("Undo")
+  tab.reload()
+  tab.click("Chart")
+  expect saved_shot(tab).keys[1].place.x == 120.0 and tab.value("Paper") == "a3_tall"
 }
 
 // The test browser's scroll bars take up no room, so those that do have to be tried by hand.

@@ -1,7 +1,9 @@
 import test_tabs { BrowserTab, css, open_tab }
 import ../rules/examples
 import ../rules/helpers { level_shot, simple_shot, with_key_at }
-import ../rules/measure { Across, Up }
+import ../rules/measure { Across, Place, Up }
+import ../rules/shot { Frame }
+import ../rules/track { track_of }
 import ../page_helpers {
   are_apart, drag_by, enter, figures, middle_of, move_to, open_with, saved_shot, start_drag,
 }
@@ -58,11 +60,17 @@ test "the arc bends to where it's dragged, and the keys stay" {
   expect saved_shot(tab).keys.map(key => key.place) == simple_shot().keys.map(key => key.place)
 }
 
-test "a small drag on a new last stretch makes a corner, and Undo takes back both" {
+// A straight move, with a key added on frame 33. That's 25 mm on from B.
+fn open_with_added_key() -> BrowserTab {
   tab = open_with(examples.blank(examples.flourish()))
   enter(tab, "Frames", "33")
   tab.press_in(css(".bars"), "end")
   tab.press("k")
+  tab
+}
+
+test "a small drag on a new last stretch makes a corner, and Undo takes back both" {
+  tab = open_with_added_key()
   before = saved_shot(tab)
   (from, to) = (middle_of(tab, "Key B"), middle_of(tab, "Key C"))
   start_drag(tab, from.toward(to, 0.5), Vector { y: -4.0 })
@@ -71,6 +79,37 @@ test "a small drag on a new last stretch makes a corner, and Undo takes back bot
   expect (saved_shot(tab).arc_after(1).at(0.5).y - 150.0 - 4.0 * 25.0 / (to.x - from.x)).abs() < 0.1
   tab.click("Undo")
   expect saved_shot(tab) == before
+}
+
+// The middle of the arc from B to C, and the pixels that make a millimetre up.
+fn last_stretch(tab: BrowserTab) -> (Vector, Vector) {
+  (from, to) = (middle_of(tab, "Key B"), middle_of(tab, "Key C"))
+  (from.toward(to, 0.5), Vector { y: (from.x - to.x) / 25.0 })
+}
+
+fn place_on(tab: BrowserTab, frame: Frame) -> Place { track_of(saved_shot(tab))[frame - 1].place }
+
+test "a key that's smooth in a long drag becomes a corner if she comes back before letting go" {
+  tab = open_with_added_key()
+  (middle, up) = last_stretch(tab)
+  start_drag(tab, middle, up * 6.0)
+  expect not tab.is_checked("Sharp corner")
+  move_to(tab, middle + up * 4.0)
+  tab.pointer_up()
+  expect tab.is_checked("Sharp corner")
+  expect place_on(tab, 19) == Place { x: 247.5, y: 150.0 }
+  expect place_on(tab, 29) == Place { x: 282.5, y: 154.0 }
+}
+
+test "ticking Sharp corner first keeps the neighbouring stretch still in a long drag" {
+  tab = open_with_added_key()
+  tab.click("Key B")
+  tab.click("Sharp corner")
+  (middle, up) = last_stretch(tab)
+  start_drag(tab, middle, up * 6.0)
+  tab.pointer_up()
+  expect place_on(tab, 19) == Place { x: 247.5, y: 150.0 }
+  expect place_on(tab, 29) == Place { x: 282.5, y: 156.0 }
 }
 
 test "a click on a key changes nothing" {

@@ -32,3 +32,14 @@ test "Play runs at the shot's rate, holds a pose for its frames, and loops" {
   wait(2s)
   expect now(tab) == "Frame 3 of 15, mark 2"
 }
+
+test "Play stops when she goes to another tab" {
+  tab = open_with(simple_shot())
+  tab.click("Play")
+  expect tab.is_visible("Stop")
+  tab.click("Chart")
+  tab.click("Plan")
+  stopped = now(tab)
+  wait(250ms)
+  expect now(tab) == stopped and tab.is_visible("Play")
+}
