@@ -5,7 +5,7 @@ import widgets/shortcuts
 import widgets/tabs
 import widgets/toasts
 import widgets/tooltips
-import ./commands { Step, commands_for }
+import ./commands { Tab, commands_for }
 import ./editor
 import ./entries
 import ./player
@@ -18,19 +18,19 @@ import ./views/settings { TitleField }
 import ./views/shoot { Shoot }
 import ./views/unreadable { UnreadableNotices }
 
-var step = Step.plan
+var showing = Tab.plan
 var is_helping = false
 var listener = shortcuts.Listener()
 
-fn go_to(next: Step) {
+fn go_to(next: Tab) {
   editor.cancel_drag()
   player.show(player.frame)
-  @step = next
+  @showing = next
 }
 
 fn press(event: KeyEvent) {
   if event.key == "Escape" { editor.cancel_drag() }
-  if @listener.press(event, commands_for(@step)) is some(order) {
+  if @listener.press(event, commands_for(@showing)) is some(order) {
     commands.run(order, event.repeat)
   }
 }
@@ -48,9 +48,9 @@ view Page() {
     <UnreadableNotices/>
     <main>
       <tabs.Panel id="steps">
-        if @step == :plan { <Desk/> }
-        if @step == :shoot { <Shoot/> }
-        <Chart is_shown={@step == :chart}/>
+        if @showing == :plan { <Desk/> }
+        if @showing == :shoot { <Shoot/> }
+        <Chart is_shown={@showing == :chart}/>
       </tabs.Panel>
     </main>
     if @is_helping { <Help on.close={@is_helping = false}/> }
@@ -67,8 +67,8 @@ view Bar() {
     <tabs.Tabs
       id="steps"
       aria-label="Steps"
-      items={Step.all}
-      selected={@step}
+      items={Tab.all}
+      selected={@showing}
       on.select={go_to(value)}
     >
       view label(item) { {item.label} }
@@ -80,14 +80,14 @@ view Bar() {
         label="Undo"
         icon={icons.undo_2}
         class="ghost"
-        disabled={@step == :shoot or not editor.can_undo}
+        disabled={@showing == :shoot or not editor.can_undo}
         on.click={editor.undo()}
       />
       <IconButton
         label="Redo"
         icon={icons.redo_2}
         class="ghost"
-        disabled={@step == :shoot or not editor.can_redo}
+        disabled={@showing == :shoot or not editor.can_redo}
         on.click={editor.redo()}
       />
       <IconButton

@@ -101,8 +101,8 @@ test "with storage full, she can go on planning" {
 test "each tab fits a phone" {
   tab = open_tab("/")
   tab.resize(360, 740)
-  for step in ["Chart", "Shoot", "Plan"] {
-    tab.click(step)
+  for name in ["Chart", "Shoot", "Plan"] {
+    tab.click(name)
     expect not tab.overflows_horizontally(css("html"))
   }
 }
@@ -131,11 +131,11 @@ test "Undo and Redo are off in Shoot, and keep their history for Plan and Chart"
   expect tab.is_disabled("Undo") and tab.is_disabled("Redo")
   tab.click("Back")
   expect tab.texts(css(".figures h2")) == ["Mark 3 of 7"]
-  for step in ["Plan", "Chart"] {
+  for name in ["Plan", "Chart"] {
     for (button, across) in [("Undo", "120.0"), ("Redo", "124.0")] {
       tab.click("Shoot")
       expect tab.is_disabled(button)
-      tab.click(step)
+      tab.click(name)
       tab.click(button)
       expect "{saved_shot(tab).keys[1].place.x}" == across
     }
@@ -149,7 +149,7 @@ test "in Shoot, no button of the bar and no shortcut changes the plan by itself"
 
   before = saved_shot(tab)
   tab.click("Shoot")
-  for command in Step.all.flat_map(commands_for) {
+  for command in Tab.all.flat_map(commands_for) {
     tab.press(command.keys.replace("mod", "ctrl"))
     expect saved_shot(tab) == before
   }
@@ -167,8 +167,8 @@ test "in Shoot, whatever mentions Undo sends her to Plan" {
   tab = open_with(simple_shot())
   tab.click("Shoot")
   var mentions = Set<Text>()
-  for step in ["How it works", "Close", "New", "A straight move", "Replace it"] {
-    tab.click(step)
+  for button in ["How it works", "Close", "New", "A straight move", "Replace it"] {
+    tab.click(button)
 
     // The button's own name is in brackets, and is no message.
     for line in tab.screen().replace("[Undo", "[").lines() {

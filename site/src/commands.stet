@@ -4,7 +4,7 @@ import ./editor
 import ./player
 import ./shooting
 
-pub table Step | label: Str {
+pub table Tab | label: Str {
   plan         | "Plan"
   chart        | "Chart"
   shoot        | "Shoot"
@@ -22,8 +22,8 @@ pub type Order =
   | go_back
 
 // A key does nothing to a part of the page that isn't showing.
-pub fn commands_for(step: Step) -> List<Command<Order>> {
-  match step {
+pub fn commands_for(tab: Tab) -> List<Command<Order>> {
+  match tab {
     :plan => [
       Command { id: Order.play, label: "Play or stop", keys: "p" },
       Command { id: Order.previous_mark, label: "Previous mark", keys: "," },
@@ -46,8 +46,8 @@ pub fn run(order: Order, is_repeat: Bool) {
   if is_repeat and order is not :previous_mark | :next_mark | :undo | :redo { return }
   match order {
     :play => player.toggle()
-    :previous_mark => player.step(-1)
-    :next_mark => player.step(1)
+    :previous_mark => player.go_by_marks(-1)
+    :next_mark => player.go_by_marks(1)
     :add_key => editor.add_key(player.frame)
     :delete_key => editor.delete_key()
     :undo => editor.undo()

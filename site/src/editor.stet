@@ -8,7 +8,7 @@ import ./rules/plan { Plan }
 import ./rules/shot { Frame, Shot }
 import ./rules/vector { Vector }
 
-// A drag changes a draft, which is saved as one step when she lets go.
+// A drag changes a draft, which is saved as one change when she lets go.
 data Drag {
   grip: Grip,
   pointer: Int,
@@ -23,7 +23,7 @@ const slack = 3.0
 const snap_pixels = 7.0
 
 live saved =
-  storage.slot("shot", examples.flourish(), area: :unsent, on.outside_change: forget_steps())
+  storage.slot("shot", examples.flourish(), area: :unsent, on.outside_change: forget_history())
 
 var history = undo.History<Shot>.new(max_steps: 200)
 var drag: Drag? = none
@@ -49,12 +49,12 @@ pub live stretch: Size = min(@chosen, @shot.keys.size - 2)
 pub fn select(index: Size) { @chosen = index }
 
 // Another tab has changed the shot, and an undo here would erase its work.
-fn forget_steps() {
+fn forget_history() {
   @drag = none
   @history.clear()
 }
 
-// Makes a change as one step that can be undone. It ends any drag, whose grip might be gone.
+// Makes a change that one Undo reverses. It ends any drag, whose grip might be gone.
 pub fn change(make_change: fn(edit Shot)) {
   @drag = none
   var changed = copy @saved.value
@@ -64,7 +64,7 @@ pub fn change(make_change: fn(edit Shot)) {
   @saved.set(changed)
 }
 
-// Puts another shot in this one's place, as a step that can be undone.
+// Puts another shot in this one's place, as a change that can be undone.
 pub fn open(other: Shot) {
   change(shot => shot = other)
   (@chosen, @openings) = (0, @openings + 1)

@@ -19,7 +19,7 @@ pub fn show(wanted: Int) {
 pub fn toggle() { @is_playing = not @is_playing }
 
 // Stops on the mark that's some marks after this one.
-pub fn step(marks: Int) {
+pub fn go_by_marks(marks: Int) {
   show(editor.plan.marks[(@mark + marks).clamp(0, editor.plan.marks.size - 1)].frame)
 }
 

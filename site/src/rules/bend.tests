@@ -137,7 +137,7 @@ fn arch(frames: Frame) -> Shot {
   shot
 }
 
-// Both have their join a third of the way. The finer one's straight steps add up to its arc.
+// Both have their join a third of the way. The finer one's straight moves add up to its arc.
 test "distances are along the bent arc, however few frames are on it" {
   stand = standing(60.0, 180.0)
   points =

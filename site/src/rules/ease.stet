@@ -1,4 +1,4 @@
-// How the steps between two key poses are bunched or spread.
+// How the moves between two key poses are bunched or spread.
 import json { Json }
 import ./curve { Curve }
 import ./vector { Vector }

@@ -17,8 +17,8 @@ test "a quarter of the way through, CSS's ease has gone as far as browsers say" 
 
 test "no ease goes backward or overshoots" (ease: Ease) {
   var before = 0.0
-  for step in 1..40 {
-    now = ease.progress(F64(step) / 40.0)
+  for part in 1..40 {
+    now = ease.progress(F64(part) / 40.0)
     expect before <= now <= 1.0
     before = now
   }

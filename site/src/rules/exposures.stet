@@ -17,7 +17,7 @@ pub data Exposure {
   up: Mm,
   along: Mm,
   // Along the arc to the next mark. The last mark has none.
-  step: Mm?,
+  next_move: Mm?,
   // Why the move to the next mark is flagged, and otherwise empty.
   flag: Text,
   is_overheld: Bool,
@@ -39,7 +39,7 @@ spec fn describes(row: Exposure, plan: Plan, index: Size) -> Bool {
     and row.up == mark.spot.place.y
     and row.along == mark.spot.along
     and has_letter(row, plan.shot)
-    and has_step(row, plan.marks.get(index + 1)?.spot.along)
+    and has_next_move(row, plan.marks.get(index + 1)?.spot.along)
     and has_flag(row, plan, index)
     and row.is_overheld == is_overheld(plan, index)
 }
@@ -52,9 +52,9 @@ spec fn has_letter(row: Exposure, shot: Shot) -> Bool {
     }
 }
 
-spec fn has_step(row: Exposure, next_along: Mm?) -> Bool {
-  next = next_along else return row.step is none
-  row.step is some(step) and row.along.units + step.units == next.units
+spec fn has_next_move(row: Exposure, next_along: Mm?) -> Bool {
+  next = next_along else return row.next_move is none
+  row.next_move is some(length) and row.along.units + length.units == next.units
 }
 
 spec fn has_flag(row: Exposure, plan: Plan, index: Size) -> Bool {
@@ -77,7 +77,7 @@ pub fn exposure_at(plan: Plan, index: Size) -> Exposure {
     across: mark.spot.place.x,
     up: mark.spot.place.y,
     along: mark.spot.along,
-    step: plan.step_after(index),
+    next_move: plan.next_move(index),
     flag: match flag_at(plan, index) {
       some(:too_small) => "Too small: {seen_move(plan, index)} apart"
       some(:jolt) => "Jolt from still"
@@ -106,10 +106,10 @@ pub fn to_csv(plan: Plan, dialect: Dialect = :english) -> Text {
     "Mark", "Key", "First frame", "Hold", "Across mm", "Up mm", "Along mm", "Next move mm", "Flag",
   ])
   for row in exposures_of(plan) {
-    step = row.step.map(step => "{step}") else ""
+    next_move = row.next_move.map(length => "{length}") else ""
     cells: List<Text> = [
       "{row.mark}", row.letter, "{row.first_frame}", "{row.hold}",
-      "{row.across}", "{row.up}", "{row.along}", step, row.flag,
+      "{row.across}", "{row.up}", "{row.along}", next_move, row.flag,
     ]
 
     // A cell has no full stop but a decimal point.

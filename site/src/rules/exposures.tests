@@ -18,11 +18,11 @@ test "the spreadsheet reads back as the list, flags and all" (sketch: Sketch) {
   lines = csv.rows(to_csv(plan), ',')[1..]
   expect lines.size == plan.marks.size
   for index, row in exposures_of(plan) {
-    [mark, letter, frame, hold, across, up, along, step, flag] =
+    [mark, letter, frame, hold, across, up, along, next_move, flag] =
       lines[index] else panic("a row has nine cells")
     expect (mark.to_int(), frame.to_int(), hold.to_int()) == (row.mark, row.first_frame, row.hold)
     expect (Mm.read(across), Mm.read(up), Mm.read(along)) == (row.across, row.up, row.along)
-    expect Mm.read(step) == row.step and letter == row.letter and flag == row.flag
+    expect Mm.read(next_move) == row.next_move and letter == row.letter and flag == row.flag
   }
 }
 

@@ -61,7 +61,7 @@ pub fn key_frames(shot: Shot) -> List<Int> { shot.keys.map(key => Int(key.frame)
 pub type Gap = Int where 1 <= it <= 9
 pub data Sketch { first: Key, stretches: List<(Gap, Key)>, rest: Gap, limit: Limit, gauge: Limit }
 
-// Most generated places are far apart, so with `shrink` above 1, steps come nearer to the limits.
+// Most generated places are far apart, so with `shrink` above 1, moves come nearer to the limits.
 pub fn Sketch.shot(self, shrink: Int = 1) -> Shot {
   var keys: List<Key> = [Key { ..@first, frame: 1 }], frame = 1
   for (gap, key) in @stretches[..min(@stretches.size, 6)] + [(Gap(5), @first)] {

@@ -103,7 +103,7 @@ fn place_between(from: Place, to: Place, point: Vector) -> Place {
   nearest = Place.nearest(point)
   if nearest != from and nearest != to { return nearest }
   [Vector { x: 0.1 }, Vector { x: -0.1 }, Vector { y: 0.1 }, Vector { y: -0.1 }]
-      .map(step => Place.nearest(nearest.point() + step))
+      .map(aside => Place.nearest(nearest.point() + aside))
       .filter(place => place != from and place != to)
       .min_by(place => (place.point() - point).length())
     else panic("even a corner of the set has two places beside it")

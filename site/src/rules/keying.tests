@@ -100,7 +100,7 @@ test "a new key is where the puppet was on its frame, and no other key moves" (s
     == before.keys.map(key => (key.frame, key.place))
 }
 
-test "a key in a move that has barely begun doesn't turn its flagged steps into a pause" {
+test "a key in a move that has barely begun doesn't turn its flagged moves into a pause" {
   var shot = level_shot(21, [(1, 50.0), (21, 45.0)])
   shot.reshape_key(0, Key { ..shot.keys[0], ease: shaped(100, 0, 100, 0) })
   add_key(edit shot, 5)

@@ -41,9 +41,9 @@ fn Board.cells(self, box: Bounds) -> List<Int> {
 }
 
 fn Board.cells_along(self, from: Vector, to: Vector) -> List<Int> {
-  steps = ((to - from).length() * 4.0 / @text_size).ceil().to_int_clamped(1, 400)
-  List.filled_by(steps + 1, step => {
-    point = from.toward(to, F64(step) / F64(steps))
+  pieces = ((to - from).length() * 4.0 / @text_size).ceil().to_int_clamped(1, 400)
+  List.filled_by(pieces + 1, piece => {
+    point = from.toward(to, F64(piece) / F64(pieces))
     @cell(point.x) * 1_000_000 + @cell(point.y)
   })
 }

@@ -6,7 +6,7 @@ test "loosening clears the flags, and keeps most of the ease" {
   shot.gauge = 1.0
   shot.reshape_key(0, Key { ..shot.keys[0], ease: ease.shaped(33, 0, 67, 100) })
   expect flagged(Plan(shot)).size == 2
-  looser = loosened(shot, 0) else panic("even steps are over 3 mm")
+  looser = loosened(shot, 0) else panic("even moves are over 3 mm")
   shot.reshape_key(0, Key { ..shot.keys[0], ease: looser })
   expect flagged(Plan(shot)) == [] and 0 < looser.leaving.distance < 6
 }

@@ -4,7 +4,7 @@
 import json { Json }
 import ./curve { Curve }
 import ./measure { Mm, Place, is_rounding_of }
-import ./score { Score, with_step }
+import ./score { Score, with_move }
 import ./shot { Frame, Key, Limit, Shot, max_frames }
 import ./track { Spot, fine_track_of, is_within, rest_at, shows_keys, shows_stretch, track_of }
 import ./twos { Advice, is_cheapest, score_of }
@@ -125,7 +125,7 @@ spec fn are_on_track(marks: [Mark], track: [Spot]) -> Bool {
 // The score of the moves from the mark at `index` on.
 spec fn score_from(marks: [Mark], index: Size, gauge: Mm) -> Score {
   if index + 1 >= marks.size { return (0, 0, 0) }
-  with_step(score_from(marks, index + 1, gauge), marks[index].spot, marks[index + 1].spot, gauge)
+  with_move(score_from(marks, index + 1, gauge), marks[index].spot, marks[index + 1].spot, gauge)
 }
 
 pub fn Plan.new(shot: Shot) -> Plan {
@@ -142,7 +142,7 @@ pub fn Plan.new(shot: Shot) -> Plan {
   }
 
   // No other plan for this shot has fewer moves that are too small, or as few with fewer marks, or
-  // as few of both with more even steps.
+  // as few of both with more even moves.
   claim every other: Plan {
     if identical(other.shot, shot)
         and has_fair_holds(other)
@@ -236,7 +236,7 @@ pub fn Plan.mark_at(self, frame: Frame) -> Size {
 }
 
 // How far it is along the arc from a mark to the next, if there is one.
-pub fn Plan.step_after(self, index: Size) -> Mm? {
+pub fn Plan.next_move(self, index: Size) -> Mm? {
   next = try @marks.get(index + 1)
   next.spot.along - @marks[index].spot.along
 }

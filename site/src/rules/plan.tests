@@ -4,7 +4,7 @@ import ./shot { Key }
 
 fn holds(shot: Shot) -> List<Int> { Plan(shot).marks.map(mark => mark.hold) }
 
-// Eight steps of 3 mm.
+// Eight moves of 3 mm.
 fn steady(limit: Limit) -> Shot {
   var shot = level_shot(9, [(1, 0.0), (9, 24.0)])
   shot.jump_limit = limit
@@ -48,7 +48,7 @@ test "a pause is one hold, and so are the frames after the last key" {
 test "a frame shows the mark whose hold it's in" {
   plan = Plan(steady(6.0))
   expect [plan.mark_at(1), plan.mark_at(2), plan.mark_at(3), plan.mark_at(9)] == [0, 0, 1, 4]
-  expect plan.step_after(0) == 6.0 and plan.step_after(4) is none and plan.length() == 24.0
+  expect plan.next_move(0) == 6.0 and plan.next_move(4) is none and plan.length() == 24.0
 }
 
 // Even on a level line, rounding can make a move along the arc differ from the move across.
@@ -71,7 +71,7 @@ fn ways(spots: [Spot], limit: Mm) -> List<List<Spot>> {
   rests.map(rest => [spots[0]] + rest)
 }
 
-// Each step is 0.25 mm, so every other frame is a tie to round.
+// It goes 0.25 mm a frame, so every other frame is a tie to round.
 test "a pose isn't held if rounding puts the next mark past the limit in a straight line" {
   var shot = level_shot(9, [(1, 0.0), (9, 2.0)])
   shot.reshape_key(0, Key { ..shot.keys[0], ease: ease.shaped(0, 0, 100, 100) })

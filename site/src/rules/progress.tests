@@ -4,7 +4,7 @@ import ./helpers { Sketch, in_thirds, level_shot, rounded_to, simple_shot, with_
 import ./shot { Key, Limit }
 import ./track
 
-// A pause, a jump of 5 mm and then a step of 3 mm, with no frame that could be held.
+// A pause, a jump of 5 mm and then a move of 3 mm, with no frame that could be held.
 fn with_limits(jump_limit: Limit, gauge: Limit) -> Shot {
   var shot = level_shot(6, [(1, 0.0), (4, 0.0), (5, 5.0), (6, 8.0)])
   (shot.jump_limit, shot.gauge) = (jump_limit, gauge)

@@ -40,12 +40,12 @@ fn called_marks(progress: Progress) -> List<Mark> {
 test "a shoot calls the marks that were saved with it, however she goes on" (
   sketch: Sketch,
   other_limit: Limit,
-  steps: List<Bool>,
+  presses: List<Bool>,
 ) {
   marks = Plan(Sketch { ..sketch, limit: other_limit }.shot(shrink: 40)).marks
   var progress = read(sketch.shot(shrink: 40), text_of(marks)) else panic("it can't be read")
   expect called_marks(progress) == marks
-  for is_forward in steps {
+  for is_forward in presses {
     if is_forward { progress.finish_mark(sketch.shot()) } else { progress.go_back() }
     progress = json.decode<Progress>(json.encode(progress))
     expect called_marks(progress) == marks

@@ -3,11 +3,11 @@
 import ./measure { Mm }
 import ./track { Spot }
 
-// The moves that are too small, the changes of mark, and the sum of the squared steps, which is
+// The moves that are too small, the changes of mark, and the sum of the squared moves, which is
 // least when those are even. A lower score is better, and the first count that differs decides.
 pub type Score = (Int, Int, Int)
 
-pub spec fn with_step(score: Score, from: Spot, to: Spot, gauge: Mm) -> Score {
+pub spec fn with_move(score: Score, from: Spot, to: Spot, gauge: Mm) -> Score {
   along = to.along.units - from.along.units
   across = to.place.x.units - from.place.x.units
   up = to.place.y.units - from.place.y.units

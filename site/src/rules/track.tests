@@ -9,7 +9,7 @@ test "even spacing divides each stretch, and the last pose stays to the end" {
   expect track.map(spot => "{spot.along}").join(" ") == "0.0 2.5 5.0 7.5 10.0 13.0 16.0 16.0 16.0"
 }
 
-test "even steps round a quarter circle are 30 degrees apart" {
+test "even moves round a quarter circle are 30 degrees apart" {
   keys: List<Key> = [
     Key { frame: 1, place: Place { x: 100.0, y: 0.0 }, leaving: Offset { y: 55.2 } },
     Key { frame: 4, place: Place { x: 0.0, y: 100.0 }, arriving: Offset { x: 55.2 } },
@@ -36,8 +36,8 @@ test "two keys in one place are a pause, whatever their handles" {
 test "the distance along the arc never falls, or cuts a corner" (sketch: Sketch) {
   track = track_of(sketch.shot())
   for i in 1..track.size {
-    step = measure.to_float(track[i].along - track[i - 1].along)
-    expect step >= 0.0
-    expect (track[i].place.point() - track[i - 1].place.point()).length() <= step + 0.3
+    length = measure.to_float(track[i].along - track[i - 1].along)
+    expect length >= 0.0
+    expect (track[i].place.point() - track[i - 1].place.point()).length() <= length + 0.3
   }
 }

@@ -1,7 +1,7 @@
 // Chooses which poses to hold for two frames. This is only advice: plan.stet checks each choice
 // against the rules before it takes it.
 import ./measure { Mm }
-import ./score { Score, with_step }
+import ./score { Score, with_move }
 import ./track { Spot, is_below, is_pause, is_within, rest_at }
 
 // Whether the pose at index `at` may last two frames.
@@ -12,19 +12,19 @@ pub fn may_hold(track: [Spot], at: Size, limit: Mm) -> Bool {
     and is_within(track[at], track[at + 2], limit)
 }
 
-// What a way of shooting costs her, with the worst first. The sum of the squared steps is least
+// What a way of shooting costs her, with the worst first. The sum of the squared moves is least
 // when they're even, so an odd frame goes where the move is fastest, and not where it's already
 // tiny.
 pub data Cost { too_small: Int = 0, moves: Int = 0, unevenness: Int = 0 }
 pub Cost is Ordered
 
 fn Cost.with_move(self, from: Spot, to: Spot, gauge: Mm) -> Cost {
-  step = (to.along - from.along).units
+  length = (to.along - from.along).units
   Cost {
     too_small: @too_small
       + if not is_pause(from, to) and is_below(from, to, gauge) { 1 } else { 0 },
     moves: @moves + 1,
-    unevenness: @unevenness + step * step,
+    unevenness: @unevenness + length * length,
   }
 }
 
@@ -65,7 +65,7 @@ pub spec fn score_of(cost: Cost) -> Score { (cost.too_small, cost.moves, cost.un
 // The score of going from one frame's spot to another's, and taking the advice from there.
 spec fn score_via(track: [Spot], advice: [Advice], at: Int, next: Int, gauge: Mm) -> Score {
   if next >= track.size { return (0, 0, 0) }
-  with_step(score_of(advice[next].cost), track[at], track[next], gauge)
+  with_move(score_of(advice[next].cost), track[at], track[next], gauge)
 }
 
 // The advice at one frame is the cheapest choice there, given the advice for later ones.

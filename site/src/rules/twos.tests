@@ -29,7 +29,7 @@ fn ways_from(shot: Shot, track: [Spot], frame: Int) -> List<List<Int>> {
   rests.map(rest => [frame] + rest)
 }
 
-// The moves that are too small, the marks, and how far apart the sizes of the steps are.
+// The moves that are too small, the marks, and how far apart the sizes of the moves are.
 fn score(shot: Shot, track: [Spot], way: [Int]) -> (Int, Int, Int) {
   moves = List
     .filled_by(way.size - 1, i => (track[way[i] - 1], track[way[i + 1] - 1]))
@@ -69,7 +69,7 @@ test "over several curved stretches, no way beats the page's on all three counts
   expect ways.map(way => score(shot, track, way)).min() == score(shot, track, chosen)
 }
 
-fn steps(shot: Shot) -> Text {
+fn move_lengths(shot: Shot) -> Text {
   marks = Plan(shot).marks
   List.filled_by(marks.size - 1, i => "{marks[i + 1].spot.along - marks[i].spot.along}").join(" ")
 }
@@ -78,15 +78,15 @@ fn steps(shot: Shot) -> Text {
 test "of two ways with as many marks, the more even is taken, whichever end is the faster" {
   var shot = level_shot(4, [(1, 0.0), (4, 6.0)])
   shot.reshape_key(0, Key { ..shot.keys[0], ease: ease.shaped(33, 0, 67, 33) })
-  expect steps(shot) == "2.7 3.3"
+  expect move_lengths(shot) == "2.7 3.3"
   shot.reshape_key(0, Key { ..shot.keys[0], ease: ease.shaped(33, 67, 67, 100) })
-  expect steps(shot) == "3.3 2.7"
+  expect move_lengths(shot) == "3.3 2.7"
 }
 
 test "a pose isn't held if the arc turns back, so that the gauge couldn't see the next move" {
   var shot = level_shot(3, [(1, 10.0), (3, 10.3)])
   shot.reshape_key(0, Key { ..shot.keys[0], leaving: Offset { y: 4.5 } })
-  expect steps(shot) == "2.0 2.0"
+  expect move_lengths(shot) == "2.0 2.0"
   shot.gauge = 0.3
-  expect steps(shot) == "4.0"
+  expect move_lengths(shot) == "4.0"
 }

@@ -118,7 +118,7 @@ test "she can carry on again, and neither Undo nor Back reverses it" {
   ]
 
   tab.click("Accept")
-  for step in ["Plan", "Undo", "Undo", "Shoot", "Back", "Back"] { tab.click(step) }
+  for button in ["Plan", "Undo", "Undo", "Shoot", "Back", "Back"] { tab.click(button) }
 
   expect call(tab) == "Mark 2 of 9 | 104.0 | 4.0 right | 100.0 | no change | Take 2 frames (3–4)"
   expect tab.is_visible(offer)

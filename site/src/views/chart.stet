@@ -132,7 +132,7 @@ view ExposureList() {
     column("across", "Across"),
     column("up", "Up"),
     column("along", "Along"),
-    column("step", "Next move"),
+    column("next_move", "Next move"),
   ]
 
   // One page has every row. A table that draws only the rows in view would print blank ones from
@@ -165,8 +165,8 @@ pub view Cell(row: Exposure, field: Str) {
     "across" => "{row.across}"
     "up" => "{row.up}"
     "along" => "{row.along}"
-    else => if row.step is some(step) {
-      "{step}"
+    else => if row.next_move is some(length) {
+      "{length}"
       if not row.flag.is_empty() { <b class="flag">{row.flag}</b> }
       if row.is_overheld { <b class="overheld">"Held before too long a jump"</b> }
     } else {

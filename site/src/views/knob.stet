@@ -14,13 +14,13 @@ table arrow(key: Str) -> Vector? {
 // The focus alone doesn't select a key, since Tab passes them all on its way to the panels.
 fn is_for_knob(key: Str) -> Bool { key is "Enter" | " " | "Delete" or arrow(key) is not none }
 
-// It's drawn about `at`. An arrow key pulls it by `step`, or by ten of those with Shift.
+// It's drawn about `at`. An arrow key pulls it by `per_press`, or by ten of those with Shift.
 pub view Knob(
   grip: Grip,
   label: Str,
   at: Vector,
   per_pixel: Vector,
-  step: F64,
+  per_press: F64,
   children: view(),
   ...g,
 ) {
@@ -43,7 +43,7 @@ pub view Knob(
       direction = arrow(event.key) else return
       event.prevent_default()
       event.stop_propagation()
-      editor.nudge(grip, direction * (if event.shift { step * 10.0 } else { step }))
+      editor.nudge(grip, direction * (if event.shift { per_press * 10.0 } else { per_press }))
     }
   >
     <circle class="reach" r="13"/>

@@ -52,7 +52,7 @@ fn answer_to(tab: BrowserTab, field: Str, text: Str) -> List<Text> {
   tab.texts(css(".toast")).map(toast => toast.replace(" ×", ""))
 }
 
-test "a refused entry is told what's allowed, goes back, and is no step to undo" {
+test "a refused entry is told what's allowed, goes back, and is no change to undo" {
   tab = open_with(simple_shot())
   for (field, text, words, shown) in [
     ("Gauge, mm", "4.25", "Enter 0.1 to 100 mm, in tenths.", "0.5"),

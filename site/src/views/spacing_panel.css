@@ -10,7 +10,7 @@ svg { justify-self: center; max-width: none; font-size: 11px; touch-action: none
 .rung.key { color: var(--ink); font-weight: 700 }
 .rung.flagged { color: var(--flag) }
 .thread { stroke: currentColor; opacity: 0.2 }
-.step { stroke: currentColor; stroke-width: 1.6 }
+.crossbar { stroke: currentColor; stroke-width: 1.6 }
 
 .presets { display: flex; width: 100% }
 .presets button { flex: 1 1 auto; padding-inline: 0.3rem }

@@ -103,7 +103,7 @@ view Rung(index: Size) {
   >
     <path class="thread" d="M {at.pair()} H {ladder_x}"/>
     <circle cx={at.x} cy={at.y} r="2.2"/>
-    <path class="step" d="M {ladder_x - half} {at.y} H {ladder_x + half}"/>
+    <path class="crossbar" d="M {ladder_x - half} {at.y} H {ladder_x + half}"/>
     if mark.spot.is_key {
       <text x={ladder_x + 17.0} y={at.y + 4.0}>
         "{key_name(editor.shot.key_before(mark.frame))}·{index + 1}"
@@ -119,7 +119,7 @@ view EaseHandle(side: Side, anchor: Vector, at: Vector) {
     label={if side == :leaving { "Ease at the start" } else { "Ease at the end" }}
     at={at}
     per_pixel={Vector { x: 1.0 / graph_size.x, y: 1.0 / graph_size.y }}
-    step={0.01}
+    per_press={0.01}
   >
     <circle class="bead" r="6.5"/>
   </Knob>

@@ -20,7 +20,7 @@ test "the ladder has the selected stretch's marks" {
 }
 
 // With these handles, the distance is 3t² - 2t³, which is 16% at a quarter of the time.
-test "pulling the handles flat bunches the steps at both keys" {
+test "pulling the handles flat bunches the marks at both keys" {
   tab = open_with(simple_shot())
   drag_by(tab, "Ease at the start", Vector { y: 60.0 })
   drag_by(tab, "Ease at the end", Vector { y: -49.5 })
@@ -29,7 +29,7 @@ test "pulling the handles flat bunches the steps at both keys" {
   expect rungs(tab) == "0 16 50 84 100"
 }
 
-test "a preset changes only the selected stretch, and twice is one step" {
+test "a preset changes only the selected stretch, and twice is one change to undo" {
   tab = open_with(simple_shot())
   tab.click("Key B")
   tab.double_click("Slow in")

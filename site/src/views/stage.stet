@@ -162,7 +162,7 @@ view ArcHandle(index: Size, side: Side, projection: Projection) {
     label="Arc {if side == :leaving { "leaving" } else { "reaching" }} key {key_name(index)}"
     at={at}
     per_pixel={per_pixel(projection)}
-    step={1.0}
+    per_press={1.0}
   >
     <circle class="bead" r="5"/>
   </Knob>
@@ -179,7 +179,7 @@ view KeyKnob(index: Size, projection: Projection) {
     label="Key {key_name(index)}"
     at={projection.draw(place.point())}
     per_pixel={per_pixel(projection)}
-    step={1.0}
+    per_press={1.0}
     class.selected={index == editor.selected}
     class.behind={is_behind}
   >

@@ -38,7 +38,7 @@ test "crowded marks are numbered at intervals, until she zooms in" {
   expect tab.count(css(".stage .pin text")) == 101
 }
 
-test "a key follows the pointer at any zoom, as one step that's saved" {
+test "a key follows the pointer at any zoom, as one change that's saved" {
   tab = open_with(simple_shot())
   tab.click("Zoom out")
   drag_by(tab, "Key C", Vector { x: -10.0, y: -8.0 } * pixels_a_mm(tab))

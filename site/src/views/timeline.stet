@@ -31,7 +31,7 @@ fn Scale.frame_at(self, x: F64) -> Int {
 fn scale_for(width: F64) -> Scale {
   var longest = editor.shot.jump_limit
   for index in 0..editor.plan.marks.size {
-    longest = max(longest, editor.plan.step_after(index) else 0.0)
+    longest = max(longest, editor.plan.next_move(index) else 0.0)
   }
 
   frame_width = max((width - 2.0 * margin) / F64(editor.shot.frame_count), narrowest_frame)
@@ -44,10 +44,10 @@ fn go_to(frame: Int) {
 }
 
 fn press(event: KeyEvent) {
-  step = if event.shift { 10 } else { 1 }
+  frames = if event.shift { 10 } else { 1 }
   match event.key {
-    "ArrowLeft" | "ArrowDown" => go_to(player.frame - step)
-    "ArrowRight" | "ArrowUp" => go_to(player.frame + step)
+    "ArrowLeft" | "ArrowDown" => go_to(player.frame - frames)
+    "ArrowRight" | "ArrowUp" => go_to(player.frame + frames)
     "Home" => go_to(1)
     "End" => go_to(editor.shot.frame_count)
     else => return
@@ -120,7 +120,7 @@ view Bar(index: Size, scale: Scale) {
   mark = editor.plan.marks[index]
   left = scale.left_of(mark.frame) + 0.75
   width = F64(mark.hold) * scale.frame_width - 1.5
-  height = scale.height_of(editor.plan.step_after(index) else 0.0)
+  height = scale.height_of(editor.plan.next_move(index) else 0.0)
   is_flagged = flag_at(editor.plan, index) is not none
 
   <g class="mark" class.held={mark.hold > 1} class.flagged={is_flagged}>
@@ -152,7 +152,7 @@ view KeySlider(index: Size, scale: Scale) {
     label="Key {key_name(index)} on frame {frame}"
     at={Vector { x: scale.middle_of(frame), y: 13.0 }}
     per_pixel={Vector { x: 1.0 / scale.frame_width }}
-    step={1.0}
+    per_press={1.0}
     class="slider"
     class.selected={index == editor.selected}
   >

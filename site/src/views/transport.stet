@@ -1,4 +1,4 @@
-// The buttons that play the shot, and step through its marks.
+// The buttons that play the shot, and go from mark to mark.
 import icons { Icon }
 import ../editor
 import ../player
@@ -10,7 +10,7 @@ pub view Transport() {
       label="Previous mark"
       icon={icons.step_back}
       class="ghost"
-      on.click={player.step(-1)}
+      on.click={player.go_by_marks(-1)}
     />
     <button class="primary" on.click={player.toggle()}>
       if player.is_playing {
@@ -23,7 +23,7 @@ pub view Transport() {
       label="Next mark"
       icon={icons.step_forward}
       class="ghost"
-      on.click={player.step(1)}
+      on.click={player.go_by_marks(1)}
     />
     <p class="now">"Frame {player.frame} of {editor.shot.frame_count}, mark {player.mark + 1}"</p>
   </div>

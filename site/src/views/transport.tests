@@ -4,7 +4,7 @@ import ../page_helpers { middle_of, now, open_with }
 
 with test_tabs
 
-test "the steps go from mark to mark, and the puppet goes with them" {
+test "Next mark and Previous mark go from mark to mark, and the puppet goes with them" {
   tab = open_with(simple_shot())
   tab.click("Previous mark")
   expect now(tab) == "Frame 1 of 15, mark 1"
