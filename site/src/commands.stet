@@ -5,9 +5,9 @@ import ./player
 import ./shooting
 
 pub table Tab | label: Str {
-  plan         | "Plan"
-  chart        | "Chart"
-  shoot        | "Shoot"
+  plan        | "Plan"
+  chart       | "Chart"
+  shoot       | "Shoot"
 }
 
 pub type Order =

@@ -31,8 +31,8 @@ pub fn Bend.new(shot: Shot, join: Frame, stand: Place) -> Bend {
 
   // If there's no distance left to share the gap over, or none in the plan's rounded figures, it's
   // shared over the frames.
-  counts_frames = measure.rounded(tape.length() - passed) == 0.0
-    or measure.rounded(tape.length()) == measure.rounded(passed)
+  counts_frames = measure.to_tenths(tape.length() - passed) == 0.0
+    or measure.to_tenths(tape.length()) == measure.to_tenths(passed)
   Bend { from, to, join, arc, tape, start, gap: stand.point() - arc.at(start), counts_frames }
 }
 
@@ -195,7 +195,7 @@ fn Bend.spots(self, planned: [Spot], at_join: Place, stand: Spot) -> List<Spot> 
       y: if stand.place.y == at_join.y { own.place.y } else { bent.y },
     }
 
-    spots.push(Spot { ..own, place, along: stand.along + measure.rounded(tape.distance_at(t)) })
+    spots.push(Spot { ..own, place, along: stand.along + measure.to_tenths(tape.distance_at(t)) })
   }
 
   spots

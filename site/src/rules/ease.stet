@@ -71,7 +71,7 @@ fn Legs.handles(self) -> (F64, F64) {
 }
 
 // The ease that the handles which she sees would give.
-pub fn Ease.rounded(self) -> Ease { Ease { ..self, exact: none } }
+pub fn Ease.as_shown(self) -> Ease { Ease { ..self, exact: none } }
 
 // The share of the distance that's covered in a share of the time.
 pub fn Ease.progress(self, time: F64) -> F64 {

@@ -39,7 +39,7 @@ test "the halves of an ease, set end to end, go as the whole did" (ease: Ease, c
 // (65, 25) and (80, 50).
 test "a half's handles are its own, and not those of the whole" {
   (early, late) = shaped(40, 0, 60, 0).split(0.5)
-  expect early.rounded() == shaped(40, 0, 70, 0) and late.rounded() == shaped(30, 14, 60, 43)
+  expect early.as_shown() == shaped(40, 0, 70, 0) and late.as_shown() == shaped(30, 14, 60, 43)
 }
 
 test "an ease that was saved with only its handles goes by those" {

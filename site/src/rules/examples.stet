@@ -1,7 +1,7 @@
 // Shots to start from.
 import ./ease { Preset }
 import ./measure { Place }
-import ./shot { Frame, Key, Offset, Part, Shot }
+import ./shot { Frame, Key, Offset, Part, Rate, Rig, Shot }
 
 pub fn flourish() -> Shot {
   example("A flourish of the hand", :hand, 72, [
@@ -88,15 +88,15 @@ pub fn knock() -> Shot {
   ])
 }
 
-// A plain move to begin with. Her rig is the same as it was, so its settings are kept.
-pub fn blank(like: Shot) -> Shot {
+// A plain move to begin with. It keeps the part, the rate and the rig of the shot that she had.
+pub fn straight_move(like: Shot) -> Shot {
   var shot = example("", like.part, 25, [
     Key { frame: 1, place: Place { x: 180.0, y: 150.0 }, leaving: Offset { x: 30.0 } },
     Key { frame: 25, place: Place { x: 270.0, y: 150.0 }, arriving: Offset { x: -30.0 } },
   ])
 
-  (shot.rate, shot.jump_limit, shot.gauge) = (like.rate, like.jump_limit, like.gauge)
-  shot.mark_step = like.mark_step
+  shot.rate = like.rate
+  shot.set_rig(like.rig())
   shot
 }
 
@@ -106,4 +106,12 @@ fn example(title: Str, part: Part, frame_count: Frame, take keys: List<Key>) -> 
   var shot = Shot.of(frame_count, keys) else panic("an example's keys are out of order")
   (shot.title, shot.part, shot.jump_limit, shot.gauge) = (title, part, 12.0, 1.0)
   shot
+}
+
+test "a straight move keeps her part, rate and rig" (part: Part, rate: Rate, rig: Rig) {
+  var hers = flourish()
+  (hers.part, hers.rate) = (part, rate)
+  hers.set_rig(rig)
+  straight = straight_move(hers)
+  expect straight.part == part and straight.rate == rate and straight.rig() == rig
 }

@@ -67,7 +67,7 @@ pub fn pull(edit shot: Shot, grip: Grip, by: Vector, snap: F64 = 0.0) {
   match grip {
     :key(index) => move_key(edit shot, index, by, snap)
     :handle(index, side) => move_handle(edit shot, index, side, by)
-    :arc(index, t) => bend(edit shot, index, t, by)
+    :arc(index, t) => drag_arc(edit shot, index, t, by)
     :frame(index) => {
       shot.retime_key(index, shot.keys[index].frame + by.x.round().to_int_clamped(-1000, 1000))
     }
@@ -110,7 +110,7 @@ pub fn with_handle(key: Key, side: Side, point: Vector) -> Key {
 
 // Moves both handles as little as it takes for the point at `t` to follow the pointer. Right beside
 // a key that would fling them far off, so there the arc lags instead.
-fn bend(edit shot: Shot, index: Size, t: F64, by: Vector) {
+fn drag_arc(edit shot: Shot, index: Size, t: F64, by: Vector) {
   claim every frame in 1..=shot.frame_count {
     shot.keys[index].frame < frame < shot.keys[index + 1].frame
       or stays_near(place_on(old shot, frame), place_on(shot, frame), by)
@@ -169,9 +169,9 @@ fn is_thrown(was: [Place], now: [Place], drag: Vector) -> Bool {
 }
 
 fn with_ease_pulled(take key: Key, side: Side, by: Vector) -> Key {
-  var pulled = key.ease.rounded()
+  var pulled = key.ease.as_shown()
   edit handle = if side == :leaving { pulled.leaving } else { pulled.arriving }
   handle = Handle.nearest(handle.point() + by)
-  if pulled != key.ease.rounded() { key.ease = pulled }
+  if pulled != key.ease.as_shown() { key.ease = pulled }
   key
 }

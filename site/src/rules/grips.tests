@@ -76,7 +76,7 @@ fn with_key_on(take shot: Shot, frame: Frame) -> Shot {
   shot
 }
 
-fn straight_on() -> Shot { with_key_on(examples.blank(examples.flourish()), 33) }
+fn straight_on() -> Shot { with_key_on(examples.straight_move(examples.flourish()), 33) }
 
 // Drags the arc after a key, and gives the furthest that this moves any frame of another stretch.
 fn shift_by_dragging(edit shot: Shot, index: Size, by: Vector, t: F64 = 0.5) -> F64 {

@@ -134,7 +134,7 @@ pub fn delete_key(edit shot: Shot, index: Size) {
 
   if not shot.can_remove_key(index) { return }
   if index < shot.keys.size - 1 {
-    ease = Ease { ..shot.keys[index - 1].ease.rounded(), arriving: shot.keys[index].ease.arriving }
+    ease = Ease { ..shot.keys[index - 1].ease.as_shown(), arriving: shot.keys[index].ease.arriving }
     shot.reshape_key(index - 1, Key { ..shot.keys[index - 1], ease })
   }
 

@@ -20,11 +20,14 @@ pub Place is Json
 
 pub fn to_float(length: Mm) -> F64 { F64(length.units) / 10.0 }
 
-pub fn rounded(length: F64) -> Mm { Mm.units((length * 10.0).round().to_int_clamped()) }
+pub fn to_tenths(length: F64) -> Mm { Mm.units((length * 10.0).round().to_int_clamped()) }
 
 // The place on the set that's nearest to a point, which may be off its edge.
 pub fn Place.nearest(point: Vector) -> Place {
-  Place { x: rounded(point.x).clamp(0.0, set_width), y: rounded(point.y).clamp(0.0, set_height) }
+  Place {
+    x: to_tenths(point.x).clamp(0.0, set_width),
+    y: to_tenths(point.y).clamp(0.0, set_height),
+  }
 }
 
 // The same, with no rounding.

@@ -135,6 +135,7 @@ test "a shoot that was saved with too many marks done carries on from its last" 
 
 type Deed = shoot | back | accept | switch_step | switch_limit | switch_gauge | switch_key
 
+// This is spelled out apart from `Shot.rig`, which the test below checks too.
 fn rig(shot: Shot) -> Text { "{shot.mark_step} {shot.jump_limit} {shot.gauge}" }
 
 // With B at 124, none of these settings changes the open plan's marks.

@@ -115,6 +115,6 @@ test "the step is saved with the shot, and no other step can be read" {
 }
 
 test "a straight move keeps her step, and the examples have 0.1" {
-  expect examples.blank(rounded_to(in_thirds(), 0.5)).mark_step == 0.5
+  expect examples.straight_move(rounded_to(in_thirds(), 0.5)).mark_step == 0.5
   expect examples.all().all(shot => shot.mark_step == 0.1)
 }

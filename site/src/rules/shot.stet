@@ -68,12 +68,16 @@ pub fn Shot.of(frame_count: Frame, take keys: List<Key>) -> Shot? {
   Shot { frame_count, keys }
 }
 
-// The settings that a shot's marks are made for.
+// Her step, jump limit and gauge, which are the settings that a shot's marks are made for.
 pub data Rig { mark_step: MarkStep, jump_limit: Limit, gauge: Limit }
 pub Rig is Json
 
 pub fn Shot.rig(self) -> Rig {
   Rig { mark_step: @mark_step, jump_limit: @jump_limit, gauge: @gauge }
+}
+
+pub fn Shot.set_rig(edit self, rig: Rig) {
+  (@mark_step, @jump_limit, @gauge) = (rig.mark_step, rig.jump_limit, rig.gauge)
 }
 
 // Keys have letters, so that they aren't mistaken for marks or frames. After Z comes A2.

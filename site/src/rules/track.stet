@@ -98,7 +98,7 @@ pub fn fine_track_of(shot: Shot) -> List<Spot> {
     if shot.keys.get(index + 1) is some(next) {
       tape = Tape(arc_between(key, next))
       spots.append(in_betweens(key, next, tape, along))
-      if next.place != key.place { along += measure.rounded(tape.length()) }
+      if next.place != key.place { along += measure.to_tenths(tape.length()) }
     } else {
       spots.grow_by(shot.frame_count - key.frame, Spot { place: key.place, along })
     }
@@ -134,7 +134,10 @@ fn stops_along(arc: Curve, tape: Tape, ease: Ease, frames: Frame) -> List<Stop> 
 
   List.filled_by(frames - 1, i => {
     distance = tape.length() * ease.progress(F64(i + 1) / F64(frames))
-    Stop { place: Place.nearest(arc.at(tape.t_at(distance))), distance: measure.rounded(distance) }
+    Stop {
+      place: Place.nearest(arc.at(tape.t_at(distance))),
+      distance: measure.to_tenths(distance),
+    }
   })
 }
 

@@ -64,7 +64,9 @@ pub view FileMenus() {
     view label() {
       <Icon name={icons.file_plus}/><span class="wide-only">"New"</span>
     }
-    <menus.MenuItem on.click={open(examples.blank(editor.shot))}>"A straight move"</menus.MenuItem>
+    <menus.MenuItem on.click={open(examples.straight_move(editor.shot))}>
+      "A straight move"
+    </menus.MenuItem>
     for example in examples.all() key example.title {
       <menus.MenuItem on.click={open(example)}>{example.title}</menus.MenuItem>
     }

@@ -35,7 +35,7 @@ fn set_up(text: Str) {
   reshape(Key { ..@selected, place: Place { ..@selected.place, y } })
 }
 
-// When a corner is rounded again, its handles come back into line.
+// When a corner is made smooth again, its handles come back into line.
 fn set_corner(is_corner: Bool) {
   key = Key { ..@selected, is_corner }
   reshape(with_handle(key, :leaving, handle_of(key, :leaving)))

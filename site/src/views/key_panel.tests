@@ -77,7 +77,7 @@ test "a key that's dropped on its neighbour makes a pause, and can be pulled off
   expect saved_shot(tab).keys.map(key => "{key.place.x}") == ["116.0", "100.0", "156.0"]
 }
 
-test "rounding a corner brings its handles back into line" {
+test "unticking Sharp corner brings a key's handles back into line" {
   var shot = simple_shot()
   (arriving, leaving) = (Offset { y: 10.0 }, Offset { x: 20.0 })
   shot.reshape_key(1, Key { ..shot.keys[1], arriving, leaving, is_corner: true })

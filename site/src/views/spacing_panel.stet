@@ -47,7 +47,7 @@ pub view SpacingPanel() {
         for preset in Preset.all {
           <button
             class="small"
-            aria-pressed={preset.ease == @from.ease.rounded()}
+            aria-pressed={preset.ease == @from.ease.as_shown()}
             on.click={reshape(Key { ..@from, ease: preset.ease })}
           >
             {preset.label}

@@ -70,7 +70,7 @@ test "an added key keeps a sudden ease through a reload, and its handles can sti
   tab.click("Add a key on this frame")
   tab.reload()
   expect rungs(tab) == "0 1 3 9 52 94 100"
-  shown = saved_shot(tab).keys[0].ease.rounded()
+  shown = saved_shot(tab).keys[0].ease.as_shown()
   tab.press_in("Ease at the start", "up")
   expect saved_shot(tab).keys[0].ease
     == Ease { ..shown, leaving: Handle { ..shown.leaving, distance: 1 } }

@@ -51,7 +51,7 @@ test "a key follows the pointer at any zoom, as one change that's saved" {
   expect figures(tab)[2] == "47.0 mm"
 }
 
-test "the arc bends to where it's dragged, and the keys stay" {
+test "the arc goes to where it's dragged, and the keys stay" {
   tab = open_with(simple_shot())
   from = middle_of(tab, "Key B").toward(middle_of(tab, "Key C"), 0.5)
   start_drag(tab, from, Vector { y: -9.0 } * pixels_a_mm(tab))
@@ -62,7 +62,7 @@ test "the arc bends to where it's dragged, and the keys stay" {
 
 // A straight move, with a key added on frame 33. That's 25 mm on from B.
 fn open_with_added_key() -> BrowserTab {
-  tab = open_with(examples.blank(examples.flourish()))
+  tab = open_with(examples.straight_move(examples.flourish()))
   enter(tab, "Frames", "33")
   tab.press_in(css(".bars"), "end")
   tab.press("k")
