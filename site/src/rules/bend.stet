@@ -1,6 +1,7 @@
 // Bends a shot's arc so that it starts where the puppet stands, and is itself again at the next
 // key.
 import ./curve { Curve, Tape }
+import ./join { Join }
 import ./measure { Mm, Place, is_rounding_of }
 import ./shot { Frame, Key, Shot, arc_between }
 import ./track { Spot, fine_track_of, rounded_spot, shows_keys, shows_stretch, track_of }
@@ -59,22 +60,16 @@ pub fn Bend.between(self, first: Frame, last: Frame) -> Curve {
   Curve.through(@at(t), @at(t + third), @at(t + 2.0 * third), @at(t + 3.0 * third))
 }
 
-// Whether the puppet, which is at `stand` on a frame, is to stay there until the next key or the
-// end.
-pub fn is_waiting(shot: Shot, frame: Frame, stand: Place) -> Bool {
-  next = shot.key_after(frame) else return true
-  shot.keys[shot.key_before(frame)].place == stand and next.place == stand
-}
-
-pub spec fn has_stretches_after(track: [Spot], shot: Shot, join: Frame) -> Bool {
-  every i in 1..shot.keys.size {
-    shot.keys[i - 1].frame <= join or shows_stretch(track, shot.keys[i - 1], shot.keys[i])
+pub spec fn has_stretches_after(track: [Spot], join: Join) -> Bool {
+  keys = join.shot.keys
+  every i in 1..keys.size {
+    keys[i - 1].frame <= join.frame or shows_stretch(track, keys[i - 1], keys[i])
   }
 }
 
 // From the next key on, the places are those of `own`, and so are the distances between them.
-spec fn rejoins(track: [Spot], own: [Spot], shot: Shot, join: Frame) -> Bool {
-  key = shot.key_after(join) else return true
+spec fn rejoins(track: [Spot], own: [Spot], join: Join) -> Bool {
+  key = join.shot.key_after(join.frame) else return true
   track.size == own.size and every at in key.frame - 1..track.size {
     track[at].place == own[at].place
       and track[at].along.units - track[key.frame - 1].along.units
@@ -83,89 +78,85 @@ spec fn rejoins(track: [Spot], own: [Spot], shot: Shot, join: Frame) -> Bool {
 }
 
 // Until the next key or the end, a puppet that's waiting stays where it is.
-spec fn stays_if_waiting(track: [Spot], shot: Shot, join: Frame, stand: Spot) -> Bool {
-  end = shot.key_after(join)?.frame else shot.frame_count
-  end <= track.size
-    and if is_waiting(shot, join, stand.place) {
-      every at in join..end {
-        track[at].place == stand.place and track[at].along == stand.along
+spec fn stays_if_waiting(track: [Spot], join: Join) -> Bool {
+  join.end() <= track.size
+    and if join.is_waiting() {
+      every at in join.frame..join.end() {
+        track[at].place == join.stand.place and track[at].along == join.stand.along
       }
     }
 }
 
-// The shot's track, for a puppet that's at `stand` on the frame `join`. Only later frames change.
-pub fn bent_track(shot: Shot, join: Frame, stand: Spot) -> List<Spot> {
-  require join < shot.frame_count
-  claim result.size == shot.frame_count and shows_keys(result, shot.keys)
-  claim every at, spot in result { spot.is_on_ones == track_of(shot)[at].is_on_ones }
-  claim has_stretches_after(result, shot, join)
-  claim rejoins(result, track_of(shot), shot, join) and stays_if_waiting(result, shot, join, stand)
+// The shot's track, bent to start where the puppet stands. Only the frames after the join change,
+// and the first of those is at index `join.frame`.
+pub fn bent_track(join: Join) -> List<Spot> {
+  spec own = track_of(join.shot)
+  claim result.size == join.shot.frame_count and shows_keys(result, join.shot.keys)
+  claim every at, spot in result { spot.is_on_ones == own[at].is_on_ones }
+  claim has_stretches_after(result, join)
+  claim rejoins(result, own, join) and stays_if_waiting(result, join)
 
   // A puppet that's on the shot's rounded place, in a move, goes on by the shot's own places.
-  claim if stand.place == track_of(shot)[join - 1].place and not shot.rests_after(join) {
-    every at in join..result.size { result[at].place == track_of(shot)[at].place }
+  claim if join.stand.place == own[join.frame - 1].place and not join.shot.rests_after(join.frame) {
+    every at in join.frame..result.size { result[at].place == own[at].place }
   }
 
   // Wherever it's on the move between keys, it's on her gauge's scale.
-  claim every at in join..result.size {
-    fine = fine_bent_track(shot, join, stand)[at]
-    is_resting = if at < (shot.key_after(join)?.frame else shot.frame_count) {
-      is_waiting(shot, join, stand.place)
-    } else {
-      shot.rests_after(at + 1)
-    }
-
+  claim every at in join.frame..result.size {
+    fine = fine_bent_track(join)[at]
+    is_resting = if at < join.end() { join.is_waiting() } else { join.shot.rests_after(at + 1) }
     result[at].along == fine.along
       and (result[at].is_key
         or is_resting
-        or is_rounding_of(result[at].place, fine.place, shot.mark_step))
+        or is_rounding_of(result[at].place, fine.place, join.shot.mark_step))
   }
 
-  (planned, fine) = (track_of(shot), fine_bent_track(shot, join, stand))
-  end = shot.key_after(join)?.frame else shot.frame_count
-  waits = is_waiting(shot, join, stand.place)
+  (planned, fine) = (track_of(join.shot), fine_bent_track(join))
+  (end, waits) = (join.end(), join.is_waiting())
   List.filled_by(fine.size, at => {
-    if at < join or at >= end { return Spot { ..fine[at], place: planned[at].place } }
-    if waits { fine[at] } else { fine[at].rounded_to(shot.mark_step) }
+    if at < join.frame or at >= end { return Spot { ..fine[at], place: planned[at].place } }
+    if waits { fine[at] } else { fine[at].rounded_to(join.shot.mark_step) }
   })
 }
 
 // The same in tenths of a millimetre, before it's rounded to her step.
-pub fn fine_bent_track(shot: Shot, join: Frame, stand: Spot) -> List<Spot> {
-  require join < shot.frame_count
-  claim result.size == shot.frame_count and shows_keys(result, shot.keys)
-  claim every at, spot in result { spot.is_on_ones == fine_track_of(shot)[at].is_on_ones }
-  claim has_stretches_after(result, shot, join)
-  claim rejoins(result, fine_track_of(shot), shot, join)
-  claim stays_if_waiting(result, shot, join, stand)
+pub fn fine_bent_track(join: Join) -> List<Spot> {
+  spec own = fine_track_of(join.shot)
+  claim result.size == join.shot.frame_count and shows_keys(result, join.shot.keys)
+  claim every at, spot in result { spot.is_on_ones == own[at].is_on_ones }
+  claim has_stretches_after(result, join)
+  claim rejoins(result, own, join)
+  claim stays_if_waiting(result, join)
 
   // Otherwise, a figure with no gap is the shot's own.
-  claim every at in join..(shot.key_after(join)?.frame else shot.frame_count) {
-    (own, at_join) = (fine_track_of(shot)[at].place, fine_track_of(shot)[join - 1])
-    if not is_waiting(shot, join, stand.place) {
-      (stand.place.x != at_join.place.x or result[at].place.x == own.x)
-        and (stand.place.y != at_join.place.y or result[at].place.y == own.y)
-        and (stand.place != rounded_spot(shot, join, at_join).place or result[at].place == own)
+  claim every at in join.frame..join.end() {
+    (place, at_join) = (own[at].place, own[join.frame - 1])
+    if not join.is_waiting() {
+      (join.stand.place.x != at_join.place.x or result[at].place.x == place.x)
+        and (join.stand.place.y != at_join.place.y or result[at].place.y == place.y)
+        and (join.stand.place != rounded_spot(join.shot, join.frame, at_join).place
+          or result[at].place == place)
     }
   }
 
-  planned = fine_track_of(shot)
-  end = shot.key_after(join)?.frame else shot.frame_count
-  prove every at in join..end - 1 { not planned[at].is_key }
+  planned = fine_track_of(join.shot)
+  (start, end, stand) = (join.frame, join.end(), join.stand)
+  prove every at in start..end - 1 { not planned[at].is_key }
 
   // A puppet that's on the plan's rounded place has no gap, just as if it were on the arc.
-  at_join = planned[join - 1]
-  has_gap = stand.place != at_join.place and stand.place != rounded_spot(shot, join, at_join).place
-  between = if is_waiting(shot, join, stand.place) {
-    planned[join..end].map(spot => Spot { ..spot, place: stand.place, along: stand.along })
+  at_join = planned[start - 1]
+  has_gap =
+    stand.place != at_join.place and stand.place != rounded_spot(join.shot, start, at_join).place
+  between = if join.is_waiting() {
+    planned[start..end].map(spot => Spot { ..spot, place: stand.place, along: stand.along })
   } else if has_gap {
-    Bend(shot, join, stand.place).spots(planned[join..end], at_join.place, stand)
+    Bend(join.shot, start, stand.place).spots(planned[start..end], at_join.place, stand)
   } else {
-    moved_along(planned[join..end], stand.along - at_join.along)
+    moved_along(planned[start..end], stand.along - at_join.along)
   }
 
   longer = between[between.size - 1].along - planned[end - 1].along
-  planned[..join] + between + moved_along(planned[end..], longer)
+  planned[..start] + between + moved_along(planned[end..], longer)
 }
 
 fn moved_along(spots: [Spot], by: Mm) -> List<Spot> {

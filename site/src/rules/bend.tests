@@ -5,13 +5,17 @@ import ./ease
 
 fn standing(x: Across, y: Up) -> Spot { Spot { place: Place { x, y }, along: 50.0 } }
 
+fn track_from(shot: Shot, frame: Frame, stand: Spot) -> List<Spot> {
+  bent_track(Join { shot, frame, stand })
+}
+
 fn figures(spots: [Spot]) -> List<Text> {
   spots.map(spot => "{spot.place.x} {spot.place.y} {spot.along}")
 }
 
 test "the gap closes as the distance to the next key is covered, and distances go on" {
   shot = level_shot(7, [(1, 100.0), (5, 112.0), (6, 120.0)])
-  expect figures(bent_track(shot, 2, standing(103.0, 112.0))[2..]) == [
+  expect figures(track_from(shot, 2, standing(103.0, 112.0))[2..]) == [
     "106.0 108.0 55.0", "109.0 104.0 60.0", "112.0 100.0 65.0", "120.0 100.0 73.0",
     "120.0 100.0 73.0",
   ]
@@ -20,13 +24,13 @@ test "the gap closes as the distance to the next key is covered, and distances g
 test "in a pause somewhere else, the gap closes frame by frame, whatever the ease" {
   var shot = level_shot(5, [(1, 100.0), (5, 100.0)])
   shot.reshape_key(0, Key { ..shot.keys[0], ease: ease.Preset.slow_both.ease })
-  expect figures(bent_track(shot, 2, standing(106.0, 100.0))[2..])
+  expect figures(track_from(shot, 2, standing(106.0, 100.0))[2..])
     == ["104.0 100.0 52.0", "102.0 100.0 54.0", "100.0 100.0 56.0"]
 }
 
 test "a large gap closes evenly over a distance of only a tenth or two" {
   shot = level_shot(11, [(1, 100.0), (11, 100.2)])
-  expect bent_track(shot, 6, standing(100.1, 150.0))[6..].map(spot => "{spot.place.y}")
+  expect track_from(shot, 6, standing(100.1, 150.0))[6..].map(spot => "{spot.place.y}")
     == ["140.0", "130.0", "120.0", "110.0", "100.0"]
 }
 
@@ -45,12 +49,12 @@ test "frames are counted if the plan's figures show no distance to the key" {
   shot.reshape_key(2, Key { frame: 9, place: end, arriving: Offset { x: 0.1 } })
   planned = track_of(shot)
   expect planned[6].along == planned[8].along
-  expect bent_track(shot, 7, standing(0.0, 100.1))[7].place.y == 50.1
+  expect track_from(shot, 7, standing(0.0, 100.1))[7].place.y == 50.1
 }
 
 test "with no key left, the puppet stays where it is" {
   shot = level_shot(6, [(1, 100.0), (3, 104.0)])
-  expect figures(bent_track(shot, 4, standing(120.0, 90.0))[4..])
+  expect figures(track_from(shot, 4, standing(120.0, 90.0))[4..])
     == ["120.0 90.0 50.0", "120.0 90.0 50.0"]
 }
 
@@ -63,7 +67,7 @@ test "a bent arc stops at the edge of the set, and is measured along that" {
     arriving: Offset { x: -200.0 },
   })
 
-  bent = bent_track(shot, 1, standing(0.0, 0.0))[1..]
+  bent = track_from(shot, 1, standing(0.0, 0.0))[1..]
   expect bent.all(spot => spot.place.y == 0.0 and spot.along == 50.0 + spot.place.x)
 }
 
@@ -77,7 +81,7 @@ test "each frame has the plan's place, plus its share of the gap" (
   shot = sketch.shot(shrink: each(1, 10))
   join = min(frame, shot.last_key().frame - 1)
   key = shot.keys[shot.key_before(join) + 1].frame
-  (planned, bent) = (track_of(shot), bent_track(shot, join, Spot { place, along: 0.0 }))
+  (planned, bent) = (track_of(shot), track_from(shot, join, Spot { place, along: 0.0 }))
   gap = place.point() - planned[join - 1].place.point()
   whole = to_float(planned[key - 1].along - planned[join - 1].along)
   for at in join..key {
@@ -111,17 +115,17 @@ test "the bent track is the one in tenths, rounded, with no gap from the rounded
   (on_arc, on_scale) = (track_of(fine)[join - 1].place, track_of(shot)[join - 1].place)
   aside = Place.nearest(on_scale.point() + Vector { x: F64(nudge.0), y: F64(nudge.1) } / 10.0)
   stand = Spot { place: each(on_arc, on_scale, aside), along: 50.0 }
-  in_tenths = bent_track(fine, join, Spot {
+  in_tenths = track_from(fine, join, Spot {
     ..stand,
     place: if stand.place == on_scale { on_arc } else { stand.place },
   })
 
   key = shot.keys.first_where(other => other.frame > join)?.frame else shot.frame_count
-  for at, spot in bent_track(shot, join, stand)[join..] {
+  for at, spot in track_from(shot, join, stand)[join..] {
     own = in_tenths[join + at]
     place = if join + at >= key {
       track_of(shot)[join + at].place
-    } else if own.is_key or is_waiting(shot, join, stand.place) {
+    } else if own.is_key or Join { shot, frame: join, stand }.is_waiting() {
       own.place
     } else {
       nearest_on_scale(own.place, shot.mark_step)
@@ -141,15 +145,15 @@ fn arch(frames: Frame) -> Shot {
 test "distances are along the bent arc, however few frames are on it" {
   stand = standing(60.0, 180.0)
   points =
-    [stand.place.point()] + bent_track(arch(91), 31, stand)[31..].map(spot => spot.place.point())
+    [stand.place.point()] + track_from(arch(91), 31, stand)[31..].map(spot => spot.place.point())
   walked = List.filled_by(60, i => (points[i + 1] - points[i]).length()).sum()
-  expect (to_float(bent_track(arch(4), 2, stand)[3].along) - 50.0 - walked).abs() < 0.15
+  expect (to_float(track_from(arch(4), 2, stand)[3].along) - 50.0 - walked).abs() < 0.15
 }
 
 test "the part between two frames follows the bent arc" {
   stand = standing(60.0, 180.0)
   part = Bend(arch(4), 2, stand.place).between(2, 3)
-  for spot in bent_track(arch(91), 31, stand)[31..61] {
+  for spot in track_from(arch(91), 31, stand)[31..61] {
     point = spot.place.point()
     expect (part.at(part.nearest(point)) - point).length() < 0.5
   }

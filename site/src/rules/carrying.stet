@@ -1,8 +1,9 @@
 // Carrying on with a changed plan. The marks that she has taken stay, and the rest come from the
 // open plan, bent to start where the puppet stands.
-import ./bend { Bend, bent_track, fine_bent_track, has_stretches_after, is_waiting }
+import ./bend { Bend, bent_track, fine_bent_track, has_stretches_after }
 import ./curve { Curve }
 import ./flags { is_overheld, jump_after }
+import ./join { Join }
 import ./measure { Mm, Place, is_rounding_of }
 import ./plan {
   Mark, Move, Plan, are_marks_for, are_moves_for, follow_on, hold_at, is_still_if_paused,
@@ -40,13 +41,23 @@ spec fn are_back_on_track(marks: [Mark], taken: Size, shot: Shot, track: [Spot])
   }
 }
 
-// Each new mark is a key, or a wait, or its frame's place on `fine`, rounded to the shot's step.
-spec fn are_on_scale(marks: [Mark], taken: Size, shot: Shot, join: Frame, fine: [Spot]) -> Bool {
+// Each new mark is a key, or a wait, or its frame's place on the bent arc, rounded to her step.
+spec fn are_on_scale(marks: [Mark], taken: Size, join: Join) -> Bool {
+  fine = fine_bent_track(join)
   0 < taken <= marks.size and every mark in marks[taken..] {
     mark.frame <= fine.size
       and (mark.spot.is_key
-        or is_wait_until(mark, shot, join, marks[taken - 1].spot.place)
-        or is_rounding_of(mark.spot.place, fine[mark.frame - 1].place, shot.mark_step))
+        or is_wait_until(mark, join)
+        or is_rounding_of(mark.spot.place, fine[mark.frame - 1].place, join.shot.mark_step))
+  }
+}
+
+// A move that's taken is a wait just if it was one. A new one is a wait just if it's in a pause
+// where the puppet stands, or no key is left.
+spec fn has_right_waits(plan: Plan, shoot: Plan, taken: Size, join: Join) -> Bool {
+  every i in 1..plan.marks.size {
+    plan.waits_after(i - 1)
+      == if i < taken { shoot.waits_after(i - 1) } else { is_wait_until(plan.marks[i], join) }
   }
 }
 
@@ -73,23 +84,14 @@ pub fn carried_on(shoot: Plan, taken: Size, shot: Shot) -> Plan fails Refusal {
   // The new marks are rounded, from a join on one of the last taken mark's frames.
   claim if succeeds and taken > 0 {
     last = shoot.marks[taken - 1]
-    any join in last.frame..=last.last_frame() {
-      are_on_scale(result.marks, taken, shot, join, fine_bent_track(shot, join, last.spot))
+    any frame in last.frame..=last.last_frame() {
+      are_on_scale(result.marks, taken, Join { shot, frame, stand: last.spot })
     }
   }
 
-  // A move that's taken is a wait just if it was one. A new one is a wait just if it's in a pause
-  // where the puppet stands, or no key is left.
   claim if succeeds and taken > 0 {
     last = shoot.marks[taken - 1]
-    every i in 1..result.marks.size {
-      result.waits_after(i - 1)
-        == if i < taken {
-          shoot.waits_after(i - 1)
-        } else {
-          is_wait_until(result.marks[i], shot, last.frame, last.spot.place)
-        }
-    }
+    has_right_waits(result, shoot, taken, Join { shot, frame: last.frame, stand: last.spot })
   }
 
   // It's refused for the first reason that applies, and only a held mark can be refused its jump.
@@ -128,8 +130,15 @@ pub fn carried_on(shoot: Plan, taken: Size, shot: Shot) -> Plan fails Refusal {
   }
 
   proof taken_marks_fit(shoot, taken, shot)
-  var plan = joined(shoot, taken, shot, if last.hold > 2 { frames } else { last.frame })
-  if last.hold == 2 and is_overheld(plan, taken - 1) { plan = joined(shoot, taken, shot, frames) }
+
+  // The join is the last taken mark's first frame, or its last if it lasted more than two. If it
+  // lasted two, its second frame is tried when the jump from the first is too long.
+  join = Join { shot, frame: if last.hold > 2 { frames } else { last.frame }, stand: last.spot }
+  var plan = joined(shoot, taken, join)
+  if last.hold == 2 and is_overheld(plan, taken - 1) {
+    plan = joined(shoot, taken, Join { ..join, frame: frames })
+  }
+
   if is_overheld(plan, taken - 1) {
     fail Refusal.long_jump(taken, jump_after(plan, taken - 1), shot.jump_limit)
   }
@@ -143,48 +152,29 @@ fn key_on(shot: Shot, frame: Int) -> Place? {
   shot.keys.first_where(key => key.frame == frame)?.place
 }
 
-fn joined(shoot: Plan, taken: Size, shot: Shot, join: Frame) -> Plan {
-  proved require taken <= shoot.marks.size and can_join(shoot.marks[..taken], shot, join)
-  claim result.shot == shot and are_continued(result.marks, shoot.marks[..taken], shot, join)
-  claim are_back_on_track(result.marks, taken, shot, track_of(shot))
-  claim are_on_scale(
-    result.marks,
-    taken,
-    shot,
-    join,
-    fine_bent_track(shot, join, shoot.marks[taken - 1].spot),
-  )
-  claim every i in 1..result.marks.size {
-    result.waits_after(i - 1)
-      == if i < taken {
-        shoot.waits_after(i - 1)
-      } else {
-        is_wait_until(result.marks[i], shot, join, shoot.marks[taken - 1].spot.place)
-      }
-  }
+fn joined(shoot: Plan, taken: Size, join: Join) -> Plan {
+  proved require taken <= shoot.marks.size and can_join(shoot.marks[..taken], join)
+  claim result.shot == join.shot and are_continued(result.marks, shoot.marks[..taken], join)
+  claim are_back_on_track(result.marks, taken, join.shot, track_of(join.shot))
+  claim are_on_scale(result.marks, taken, join)
+  claim has_right_waits(result, shoot, taken, join)
 
-  marks = with_new_marks(shoot.marks[..taken], shot, join)
-  Plan.of(shot, marks, moves: taken_moves(shoot, taken) + new_moves(marks[taken - 1..], shot, join))
+  marks = with_new_marks(shoot.marks[..taken], join)
+  Plan.of(join.shot, marks, moves: taken_moves(shoot, taken) + new_moves(marks[taken - 1..], join))
 }
 
-fn with_new_marks(taken: [Mark], shot: Shot, join: Frame) -> List<Mark> {
-  proved require can_join(taken, shot, join)
-  claim are_marks_for(result, shot) and are_continued(result, taken, shot, join)
-  claim are_back_on_track(result, taken.size, shot, track_of(shot))
-  claim are_on_scale(
-    result,
-    taken.size,
-    shot,
-    join,
-    fine_bent_track(shot, join, taken[taken.size - 1].spot),
-  )
+fn with_new_marks(taken: [Mark], join: Join) -> List<Mark> {
+  proved require can_join(taken, join)
+  claim are_marks_for(result, join.shot) and are_continued(result, taken, join)
+  claim are_back_on_track(result, taken.size, join.shot, track_of(join.shot))
+  claim are_on_scale(result, taken.size, join)
 
-  last = taken[taken.size - 1]
-  track = bent_track(shot, join, last.spot)
+  (shot, last) = (join.shot, taken[taken.size - 1])
+  track = bent_track(join)
   advice = twos.advise(track, shot.jump_limit, shot.gauge)
   var marks: List<Mark> = taken, at: Size = last.last_frame()
-  if is_waiting(shot, join, last.spot.place) {
-    end = if shot.key_after(join) is some(key) { key.frame - 1 } else { shot.frame_count }
+  if join.is_waiting() {
+    end = join.last_frame_of_wait()
     spot = Spot { place: last.spot.place, along: last.spot.along }
     if at < end { marks.push(Mark { frame: at + 1, hold: end - at, spot }) }
     at = end
@@ -197,20 +187,16 @@ fn with_new_marks(taken: [Mark], shot: Shot, join: Frame) -> List<Mark> {
       mark.frame <= track.size and mark.spot.place == track[mark.frame - 1].place
     }
 
-    invariant at == track.size or not is_in_later_rest(shot, join, track, at)
+    invariant at == track.size or not is_in_later_rest(join, track, at)
     invariant every mark in marks[taken.size..] {
-      mark.frame > join
+      mark.frame > join.frame
         and mark.spot.is_key == track[mark.frame - 1].is_key
-        and not is_in_later_rest(shot, join, track, mark.frame - 1)
+        and not is_in_later_rest(join, track, mark.frame - 1)
     }
 
     invariant marks.size > taken.size or at == last.last_frame()
-    invariant have_fair_holds(marks, taken.size, shot)
-      and wait_if_asked(marks, taken.size, shot, join)
-    invariant if is_waiting(shot, join, last.spot.place) {
-      at + 1 >= (shot.key_after(join)?.frame else shot.frame_count + 1)
-    }
-
+    invariant have_fair_holds(marks, taken.size, shot) and wait_if_asked(marks, taken.size, join)
+    invariant if join.is_waiting() { at >= join.last_frame_of_wait() }
     invariant if at < track.size {
       before = marks[marks.size - 1]
       is_still_if_paused(before.spot, track[at])
@@ -218,8 +204,8 @@ fn with_new_marks(taken: [Mark], shot: Shot, join: Frame) -> List<Mark> {
     }
 
     hold = hold_at(track, at, shot.jump_limit, advice[at].prefers_two)
-    proof rest_is_one_mark(shot, join, track, at, at + hold)
-    proof pause_is_still(shot, join, track, at, at + hold)
+    proof rest_is_one_mark(join, track, at, at + hold)
+    proof pause_is_still(join, track, at, at + hold)
     marks.push(Mark { frame: at + 1, hold, spot: Spot { ..track[at], is_on_ones: false } })
     at += hold
   }
@@ -239,20 +225,17 @@ fn taken_moves(shoot: Plan, taken: Size) -> List<Move> {
 }
 
 // The moves between these marks, of which only the first is taken.
-fn new_moves(marks: [Mark], shot: Shot, join: Frame) -> List<Move> {
+fn new_moves(marks: [Mark], join: Join) -> List<Move> {
   claim result.size == marks.size - 1
-  claim every i, move in result {
-    (move == :wait) == is_wait_until(marks[i + 1], shot, join, marks[0].spot.place)
-  }
+  claim every i, move in result { (move == :wait) == is_wait_until(marks[i + 1], join) }
 
-  stand = marks[0].spot.place
-  end = shot.key_after(join)?.frame else shot.frame_count
-  bend: Bend? = if is_waiting(shot, join, stand) { none } else { Bend(shot, join, stand) }
+  end = join.end()
+  bend: Bend? = if join.is_waiting() { none } else { Bend(join.shot, join.frame, join.stand.place) }
   List.filled_by(marks.size - 1, i => {
     (from, to) = (marks[i], marks[i + 1])
-    if to.frame > end { return planned_move(shot, from, to) }
+    if to.frame > end { return planned_move(join.shot, from, to) }
     bent = bend else return Move.wait
-    move_along(bent.between(max(from.frame, join), to.frame), from, to)
+    move_along(bent.between(max(from.frame, join.frame), to.frame), from, to)
   })
 }
 

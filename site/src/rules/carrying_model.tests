@@ -4,6 +4,7 @@ import ./carrying { Refusal, carried_on }
 import ./curve { Curve, Tape }
 import ./flags { flag_at }
 import ./helpers { Stretch, Tenths, add_stretch }
+import ./join { Join }
 import ./measure { MarkStep, Mm, Place, to_float }
 import ./plan { Mark, Plan }
 import ./shot { Key, Shot }
@@ -61,9 +62,10 @@ fn is_short(from: Spot, to: Spot, limit: Mm) -> Bool {
 // The place on every frame. bend.tests checks the bend itself.
 fn track_after(last: Mark, shot: Shot) -> List<Spot> {
   end = last.frame + last.hold - 1
-  track = bent_track(shot, if last.hold > 2 { end } else { last.frame }, last.spot)
+  frame = if last.hold > 2 { end } else { last.frame }
+  track = bent_track(Join { shot, frame, stand: last.spot })
   if last.hold != 2 or is_short(last.spot, track[end], shot.jump_limit) { return track }
-  bent_track(shot, end, last.spot)
+  bent_track(Join { shot, frame: end, stand: last.spot })
 }
 
 // Each way is the frames on which its marks start, from this one on.

@@ -12,19 +12,20 @@ spec fn are_marks_until(marks: [Mark], shot: Shot, last: Int) -> Bool {
     and every i in 1..marks.size { is_still_if_paused(marks[i - 1].spot, marks[i].spot) }
 }
 
-// The taken marks suit the shot, which has more frames, and `join` is a frame of the last one.
-spec fn can_join(taken: [Mark], shot: Shot, join: Int) -> Bool {
+// The taken marks suit the shot, which has more frames, and the join is at the last of them.
+spec fn can_join(taken: [Mark], join: Join) -> Bool {
   last = taken.last() else return false
-  are_marks_until(taken, shot, last.last_frame())
-    and last.frame <= join <= last.last_frame() < shot.frame_count
-    and every key in shot.keys { key.frame <= last.frame or key.frame > last.last_frame() }
+  are_marks_until(taken, join.shot, last.last_frame())
+    and join.stand == last.spot
+    and last.frame <= join.frame <= last.last_frame() < join.shot.frame_count
+    and every key in join.shot.keys { key.frame <= last.frame or key.frame > last.last_frame() }
 }
 
-spec fn are_continued(marks: [Mark], taken: [Mark], shot: Shot, join: Frame) -> Bool {
+spec fn are_continued(marks: [Mark], taken: [Mark], join: Join) -> Bool {
   0 < taken.size < marks.size
     and marks[..taken.size] == taken
-    and have_fair_holds(marks, taken.size, shot)
-    and wait_if_asked(marks, taken.size, shot, join)
+    and have_fair_holds(marks, taken.size, join.shot)
+    and wait_if_asked(marks, taken.size, join)
 }
 
 // No new mark is held before too long a jump.
@@ -32,17 +33,15 @@ spec fn have_fair_holds(marks: [Mark], taken: Size, shot: Shot) -> Bool {
   every i in taken + 1..marks.size { may_follow(marks[i - 1], marks[i].spot, shot.jump_limit) }
 }
 
-// Whether the puppet, which is at `stand` at the join, is to wait there until this mark.
-spec fn is_wait_until(mark: Mark, shot: Shot, join: Frame, stand: Place) -> Bool {
-  is_waiting(shot, join, stand)
-    and mark.frame <= (shot.key_after(join)?.frame else shot.frame_count)
+// Whether the puppet is to wait where it stands until this mark.
+spec fn is_wait_until(mark: Mark, join: Join) -> Bool {
+  join.is_waiting() and mark.frame <= join.end()
 }
 
-spec fn wait_if_asked(marks: [Mark], taken: Size, shot: Shot, join: Frame) -> Bool {
+spec fn wait_if_asked(marks: [Mark], taken: Size, join: Join) -> Bool {
   0 < taken <= marks.size and every i in taken..marks.size {
-    stand = marks[taken - 1].spot
-    if is_wait_until(marks[i], shot, join, stand.place) {
-      marks[i].spot.place == stand.place and marks[i].spot.along == stand.along
+    if is_wait_until(marks[i], join) {
+      marks[i].spot.place == join.stand.place and marks[i].spot.along == join.stand.along
     }
   }
 }
@@ -77,9 +76,9 @@ proof fn taken_marks_fit(shoot: Plan, taken: Size, shot: Shot) {
 }
 
 // A pause that starts after the join goes no way along the bent arc.
-proof fn pause_is_still(shot: Shot, join: Frame, track: [Spot], at: Size, next: Size) {
-  require shows_keys(track, shot.keys) and has_stretches_after(track, shot, join)
-  require join <= at < next <= track.size
+proof fn pause_is_still(join: Join, track: [Spot], at: Size, next: Size) {
+  require shows_keys(track, join.shot.keys) and has_stretches_after(track, join)
+  require join.frame <= at < next <= track.size
   require every between in at + 1..next { not track[between].is_key }
 
   claim next == track.size or is_still_if_paused(track[at], track[next])
@@ -87,22 +86,23 @@ proof fn pause_is_still(shot: Shot, join: Frame, track: [Spot], at: Size, next: 
 
 // Whether the frame at index `at` is past the next key, and partway through a pause or the last
 // rest.
-spec fn is_in_later_rest(shot: Shot, join: Frame, track: [Spot], at: Int) -> Bool {
-  (shot.key_after(join)?.frame else shot.frame_count) <= at < min(track.size, shot.frame_count)
+spec fn is_in_later_rest(join: Join, track: [Spot], at: Int) -> Bool {
+  join.end() <= at < min(track.size, join.shot.frame_count)
     and not track[at].is_key
-    and shot.rests_after(at + 1)
+    and join.shot.rests_after(at + 1)
 }
 
 // No new mark starts there, where it wouldn't be rounded.
-proof fn rest_is_one_mark(shot: Shot, join: Frame, track: [Spot], at: Size, next: Size) {
-  require shows_keys(track, shot.keys) and has_stretches_after(track, shot, join)
-  require join <= at < next <= track.size and track.size == shot.frame_count
+proof fn rest_is_one_mark(join: Join, track: [Spot], at: Size, next: Size) {
+  require shows_keys(track, join.shot.keys) and has_stretches_after(track, join)
+  require join.frame <= at < next <= track.size and track.size == join.shot.frame_count
   require every between in at + 1..next { not track[between].is_key }
   require if rest_at(track, at) is some(frames) { next == at + frames }
-  require not is_in_later_rest(shot, join, track, at)
+  require not is_in_later_rest(join, track, at)
 
-  claim not is_in_later_rest(shot, join, track, next)
+  claim not is_in_later_rest(join, track, next)
 
+  shot = join.shot
   index = shot.key_before(at + 1)
   if next < track.size and not track[next].is_key {
     if index + 1 < shot.keys.size {
