@@ -3,61 +3,25 @@
 import ./curve { Curve, Tape }
 import ./join { Join }
 import ./measure { Mm, Place, is_rounding_of }
-import ./shot { Frame, Key, Shot, arc_between }
+import ./remainder { Remainder }
+import ./shot { Frame }
 import ./track { Spot, fine_track_of, rounded_spot, shows_keys, shows_stretch, track_of }
 import ./vector { Vector }
 
-// What's left of a stretch after the frame `join`. It has a `t` of its own, which is 0 at the join
-// and 1 at the next key. On the whole stretch's arc, the join is at `start`.
-pub type Bend {
-  from: Key,
-  to: Key,
-  join: Frame,
-  arc: Curve,
-  tape: Tape,
-  start: F64,
-  gap: Vector,
-  counts_frames: Bool,
-}
+// The arc from the join to the next key. `gap` is how far the puppet stands from its start.
+pub type Bend { remainder: Remainder, stand: Spot, gap: Vector }
 
-pub fn Bend.new(shot: Shot, join: Frame, stand: Place) -> Bend {
-  require join < shot.last_key().frame
+pub fn Bend.new(join: Join) -> Bend {
+  require join.frame < join.shot.last_key().frame
 
-  index = shot.key_before(join)
-  (from, to) = (shot.keys[index], shot.keys[index + 1])
-  arc = arc_between(from, to)
-  tape = Tape(arc)
-  passed = tape.length() * progress_on(join, from, to)
-  start = tape.t_at(passed)
-
-  // If there's no distance left to share the gap over, or none in the plan's rounded figures, it's
-  // shared over the frames.
-  counts_frames = measure.to_tenths(tape.length() - passed) == 0.0
-    or measure.to_tenths(tape.length()) == measure.to_tenths(passed)
-  Bend { from, to, join, arc, tape, start, gap: stand.point() - arc.at(start), counts_frames }
-}
-
-fn progress_on(frame: Frame, from: Key, to: Key) -> F64 {
-  from.ease.progress(F64(frame - from.frame) / F64(to.frame - from.frame))
-}
-
-fn Bend.distance_left(self, arc_t: F64) -> F64 { @tape.length() - @tape.distance_at(arc_t) }
-
-fn Bend.t_on(self, frame: Frame) -> F64 {
-  if frame == @to.frame or @counts_frames { return F64(frame - @join) / F64(@to.frame - @join) }
-  (@tape.t_at(@tape.length() * progress_on(frame, @from, @to)) - @start) / (1.0 - @start)
-}
-
-fn Bend.at(self, t: F64) -> Vector {
-  arc_t = @start + (1.0 - @start) * t
-  share = if @counts_frames { 1.0 - t } else { @distance_left(arc_t) / @distance_left(@start) }
-  measure.on_set(@arc.at(arc_t) + @gap * share)
+  remainder = Remainder(join.shot, join.frame)
+  gap = remainder.shift_to(join.stand.place)
+  Bend { remainder, stand: join.stand, gap }
 }
 
 // The part of the bent arc between two of its frames.
 pub fn Bend.between(self, first: Frame, last: Frame) -> Curve {
-  (t, third) = (@t_on(first), (@t_on(last) - @t_on(first)) / 3.0)
-  Curve.through(@at(t), @at(t + third), @at(t + 2.0 * third), @at(t + 3.0 * third))
+  @remainder.between(first, last, @gap)
 }
 
 pub spec fn has_stretches_after(track: [Spot], join: Join) -> Bool {
@@ -150,7 +114,7 @@ pub fn fine_bent_track(join: Join) -> List<Spot> {
   between = if join.is_waiting() {
     planned[start..end].map(spot => Spot { ..spot, place: stand.place, along: stand.along })
   } else if has_gap {
-    Bend(join.shot, start, stand.place).spots(planned[start..end], at_join.place, stand)
+    Bend(join).spots(planned[start..end], at_join.place)
   } else {
     moved_along(planned[start..end], stand.along - at_join.along)
   }
@@ -165,28 +129,28 @@ fn moved_along(spots: [Spot], by: Mm) -> List<Spot> {
 
 // `planned` has the frames after the join, as far as the key. That keeps its very place, and so
 // does a figure that has no gap.
-fn Bend.spots(self, planned: [Spot], at_join: Place, stand: Spot) -> List<Spot> {
+fn Bend.spots(self, planned: [Spot], at_join: Place) -> List<Spot> {
   claim result.size == planned.size
   claim every i, spot in result {
     own = planned[i]
     spot.is_key == own.is_key
       and spot.is_on_ones == own.is_on_ones
       and (not own.is_key or spot.place == own.place)
-      and (stand.place.x != at_join.x or spot.place.x == own.place.x)
-      and (stand.place.y != at_join.y or spot.place.y == own.place.y)
+      and (@stand.place.x != at_join.x or spot.place.x == own.place.x)
+      and (@stand.place.y != at_join.y or spot.place.y == own.place.y)
   }
 
-  tape = Tape.along(t => @at(t))
+  tape = Tape.along(t => @remainder.at(t, @gap))
   var spots = List<Spot>()
   for i, own in planned {
-    t = @t_on(@join + 1 + i)
-    bent = if own.is_key { own.place } else { Place.nearest(@at(t)) }
+    t = @remainder.t_on(@remainder.frame + 1 + i)
+    bent = if own.is_key { own.place } else { Place.nearest(@remainder.at(t, @gap)) }
     place = Place {
-      x: if stand.place.x == at_join.x { own.place.x } else { bent.x },
-      y: if stand.place.y == at_join.y { own.place.y } else { bent.y },
+      x: if @stand.place.x == at_join.x { own.place.x } else { bent.x },
+      y: if @stand.place.y == at_join.y { own.place.y } else { bent.y },
     }
 
-    spots.push(Spot { ..own, place, along: stand.along + measure.to_tenths(tape.distance_at(t)) })
+    spots.push(Spot { ..own, place, along: @stand.along + measure.to_tenths(tape.distance_at(t)) })
   }
 
   spots

@@ -1,6 +1,6 @@
 import ./helpers { Sketch, level_shot, nearest_on_scale, rounded_to }
 import ./measure { Across, Up, to_float }
-import ./shot { Offset }
+import ./shot { Key, Offset, Shot }
 import ./ease
 
 fn standing(x: Across, y: Up) -> Spot { Spot { place: Place { x, y }, along: 50.0 } }
@@ -152,7 +152,7 @@ test "distances are along the bent arc, however few frames are on it" {
 
 test "the part between two frames follows the bent arc" {
   stand = standing(60.0, 180.0)
-  part = Bend(arch(4), 2, stand.place).between(2, 3)
+  part = Bend(Join { shot: arch(4), frame: 2, stand }).between(2, 3)
   for spot in track_from(arch(91), 31, stand)[31..61] {
     point = spot.place.point()
     expect (part.at(part.nearest(point)) - point).length() < 0.5

@@ -9,6 +9,7 @@ import ./plan {
   Mark, Move, Plan, are_marks_for, are_moves_for, follow_on, hold_at, is_still_if_paused,
   label_keys, may_follow,
 }
+import ./remainder { Remainder }
 import ./shot { Frame, Limit, Shot }
 import ./track { Spot, rest_at, shows_keys, shows_stretch, track_of }
 import ./twos
@@ -230,7 +231,7 @@ fn new_moves(marks: [Mark], join: Join) -> List<Move> {
   claim every i, move in result { (move == :wait) == is_wait_until(marks[i + 1], join) }
 
   end = join.end()
-  bend: Bend? = if join.is_waiting() { none } else { Bend(join.shot, join.frame, join.stand.place) }
+  bend: Bend? = if join.is_waiting() { none } else { Bend(join) }
   List.filled_by(marks.size - 1, i => {
     (from, to) = (marks[i], marks[i + 1])
     if to.frame > end { return planned_move(join.shot, from, to) }
@@ -239,11 +240,13 @@ fn new_moves(marks: [Mark], join: Join) -> List<Move> {
   })
 }
 
-// Both marks are on the shot's own arc, or beside it by no more than their rounding.
+// A move along the shot's own arc. Rounding may have left `from` a little beside that, so the piece
+// is shifted to start there.
 fn planned_move(shot: Shot, from: Mark, to: Mark) -> Move {
   claim result != :wait
 
-  move_along(Bend(shot, from.frame, from.spot.place).between(from.frame, to.frame), from, to)
+  arc = Remainder(shot, from.frame)
+  move_along(arc.between(from.frame, to.frame, arc.shift_to(from.spot.place)), from, to)
 }
 
 // A rounded mark lies beside the end of its arc. Its handle goes with it, or the arc would hook.
