@@ -42,7 +42,7 @@ spec fn rejoins(track: [Spot], own: [Spot], join: Join) -> Bool {
 }
 
 // Until the next key or the end, a puppet that's waiting stays where it is.
-spec fn stays_if_waiting(track: [Spot], join: Join) -> Bool {
+pub spec fn stays_if_waiting(track: [Spot], join: Join) -> Bool {
   join.end() <= track.size
     and if join.is_waiting() {
       every at in join.frame..join.end() {

@@ -1,6 +1,6 @@
 // Carrying on with a changed plan. The marks that she has taken stay, and the rest come from the
 // open plan, bent to start where the puppet stands.
-import ./bend { Bend, bent_track, fine_bent_track, has_stretches_after }
+import ./bend { Bend, bent_track, fine_bent_track, has_stretches_after, stays_if_waiting }
 import ./curve { Curve }
 import ./flags { is_overheld, jump_after }
 import ./join { Join }
@@ -170,50 +170,49 @@ fn with_new_marks(taken: [Mark], join: Join) -> List<Mark> {
   claim are_back_on_track(result, taken.size, join.shot, track_of(join.shot))
   claim are_on_scale(result, taken.size, join)
 
-  (shot, last) = (join.shot, taken[taken.size - 1])
   track = bent_track(join)
-  advice = twos.advise(track, shot.jump_limit, shot.gauge)
-  var marks: List<Mark> = taken, at: Size = last.last_frame()
-  if join.is_waiting() {
-    end = join.last_frame_of_wait()
-    spot = Spot { place: last.spot.place, along: last.spot.along }
-    if at < end { marks.push(Mark { frame: at + 1, hold: end - at, spot }) }
-    at = end
+  marks = with_holds(with_wait(taken, join, track), taken.size, join, track)
+  proof holds_add_up(marks, track.size)
+  marks
+}
+
+// If the puppet is to stay where it stands for longer than she has taken, that's one more mark.
+fn with_wait(taken: [Mark], join: Join, track: [Spot]) -> List<Mark> {
+  proved require can_join(taken, join) and suits_join(track, join)
+  claim are_right_so_far(result, taken.size, join, track) and result[..taken.size] == taken
+
+  var marks: List<Mark> = taken
+  (done, end) = (frames_in(taken), join.last_frame_of_wait())
+  if join.is_waiting() and done < end {
+    spot = Spot { place: join.stand.place, along: join.stand.along }
+    marks.push(Mark { frame: done + 1, hold: end - done, spot })
   }
 
-  while at < track.size {
-    invariant at <= track.size and are_marks_until(marks, shot, at)
-    invariant marks.size >= taken.size and marks[..taken.size] == taken
-    invariant every mark in marks[taken.size..] {
-      mark.frame <= track.size and mark.spot.place == track[mark.frame - 1].place
-    }
+  marks
+}
 
-    invariant at == track.size or not is_in_later_rest(join, track, at)
-    invariant every mark in marks[taken.size..] {
-      mark.frame > join.frame
-        and mark.spot.is_key == track[mark.frame - 1].is_key
-        and not is_in_later_rest(join, track, mark.frame - 1)
-    }
+// The frames that are left get their marks by the usual rules on holds, along the bent track.
+fn with_holds(take marks: List<Mark>, taken: Size, join: Join, track: [Spot]) -> List<Mark> {
+  proved require suits_join(track, join) and are_right_so_far(marks, taken, join, track)
+  claim are_right_so_far(result, taken, join, track) and frames_in(result) == track.size
+  claim result[..taken] == (old marks)[..taken]
 
-    invariant marks.size > taken.size or at == last.last_frame()
-    invariant have_fair_holds(marks, taken.size, shot) and wait_if_asked(marks, taken.size, join)
-    invariant if join.is_waiting() { at >= join.last_frame_of_wait() }
-    invariant if at < track.size {
-      before = marks[marks.size - 1]
-      is_still_if_paused(before.spot, track[at])
-        and (marks.size == taken.size or may_follow(before, track[at], shot.jump_limit))
-    }
+  advice = twos.advise(track, join.shot.jump_limit, join.shot.gauge)
+  while frames_in(marks) < track.size {
+    invariant are_right_so_far(marks, taken, join, track) and marks[..taken] == (old marks)[..taken]
 
-    hold = hold_at(track, at, shot.jump_limit, advice[at].prefers_two)
+    at = frames_in(marks)
+    hold = hold_at(track, at, join.shot.jump_limit, advice[at].prefers_two)
     proof rest_is_one_mark(join, track, at, at + hold)
     proof pause_is_still(join, track, at, at + hold)
     marks.push(Mark { frame: at + 1, hold, spot: Spot { ..track[at], is_on_ones: false } })
-    at += hold
   }
 
-  proof holds_add_up(marks, at)
   marks
 }
+
+// How many frames these marks cover. That's also the next frame's index in a track.
+fn frames_in(marks: [Mark]) -> Size { marks[marks.size - 1].last_frame() }
 
 // The moves between the marks that she has taken, as the shoot drew them.
 fn taken_moves(shoot: Plan, taken: Size) -> List<Move> {

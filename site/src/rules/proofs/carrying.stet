@@ -46,6 +46,43 @@ spec fn wait_if_asked(marks: [Mark], taken: Size, join: Join) -> Bool {
   }
 }
 
+// All that placing the new marks needs to know of the bent track.
+spec fn suits_join(track: [Spot], join: Join) -> Bool {
+  track.size == join.shot.frame_count
+    and shows_keys(track, join.shot.keys)
+    and has_stretches_after(track, join)
+    and stays_if_waiting(track, join)
+}
+
+// What's true each time that a mark is added after the `taken` ones. `track` is the bent one.
+spec fn are_right_so_far(marks: [Mark], taken: Size, join: Join, track: [Spot]) -> Bool {
+  0 < taken <= marks.size
+    and join.frame <= frames_in(marks) <= track.size
+    and are_marks_until(marks, join.shot, frames_in(marks))
+    and every mark in marks[taken..] { is_on_bent_track(mark, join, track) }
+    and have_fair_holds(marks, taken, join.shot)
+    and wait_if_asked(marks, taken, join)
+    and (frames_in(marks) == track.size or can_add_mark(marks, taken, join, track))
+}
+
+// A new mark has its frame's place, and doesn't start partway through a later rest.
+spec fn is_on_bent_track(mark: Mark, join: Join, track: [Spot]) -> Bool {
+  join.frame < mark.frame <= track.size
+    and mark.spot.place == track[mark.frame - 1].place
+    and mark.spot.is_key == track[mark.frame - 1].is_key
+    and not is_in_later_rest(join, track, mark.frame - 1)
+}
+
+// A mark on the next frame would break no rule. Any wait or rest is over, and the last mark may be
+// held before it. If that's a taken one, its hold is left for `carried_on` to check.
+spec fn can_add_mark(marks: [Mark], taken: Size, join: Join, track: [Spot]) -> Bool {
+  (last, at) = (marks[marks.size - 1], frames_in(marks))
+  (not join.is_waiting() or at >= join.last_frame_of_wait())
+    and not is_in_later_rest(join, track, at)
+    and is_still_if_paused(last.spot, track[at])
+    and (marks.size == taken or may_follow(last, track[at], join.shot.jump_limit))
+}
+
 proof fn holds_add_up(marks: [Mark], last: Int) {
   require follow_on(marks, last)
   claim marks.sum(mark => mark.hold) == last
