@@ -7,7 +7,7 @@ live progress = storage.slot("shoot", Progress(), area: :unsent)
 
 pub live has_begun = @progress.value.has_begun()
 pub live plan = @progress.value.plan(editor.saved_plan)
-pub live marks_done: Size = min(@progress.value.marks_done, @plan.marks.size)
+pub live marks_done: Size = @progress.value.taken_of(@plan)
 pub live is_finished = @marks_done == @plan.marks.size
 pub live frames_done = @plan.marks[..@marks_done].sum(mark => mark.hold)
 pub live change = @progress.value.change(editor.saved_plan)

@@ -8,9 +8,11 @@ import ./track { is_within }
 
 // From the first photograph, the shoot keeps its own copy of the shot and its marks. Neither a
 // stray drag on the plan nor a newer page can then move the marks of a move that's half taken.
+// These fields are what's saved, and older saves lack the later ones. `state` says what they mean.
 pub type Progress {
   pub readonly shot: Shot? = none,
-  pub readonly marks_done: Size = 0,
+  // This may be more than there are marks, so `taken_of` gives the count to go by.
+  marks_done: Size = 0,
   marks: List<Mark>? = none,
   // The first frame from which she last carried on. `shot` is then the one that was open.
   pub readonly carried_from: Frame? = none,
@@ -47,17 +49,41 @@ pub Progress is Json
 
 pub fn Progress.new() -> Progress { Progress {} }
 
-pub fn Progress.has_begun(self) -> Bool { @shot is not none }
+type State =
+  // She has taken no photograph, so Shoot calls the open plan's marks.
+  | unbegun
+  // The first release saved a shoot like this. `keep_marks` makes it a begun one.
+  | saved_without_marks(shot: read Shot)
+  // It has the marks that the open plan had when she took the first.
+  | begun(shot: read Shot, marks: [Mark])
+  // It has the marks that she last accepted, and the shot that was open then.
+  | carried_on(shot: read Shot, marks: [Mark])
 
-// The plan that she began or last carried on with. The first release saved no marks, so a shoot of
-// its is planned again, which has to give what it gave then. saved_shoots.tests checks that.
+fn Progress.state(self) -> State {
+  shot = @shot else return :unbegun
+  marks = @marks else return :saved_without_marks(shot)
+  if @carried_from is none { :begun(shot, marks) } else { :carried_on(shot, marks) }
+}
+
+pub fn Progress.has_begun(self) -> Bool { @state() is not :unbegun }
+pub fn Progress.lacks_marks(self) -> Bool { @state() is :saved_without_marks(_) }
+
+// The plan that she began or last carried on with.
 fn Progress.begun(self) -> Plan? {
   claim result?.shot == @shot
   claim @marks is none or (result?.marks == @marks and result?.moves == @moves)
 
-  shot = try @shot
-  if @marks is some(marks) { Plan.of(shot, marks, moves: @moves) } else { Plan(shot) }
+  match @state() {
+    :unbegun => none
+    // This has to give the marks that the first release did. saved_shoots.tests checks that.
+    :saved_without_marks(shot) => Plan(shot)
+    :begun(shot, marks) | :carried_on(shot, marks) => Plan.of(shot, marks, moves: @moves)
+  }
 }
+
+// How many of a plan's marks she has taken. Reading a save doesn't check its count against its
+// marks, so a damaged one may count too many. It still opens, as a shoot that's finished.
+pub fn Progress.taken_of(self, plan: Plan) -> Size { min(@marks_done, plan.marks.size) }
 
 // The plan to call the marks from, where `latest` is the one that's open.
 pub fn Progress.plan(self, latest: Plan) -> Plan {
@@ -166,7 +192,7 @@ pub fn Progress.offer(self, latest: Plan) -> Offer? {
   prove if @begun() is some(begun) { @rig_of(begun.marks.size - 1) == begun.shot.rig() }
   if @change(latest) != :marks { return none }
   begun = try @begun()
-  plan = carried_on(begun, min(@marks_done, begun.marks.size), latest.shot) catch refusal {
+  plan = carried_on(begun, @taken_of(begun), latest.shot) catch refusal {
     return Offer.refused(refusal)
   }
 
@@ -190,7 +216,7 @@ pub fn Progress.carry_on(edit self, latest: Plan) {
   }
 
   some(:ready(plan)) = @offer(latest) else return
-  taken = min(@marks_done, (@begun() else panic("an offer is made to a shoot")).marks.size)
+  taken = @taken_of(@begun() else panic("an offer is made to a shoot"))
   @taken_rigs = List.filled_by(taken, index => @rig_of(index))
   (@shot, @marks, @moves) = (plan.shot, plan.marks, plan.moves)
   (@marks_done, @carried_from) = (taken, plan.marks[taken].frame)
@@ -214,17 +240,11 @@ pub fn Progress.go_back(edit self) {
     @marks_done == 0
   }
 
-  if @marks_done > 1 and @begun() is some(begun) {
-    @marks_done = min(@marks_done, begun.marks.size) - 1
-  } else {
-    @marks_done = 0
-  }
+  @marks_done = if @begun() is some(begun) { max(@taken_of(begun) - 1, 0) } else { 0 }
 }
 
-pub fn Progress.lacks_marks(self) -> Bool { @shot is not none and @marks is none }
-
 pub fn Progress.keep_marks(edit self) {
-  claim not @lacks_marks() and @marks_done == old @marks_done
+  claim (@shot is none or @marks is not none) and @marks_done == old @marks_done
 
   @marks = @begun()?.marks
 }

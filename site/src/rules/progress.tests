@@ -133,6 +133,20 @@ test "a shoot that was saved with too many marks done carries on from its last" 
   expect progress.marks_done == 9 and progress.carried_from == 16
 }
 
+test "a shoot is unbegun, begun with her first mark, and then carried on" {
+  expect Progress().state() is :unbegun and with_taken(1).state() is :begun(_, _)
+  var progress = with_taken(2)
+  progress.carry_on(Plan(with_key_at(simple_shot(), 1, 122.0)))
+  expect progress.state() is :carried_on(_, _)
+}
+
+test "a shoot that was saved without marks is a begun one once it has kept them" {
+  var progress = Progress { shot: simple_shot(), marks_done: 1 }
+  expect progress.state() is :saved_without_marks(_)
+  progress.keep_marks()
+  expect progress == with_taken(1)
+}
+
 type Deed = shoot | back | accept | switch_step | switch_limit | switch_gauge | switch_key
 
 // This is spelled out apart from `Shot.rig`, which the test below checks too.
