@@ -13,7 +13,7 @@ pub live frames_done = @plan.marks[..@marks_done].sum(mark => mark.hold)
 pub live change = @progress.value.change(editor.saved_plan)
 pub live own_shot = @progress.value.shot
 pub live carried_from = @progress.value.carried_from
-pub live follows_open_plan = @progress.value.follows(editor.saved_plan)
+pub live follows_open_plan = @progress.value.standing(editor.saved_plan).follows_plan
 
 // It's only worked out while it's being previewed.
 pub fn offer() -> Offer? { @progress.value.offer(editor.saved_plan) }

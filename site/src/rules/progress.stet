@@ -117,21 +117,41 @@ pub fn Progress.plan(self, latest: Plan) -> Plan {
   )
 }
 
-// Whether she has carried on, and the open plan still has the marks that it had then.
-pub fn Progress.follows(self, latest: Plan) -> Bool {
-  @carried_from is not none and @shot is some(shot) and Plan(shot).marks == latest.marks
-}
-
 // What one of the shoot's marks was made for.
 fn Progress.rig_of(self, index: Size) -> Rig {
   @taken_rigs?.get(index) else (@shot else panic("a shoot with marks has begun")).rig()
 }
 
-// Whether she has carried on, and a mark that's left was made for another step, limit or gauge.
-fn Progress.is_for_other_rig(self, latest: Plan) -> Bool {
-  @carried_from is not none
-    and @begun() is some(begun)
-    and any index in @marks_done..begun.marks.size { @rig_of(index) != latest.shot.rig() }
+// How the shoot's marks stand with the open plan. They follow it if they aren't its own marks, but
+// came from carrying on with a plan that had those.
+pub table Standing | is_out_of_date: Bool | follows_plan: Bool {
+  same_marks       | false                | false
+  same_plan        | false                | true
+  other_rig        | true                 | true
+  other_plan       | true                 | false
+}
+
+pub fn Progress.standing(self, latest: Plan) -> Standing {
+  claim if @shot is some(shot) and @begun() is some(begun) and begun.marks != latest.marks {
+    result.follows_plan == (@carried_from is not none and Plan(shot).marks == latest.marks)
+      and result.is_out_of_date
+        == (not result.follows_plan
+          or any index in @marks_done..begun.marks.size { @rig_of(index) != latest.shot.rig() })
+  } else {
+    result == :same_marks
+  }
+
+  match @state() {
+    :unbegun => :same_marks
+    :saved_without_marks(shot) if Plan(shot).marks == latest.marks => :same_marks
+    :begun(_, marks) | :carried_on(_, marks) if marks == latest.marks => :same_marks
+    :carried_on(shot, marks) if Plan(shot).marks == latest.marks => {
+      // Only the marks that are left to take have to suit her rig.
+      suits_rig = every index in @marks_done..marks.size { @rig_of(index) == latest.shot.rig() }
+      if suits_rig { :same_plan } else { :other_rig }
+    }
+    else => :other_plan
+  }
 }
 
 pub type Change = marks | flags
@@ -139,8 +159,7 @@ pub type Change = marks | flags
 // What's different in the open plan since she began, or last carried on.
 pub fn Progress.change(self, latest: Plan) -> Change? {
   claim if @begun() is some(begun) {
-    has_other_marks =
-      begun.marks != latest.marks and (not @follows(latest) or @is_for_other_rig(latest))
+    has_other_marks = @standing(latest).is_out_of_date
     (result == :marks) == has_other_marks
       and (result is none)
         == (not has_other_marks and every index in 0..begun.marks.size {
@@ -150,11 +169,8 @@ pub fn Progress.change(self, latest: Plan) -> Change? {
     result is none
   }
 
+  if @standing(latest).is_out_of_date { return :marks }
   begun = try @begun()
-  if begun.marks != latest.marks and (not @follows(latest) or @is_for_other_rig(latest)) {
-    return :marks
-  }
-
   judged = @plan(latest)
   for index in 0..begun.marks.size {
     if flag_at(begun, index) != flag_at(judged, index) { return :flags }

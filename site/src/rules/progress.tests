@@ -147,6 +147,18 @@ test "a shoot that was saved without marks is a begun one once it has kept them"
   expect progress == with_taken(1)
 }
 
+test "a shoot's marks are out of date for another plan or rig, but not for the plan that it follows" {
+  var progress = with_taken(2), shot = with_key_at(simple_shot(), 1, 122.0)
+  expect Progress().standing(Plan(shot)) == :same_marks
+  expect progress.standing(Plan(simple_shot())) == :same_marks
+  expect progress.standing(Plan(shot)) == :other_plan
+  progress.carry_on(Plan(shot))
+  expect progress.standing(Plan(shot)) == :same_plan
+  expect progress.standing(Plan(simple_shot())) == :other_plan
+  shot.gauge = 1.0
+  expect progress.standing(Plan(shot)) == :other_rig
+}
+
 type Deed = shoot | back | accept | switch_step | switch_limit | switch_gauge | switch_key
 
 // This is spelled out apart from `Shot.rig`, which the test below checks too.
@@ -206,6 +218,6 @@ test "a carried shoot that was saved with no rigs keeps its marks, and goes by i
   older = json.decode<Progress>(json.encode(progress).cut_text(`,"taken_rigs"`).0 + "}")
   expect older.taken_rigs is none and older.plan(Plan(moved)) == progress.plan(Plan(moved))
   latest = Plan(rounded_to(moved, 1.0))
-  expect older.offer(Plan(moved)) is none and older.follows(latest)
+  expect older.offer(Plan(moved)) is none and older.standing(latest) == :other_rig
   expect older.offer(latest) is some(:ready(_))
 }
