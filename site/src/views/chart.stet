@@ -2,58 +2,24 @@
 import icons { Icon }
 import storage
 import extra/data_table
-import ../editor
+import ../charted { Source }
 import ../rules/exposures { Exposure, exposures_of }
 import ../rules/pins { pins_of }
 import ../rules/projection { Projection }
 import ../rules/sheets { Paper, text_size, tiles_of }
 import ../rules/shot { max_frames }
-import ../shooting
 import ./sheet { Sheet }
 
 live paper = storage.slot("paper", Paper.a4, area: :device)
-
-table Source | choice: Str     | label: Str {
-  open_plan  | "The open plan" | "The open plan's marks"
-  shoot      | "The shoot"     | "The shoot's marks"
-}
-
-var picked: Source? = none
-live chosen: Source = @picked else if shooting.follows_open_plan { :shoot } else { :open_plan }
-
-live has_choice = if shooting.follows_open_plan {
-  shooting.plan.marks != editor.saved_plan.marks
-} else {
-  shooting.change == :marks and not shooting.is_finished
-}
-
-// Whose marks these are, when there are two sets.
-live source: Source? = if @has_choice { @chosen } else { none }
-live plan = if @source == :shoot { shooting.plan } else { editor.saved_plan }
-live pins = pins_of(@plan, Projection {}, text_size)
-live tiles = tiles_of(@plan, @paper.value)
-
-// This tells the shoot's marks from her old printout, even if they're the open plan's too.
-live carrying: Text? = if shooting.carried_from is some(frame)
-    and @plan.marks == shooting.plan.marks {
-  "Carried on from frame {frame}"
-} else {
-  none
-}
-
-// What she picked doesn't count for the next choice that she's given, or once she has carried on.
-task forget_choice {
-  restart on @has_choice, shooting.follows_open_plan, shooting.own_shot, shooting.carried_from
-
-  if not @has_choice or shooting.follows_open_plan { @picked = none }
-}
+live pins = pins_of(charted.plan, Projection {}, text_size)
+live tiles = tiles_of(charted.plan, @paper.value)
 
 // These go on the paper too, since she can print without seeing this tab.
 live warnings = find_warnings()
 
 fn find_warnings() -> List<Text> {
   var found = List<Text>()
-  if @source == :open_plan {
+  if charted.source == :open_plan {
     found.push("These aren't the marks of the shoot that you've begun.")
   }
 
@@ -80,9 +46,9 @@ pub view Chart(is_shown: Bool) {
       for index, tile in @tiles key index {
         <div class="leaf">
           <Sheet
-            plan={@plan}
-            source={@source?.label}
-            carrying={@carrying}
+            plan={charted.plan}
+            source={charted.source?.label}
+            carrying={charted.carrying}
             pins={@pins}
             paper={@paper.value}
             tile={tile}
@@ -103,10 +69,10 @@ view Controls() {
     <select aria-label="Paper" value={@paper.value} on.change={@paper.set(value)}>
       for choice in Paper.all { <option value={choice.name}>{choice.label}</option> }
     </select>
-    if @has_choice {
+    if charted.source is some(chosen) {
       <div class="segmented" role="group" aria-label="Marks to show">
         for source in Source.all {
-          <button aria-pressed={source == @chosen} on.click={@picked = source}>
+          <button aria-pressed={source == chosen} on.click={charted.pick(source)}>
             {source.choice}
           </button>
         }
@@ -138,17 +104,17 @@ view ExposureList() {
   // One page has every row. A table that draws only the rows in view would print blank ones from
   // behind another tab.
   live table = data_table.table(
-    exposures_of(@plan),
+    exposures_of(charted.plan),
     row => "{row.mark}",
     @columns,
     query: data_table.Query { page_size: max_frames },
   )
 
   <section class="exposures">
-    <h2>"Exposure list " <small>"{@plan.shot.title}"</small></h2>
+    <h2>"Exposure list " <small>"{charted.plan.shot.title}"</small></h2>
     <p class="hint">
-      if @source is some(source) { <b class="source">{source.label}</b> ". " }
-      if @carrying is some(note) { <b class="carrying">{note}</b> ". " }
+      if charted.source is some(source) { <b class="source">{source.label}</b> ". " }
+      if charted.carrying is some(note) { <b class="carrying">{note}</b> ". " }
       "In mm: across from the set's left, up from its floor, and along the arc."
     </p>
     <data_table.Table table={@table} label="Exposure list" cards={false} class="exposure-table">
