@@ -22,4 +22,3 @@ dt { color: var(--faint-ink); font-weight: 400 }
 dd { margin: 0; font-weight: 600 }
 ul { flex: none; max-height: 7rem; margin: 0; overflow-y: auto; color: var(--flag) }
 .marks-left { min-height: 0; max-height: 16rem }
-.new-marks :global(:is(th, td)) { height: auto; padding: 0.3rem 0.5rem }

@@ -1,13 +1,11 @@
 // The offer to carry on with a changed plan, which first shows what that would give.
-import extra/data_table
 import widgets/dialog
 import ../rules/carrying { Refusal }
-import ../rules/exposures { exposure_at, exposures_of }
+import ../rules/exposures { exposure_at }
 import ../rules/flags { explain_flag, flagged, jump_after }
 import ../rules/plan { Plan }
-import ../rules/shot { max_frames }
 import ../shooting
-import ./chart { Cell, column }
+import ./exposure_table { Column, ExposureTable }
 import ./rehearsal { Rehearsal }
 
 pub view CarryOn(on.accept) {
@@ -65,6 +63,8 @@ fn explain(refusal: Refusal) -> Text {
   }
 }
 
+const columns: List<Column> = [:mark, :first_frame, :hold, :across, :up]
+
 view NewMarks(plan: Plan, taken: Size) {
   next = exposure_at(plan, taken)
 
@@ -93,27 +93,12 @@ view NewMarks(plan: Plan, taken: Size) {
         }
       </ul>
     }
-    <MarksLeft plan={plan} taken={taken}/>
+    <ExposureTable
+      plan={plan}
+      first={taken}
+      columns={columns}
+      label="New marks"
+      class="marks-left"
+    />
   </div>
-}
-
-view MarksLeft(plan: Plan, taken: Size) {
-  live columns = [
-    column("mark", "Mark"),
-    column("first_frame", "Frames"),
-    column("hold", "Hold"),
-    column("across", "Across"),
-    column("up", "Up"),
-  ]
-
-  live table = data_table.table(
-    exposures_of(plan)[taken..],
-    row => "{row.mark}",
-    @columns,
-    query: data_table.Query { page_size: max_frames },
-  )
-
-  <data_table.Table table={@table} label="New marks" cards={false} class="marks-left">
-    view cell(row, field) { <Cell row={row} field={field}/> }
-  </data_table.Table>
 }

@@ -1,12 +1,6 @@
-.hold { color: var(--ones) }
-.hold.held { color: var(--twos) }
-.flag, .overheld { display: block; color: var(--flag); font-size: 0.85em; white-space: nowrap }
-.overheld { white-space: normal }
-
 .exposures h2 { overflow-wrap: anywhere; margin: 0; font-size: 1.15rem; letter-spacing: 0 }
 .exposures small { color: var(--faint-ink); font-weight: 400 }
 .exposures p { margin: 0.2rem 0 0.5rem }
-.exposures :global(:is(th, td)) { height: auto; padding: 0.3rem 0.5rem }
 
 @media screen {
   .chart { display: grid; grid-template: minmax(0, 1fr) / minmax(0, 1fr) minmax(33rem, max-content); height: 100% }
@@ -47,6 +41,4 @@
   /* If anything is wider than the paper, the browser shrinks every page to fit it, chart and all. */
   .chart { overflow-x: clip }
   .exposures { width: 160mm; font-size: 9pt }
-  .exposures :global(:is(th, td)) { padding-block: 0.6mm }
-  .flag { display: inline; margin-left: 0.6em }
 }

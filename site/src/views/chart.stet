@@ -1,13 +1,11 @@
 // What's printed: the full-size sheets, and then the exposure list.
 import icons { Icon }
 import storage
-import extra/data_table
 import ../charted { Source }
-import ../rules/exposures { Exposure, exposures_of }
 import ../rules/pins { pins_of }
 import ../rules/projection { Projection }
 import ../rules/sheets { Paper, text_size, tiles_of }
-import ../rules/shot { max_frames }
+import ./exposure_table { Column, ExposureTable }
 import ./sheet { Sheet }
 
 live paper = storage.slot("paper", Paper.a4, area: :device)
@@ -85,31 +83,7 @@ view Controls() {
   for warning in @warnings { <p class="alert warning">{warning}</p> }
 }
 
-// The order is the order of shooting, so no column sorts. Each is as wide as its longest cell.
-pub fn column(field: Str, label: Str) -> data_table.Column {
-  data_table.column(field, label, sortable: false, numeric: true)
-}
-
 view ExposureList() {
-  live columns = [
-    column("mark", "Mark"),
-    column("first_frame", "Frames"),
-    column("hold", "Hold"),
-    column("across", "Across"),
-    column("up", "Up"),
-    column("along", "Along"),
-    column("next_move", "Next move"),
-  ]
-
-  // One page has every row. A table that draws only the rows in view would print blank ones from
-  // behind another tab.
-  live table = data_table.table(
-    exposures_of(charted.plan),
-    row => "{row.mark}",
-    @columns,
-    query: data_table.Query { page_size: max_frames },
-  )
-
   <section class="exposures">
     <h2>"Exposure list " <small>"{charted.plan.shot.title}"</small></h2>
     <p class="hint">
@@ -117,26 +91,11 @@ view ExposureList() {
       if charted.carrying is some(note) { <b class="carrying">{note}</b> ". " }
       "In mm: across from the set's left, up from its floor, and along the arc."
     </p>
-    <data_table.Table table={@table} label="Exposure list" cards={false} class="exposure-table">
-      view cell(row, field) { <Cell row={row} field={field}/> }
-    </data_table.Table>
+    <ExposureTable
+      plan={charted.plan}
+      columns={Column.all}
+      label="Exposure list"
+      class="exposure-table"
+    />
   </section>
-}
-
-pub view Cell(row: Exposure, field: Str) {
-  match field {
-    "mark" => if row.letter.is_empty() { "{row.mark}" } else { <b>"{row.letter}·{row.mark}"</b> }
-    "first_frame" => "{row.frames()}"
-    "hold" => <b class="hold" class.held={row.hold > 1}>"{row.hold}"</b>
-    "across" => "{row.across}"
-    "up" => "{row.up}"
-    "along" => "{row.along}"
-    else => if row.next_move is some(length) {
-      "{length}"
-      if not row.flag.is_empty() { <b class="flag">{row.flag}</b> }
-      if row.is_overheld { <b class="overheld">"Held before too long a jump"</b> }
-    } else {
-      "–"
-    }
-  }
 }
