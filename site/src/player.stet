@@ -1,35 +1,22 @@
-// Which frame is on show, and the playing of the shot in a loop.
+// Which frame of the open shot is on show in Plan, and whether it's playing.
 import ./editor
-import ./rules/metronome { Metronome }
+import ./playback { playback }
 import ./rules/shot { Frame }
 
-var position = 1
-pub var is_playing = false
+live playing = playback(editor.shot.frame_count, editor.shot.rate)
 
-pub live frame: Frame = @position.clamp(1, editor.shot.frame_count)
+pub live is_playing = @playing.is_playing
+pub live frame: Frame = @playing.frame
 
 // The index of the mark that this frame shows.
 pub live mark = editor.plan.mark_at(@frame)
 
 // Stops on a frame.
-pub fn show(wanted: Int) {
-  (@position, @is_playing) = (wanted.clamp(1, editor.shot.frame_count), false)
-}
+pub fn show(wanted: Int) { @playing.stop_on(wanted) }
 
-pub fn toggle() { @is_playing = not @is_playing }
+pub fn toggle() { @playing.toggle() }
 
 // Stops on the mark that's some marks after this one.
 pub fn go_by_marks(marks: Int) {
   show(editor.plan.marks[(@mark + marks).clamp(0, editor.plan.marks.size - 1)].frame)
-}
-
-task play {
-  run while @is_playing
-
-  var metronome = Metronome(await Window.next_frame())
-  loop {
-    now = await Window.next_frame()
-    due = metronome.frames_due(now, editor.shot.rate)
-    @position = (@frame - 1 + due) % editor.shot.frame_count + 1
-  }
 }

@@ -1,12 +1,11 @@
 // Draws the marks that she has taken and those that would follow, and plays them on the puppet.
 import icons { Icon }
+import ../playback { playback }
 import ../rules/armature { Armature }
 import ../rules/labels { max_reach }
-import ../rules/metronome { Metronome }
 import ../rules/pins { pins_of, stride_for }
 import ../rules/plan { Plan }
 import ../rules/projection { Bounds, Projection, outline }
-import ../rules/shot { Frame }
 import ../rules/vector { Vector }
 import ./graph_paper { GraphPaper }
 import ./measured { Measured }
@@ -15,13 +14,10 @@ import ./puppet { Puppet }
 
 pub view Rehearsal(plan: Plan, taken: Size) {
   var size = Vector { x: 500.0, y: 350.0 }
-  var is_playing = false
 
   // The puppet starts where it stands on the set.
-  var position = plan.marks[taken].frame - 1
-
-  live frame: Frame = @position.clamp(1, plan.shot.frame_count)
-  live mark = plan.mark_at(@frame)
+  live playing = playback(plan.shot.frame_count, plan.shot.rate, start: plan.marks[taken].frame - 1)
+  live mark = plan.mark_at(@playing.frame)
   live arcs = plan.arcs()
   live points = outline(@arcs)
   live armature = Armature.under(@points)
@@ -29,17 +25,6 @@ pub view Rehearsal(plan: Plan, taken: Size) {
   live projection = Projection.fitting(Bounds.around(@points), @size, max_reach * @text_size)
   live pins =
     pins_of(plan, @projection, @text_size, stride: stride_for(plan, @projection, @text_size))
-
-  task play {
-    run while @is_playing
-
-    var metronome = Metronome(await Window.next_frame())
-    loop {
-      now = await Window.next_frame()
-      due = metronome.frames_due(now, plan.shot.rate)
-      @position = (@frame - 1 + due) % plan.shot.frame_count + 1
-    }
-  }
 
   <div class="rehearsal">
     <Measured class="scene" size={edit @size}>
@@ -66,11 +51,15 @@ pub view Rehearsal(plan: Plan, taken: Size) {
       </svg>
     </Measured>
     <div class="row">
-      <button class="play" on.click={@is_playing = not @is_playing}>
-        if @is_playing { <Icon name={icons.pause}/>"Stop" } else { <Icon name={icons.play}/>"Play" }
+      <button class="play" on.click={@playing.toggle()}>
+        if @playing.is_playing {
+          <Icon name={icons.pause}/>"Stop"
+        } else {
+          <Icon name={icons.play}/>"Play"
+        }
       </button>
       <p class="now">
-        "Frame {@frame} of {plan.shot.frame_count}, mark {@mark + 1}, "
+        "Frame {@playing.frame} of {plan.shot.frame_count}, mark {@mark + 1}, "
         if @mark < taken { "taken" } else { "new" }
       </p>
     </div>

@@ -1,6 +1,6 @@
 import test_tabs { css, wait }
 import ../rules/helpers { simple_shot }
-import ../page_helpers { middle_of, now, open_with }
+import ../page_helpers { enter, middle_of, now, open_with }
 
 with test_tabs
 
@@ -42,4 +42,16 @@ test "Play stops when she goes to another tab" {
   stopped = now(tab)
   wait(250ms)
   expect now(tab) == stopped and tab.is_visible("Play")
+}
+
+test "Play follows a new rate and a new frame count while it's running" {
+  var shot = simple_shot()
+  shot.rate = 1
+  tab = open_with(shot)
+  tab.set_frame_rate(20)
+  tab.click("Play")
+  enter(tab, "Frames", "30")
+  enter(tab, "Per second", "2")
+  wait(9750ms)
+  expect now(tab) == "Frame 20 of 30, mark 9"
 }
