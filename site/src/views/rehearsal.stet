@@ -1,16 +1,12 @@
 // Draws the marks that she has taken and those that would follow, and plays them on the puppet.
 import icons { Icon }
 import ../playback { playback }
-import ../rules/armature { Armature }
 import ../rules/labels { max_reach }
 import ../rules/pins { pins_of, stride_for }
 import ../rules/plan { Plan }
 import ../rules/projection { Bounds, Projection, outline }
 import ../rules/vector { Vector }
-import ./graph_paper { GraphPaper }
-import ./measured { Measured }
-import ./pin_marks { Pins }
-import ./puppet { Puppet }
+import ./scene { MarkedArc, Scene }
 
 pub view Rehearsal(plan: Plan, taken: Size) {
   var size = Vector { x: 500.0, y: 350.0 }
@@ -19,37 +15,42 @@ pub view Rehearsal(plan: Plan, taken: Size) {
   live playing = playback(plan.shot.frame_count, plan.shot.rate, start: plan.marks[taken].frame - 1)
   live mark = plan.mark_at(@playing.frame)
   live arcs = plan.arcs()
-  live points = outline(@arcs)
-  live armature = Armature.under(@points)
+  live bounds = Bounds.around(outline(@arcs))
   live text_size = if @size.x < 500.0 { 9.0 } else { 11.0 }
-  live projection = Projection.fitting(Bounds.around(@points), @size, max_reach * @text_size)
+  live projection = Projection.fitting(@bounds, @size, max_reach * @text_size)
   live pins =
     pins_of(plan, @projection, @text_size, stride: stride_for(plan, @projection, @text_size))
 
+  // The move out of the last taken mark is a new one.
+  live moves_made = max(taken - 1, 0)
+
   <div class="rehearsal">
-    <Measured class="scene" size={edit @size}>
-      <svg role="img" aria-label="The taken marks and the new ones">
-        <GraphPaper projection={@projection} size={@size} text_size={@text_size}/>
-        <Puppet
-          part={plan.shot.part}
-          armature={@armature}
-          tip={plan.marks[@mark].spot.place.point()}
+    <Scene
+      class="picture"
+      plan={plan}
+      mark={@mark}
+      label="The taken marks and the new ones"
+      projection={@projection}
+      text_size={@text_size}
+      size={edit @size}
+    >
+      <g class="taken">
+        <MarkedArc
+          arcs={@arcs[..@moves_made]}
+          pins={@pins[..taken]}
           projection={@projection}
+          text_size={@text_size}
         />
-        <g class="taken">
-          for piece, arc in @arcs[..max(taken - 1, 0)] key piece {
-            <path class="arc" d={@projection.path(arc)}/>
-          }
-          <Pins pins={@pins[..taken]} text_size={@text_size}/>
-        </g>
-        <g class="new">
-          for piece, arc in @arcs[max(taken - 1, 0)..] key piece {
-            <path class="arc" d={@projection.path(arc)}/>
-          }
-          <Pins pins={@pins[taken..]} text_size={@text_size}/>
-        </g>
-      </svg>
-    </Measured>
+      </g>
+      <g class="new">
+        <MarkedArc
+          arcs={@arcs[@moves_made..]}
+          pins={@pins[taken..]}
+          projection={@projection}
+          text_size={@text_size}
+        />
+      </g>
+    </Scene>
     <div class="row">
       <button class="play" on.click={@playing.toggle()}>
         if @playing.is_playing {

@@ -1,6 +1,5 @@
 .shoot { display: grid; grid-template-columns: minmax(0, 1fr) 30rem; height: 100% }
-.picture { position: relative; min-height: 13rem; overflow: hidden }
-.picture svg { position: absolute; inset: 0; width: 100%; height: 100% }
+.picture { min-height: 13rem }
 
 .call {
   display: flex;

@@ -2,19 +2,15 @@
 import icons { Icon }
 import widgets/dialog
 import ../editor
-import ../rules/armature { Armature }
 import ../rules/exposures { exposure_at }
 import ../rules/flags { explain_flag, is_overheld, jump_after }
 import ../rules/measure { Mm }
 import ../rules/pins { pins_of }
-import ../rules/projection { Bounds, Projection, outline }
+import ../rules/projection { Bounds, Projection }
 import ../rules/vector { Vector }
 import ../shooting
 import ./carry_on { CarryOn }
-import ./graph_paper { GraphPaper }
-import ./measured { Measured }
-import ./pin_marks { Pins }
-import ./puppet { Puppet }
+import ./scene { MarkedArc, Scene }
 
 live plan = shooting.plan
 live is_finished = shooting.is_finished
@@ -128,19 +124,20 @@ view Picture(index: Size) {
   live projection =
     Projection.fitting(Bounds { low: @tip - @around, high: @tip + @around }, @size, 0.0)
 
-  <Measured class="picture" size={edit @size}>
-    <svg role="img" aria-label="The puppet at mark {index + 1}">
-      <GraphPaper projection={@projection} size={@size} text_size={13.0}/>
-      <Puppet
-        part={@plan.shot.part}
-        armature={Armature.under(outline(@plan.arcs()))}
-        tip={@tip}
-        projection={@projection}
-      />
-      for piece, arc in @plan.arcs() key piece {
-        <path class="arc" d={@projection.path(arc)}/>
-      }
-      <Pins pins={pins_of(@plan, @projection, 14.0)} text_size={14.0}/>
-    </svg>
-  </Measured>
+  <Scene
+    class="picture"
+    plan={@plan}
+    mark={index}
+    label="The puppet at mark {index + 1}"
+    projection={@projection}
+    text_size={13.0}
+    size={edit @size}
+  >
+    <MarkedArc
+      arcs={@plan.arcs()}
+      pins={pins_of(@plan, @projection, 14.0)}
+      projection={@projection}
+      text_size={14.0}
+    />
+  </Scene>
 }
