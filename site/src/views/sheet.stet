@@ -65,14 +65,21 @@ pub view Sheet(
   </svg>
 }
 
+// The millimetres that are kept for each note on the right of the heading, with its spacing.
+const number_room = 25.0    // "Sheet 1 of 2"
+const source_room = 35.0    // "The open plan's marks"
+const carrying_room = 40.0  // "Carried on from frame 5"
+const flags_room = 22.0     // "14 flagged"
+
 view Heading(plan: Plan, source: Str?, carrying: Str?, width: F64, sheet: Str) {
   shot = plan.shot
   flags = flagged(plan).size
 
   // A long title is shrunk by a guess at its width, and the browser cuts off any excess.
   room = width
-    - (if source is none { 25.0 } else { 60.0 })
-    - if carrying is none { 0.0 } else { 40.0 }
+    - number_room
+    - (if source is none { 0.0 } else { source_room })
+    - if carrying is none { 0.0 } else { carrying_room }
   title_size = (room / (0.7 * F64(shot.title.char_count() + 1))).clamp(3.0, 5.0)
 
   // These units are quarters of a millimetre, since a browser may enlarge tiny text.
@@ -87,7 +94,7 @@ view Heading(plan: Plan, source: Str?, carrying: Str?, width: F64, sheet: Str) {
     </div>
   </foreignObject>
   <text class="small facts" y="10.5">
-    {facts_of(plan, width - if flags > 0 { 22.0 } else { 0.0 })}
+    {facts_of(plan, width - if flags > 0 { flags_room } else { 0.0 })}
   </text>
   if flags > 0 {
     <text class="small right flags" x={width} y="10.5">"{flags} flagged"</text>
