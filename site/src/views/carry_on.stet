@@ -1,7 +1,7 @@
 // The offer to carry on with a changed plan, which first shows what that would give.
 import widgets/dialog
 import ../rules/carrying { Refusal }
-import ../rules/exposures { exposure_at }
+import ../rules/exposures { exposure_at, exposures_of }
 import ../rules/flags { explain_flag, flagged, jump_after }
 import ../rules/plan { Plan }
 import ../shooting
@@ -94,8 +94,7 @@ view NewMarks(plan: Plan, taken: Size) {
       </ul>
     }
     <ExposureTable
-      plan={plan}
-      first={taken}
+      rows={exposures_of(plan)[taken..]}
       columns={columns}
       label="New marks"
       class="marks-left"

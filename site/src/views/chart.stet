@@ -2,6 +2,7 @@
 import icons { Icon }
 import storage
 import ../charted { Source }
+import ../rules/exposures { exposures_of }
 import ../rules/pins { pins_of }
 import ../rules/projection { Projection }
 import ../rules/sheets { Paper, text_size, tiles_of }
@@ -84,6 +85,8 @@ view Controls() {
 }
 
 view ExposureList() {
+  live rows = exposures_of(charted.plan)
+
   <section class="exposures">
     <h2>"Exposure list " <small>"{charted.plan.shot.title}"</small></h2>
     <p class="hint">
@@ -91,11 +94,6 @@ view ExposureList() {
       if charted.carrying is some(note) { <b class="carrying">{note}</b> ". " }
       "In mm: across from the set's left, up from its floor, and along the arc."
     </p>
-    <ExposureTable
-      plan={charted.plan}
-      columns={Column.all}
-      label="Exposure list"
-      class="exposure-table"
-    />
+    <ExposureTable rows={@rows} columns={Column.all} label="Exposure list" class="exposure-table"/>
   </section>
 }

@@ -1,7 +1,6 @@
 // A plan's marks as a table, for Chart's list and for the preview.
 import extra/data_table
-import ../rules/exposures { Exposure, exposures_of }
-import ../rules/plan { Plan }
+import ../rules/exposures { Exposure }
 import ../rules/shot { max_frames }
 
 // Each is named for the field of Exposure that it shows.
@@ -15,8 +14,11 @@ pub table Column | heading: Str {
   next_move      | "Next move"
 }
 
-// It has a row for each mark, from the one at index `first`.
-pub view ExposureTable(plan: Plan, columns: [Column], label: Str, first: Size = 0, ...div) {
+// Every cell looks up its column after each edit. `Column.from_name` made that a tenth slower, at
+// 600 marks.
+const columns_by_field = Map.of(Column.all, column => (Text(column.name), column))
+
+pub view ExposureTable(rows: List<Exposure>, columns: [Column], label: Str, ...div) {
   // The order is the order of shooting, so no column sorts. Each is as wide as its longest cell.
   live layout = columns.map(column => {
     data_table.column(column.name, column.heading, sortable: false, numeric: true)
@@ -24,21 +26,18 @@ pub view ExposureTable(plan: Plan, columns: [Column], label: Str, first: Size = 
 
   // One page has every row. A table that draws only the rows in view would print blank ones from
   // behind another tab.
-  live table = data_table.table(
-    exposures_of(plan)[first..],
-    row => "{row.mark}",
-    @layout,
-    query: data_table.Query { page_size: max_frames },
-  )
+  live table = data_table.table(rows, row => "{row.mark}", @layout, query: data_table.Query {
+    page_size: max_frames,
+  })
 
   <data_table.Table ... table={@table} label={label} cards={false} class="marks">
-    view cell(row, field) {
-      <Cell row={row} column={Column.from_name(field) else panic("each field is a column's")}/>
-    }
+    view cell(row, field) { <Cell row={row} field={field}/> }
   </data_table.Table>
 }
 
-view Cell(row: Exposure, column: Column) {
+view Cell(row: Exposure, field: Str) {
+  column = columns_by_field.get(field) else panic("each field is a column's")
+
   match column {
     :mark => if row.letter.is_empty() { "{row.mark}" } else { <b>"{row.letter}·{row.mark}"</b> }
     :first_frame => "{row.frames()}"
