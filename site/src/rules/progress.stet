@@ -122,8 +122,11 @@ fn Progress.rig_of(self, index: Size) -> Rig {
   @taken_rigs?.get(index) else (@shot else panic("a shoot with marks has begun")).rig()
 }
 
-// How the shoot's marks stand with the open plan. They follow it if they aren't its own marks, but
-// came from carrying on with a plan that had those.
+// How the shoot's marks stand with the open plan.
+// - same_marks: they're just the open plan's, as they are until she begins.
+// - same_plan: they differ because she carried on, and the plan's marks are as they were then.
+// - other_rig: likewise, but a mark that's left was made for another step, limit or gauge.
+// - other_plan: the plan's marks have changed since she began, or last carried on.
 pub table Standing | is_out_of_date: Bool | follows_plan: Bool {
   same_marks       | false                | false
   same_plan        | false                | true
